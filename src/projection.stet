@@ -1,0 +1,132 @@
+// Works out what becomes of each lot in one storage area. There's no horizon: a lot is followed
+// until its last case is delivered or wasted, so waste can't hide beyond the end of a plan.
+import ./days { Day }
+import ./food { Cases, Lot, Route }
+
+// One visit to a pantry. `route` is a position in the area's routes.
+pub data Delivery { day: Day, route: Size }
+
+pub data Shipment { delivery: Delivery, cases: Cases }
+
+pub type Outcome {
+  pub readonly lot: Lot,
+  pub readonly shipments: List<Shipment>,
+  pub readonly wasted: Cases,
+}
+  // No food is sent after its use-by date, or before it has arrived.
+  claim every shipment in @shipments { @lot.arrives <= shipment.delivery.day <= @lot.use_by }
+  // In the end, each case has been either sent or wasted.
+  claim @shipments.sum(shipment => shipment.cases) + @wasted == @lot.cases
+
+// A pantry gets food only on its delivery days, and no more than it can take.
+pub spec fn keeps_to_routes(outcomes: [Outcome], routes: [Route]) -> Bool {
+  every delivery: Delivery { carried(outcomes, delivery) <= limit_of(routes, delivery) }
+}
+
+spec fn carried(outcomes: [Outcome], delivery: Delivery) -> Int {
+  outcomes.sum(outcome => share_of(outcome, delivery))
+}
+
+spec fn share_of(outcome: Outcome, delivery: Delivery) -> Int {
+  outcome.shipments.sum(each => if each.delivery == delivery { each.cases } else { 0 })
+}
+
+spec fn limit_of(routes: [Route], delivery: Delivery) -> Int {
+  route = routes.get(delivery.route) else return 0
+  if route.weekdays.has(days.weekday(delivery.day)) { route.cases } else { 0 }
+}
+
+// The cases that earlier lots have put on each delivery.
+type Loads = Map<Delivery, Cases>
+
+fn load_of(loads: Loads, delivery: Delivery) -> Cases { loads.get(delivery) else 0 }
+
+spec fn are_within_limits(loads: Loads, routes: [Route]) -> Bool {
+  every delivery: Delivery { load_of(loads, delivery) <= limit_of(routes, delivery) }
+}
+
+// Gives each lot in turn the earliest room that's left on the routes. So if the lots are in order
+// of date, every delivery takes the earliest-dated food that it can.
+pub fn project(lots: [Lot], routes: [Route]) -> List<Outcome> {
+  claim result.size == lots.size
+  claim every i in 0..lots.size { result[i].lot == lots[i] }
+  claim keeps_to_routes(result, routes)
+
+  var outcomes = List<Outcome>(), loads = Loads(), full_days = Set<Day>()
+  for lot in lots {
+    invariant every delivery: Delivery { carried(outcomes, delivery) == load_of(loads, delivery) }
+    invariant are_within_limits(loads, routes)
+
+    outcomes.push(send_lot(lot, routes, edit loads, edit full_days))
+  }
+
+  outcomes
+}
+
+// `full_days` only saves time. Without it, each lot would try every route on every day that the
+// lots before it had filled.
+fn send_lot(lot: Lot, routes: [Route], edit loads: Loads, edit full_days: Set<Day>) -> Outcome {
+  claim result.lot == lot
+  claim every each: Delivery {
+    load_of(loads, each) == load_of(old loads, each) + share_of(result, each)
+  }
+
+  claim if are_within_limits(old loads, routes) { are_within_limits(loads, routes) }
+
+  var outcome = Outcome { lot, shipments: [], wasted: lot.cases }
+  fewest_days_left = routes.map(route => route.min_days_left).min() else return outcome
+  for day in lot.first_day_out()..lot.use_by - fewest_days_left + 1 {
+    if outcome.wasted == 0 { break }
+    if full_days.has(day) { continue }
+
+    var is_full = true
+    for index, route in routes {
+      delivery = Delivery { day, route: index }
+      if outcome.send(delivery, route, edit loads) > 0 { is_full = false }
+    }
+
+    if is_full { full_days.add(day) }
+  }
+
+  outcome
+}
+
+// Puts as many unsent cases on the delivery as its pantry will take, and returns the room left.
+fn Outcome.send(edit self, delivery: Delivery, route: Route, edit loads: Loads) -> Int {
+  require delivery.day >= @lot.arrives
+
+  limit = route.cases_on(delivery.day)
+  if limit == 0 { return 0 }
+
+  load = load_of(loads, delivery)
+  cases = min(limit - load, @wasted)
+  if cases <= 0 or @lot.use_by - delivery.day < route.min_days_left { return limit - load }
+
+  @shipments.push(Shipment { delivery, cases })
+  @wasted -= cases
+  loads[delivery] = load + cases
+  limit - load - cases
+}
+
+// Where a lot's cases stand at the end of a day. Those still to arrive count as remaining.
+pub data Tally { delivered: Int, remaining: Int, wasted: Int }
+
+pub fn Outcome.tally(self, day: Day) -> Tally {
+  // Every case is delivered, remaining or wasted, and none remains past its date.
+  claim result.delivered + result.remaining + result.wasted == @lot.cases
+  claim result.delivered >= 0 and result.remaining >= 0 and result.wasted >= 0
+  claim if day < @lot.use_by { result.wasted == 0 }
+  claim if day >= max(@lot.use_by, @lot.arrives) { result.remaining == 0 }
+
+  delivered = @shipments.sum(each => if each.delivery.day <= day { each.cases } else { 0 })
+  wasted = if day >= @lot.discard_day() { @wasted } else { 0 }
+  Tally { delivered, remaining: @lot.cases - delivered - wasted, wasted }
+}
+
+pub fn Outcome.sent_on(self, day: Day) -> Int {
+  @shipments.sum(each => if each.delivery.day == day { each.cases } else { 0 })
+}
+
+pub fn Outcome.wasted_on(self, day: Day) -> Int {
+  if day == @lot.discard_day() { @wasted } else { 0 }
+}
