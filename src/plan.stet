@@ -1,0 +1,76 @@
+// The plan for one storage area, and what one more load would do to it.
+import ./food { Area, Cases, Lot }
+import ./projection { Outcome }
+import ./space { Overflow }
+
+// The outcomes are in order of use-by date.
+pub type Plan { pub readonly area: Area, pub readonly outcomes: List<Outcome> }
+  // No plan overfills its area on any day, or sends a pantry more than it can take.
+  claim space.always_fits(@outcomes, @area.pallets)
+  claim projection.keeps_to_routes(@outcomes, @area.routes)
+
+// Lots with the same date go out in the order given. Fails if they'd overfill the area.
+pub fn Plan.new(take area: Area, lots: [Lot]) -> Plan {
+  claim if succeeds {
+    is_permutation(result.lots(), lots) and result.area == old area
+  }
+
+  by_date = lots.sorted_by(lot => lot.use_by)
+  outcomes = projection.project(by_date, area.routes)
+  if space.first_overflow(outcomes, area.pallets) is some(overflow) { fail overflow }
+  Plan { area, outcomes }
+}
+
+pub fn Plan.lots(self) -> List<Lot> { @outcomes.map(outcome => outcome.lot) }
+
+// Cases of a lot in the plan that would be wasted only because of a new load.
+pub data Loss { lot: Lot, cases: Cases }
+
+// The projection with one more load, which is at `position`. Unlike a plan, it may not fit.
+pub type Trial {
+  pub readonly outcomes: List<Outcome>,
+  pub readonly position: Size,
+  pub readonly losses: List<Loss>,
+  pub readonly overflow: Overflow?,
+}
+  claim @position < @outcomes.size
+
+pub fn Trial.load(self) -> read Outcome { @outcomes[@position] }
+
+pub fn Trial.extra_waste(self) -> Int { @losses.sum(loss => loss.cases) }
+
+pub fn Plan.try_adding(self, load: Lot) -> Trial {
+  claim result.load().lot == load and result.outcomes.size == @outcomes.size + 1
+  claim (result.overflow is none) == space.always_fits(result.outcomes, @area.pallets)
+  claim projection.keeps_to_routes(result.outcomes, @area.routes)
+  claim lists_every_loss(result.losses, @outcomes, result.outcomes.without(result.position))
+
+  // On the same date, food that's already promised goes first.
+  position = @outcomes.count(outcome => outcome.lot.use_by <= load.use_by)
+  var lots = @lots()
+  lots.insert(position, load)
+  outcomes = projection.project(lots, @area.routes)
+  overflow = space.first_overflow(outcomes, @area.pallets)
+
+  var losses = List<Loss>()
+  for i, before in @outcomes {
+    after = outcomes[if i < position { i } else { i + 1 }]
+    if after.wasted > before.wasted {
+      losses.push(Loss { lot: before.lot, cases: after.wasted - before.wasted })
+    }
+  }
+
+  Trial { outcomes, position, losses, overflow }
+}
+
+// Each lot that would waste more is listed with how much more, and the list adds up to just that.
+spec fn lists_every_loss(losses: [Loss], before: [Outcome], after: [Outcome]) -> Bool {
+  after.size == before.size
+    and every i in 0..before.size { after[i].lot == before[i].lot }
+    and every i in 0..before.size {
+      extra = after[i].wasted - before[i].wasted
+      extra <= 0 or any loss in losses { loss.lot == before[i].lot and loss.cases == extra }
+    }
+    and losses.sum(loss => loss.cases)
+      == range_list(0, before.size).sum(i => max(after[i].wasted - before[i].wasted, 0))
+}
