@@ -44,6 +44,7 @@ pub fn Plan.try_adding(self, load: Lot) -> Trial {
   claim (result.overflow is none) == space.always_fits(result.outcomes, @area.pallets)
   claim projection.keeps_to_routes(result.outcomes, @area.routes)
   claim lists_every_loss(result.losses, @outcomes, result.outcomes.without(result.position))
+  claim every loss in result.losses { loss.cases > 0 }
 
   // On the same date, food that's already promised goes first.
   position = @outcomes.count(outcome => outcome.lot.use_by <= load.use_by)
