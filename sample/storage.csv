@@ -1,0 +1,4 @@
+area,pallets
+Cooler,24
+Freezer,12
+Dry,30
