@@ -1,7 +1,9 @@
 // Small inputs for generated tests, and a slow model of a warehouse to compare plans with. The
 // model lives through each day and moves one case at a time. It calls none of the program's code.
+import time { Date }
 import ./days { Day, Weekday }
-import ./food { Cases, Lot, Route }
+import ./food { Cases, Lot, Pallets, Route }
+import ./offer { Offer }
 
 // Day 4 is a Monday, and every small lot is gone before `end_day`.
 pub const monday = 4
@@ -13,6 +15,18 @@ pub fn on_hand(food: Str, cases: Cases, use_by: Day) -> Lot {
 
 pub fn arriving(food: Str, cases: Cases, arrives: Day, use_by: Day) -> Lot {
   Lot { food, cases, cases_per_pallet: 10, arrives, is_on_hand: false, use_by }
+}
+
+pub fn offer_of(lot: Lot, pallets: Pallets) -> Offer {
+  Offer {
+    donor: "Dairy",
+    food: lot.food,
+    area: "Cooler",
+    pallets,
+    cases_per_pallet: lot.cases_per_pallet,
+    arrives: Date.from_day_number(lot.arrives),
+    use_by: Date.from_day_number(lot.use_by),
+  }
 }
 
 pub fn daily(cases: Cases) -> Route { Route { pantry: "Daily", weekdays: copy Weekday.all, cases } }

@@ -1,17 +1,6 @@
-import time { Date }
 import ./food { Area, Lot }
-import ./model { SmallLot, SmallLots, SmallRoutes, UpTo10, arriving, daily, monday, on_hand }
-
-fn offer_of(lot: Lot, pallets: Pallets) -> Offer {
-  Offer {
-    donor: "Dairy",
-    food: lot.food,
-    area: "Cooler",
-    pallets,
-    cases_per_pallet: lot.cases_per_pallet,
-    arrives: Date.from_day_number(lot.arrives),
-    use_by: Date.from_day_number(lot.use_by),
-  }
+import ./model {
+  SmallLot, SmallLots, SmallRoutes, UpTo10, arriving, daily, monday, offer_of, on_hand,
 }
 
 // The pantries take a pallet a day, and the yogurt can go out on four days.

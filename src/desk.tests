@@ -1,0 +1,120 @@
+import ./model { SmallLot, SmallLots, SmallRoutes, UpTo10, UpTo3 }
+import ./sample
+
+// Positions in the sample's queue.
+const yogurt = 0
+const peas = 1
+const juice = 4
+
+fn sample_desk() -> Desk { Desk.new(sample.parsed(), []) }
+
+fn Desk.act(self, position: Size, action: Action) -> Desk { @after(@queue[position], action) }
+
+fn Desk.suggested(self) -> List<Int> {
+  @queue.filter_map(entry => if entry.status is :open(advice) {
+    some(Int(advice.pallets))
+  } else {
+    none
+  })
+}
+
+fn Desk.planned(self, name: Str) -> List<Lot> {
+  @plans.flat_map(each => each.lots()).filter(lot => lot.food == name)
+}
+
+test "each offer gets a suggestion, which allows for the offers that have been accepted" {
+  // After the milk, pantries have room for 600 cases in time. The cottage cheese needs 420 of that,
+  // which leaves two pallets of yogurt.
+  expect sample_desk().suggested() == [2, 4, 0, 6, 8]
+  twin = sample.with_row(:offers, "Other Dairy,Kefir,Cooler,10,80,2027-01-12,2027-01-19")
+  expect Desk.new(twin, []).suggested()[..2] == [2, 2]
+  expect Desk.new(twin, []).act(yogurt, :accept(1)).suggested()[0] == 1
+}
+
+test "an offer that wastes food can be accepted, but not one that overfills" {
+  expect sample_desk().act(yogurt, :accept(7)).planned("Yogurt")[0].cases == 560
+  expect sample_desk().act(peas, :accept(5)) fails Problem {
+    message: "That won't fit: Freezer would need 13 of 12 spaces on Wed 13 Jan.",
+  }
+
+  expect sample_desk().act(3, :accept(each(0, 7))) fails Problem { .. }
+}
+
+test "a decision has to be undone before it's changed" {
+  decided = sample_desk().act(yogurt, each(:accept(1), :refer("County")))
+  expect decided.act(yogurt, each(:accept(1), :refer(""))) fails Problem { .. }
+  expect decided.act(yogurt, :undo).queue == sample_desk().queue
+}
+
+test "a promise outlives its row in offers.csv" {
+  decided = sample_desk().act(yogurt, :accept(2)).act(peas, :refer(""))
+  later = Desk.new(Sheets { ..sample.parsed(), offers: [] }, decided.decisions)
+  expect later.queue.map(entry => (entry.offer.food, entry.is_listed)) == [("Yogurt", false)]
+  expect later.planned("Yogurt").size == 1
+}
+
+test "an overdue load stays in the plan until it's received, and an undecided one is missed" {
+  decided = sample_desk().act(yogurt, :accept(2))
+  expect decided.act(yogurt, :receive) fails Problem { .. }
+
+  later =
+    Desk.new(Sheets { ..sample.parsed(), today: sample.today + 3, stock: [] }, decided.decisions)
+  expect later.planned("Yogurt")[0].arrives == sample.today + 3
+  expect later.act(yogurt, :receive).planned("Yogurt") == []
+  expect later.queue[peas].status is :missed
+  expect later.act(peas, :accept(1)) fails Problem { .. }
+}
+
+test "a promise that no longer fits is flagged, and holds up other offers for its area" {
+  decided = sample_desk().act(yogurt, :accept(4))
+  recounted = Desk.new(sample.with_row(:stock, "Ham,Cooler,5,1,2027-06-01"), decided.decisions)
+  expect recounted.queue[yogurt].status
+    == :no_room(4, Overflow { day: sample.today + 1, pallets: 25 })
+  expect recounted.planned("Yogurt") == []
+  expect recounted.act(juice, :accept(1)) fails Problem { .. }
+  expect recounted.act(peas, :accept(1)).planned("Frozen peas").size == 1
+  expect recounted.act(yogurt, :undo).act(juice, :accept(1)).planned("Orange juice").size == 1
+}
+
+test "stock that's more than its area holds is refused" {
+  expect Desk.new(sample.with_row(:stock, "Ham,Freezer,4,1,2027-06-01"), []) fails Problem {
+    message: "stock.csv puts 13 pallets in Freezer, but storage.csv says that it holds 12",
+  }
+}
+
+test "an area can't be removed while a load is promised for it" {
+  empty = Sheets { today: sample.today, areas: [], stock: [], offers: [] }
+  expect Desk.new(empty, sample_desk().act(peas, :accept(1)).decisions) fails Problem { .. }
+}
+
+test "the plan after each acceptance is the trial that was shown" (
+  stock: SmallLots,
+  routes: SmallRoutes,
+  offered: SmallLots,
+  spare_pallets: UpTo10,
+  choices: List<(UpTo10, UpTo3)>,
+) {
+  lots = model.lots_of(stock.map(small => SmallLot { ..small, is_on_hand: true }))
+  capacity = lots.sum(lot => lot.cases.ceil_div(lot.cases_per_pallet)) + spare_pallets
+  var desk = Desk.new(
+    Sheets {
+      today: model.monday,
+      areas: [Area { name: "Cooler", pallets: capacity, routes: model.routes_of(routes) }],
+      stock: lots.map(lot => sheets.Stock { area: "Cooler", lot }),
+      offers: model.lots_of(offered).map(lot => model.offer_of(lot, 4)),
+    },
+    [],
+  )
+
+  for (position, extra) in choices.first_items(12) {
+    entry = desk.queue.get(position) else continue
+    if entry.status is not :open(_) { continue }
+    trial = desk.trial(entry.offer, 1 + extra)
+    if trial.overflow is none {
+      desk = desk.after(entry, :accept(1 + extra))
+      expect desk.plans[0].outcomes == trial.outcomes
+    } else {
+      expect desk.after(entry, :accept(1 + extra)) fails Problem { .. }
+    }
+  }
+}
