@@ -1,4 +1,5 @@
 // What the coordinator has told donors.
+import json { Json }
 import ./food { Pallets }
 import ./offer { Offer }
 
@@ -9,3 +10,21 @@ pub type Answer =
 
 // A decision holds its own copy of the offer, so that a promise outlives its row in offers.csv.
 pub data Decision { offer: Offer, answer: Answer }
+  where @answer.is_within(@offer), "must take from one pallet to all that were offered"
+
+fn Answer.is_within(self, offered: Offer) -> Bool {
+  match self {
+    :promised(pallets) | :received(pallets) => 1 <= pallets <= offered.pallets
+    :referred(_) => true
+  }
+}
+
+// In the order that they were made.
+data Saved { decisions: List<Decision> }
+Saved is Json { is_saved = true }
+
+pub fn to_json(decisions: List<Decision>) -> Text {
+  json.pretty(json.encode(Saved { decisions })) + "\n"
+}
+
+pub fn from_json(bytes: [u8]) -> List<Decision> { json.decode_saved<Saved>(bytes).decisions }

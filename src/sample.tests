@@ -1,4 +1,5 @@
 // The sample food bank that README.md walks through.
+import system { FakeDisk }
 import ./sheets { Sheet, Sheets }
 
 // Monday 11 January 2027.
@@ -23,4 +24,11 @@ pub fn with_row(changed: Sheet, row: Str) -> Sheets { with_text(changed, text_of
 
 pub fn with_text(changed: Sheet, text: Str) -> Sheets {
   sheets.parse(today, sheet => if sheet == changed { text } else { text_of(sheet) })
+}
+
+// A disk with the sample in the folder "bank".
+pub fn disk() -> FakeDisk {
+  var fake = FakeDisk.new()
+  for sheet in Sheet.all { fake.files["bank/{sheet.file}"] = copy text_of(sheet).bytes }
+  fake
 }

@@ -1,0 +1,64 @@
+// The food bank's folder, which has its sheets and its decisions.
+import io
+import json
+import ./days { Day }
+import ./decisions { Decision }
+import ./desk { Action, Desk, Entry }
+import ./sheets { Problem, Sheets }
+
+const decisions_file = "decisions.json"
+
+pub fn load(folder: Path, today: Day) -> Desk {
+  with_problems(() => {
+    parsed = read_sheets(folder, today)
+    saved = io.read("{folder}/{decisions_file}") catch io.Error { reason: :missing, .. } {
+      return Desk.new(parsed, [])
+    }
+
+    Desk.new(parsed, decisions.from_json(saved))
+  })
+}
+
+fn read_sheets(folder: Path, today: Day) -> Sheets {
+  sheets.parse(today, sheet => io.read_text("{folder}/{sheet.file}"))
+}
+
+// Saves an action that was chosen while looking at `shown`, and returns the desk that results. If
+// the day or the folder has changed since then, so may the waste, and the action is refused.
+pub fn save(folder: Path, today: Day, shown: Desk, entry: Entry, action: Action) -> Desk {
+  stale = Problem {
+    message: "The date or the files have changed. Press l to load them, and look again.",
+  }
+
+  with_problems(() => {
+    current = read_sheets(folder, today)
+
+    // Receiving a load comes just after adding it to stock.csv, and doesn't depend on a projection.
+    next = if current == shown.sheets {
+      shown.after(entry, action)
+    } else if action is :receive {
+      Desk.new(current, shown.decisions).after(entry, action)
+    } else {
+      fail stale
+    }
+
+    io.update("{folder}/{decisions_file}", wait: 2s, saved => {
+      on_disk: List<Decision> = if saved is some(bytes) { decisions.from_json(bytes) } else { [] }
+      if on_disk != shown.decisions { fail stale }
+      decisions.to_json(next.decisions).into_bytes()
+    })
+
+    next
+  })
+}
+
+// Puts each way that the work can fail into words.
+fn with_problems<T: Owned>(work: fn() -> T fails Problem | io.Error | json.Error) -> T {
+  work() catch e {
+    fail match e {
+      Problem(problem) => problem
+      io.Error(error) => Problem { message: "{error.unquoted()}" }
+      json.Error(error) => Problem { message: "{decisions_file} is damaged: {error}" }
+    }
+  }
+}
