@@ -5,6 +5,16 @@ import zone
 // Day 0 is Thursday 1 January 1970.
 pub type Day = time.DayNumber
 
+// Says what day it is: the one given on the command line, or else the one by the local clock.
+pub type Today = fixed(Day) | local(zone.Zone)
+
+pub fn Today.day(self) -> Day {
+  match self {
+    :fixed(day) => day
+    :local(place) => place.to_local(Clock.now()).date.day_number()
+  }
+}
+
 pub type Weekday = monday | tuesday | wednesday | thursday | friday | saturday | sunday
 
 pub fn weekday(day: Day) -> Weekday { Weekday.all[(day + 3).floor_mod(7)] }

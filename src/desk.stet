@@ -68,7 +68,7 @@ fn Desk.plan_area(edit self, area: Area) {
 
   for edit entry in @queue {
     load = entry.promised_load(area, today) else continue
-    fitting = Plan.new(area, lots + [load]) catch overflow {
+    fitting = Plan.new(area, copy lots + [load]) catch overflow {
       entry.status = :no_room(load.cases / load.cases_per_pallet, overflow)
       continue
     }
@@ -104,6 +104,22 @@ pub fn Desk.plan_for(self, offered: Offer) -> read Plan {
 
 pub fn Desk.trial(self, offered: Offer, pallets: Pallets) -> Trial {
   @plan_for(offered).try_adding(offered.load(pallets))
+}
+
+// Finds a promised load among its plan's outcomes, where equal loads are in order of acceptance.
+pub fn Desk.position_in_plan(self, entry: Entry) -> Size? {
+  area_plan = @plan_for(entry.offer)
+  load = try entry.promised_load(area_plan.area, @sheets.today)
+  twins = @queue.filter(each => each.promised_load(area_plan.area, @sheets.today) == load)
+  in_order = @decisions.filter(decision => twins.any(twin => twin.offer == decision.offer))
+  var earlier = try in_order.find_where(decision => decision.offer == entry.offer)
+  for position, outcome in area_plan.outcomes {
+    if outcome.lot != load { continue }
+    if earlier == 0 { return position }
+    earlier -= 1
+  }
+
+  panic("a promised load that has room is in the plan")
 }
 
 pub type Action = accept(pallets: Pallets) | refer(to: Text) | receive | undo

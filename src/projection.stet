@@ -130,3 +130,9 @@ pub fn Outcome.sent_on(self, day: Day) -> Int {
 pub fn Outcome.wasted_on(self, day: Day) -> Int {
   if day == @lot.discard_day() { @wasted } else { 0 }
 }
+
+// The day that its last case is sent or thrown out.
+pub fn Outcome.last_day(self) -> Day {
+  if @wasted > 0 { return @lot.discard_day() }
+  if @shipments.last() is some(last) { last.delivery.day } else { @lot.arrives }
+}

@@ -1,0 +1,25 @@
+// Styles, columns and wording that the screens share.
+import extra/term_ui as ui
+import extra/tui { Style }
+
+pub const plain = Style {}
+pub const strong = Style { bold: true }
+pub const quiet = Style { dim: true }
+pub const good = Style { color: :green }
+pub const caution = Style { color: :yellow }
+pub const bad = Style { color: :red, bold: true }
+
+pub fn cases(count: Int) -> Text { count.with_noun("case", "cases") }
+pub fn pallets(count: Int) -> Text { count.with_noun("pallet", "pallets") }
+
+pub const day_width = 11
+
+pub fn day_column(title: Str) -> ui.TableColumn {
+  ui.TableColumn { title, width: :fixed(day_width) }
+}
+
+// A zero is a dot, so that the numbers that matter stand out.
+pub fn number(count: Int, style: Style = plain, width: ui.Length = :auto) {
+  (text, shown_in) = if count == 0 { ("·", quiet) } else { (count.with_commas(), style) }
+  ui.label(text, style: shown_in, align: :right, width: width)
+}

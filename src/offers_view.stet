@@ -1,0 +1,160 @@
+// The offer queue, and the projection for the selected offer.
+import extra/term_ui as ui
+import extra/tui { Style }
+import ./app { App, Preview }
+import ./day_table { DayTable }
+import ./desk { Entry }
+import ./look
+import ./plan { Trial }
+import ./projection { Outcome }
+import ./suggestion { Suggestion }
+
+const columns = [
+  ui.TableColumn { title: "Donor" },
+  ui.TableColumn { title: "Food" },
+  look.day_column("Arrives"),
+  look.day_column("Use by"),
+  ui.TableColumn { title: "Pallets", width: :fixed(20) },
+]
+
+pub fn show(edit state: App) {
+  if state.desk.queue.is_empty() {
+    ui.text("There are no offers. Add them to offers.csv, and press l.")
+    return ui.spacer()
+  }
+
+  ui.with_size((_, rows) => {
+    queue = state.desk.queue
+    height: ui.Length = :fixed(min(queue.size, rows / 5 + 1) + 1)
+    selected = ui.table_list(
+      "queue",
+      columns,
+      queue.size,
+      state.selected,
+      height: height,
+      cell: (row, column) => show_cell(state, queue[row], column),
+    )
+    state.select(selected)
+    if state.entry() is some(entry) {
+      ui.component("offer {selected}", () => show_offer(state, entry))
+    }
+  })
+
+  if state.preview?.pallets is some(pallets) {
+    if ui.is_pressed(:left) { state.try_pallets(pallets - 1) }
+    if ui.is_pressed(:right) { state.try_pallets(pallets + 1) }
+  }
+}
+
+fn show_cell(state: App, entry: Entry, column: Size) {
+  (text, style) = match column {
+    0 => (entry.offer.donor, look.plain)
+    1 => (entry.offer.food, look.plain)
+    2 => (state.day_name(entry.offer.arrives.day_number()), look.plain)
+    3 => (state.day_name(entry.offer.use_by.day_number()), look.plain)
+    else => status_cell(entry)
+  }
+
+  ui.label(text, style: style)
+}
+
+fn status_cell(entry: Entry) -> (Text, Style) {
+  offered = entry.offer.pallets
+  match entry.status {
+    :open(advice) => ("suggest {advice.pallets} of {offered}", look.plain)
+    :missed => ("missed", look.caution)
+    :no_room(pallets, _) => ("NO ROOM for {pallets}", look.bad)
+    :decided(:promised(pallets)) if not entry.is_listed =>
+      ("taking {pallets}, unlisted", look.caution)
+    :decided(:promised(pallets)) => ("taking {pallets} of {offered}", look.good)
+    :decided(:received(pallets)) => ("received {pallets}", look.quiet)
+    :decided(:referred(_)) => ("referred", look.quiet)
+  }
+}
+
+fn show_offer(state: App, entry: Entry) {
+  area_plan = state.desk.plan_for(entry.offer)
+  (today, capacity) = (state.desk.sheets.today, area_plan.area.pallets)
+  var title = "{entry.offer.food}, for {entry.offer.area}"
+  if state.preview is some(preview) {
+    title = "Trying ← {preview.pallets} → of {look.pallets(entry.offer.pallets)}: {title}"
+  }
+
+  ui.panel(title, height: :fill, () => {
+    ui.text(
+      explanation(state, entry),
+      style: if entry.status is :no_room(_, _) { look.bad } else { look.strong },
+    )
+    if state.preview is some(Preview { trial, .. }) {
+      if trial.overflow is some(overflow) {
+        ui.text(
+          "Won't fit: {state.desk.describe_overflow(entry.offer, overflow)}.",
+          style: look.bad,
+        )
+      } else {
+        show_load(trial.load())
+      }
+
+      show_extra_waste(trial.value)
+      DayTable {
+        today,
+        capacity,
+        outcomes: trial.outcomes,
+        position: trial.position,
+        losses: trial.losses,
+      }.show()
+    } else if state.desk.position_in_plan(entry) is some(position) {
+      show_load(area_plan.outcomes[position])
+      DayTable { today, capacity, outcomes: area_plan.outcomes, position, losses: [] }.show()
+    }
+  })
+}
+
+fn explanation(state: App, entry: Entry) -> Text {
+  match entry.status {
+    :open(advice) => explain_suggestion(state, entry, advice)
+    :missed => "Its arrival day has passed. Give it a new one in offers.csv, or refer it."
+    :no_room(_, overflow) => "This was promised, but {state.desk.describe_overflow(entry.offer, overflow)}, so it's left out of the plan. "
+      + "Undo it and decide again, or mark it as received if it's already in stock.csv."
+    :decided(:promised(_)) if not entry.is_listed => "Still expected, but its row in offers.csv has changed or gone. Undo it if it's no longer coming as agreed."
+    :decided(:promised(pallets)) => "Taking {look.pallets(pallets)}."
+    :decided(:received(_)) => "Received. It's now planned from stock.csv."
+    :decided(:referred(to)) => if to.is_empty() {
+      "Referred elsewhere."
+    } else {
+      "Referred to {to}."
+    }
+  }
+}
+
+fn explain_suggestion(state: App, entry: Entry, advice: Suggestion) -> Text {
+  harm = advice.harm_of_more else return "Suggest all of it. It fits, and goes out in time."
+  consequence = match harm {
+    :overfills(overflow) => state.desk.describe_overflow(entry.offer, overflow)
+    :crowds_out(cases) => "it would waste {look.cases(cases)} of other food"
+    :spoils(cases) => "{look.cases(cases)} wouldn't go out in time"
+  }
+
+  "Suggest {look.pallets(advice.pallets)}. With {advice.pallets + 1}, {consequence}."
+}
+
+pub fn show_load(load: Outcome) {
+  end = load.tally(load.last_day())
+  style = if end.wasted > 0 { look.bad } else { look.plain }
+  ui.text(
+    "Of its {look.cases(load.lot.cases)}: {end.delivered.with_commas()} delivered in time, {end.wasted.with_commas()} wasted.",
+    style: style,
+  )
+}
+
+fn show_extra_waste(trial: Trial) {
+  if trial.losses.is_empty() {
+    return ui.label("Extra waste in other food: none.", style: look.good)
+  }
+
+  lots = trial.losses.map(loss => "{loss.cases.with_commas()} {loss.lot.food}").join(", ")
+  ui.label(
+    "Extra waste in other food: {look.cases(trial.extra_waste())} ({lots}).",
+    style: look.bad,
+  )
+}
