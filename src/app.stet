@@ -1,6 +1,6 @@
 // The state of the interface, and what the coordinator can do to it.
 import ./days { Day, Today }
-import ./desk { Desk, Entry }
+import ./desk { Action, Desk, Entry }
 import ./folder
 import ./food { Pallets }
 import ./plan { Trial }
@@ -17,6 +17,8 @@ pub type App {
   pub readonly desk: Frozen<Desk>,
   pub readonly selected: Size = 0,
   pub readonly preview: Preview? = none,
+  pub readonly proposed: Action? = none,  // for the selected offer, and waiting to be confirmed
+  pub partner: Text = "",                 // who a proposed referral is to, as typed so far
   pub notice: Notice? = none,
 }
 
@@ -48,6 +50,28 @@ pub fn App.try_pallets(edit self, pallets: Int) {
   if entry.status is :open(_) and 1 <= pallets <= entry.offer.pallets {
     @preview = Preview { pallets, trial: Frozen.of(@desk.trial(entry.offer, pallets)) }
   }
+}
+
+pub fn App.propose(edit self, action: Action) {
+  if @desk.objection(@entry() else return, action) is some(message) { return @refuse(message) }
+  if action is :accept(pallets) { @try_pallets(pallets) }
+  @partner.clear()
+  @proposed = action
+}
+
+pub fn App.cancel(edit self) { @proposed = none }
+
+// The screen changes only once the decision is saved.
+pub fn App.confirm(edit self) {
+  var action = @proposed.take() else return
+  if action is :refer(_) { action = :refer(@partner.trim()) }
+  entry = @entry() else panic("an action is proposed for the selected offer")
+  saved = folder.save(@path, @today.day(), @desk.value, entry, action) catch problem {
+    return @refuse("Not saved. {problem.message}")
+  }
+
+  @replace_desk(saved)
+  @notice = :done("Saved.")
 }
 
 pub fn App.reload(edit self) {

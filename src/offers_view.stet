@@ -3,7 +3,7 @@ import extra/term_ui as ui
 import extra/tui { Style }
 import ./app { App, Preview }
 import ./day_table { DayTable }
-import ./desk { Entry }
+import ./desk { Action, Entry }
 import ./look
 import ./plan { Trial }
 import ./projection { Outcome }
@@ -40,9 +40,31 @@ pub fn show(edit state: App) {
     }
   })
 
-  if state.preview?.pallets is some(pallets) {
-    if ui.is_pressed(:left) { state.try_pallets(pallets - 1) }
-    if ui.is_pressed(:right) { state.try_pallets(pallets + 1) }
+  handle_keys(edit state)
+}
+
+// A key that doesn't apply is left out of the help, and says why if it's pressed.
+fn handle_keys(edit state: App) {
+  entry = copy (state.entry() else return)
+  pallets = state.preview?.pallets else entry.offer.pallets
+  if ui.is_pressed(:left) { state.try_pallets(pallets - 1) }
+  if ui.is_pressed(:right) { state.try_pallets(pallets + 1) }
+
+  keys: List<(Char, Str, Action)> = [
+    ('a', "take all", :accept(entry.offer.pallets)),
+    ('p', "take this part", :accept(pallets)),
+    ('r', "refer", :refer("")),
+    ('m', "mark received", :receive),
+    ('u', "undo", :undo),
+  ]
+  for (key, help, action) in keys {
+    applies = if action is :accept(_) {
+      entry.status is :open(_)
+    } else {
+      state.desk.objection(entry, action) is none
+    }
+
+    if ui.is_pressed(:char(key), help: if applies { help } else { "" }) { state.propose(action) }
   }
 }
 

@@ -2,6 +2,7 @@
 import extra/term_ui as ui
 import ./app { App }
 import ./days
+import ./dialogs
 import ./look
 import ./offers_view
 
@@ -28,4 +29,5 @@ pub fn show(edit state: App) {
   }
 
   ui.key_help()
+  dialogs.show(edit state)
 }

@@ -61,12 +61,81 @@ test "l loads changed sheets, and keeps the old ones if there's a mistake" {
   expect not run.press(down).contains("Attic")
 }
 
+test "the extra waste is shown before an offer is taken, and then it's what the plan wastes" {
+  var run = start()
+  asked = run.press(right.repeat(5) + "p")
+  expect asked.contains("Take 7 of 10 pallets")
+    and asked.contains("360 cases of Cottage cheese, use by Wed 20 Jan 2027")
+  expect asked.contains("540 delivered in time, 20 wasted") and start().state.desk.decisions == []
+
+  expect run.press("y").contains("taking 7 of 10")
+  expect start().state.desk.plans[0].outcomes.map(outcome => outcome.wasted) == [20, 0, 20, 360, 0]
+}
+
+test "taking all shows the waste from all, whatever part was being tried" {
+  // The juice can go out on Thursday (120), Friday (160), Saturday (140) and Monday (60).
+  expect screen_after(end + "a")
+    .contains(each("Take 12 of 12", "Of its 720 cases: 480 delivered in time, 240 wasted."))
+}
+
+test "the total extra waste is in view even if the lots don't fit on the screen" {
+  Fs.files["bank/storage.csv"] = copy sample.text_of(:storage).replace("24", "99").bytes
+  for lot in 0..50 {
+    Fs.files["bank/stock.csv"].extend("Ham {lot},Cooler,1,1,2027-01-20\n")
+  }
+
+  var run = start((50, 8))
+  expect run.press("a").contains("This wastes an extra 410 cases")
+}
+
+test "an amount that won't fit can't be taken" {
+  expect screen_after("a")
+    .contains("That won't fit: Cooler would need 26 of 24 spaces on Tue 12 Jan.")
+  expect screen_after("ay").contains("suggest 2 of 10")
+}
+
+test "nothing changes behind a question, and it can be canceled" {
+  expect screen_after("p" + right + down + "y").contains("taking 2 of 10")
+  var run = start()
+  _ = run.press("u" + each("n", "\x1b"))
+  expect run.press("y").contains("taking 2 of 10")
+}
+
+test "an offer is referred to whoever is typed, and that can be undone" {
+  expect screen_after("rSquare Meal Bank 2 \r").contains("Referred to Square Meal Bank 2.")
+  expect screen_after("p").contains("Press u to undo")
+  expect screen_after("uy").contains("suggest 2 of 10")
+}
+
+test "a load can be marked as received once it's due" {
+  expect screen_after("pym").contains("Only an accepted load that's due")
+  var next_day = start(today: sample.today + 1)
+  expect next_day.press("my").contains("received 2")
+}
+
+test "a promise that has lost its room or its row is pointed out" {
+  _ = screen_after(down + "py")
+  Fs.files["bank/offers.csv"] = copy sample.text_of(:offers).lines()[0].bytes
+  expect screen_after("").contains("taking 4, unlisted")
+  Fs.files["bank/stock.csv"].extend("Fish,Freezer,40,40,2028-01-01\n")
+  expect screen_after("").contains(each("NO ROOM for 4", "This was promised, but Freezer"))
+}
+
+test "a decision that can't be saved isn't shown as made" {
+  Fs.free_bytes = 0
+  expect screen_after("py").contains(each("Not saved.", "suggest 2 of 10"))
+}
+
 test "an empty queue says how to fill it" {
   Fs.files["bank/offers.csv"] = copy sample.text_of(:offers).lines()[0].bytes
   expect screen_after(right + end).contains("There are no offers.")
 }
 
-test "any keys can be pressed on a screen of any size" (columns: u8, rows: u8, choices: List<u8>) {
+test "after any keys, on a screen of any size, the queue is the one that's saved" (
+  columns: u8,
+  rows: u8,
+  choices: List<u8>,
+) {
   run_as_written()
   var run = start((Int(columns) % 120, Int(rows) % 40))
   _ = run.press("")

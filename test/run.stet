@@ -10,5 +10,11 @@ fn main() {
     stock: "",
     offers: "Meadow Dairy,Yogurt,Cooler,10,80,{in_days(3)},{in_days(5)}",
   )
-  driver.play([("", "suggest 2 of 10"), (right, "80 wasted")])
+  driver.play([
+    ("", "suggest 2 of 10"),
+    (right, "80 wasted"),
+    ("p", "Take 3 of 10"),
+    ("y", "Saved."),
+  ])
+  driver.play([("", "taking 3 of 10")])
 }
