@@ -8,6 +8,12 @@ import ./plan { Trial }
 // The part of an open offer that's being tried.
 pub data Preview { pallets: Pallets, trial: Frozen<Trial> }
 
+pub table Screen | key: Char | title: Str {
+  offers         | '1'       | "Offers"
+  receiving      | '2'       | "Receiving"
+  replies        | '3'       | "Replies"
+}
+
 pub type Notice = done(Text) | refused(Text)
 
 // The whole state is copied at every key, so its large parts are Frozen.
@@ -19,6 +25,7 @@ pub type App {
   pub readonly preview: Preview? = none,
   pub readonly proposed: Action? = none,  // for the selected offer, and waiting to be confirmed
   pub partner: Text = "",                 // who a proposed referral is to, as typed so far
+  pub screen: Screen = :offers,
   pub notice: Notice? = none,
 }
 
@@ -78,6 +85,18 @@ pub fn App.reload(edit self) {
   loaded = folder.load(@path, @today.day()) catch problem { return @refuse(problem.message) }
   @replace_desk(loaded)
   @notice = :done("Loaded the files again.")
+}
+
+// It loads the folder first, so that the calendar has loads that someone else has accepted.
+pub fn App.write_paperwork(edit self) {
+  {
+    @replace_desk(folder.load(@path, @today.day()))
+    folder.write_paperwork(@path, @desk.value)
+  } catch problem {
+    return @refuse("Not written. {problem.message}")
+  }
+
+  @notice = :done("Wrote {folder.calendar_file} and {folder.replies_file}.")
 }
 
 fn App.replace_desk(edit self, take next: Desk) {

@@ -1,12 +1,15 @@
-// The food bank's folder, which has its sheets and its decisions.
+// The food bank's folder, which has its sheets, its decisions and its paperwork.
 import io
 import json
 import ./days { Day }
 import ./decisions { Decision }
 import ./desk { Action, Desk, Entry }
+import ./paperwork
 import ./sheets { Problem, Sheets }
 
 const decisions_file = "decisions.json"
+pub const calendar_file = "receiving.csv"
+pub const replies_file = "replies.txt"
 
 pub fn load(folder: Path, today: Day) -> Desk {
   with_problems(() => {
@@ -49,6 +52,13 @@ pub fn save(folder: Path, today: Day, shown: Desk, entry: Entry, action: Action)
     })
 
     next
+  })
+}
+
+pub fn write_paperwork(folder: Path, shown: Desk) {
+  with_problems(() => {
+    io.save("{folder}/{calendar_file}", paperwork.calendar_csv(shown))
+    io.save("{folder}/{replies_file}", paperwork.replies_text(shown))
   })
 }
 

@@ -4,6 +4,7 @@ import extra/tui { Style }
 
 pub const plain = Style {}
 pub const strong = Style { bold: true }
+pub const chosen = Style { color: :cyan, bold: true, reverse: true }
 pub const quiet = Style { dim: true }
 pub const good = Style { color: :green }
 pub const caution = Style { color: :yellow }

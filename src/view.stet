@@ -1,10 +1,11 @@
 // The frame around every screen, and the keys that work everywhere.
 import extra/term_ui as ui
-import ./app { App }
+import ./app { App, Screen }
 import ./days
 import ./dialogs
 import ./look
 import ./offers_view
+import ./paperwork_view
 
 pub fn show(edit state: App) {
   // A notice lasts until the next key.
@@ -13,13 +14,14 @@ pub fn show(edit state: App) {
     false
   })
 
-  ui.row(() => {
-    ui.label("Offers", style: look.strong, width: :fill)
-    ui.label(days.full_name(state.desk.sheets.today), style: look.strong)
-  })
+  show_header(edit state)
+  match state.screen {
+    :offers => offers_view.show(edit state)
+    :receiving => paperwork_view.show_calendar(state.desk.value)
+    :replies => paperwork_view.show_replies(state.desk.value)
+  }
 
-  offers_view.show(edit state)
-
+  if ui.is_pressed(:char('w'), help: "write files") { state.write_paperwork() }
   if ui.is_pressed(:char('l'), help: "load") { state.reload() }
   if ui.is_pressed(:char('q'), help: "quit") { ui.quit() }
   match state.notice {
@@ -30,4 +32,19 @@ pub fn show(edit state: App) {
 
   ui.key_help()
   dialogs.show(edit state)
+}
+
+fn show_header(edit state: App) {
+  ui.row(() => {
+    for screen in Screen.all {
+      ui.label(
+        " {screen.key} {screen.title} ",
+        style: if screen == state.screen { look.chosen } else { look.plain },
+      )
+      if ui.is_pressed(:char(screen.key)) { state.screen = screen }
+    }
+
+    ui.spacer()
+    ui.label(days.full_name(state.desk.sheets.today), style: look.strong)
+  })
 }

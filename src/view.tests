@@ -14,11 +14,11 @@ fn start(size: (Int, Int) = (80, 24), today: days.Day = sample.today) -> Run {
   Run { state: App.open("bank", :fixed(today)), session: ui.Session.new(size) }
 }
 
-// Returns the screen after the keys, with each run of spaces as one.
+// Returns the screen after the keys, with each run of spaces and side borders as one space.
 fn Run.press(edit self, keys: Str) -> Text {
   @session.send_keys(keys)
   frame = @session.render((edit provider) => with ui.View = edit provider { show(edit @state) })
-  frame.text().lines().map(line => line.words().list().join(" ")).join("\n")
+  frame.text().replace("│", " ").lines().map(line => line.words().list().join(" ")).join("\n")
 }
 
 fn screen_after(keys: Str) -> Text {
@@ -124,6 +124,22 @@ test "a promise that has lost its room or its row is pointed out" {
 test "a decision that can't be saved isn't shown as made" {
   Fs.free_bytes = 0
   expect screen_after("py").contains(each("Not saved.", "suggest 2 of 10"))
+}
+
+test "an accepted load is on the calendar and has a reply" {
+  expect screen_after("2").contains("No loads are expected.")
+  expect screen_after("3").contains("There are no replies yet.")
+  expect screen_after("py2").contains("Tue 12 Jan 2027\n2 pallets of Yogurt from Meadow Dairy")
+  expect screen_after("3").contains("To Meadow Dairy:\nThank you")
+}
+
+test "w writes the paperwork, with what was decided on another terminal" {
+  var run = start()
+  _ = screen_after("py")
+  expect run.press("w").contains("Wrote receiving.csv and replies.txt.")
+  expect Fs.files[each("bank/receiving.csv", "bank/replies.txt")].contains("Meadow Dairy")
+  Fs.free_bytes = 0
+  expect run.press("w").contains("Not written.")
 }
 
 test "an empty queue says how to fill it" {

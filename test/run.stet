@@ -1,4 +1,5 @@
 // Works through one offer in the built program, by the real clock.
+import io
 import ./driver { in_days }
 
 const right = "\x1b[C"
@@ -16,5 +17,8 @@ fn main() {
     ("p", "Take 3 of 10"),
     ("y", "Saved."),
   ])
-  driver.play([("", "taking 3 of 10")])
+  driver.play([("", "taking 3 of 10"), ("w", "Wrote")])
+  if not io.read_text("replies.txt").contains("We can take 3 of them") {
+    panic("the reply is wrong")
+  }
 }

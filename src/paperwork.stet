@@ -1,0 +1,90 @@
+// The receiving calendar and the replies to donors.
+import csv
+import ./days
+import ./desk { Desk, Entry }
+import ./food { Pallets }
+import ./offer { Offer }
+import ./space
+
+// A truck to expect. `space` is how full its area will be that day, as in "18 of 24".
+pub data Arrival { offer: Offer, pallets: Pallets, space: Text, warning: Text }
+
+// Every load that's promised and not yet received, in order of arrival.
+pub fn calendar(desk: Desk) -> List<Arrival> {
+  desk.queue.filter_map(entry => {
+    pallets = try entry.promised_pallets()
+    plan = desk.plan_for(entry.offer)
+    day = max(entry.offer.arrives.day_number(), desk.sheets.today)
+    used = space.pallets_on(plan.outcomes, day)
+    some(Arrival {
+      offer: entry.offer,
+      pallets,
+      space: if entry.status is :no_room(_, _) { "" } else { "{used} of {plan.area.pallets}" },
+      warning: warning_for(entry, desk.sheets.today),
+    })
+  })
+}
+
+fn warning_for(entry: Entry, today: days.Day) -> Str {
+  if entry.status is :no_room(_, _) { return "NO ROOM" }
+  if entry.offer.arrives.day_number() < today { return "overdue" }
+  if entry.is_listed { "" } else { "unlisted" }
+}
+
+pub fn calendar_csv(desk: Desk) -> Text {
+  var writer = csv.Writer.for_people(',')
+  writer.write_row([
+    "arrives", "donor", "food", "area", "pallets", "cases", "use_by", "spaces_used", "warning",
+  ])
+  for Arrival { offer: offered, pallets, space: used, warning } in calendar(desk) {
+    cases = offered.load(pallets).cases
+    writer.write_row([
+      "{offered.arrives}",
+      offered.donor,
+      offered.food,
+      offered.area,
+      "{pallets}",
+      "{cases}",
+      "{offered.use_by}",
+      used,
+      warning,
+    ])
+  }
+
+  // Excel needs the byte-order mark to read accents.
+  "\u{feff}{writer.take_text()}"
+}
+
+pub data Reply { donor: Text, body: Text }
+
+// A promise that has lost its room gets no reply, since that would invite a truck that can't
+// unload.
+pub fn replies(desk: Desk) -> List<Reply> {
+  desk.queue.filter_map(entry => {
+    offered = entry.offer
+    answer = match entry.status {
+      :decided(:promised(pallets)) => acceptance(offered, pallets)
+      :decided(:referred(to)) => referral(to)
+      else => return none
+    }
+
+    thanks =
+      "Thank you for offering {offered.pallets.with_noun("pallet", "pallets")} of {offered.food}."
+    some(Reply { donor: offered.donor, body: "{thanks} {answer}" })
+  })
+}
+
+fn acceptance(offered: Offer, pallets: Pallets) -> Text {
+  cases = offered.load(pallets).cases.with_noun("case", "cases")
+  day = days.full_name(offered.arrives.day_number())
+  if pallets == offered.pallets { return "We can take all of it ({cases}) on {day}." }
+  "We can take {pallets} of them ({cases}) on {day}. Please offer the other {offered.pallets - pallets} elsewhere."
+}
+
+fn referral(partner: Str) -> Text {
+  "We're sorry that we can't take this load. Please try {if partner.is_empty() { "another food bank" } else { partner }}."
+}
+
+pub fn replies_text(desk: Desk) -> Text {
+  replies(desk).map(reply => "To {reply.donor}:\n{reply.body}\n").join("\n")
+}
