@@ -12,6 +12,8 @@ pub table Screen | key: Char | title: Str {
   offers         | '1'       | "Offers"
   receiving      | '2'       | "Receiving"
   replies        | '3'       | "Replies"
+  stock          | '4'       | "Stock"
+  deliveries     | '5'       | "Deliveries"
 }
 
 pub type Notice = done(Text) | refused(Text)
@@ -26,11 +28,14 @@ pub type App {
   pub readonly proposed: Action? = none,  // for the selected offer, and waiting to be confirmed
   pub partner: Text = "",                 // who a proposed referral is to, as typed so far
   pub screen: Screen = :offers,
+  pub readonly viewed_day: Day,  // on the Stock and Deliveries screens
+  pub plan_row: Size = 0,        // the row that's selected there
   pub notice: Notice? = none,
 }
 
 pub fn App.open(path: Path, today: Today) -> App {
-  var app = App { path, today, desk: Frozen.of(folder.load(path, today.day())) }
+  day = today.day()
+  var app = App { path, today, desk: Frozen.of(folder.load(path, day)), viewed_day: day }
   app.start_preview()
   app
 }
@@ -57,6 +62,11 @@ pub fn App.try_pallets(edit self, pallets: Int) {
   if entry.status is :open(_) and 1 <= pallets <= entry.offer.pallets {
     @preview = Preview { pallets, trial: Frozen.of(@desk.trial(entry.offer, pallets)) }
   }
+}
+
+// Ignores a day before today, or past the end of the calendar.
+pub fn App.view_day(edit self, number: Int) {
+  if Day.of(number) is some(day) and day >= @desk.sheets.today { @viewed_day = day }
 }
 
 pub fn App.propose(edit self, action: Action) {
@@ -101,6 +111,7 @@ pub fn App.write_paperwork(edit self) {
 
 fn App.replace_desk(edit self, take next: Desk) {
   @selected = next.queue.find_where(entry => entry.offer == @entry()?.offer) else 0
+  @viewed_day = max(@viewed_day, next.sheets.today)
   @desk = Frozen.of(next)
   @start_preview()
 }

@@ -1,4 +1,5 @@
 // The plan for one storage area, and what one more load would do to it.
+import ./days { Day }
 import ./food { Area, Cases, Lot }
 import ./projection { Outcome }
 import ./space { Overflow }
@@ -22,6 +23,29 @@ pub fn Plan.new(take area: Area, lots: [Lot]) -> Plan {
 }
 
 pub fn Plan.lots(self) -> List<Lot> { @outcomes.map(outcome => outcome.lot) }
+
+// One line of a day's delivery list.
+pub data Pick { pantry: Text, food: Text, use_by: Day, cases: Cases }
+
+pub fn Plan.picks_on(self, day: Day) -> List<Pick> {
+  claim every pick in result { day <= pick.use_by }
+
+  var picks = List<Pick>()
+  for outcome in @outcomes {
+    for shipment in outcome.shipments {
+      if shipment.delivery.day != day { continue }
+      pantry = @area.routes[shipment.delivery.route].pantry
+      picks.push(Pick {
+        pantry,
+        food: outcome.lot.food,
+        use_by: outcome.lot.use_by,
+        cases: shipment.cases,
+      })
+    }
+  }
+
+  picks
+}
 
 // Cases of a lot in the plan that would be wasted only because of a new load.
 pub data Loss { lot: Lot, cases: Cases }

@@ -6,6 +6,7 @@ import ./dialogs
 import ./look
 import ./offers_view
 import ./paperwork_view
+import ./plan_view
 
 pub fn show(edit state: App) {
   // A notice lasts until the next key.
@@ -19,6 +20,8 @@ pub fn show(edit state: App) {
     :offers => offers_view.show(edit state)
     :receiving => paperwork_view.show_calendar(state.desk.value)
     :replies => paperwork_view.show_replies(state.desk.value)
+    :stock => plan_view.show_stock(edit state)
+    :deliveries => plan_view.show_deliveries(edit state)
   }
 
   if ui.is_pressed(:char('w'), help: "write files") { state.write_paperwork() }

@@ -142,6 +142,17 @@ test "w writes the paperwork, with what was decided on another terminal" {
   expect run.press("w").contains("Not written.")
 }
 
+test "the stock screen accounts for every case, on any day from today" {
+  expect screen_after("4" + left).contains("Bagged salad Cooler Tue 12 Jan 200 180 20 · 20")
+  expect screen_after("4" + right).contains("Bagged salad Cooler Tue 12 Jan 200 180 · 20 ·")
+  expect screen_after("py4" + right.repeat(3)).contains("Yogurt Cooler Tue 19 Jan 160 60 100 · ·")
+}
+
+test "the deliveries screen says what each pantry gets" {
+  expect screen_after("5" + right).contains("St. Brigid's Milk Sat 16 Jan 100")
+  expect screen_after("5" + right.repeat(6)).contains("Nothing goes out")
+}
+
 test "an empty queue says how to fill it" {
   Fs.files["bank/offers.csv"] = copy sample.text_of(:offers).lines()[0].bytes
   expect screen_after(right + end).contains("There are no offers.")

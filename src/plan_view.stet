@@ -1,0 +1,92 @@
+// Two screens that step through the plan a day at a time: where each lot stands, and what goes to
+// each pantry.
+import extra/term_ui as ui
+import ./app { App }
+import ./days
+import ./look
+
+fn number_column(title: Str) -> ui.TableColumn {
+  ui.TableColumn { title, width: :fit, align: :right }
+}
+
+const stock_columns = [
+  ui.TableColumn { title: "Food" },
+  ui.TableColumn { title: "Area", width: :at_most(12) },
+  look.day_column("Use by"),
+  number_column("Cases"),
+  number_column("Delivered"),
+  number_column("Remaining"),
+  number_column("Wasted"),
+  number_column("At risk"),
+]
+
+pub fn show_stock(edit state: App) {
+  day = state.viewed_day
+  plans = state.desk.plans
+  rows = List
+    .filled_by(plans.size, area => List.filled_by(plans[area].outcomes.size, lot => (area, lot)))
+    .flat_map(each => each)
+  ui.panel("Stock and accepted loads, at the end of ← {days.full_name(day)} →", () => {
+    state.plan_row = ui.table_list(
+      "stock",
+      stock_columns,
+      rows.size,
+      state.plan_row,
+      (row, column) => {
+        (area, lot) = rows[row]
+        outcome = plans[area].outcomes[lot]
+        tally = outcome.tally(day)
+        match column {
+          0 => ui.label(outcome.lot.food)
+          1 => ui.label(plans[area].area.name)
+          2 => ui.label(days.short_name(outcome.lot.use_by, state.desk.sheets.today))
+          3 => look.number(outcome.lot.cases)
+          4 => look.number(tally.delivered, look.good)
+          5 => look.number(tally.remaining)
+          6 => look.number(tally.wasted, look.bad)
+          else => look.number(outcome.wasted - tally.wasted, look.caution)
+        }
+      },
+    )
+    ui.label("At risk: remaining cases that won't go out before their date.", style: look.quiet)
+  })
+
+  handle_keys(edit state)
+}
+
+const delivery_columns = [
+  ui.TableColumn { title: "Pantry" },
+  ui.TableColumn { title: "Food" },
+  look.day_column("Use by"),
+  number_column("Cases"),
+]
+
+pub fn show_deliveries(edit state: App) {
+  day = state.viewed_day
+  picks = state.desk.plans.flat_map(plan => plan.picks_on(day)).sorted_by(pick => pick.pantry[..])
+  ui.panel("Deliveries on ← {days.full_name(day)} →", height: :fill, children: () => {
+    if picks.is_empty() { return ui.text("Nothing goes out on this day.") }
+    state.plan_row = ui.table_list(
+      "deliveries",
+      delivery_columns,
+      picks.size,
+      state.plan_row,
+      (row, column) => {
+        pick = picks[row]
+        match column {
+          0 => ui.label(pick.pantry)
+          1 => ui.label(pick.food)
+          2 => ui.label(state.day_name(pick.use_by))
+          else => look.number(pick.cases)
+        }
+      },
+    )
+  })
+
+  handle_keys(edit state)
+}
+
+fn handle_keys(edit state: App) {
+  if ui.is_pressed(:left) { state.view_day(state.viewed_day - 1) }
+  if ui.is_pressed(:right) { state.view_day(state.viewed_day + 1) }
+}
