@@ -170,6 +170,7 @@ pub fn Desk.after(self, entry: Entry, action: Action) -> Desk {
     :accept(pallets) => :promised(pallets)
     :refer(to) => :referred(to)
     :receive => :received(entry.promised_pallets() else panic("only a promise can be received"))
+    :undo if entry.status is :decided(:received(pallets)) => :promised(pallets)
     :undo => return Desk.new(@sheets, kept)
   }
 

@@ -68,6 +68,7 @@ test "an overdue load stays in the plan until it's received, and an undecided on
     Desk.new(Sheets { ..sample.parsed(), today: sample.today + 3, stock: [] }, decided.decisions)
   expect later.planned("Yogurt")[0].arrives == sample.today + 3
   expect later.act(yogurt, :receive).planned("Yogurt") == []
+  expect later.act(yogurt, :receive).act(yogurt, :undo).queue == later.queue
   expect later.queue[peas].status is :missed
   expect later.act(peas, :accept(1)) fails Problem { .. }
 }

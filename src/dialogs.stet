@@ -18,13 +18,15 @@ pub fn show(edit state: App) {
       :receive => ui.text(
         "Add what's left of it to stock.csv first. From now on it's planned only from there."
       )
+      :undo if entry.status is :decided(:received(_)) =>
+        ui.text("It will be expected again, so take it out of stock.csv.")
       :undo =>
         ui.text("If you've already replied to {entry.offer.donor}, you'll need to tell them.")
     }
 
     if action is :refer(_) {
       if ui.text_input("partner", edit state.partner) { state.confirm() }
-      ui.label("Enter refer", style: look.quiet)
+      ui.label("Press Enter to refer it.", style: look.quiet)
     } else if ui.is_pressed(:char('y'), help: "yes") {
       state.confirm()
     }

@@ -16,6 +16,7 @@ pub fn show(edit state: App) {
   })
 
   show_header(edit state)
+  warn_of_unplanned_loads(state)
   match state.screen {
     :offers => offers_view.show(edit state)
     :receiving => paperwork_view.show_calendar(state.desk.value)
@@ -50,4 +51,12 @@ fn show_header(edit state: App) {
     ui.spacer()
     ui.label(days.full_name(state.desk.sheets.today), style: look.strong)
   })
+}
+
+// Every screen's numbers leave these loads out, so every screen says so.
+fn warn_of_unplanned_loads(state: App) {
+  stuck = state.desk.queue.filter(entry => entry.status is :no_room(_, _))
+  if stuck.is_empty() { return }
+  foods = stuck.map(entry => entry.offer.food).join(", ")
+  ui.label("Promised, but left out of the plan for lack of room: {foods}", style: look.bad)
 }

@@ -119,6 +119,7 @@ test "a promise that has lost its room or its row is pointed out" {
   expect screen_after("").contains("taking 4, unlisted")
   Fs.files["bank/stock.csv"].extend("Fish,Freezer,40,40,2028-01-01\n")
   expect screen_after("").contains(each("NO ROOM for 4", "This was promised, but Freezer"))
+  expect screen_after("{each(Screen.all).key}").contains("for lack of room: Frozen peas")
 }
 
 test "a decision that can't be saved isn't shown as made" {
