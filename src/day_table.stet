@@ -17,8 +17,9 @@ const gauge_width = 8
 pub fn DayTable.show(self) {
   all_cases = @outcomes.sum(outcome => outcome.lot.cases)
   number_width = max(min_number_width, all_cases.with_commas().size + 1)
+  hint = if ui.has_focus("days") { "↑↓ scroll" } else { "Tab scrolls" }
   ui.row(() => {
-    ui.label("", width: :fixed(look.day_width))
+    ui.label(hint, style: look.quiet, width: :fixed(look.day_width))
     for title in ["── Offer's cases ──", "─── Other cases ───"] {
       ui.label(title, style: look.quiet, align: :right, width: :fixed(3 * number_width))
     }

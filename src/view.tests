@@ -52,6 +52,10 @@ test "the arrows try any amount on offer" {
   expect screen_after(left.repeat(20)).contains("← 1 →")
 }
 
+test "the days say how to scroll them" {
+  expect screen_after("").contains("Tab scrolls") and screen_after("\t").contains("↑↓ scroll")
+}
+
 test "l loads changed sheets, and keeps the old ones if there's a mistake" {
   var run = start()
   Fs.files["bank/stock.csv"].extend("Ham,Cooler,40,40,2027-01-20\n")
