@@ -4,9 +4,10 @@ import ./desk { Action, Desk, Entry }
 import ./folder
 import ./food { Pallets }
 import ./plan { Trial }
+import ./suggestion { Suggestion }
 
 // The part of an open offer that's being tried.
-pub data Preview { pallets: Pallets, trial: Frozen<Trial> }
+pub data Preview { pallets: Pallets, trial: Frozen<Trial>, suggestion: Suggestion }
 
 pub table Screen | key: Char | title: Str {
   offers         | '1'       | "Offers"
@@ -23,6 +24,7 @@ pub type App {
   path: Path,
   today: Today,
   pub readonly desk: Frozen<Desk>,
+  suggestions: Map<Size, Suggestion> = Map(),  // by position in the desk's queue
   pub readonly selected: Size = 0,
   pub readonly preview: Preview? = none,
   pub readonly proposed: Action? = none,  // for the selected offer, and waiting to be confirmed
@@ -44,6 +46,11 @@ pub fn App.entry(self) -> read Entry? { @desk.queue.get(@selected) }
 
 pub fn App.day_name(self, day: Day) -> Text { days.short_name(day, @desk.sheets.today) }
 
+// A suggestion takes several projections, so it's worked out only when its offer comes into view.
+pub fn App.suggestion_at(edit self, position: Size) -> Suggestion {
+  @suggestions.get_or_insert_by(position, () => @desk.suggest(@desk.queue[position].offer))
+}
+
 pub fn App.select(edit self, position: Size) {
   if position == @selected { return }
   @selected = position
@@ -53,14 +60,15 @@ pub fn App.select(edit self, position: Size) {
 // Starts from the suggestion. If that's nothing, one pallet shows why.
 fn App.start_preview(edit self) {
   @preview = none
-  if @entry()?.status is some(:open(suggestion)) { @try_pallets(max(suggestion.pallets, 1)) }
+  if @entry()?.status is some(:open) { @try_pallets(max(@suggestion_at(@selected).pallets, 1)) }
 }
 
 // Ignores an amount that isn't on offer, as when an arrow key is held down.
 pub fn App.try_pallets(edit self, pallets: Int) {
   entry = @entry() else return
-  if entry.status is :open(_) and 1 <= pallets <= entry.offer.pallets {
-    @preview = Preview { pallets, trial: Frozen.of(@desk.trial(entry.offer, pallets)) }
+  if entry.status is :open and 1 <= pallets <= entry.offer.pallets {
+    trial = Frozen.of(@desk.trial(entry.offer, pallets))
+    @preview = Preview { pallets, trial, suggestion: @suggestion_at(@selected) }
   }
 }
 
@@ -113,6 +121,7 @@ fn App.replace_desk(edit self, take next: Desk) {
   @selected = next.queue.find_where(entry => entry.offer == @entry()?.offer) else 0
   @viewed_day = max(@viewed_day, next.sheets.today)
   @desk = Frozen.of(next)
+  @suggestions.clear()
   @start_preview()
 }
 

@@ -10,7 +10,7 @@ import ./space { Overflow }
 import ./suggestion { Suggestion }
 
 pub type Status =
-  | open(Suggestion)
+  | open
   | missed  // its arrival day went by with no decision
   | decided(Answer)
   | no_room(promised: Pallets, Overflow)  // the sheets have changed, and it's left out of the plan
@@ -88,18 +88,17 @@ fn Entry.promised_load(self, area: Area, today: Day) -> Lot? {
 }
 
 fn Desk.queue_undecided(edit self, offered: Offer) {
-  status: Status = if offered.arrives.day_number() < @sheets.today {
-    :missed
-  } else {
-    :open(suggestion.suggest(@plan_for(offered), offered))
-  }
-
+  status: Status = if offered.arrives.day_number() < @sheets.today { :missed } else { :open }
   @queue.push(Entry { offer: offered, status, is_listed: true })
 }
 
 pub fn Desk.plan_for(self, offered: Offer) -> read Plan {
   @plans.first_where(each => each.area.name == offered.area)
     else panic("every offer in the queue has a known area")
+}
+
+pub fn Desk.suggest(self, offered: Offer) -> Suggestion {
+  suggestion.suggest(@plan_for(offered), offered)
 }
 
 pub fn Desk.trial(self, offered: Offer, pallets: Pallets) -> Trial {
@@ -128,13 +127,13 @@ pub type Action = accept(pallets: Pallets) | refer(to: Text) | receive | undo
 pub fn Desk.objection(self, entry: Entry, action: Action) -> Text? {
   is_due = entry.offer.arrives.day_number() <= @sheets.today
   match (action, entry.status) {
-    (:accept(pallets), :open(_)) => @objection_to_load(entry.offer, pallets)
+    (:accept(pallets), :open) => @objection_to_load(entry.offer, pallets)
     (:accept(_), :missed) => "Its arrival day has passed. Give it a new one in offers.csv."
-    (:refer(_), :open(_) | :missed) => none
+    (:refer(_), :open | :missed) => none
     (:accept(_) | :refer(_), _) => "This offer is decided. Press u to undo that first."
     (:receive, :decided(:promised(_)) | :no_room(_, _)) if is_due => none
     (:receive, _) => "Only an accepted load that's due can be marked as received."
-    (:undo, :open(_) | :missed) => "There's no decision to undo."
+    (:undo, :open | :missed) => "There's no decision to undo."
     (:undo, _) => none
   }
 }

@@ -10,12 +10,8 @@ fn sample_desk() -> Desk { Desk.new(sample.parsed(), []) }
 
 fn Desk.act(self, position: Size, action: Action) -> Desk { @after(@queue[position], action) }
 
-fn Desk.suggested(self) -> List<Int> {
-  @queue.filter_map(entry => if entry.status is :open(advice) {
-    some(Int(advice.pallets))
-  } else {
-    none
-  })
+fn Desk.suggested(self) -> List<Pallets> {
+  @queue.filter(entry => entry.status is :open).map(entry => @suggest(entry.offer).pallets)
 }
 
 fn Desk.planned(self, name: Str) -> List<Lot> {
@@ -116,7 +112,7 @@ test "the plan after each acceptance is the trial that was shown" (
 
   for (position, extra) in choices.first_items(12) {
     entry = desk.queue.get(position) else continue
-    if entry.status is not :open(_) { continue }
+    if entry.status is not :open { continue }
     trial = desk.trial(entry.offer, 1 + extra)
     if trial.overflow is none {
       desk = desk.after(entry, :accept(1 + extra))

@@ -7,7 +7,6 @@ import ./desk { Action, Entry }
 import ./look
 import ./plan { Trial }
 import ./projection { Outcome }
-import ./suggestion { Suggestion }
 
 const columns = [
   ui.TableColumn { title: "Donor" },
@@ -24,15 +23,15 @@ pub fn show(edit state: App) {
   }
 
   ui.with_size((_, rows) => {
-    queue = state.desk.queue
-    height: ui.Length = :fixed(min(queue.size, rows / 5 + 1) + 1)
+    count = state.desk.queue.size
+    height: ui.Length = :fixed(min(count, rows / 5 + 1) + 1)
     selected = ui.table_list(
       "queue",
       columns,
-      queue.size,
+      count,
       state.selected,
       height: height,
-      cell: (row, column) => show_cell(state, queue[row], column),
+      cell: (row, column) => show_cell(edit state, row, column),
     )
     state.select(selected)
     if state.entry() is some(entry) {
@@ -59,7 +58,7 @@ fn handle_keys(edit state: App) {
   ]
   for (key, help, action) in keys {
     applies = if action is :accept(_) {
-      entry.status is :open(_)
+      entry.status is :open
     } else {
       state.desk.objection(entry, action) is none
     }
@@ -68,22 +67,24 @@ fn handle_keys(edit state: App) {
   }
 }
 
-fn show_cell(state: App, entry: Entry, column: Size) {
+fn show_cell(edit state: App, row: Size, column: Size) {
+  entry = state.desk.queue[row]
   (text, style) = match column {
     0 => (entry.offer.donor, look.plain)
     1 => (entry.offer.food, look.plain)
     2 => (state.day_name(entry.offer.arrives.day_number()), look.plain)
     3 => (state.day_name(entry.offer.use_by.day_number()), look.plain)
-    else => status_cell(entry)
+    else => status_cell(edit state, row)
   }
 
   ui.label(text, style: style)
 }
 
-fn status_cell(entry: Entry) -> (Text, Style) {
+fn status_cell(edit state: App, row: Size) -> (Text, Style) {
+  entry = state.desk.queue[row]
   offered = entry.offer.pallets
   match entry.status {
-    :open(advice) => ("suggest {advice.pallets} of {offered}", look.plain)
+    :open => ("suggest {state.suggestion_at(row).pallets} of {offered}", look.plain)
     :missed => ("missed", look.caution)
     :no_room(pallets, _) => ("NO ROOM for {pallets}", look.bad)
     :decided(:promised(pallets)) if not entry.is_listed =>
@@ -134,7 +135,7 @@ fn show_offer(state: App, entry: Entry) {
 
 fn explanation(state: App, entry: Entry) -> Text {
   match entry.status {
-    :open(advice) => explain_suggestion(state, entry, advice)
+    :open => explain_suggestion(state, entry)
     :missed => "Its arrival day has passed. Give it a new one in offers.csv, or refer it."
     :no_room(_, overflow) => "This was promised, but {state.desk.describe_overflow(entry.offer, overflow)}, so it's left out of the plan. "
       + "Undo it and decide again, or mark it as received if it's already in stock.csv."
@@ -149,7 +150,8 @@ fn explanation(state: App, entry: Entry) -> Text {
   }
 }
 
-fn explain_suggestion(state: App, entry: Entry, advice: Suggestion) -> Text {
+fn explain_suggestion(state: App, entry: Entry) -> Text {
+  advice = state.preview?.suggestion else panic("an open offer has a preview")
   harm = advice.harm_of_more else return "Suggest all of it. It fits, and goes out in time."
   consequence = match harm {
     :overfills(overflow) => state.desk.describe_overflow(entry.offer, overflow)

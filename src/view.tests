@@ -6,6 +6,7 @@ with Fs, Disk, FileInfo, FileControl = sample.disk()
 const down = "\x1b[B"
 const right = "\x1b[C"
 const left = "\x1b[D"
+const page_down = "\x1b[6~"
 const end = "\x1b[F"
 
 type Run { state: App, session: ui.Session }
@@ -76,6 +77,13 @@ test "the extra waste is shown before an offer is taken, and then it's what the 
   expect start().state.desk.plans[0].outcomes.map(outcome => outcome.wasted) == [20, 0, 20, 360, 0]
 }
 
+test "taking one offer lowers the suggestion for another" {
+  Fs.files["bank/offers.csv"].extend("Other Dairy,Kefir,Cooler,9,80,2027-01-12,2027-01-19\n")
+  var run = start()
+  expect run.press("").contains("suggest 2 of 9")
+  expect run.press("py").contains("suggest 0 of 9")
+}
+
 test "taking all shows the waste from all, whatever part was being tried" {
   // The juice can go out on Thursday (120), Friday (160), Saturday (140) and Monday (60).
   expect screen_after(end + "a")
@@ -90,6 +98,7 @@ test "the total extra waste is in view even if the lots don't fit on the screen"
 
   var run = start((50, 8))
   expect run.press("a").contains("This wastes an extra 410 cases")
+  expect run.press(page_down.repeat(40)).contains("delivered in time")
 }
 
 test "an amount that won't fit can't be taken" {

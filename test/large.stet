@@ -1,0 +1,41 @@
+// Runs the built program for a very large food bank, with two years of dry goods in stock.
+import ./driver { in_days }
+
+const pantry_count = 500
+const lot_count = 5000
+const offer_count = 200
+
+const areas: [Str; 3] = ["Cooler", "Freezer", "Dry"]
+const shelf_lives = [30, 300, 900]
+const weekdays: [Str; 3] = ["Mon Thu", "Tue Fri", "Wed Sat"]
+
+fn rows(count: Size, row: fn(Size) -> Text) -> Text {
+  List.filled_by(count, i => row(i)).join("\n")
+}
+
+fn use_by(i: Size) -> Text { "{in_days(4 + i * 7919 % shelf_lives[i % 3])}" }
+
+fn main() {
+  driver.write_sheets(
+    storage: rows(3, i => "{areas[i]},20000"),
+    pantries: rows(
+      3 * pantry_count,
+      i => "Pantry {i / 3},{weekdays[i / 3 % 3]},{areas[i % 3]},{[120, 16, 5][i % 3]},{i % 4}",
+    ),
+    stock: rows(lot_count, i => "Food {i},{areas[i % 3]},{50 + i % 500},60,{use_by(i)}"),
+    offers: rows(
+      offer_count,
+      i => "Donor {i},Gift {i},{areas[i % 3]},26,80,{in_days(3 + i % 9)},{use_by(i)}",
+    ),
+  )
+  driver.play([
+    ("", "Gift 0"),
+    ("a", "Take 26 of 26"),
+    ("y", "taking 26 of 26"),
+    ("2", "26 pallets of Gift 0"),
+    ("3", "To Donor 0"),
+    ("4", "At risk"),
+    ("5", "Deliveries on"),
+    ("w", "Wrote"),
+  ])
+}
