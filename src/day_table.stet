@@ -65,12 +65,13 @@ fn gauge(used: Int, capacity: Int) {
     max(used * gauge_width / capacity, 1)
   }
 
+  count = "{used}".pad_start("{capacity}".size)
   style = if is_over { look.bad } else { look.plain }
   ui.styled_text(
     runs: [
-      Run { text: "  " + "█".repeat(filled), style },
+      Run { text: "  {count}/{capacity} {"█".repeat(filled)}", style },
       Run { text: "░".repeat(gauge_width - filled), style: look.quiet },
-      Run { text: " {used}/{capacity}{if is_over { " over" } else { "" }}", style },
+      Run { text: if is_over { " over" } else { "" }, style },
     ],
     wraps: false,
   )

@@ -34,7 +34,7 @@ test "the first offer is shown at its suggestion, day by day" {
       "Suggest 2 pallets. With 3, it would waste 60 cases of other food.",
       "Of its 160 cases: 160 delivered in time, 0 wasted.",
       "Extra waste in other food: none.",
-      "Tue 12 Jan · 160 · 100 20 · ██████░░ 18/24",
+      "Tue 12 Jan · 160 · 100 20 · 18/24 ██████░░",
       "Thu 14 Jan 60 100 · 60 · ·",
     )
   )
@@ -49,7 +49,7 @@ test "each suggestion says what limits it" {
 test "the arrows try any amount on offer" {
   expect screen_after(right).contains("Extra waste in other food: 60 cases (60 Cottage cheese).")
   expect screen_after(right + "\t" + down.repeat(4)).contains("Wed 20 Jan · · · 140 60 60")
-  expect screen_after(right.repeat(20)).contains(each("← 10 →", "Won't fit", "26/24 over"))
+  expect screen_after(right.repeat(20)).contains(each("← 10 →", "Won't fit", "26/24 ████████ over"))
   expect screen_after(left.repeat(20)).contains("← 1 →")
 }
 
