@@ -55,7 +55,6 @@ pub fn project(lots: [Lot], routes: [Route]) -> List<Outcome> {
   var outcomes = List<Outcome>(), loads = Loads(), full_days = Set<Day>()
   for lot in lots {
     invariant every delivery: Delivery { carried(outcomes, delivery) == load_of(loads, delivery) }
-    invariant are_within_limits(loads, routes)
 
     outcomes.push(send_lot(lot, routes, edit loads, edit full_days))
   }

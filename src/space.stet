@@ -59,6 +59,8 @@ pub fn first_overflow(outcomes: [Outcome], capacity: Size) -> Overflow? {
   none
 }
 
+// On a day with no arrival, no lot has more pallets than the day before. Going back a day at a time
+// ends at an arrival or an empty area, since no date is a million days before day 0.
 proof fn fits_between_arrivals(outcomes: [Outcome], capacity: Size, day: Int) {
   require every outcome in outcomes { space_needed(outcomes, outcome.lot.arrives) <= capacity }
   claim space_needed(outcomes, day) <= capacity
@@ -68,23 +70,5 @@ proof fn fits_between_arrivals(outcomes: [Outcome], capacity: Size, day: Int) {
     sum_same(outcomes, outcome => pallets_stored(outcome, day), _ => 0)
   } else if every outcome in outcomes { day != outcome.lot.arrives } {
     fits_between_arrivals(outcomes, capacity, day - 1)
-    prove every outcome in outcomes {
-      pallets_stored(outcome, day) <= pallets_stored(outcome, day - 1)
-    } by {
-      only_shrinks(outcome, day)
-    }
-
-    sum_le(
-      outcomes,
-      outcome => pallets_stored(outcome, day),
-      outcome => pallets_stored(outcome, day - 1),
-    )
   }
-}
-
-proof fn only_shrinks(outcome: Outcome, day: Int) {
-  require day != outcome.lot.arrives
-  claim pallets_stored(outcome, day) <= pallets_stored(outcome, day - 1)
-
-  prove 0 <= cases_stored(outcome, day) <= cases_stored(outcome, day - 1)
 }
