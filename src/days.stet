@@ -17,7 +17,12 @@ pub fn Today.day(self) -> Day {
 
 pub type Weekday = monday | tuesday | wednesday | thursday | friday | saturday | sunday
 
-pub fn weekday(day: Day) -> Weekday { Weekday.all[(day + 3).floor_mod(7)] }
+pub fn weekday(day: Day) -> Weekday {
+  // The planner and its claims both call this, so it's checked against std's calendar.
+  claim Int(result) + 1 == Date.from_day_number(day).weekday()
+
+  Weekday.all[(day + 3).floor_mod(7)]
+}
 
 // Reads a weekday's name, or at least its first three letters, in either case.
 pub fn parse_weekday(word: Str) -> Weekday? {

@@ -9,6 +9,8 @@ pub type Plan { pub readonly area: Area, pub readonly outcomes: List<Outcome> }
   // No plan overfills its area on any day, or sends a pantry more than it can take.
   claim space.always_fits(@outcomes, @area.pallets)
   claim projection.keeps_to_routes(@outcomes, @area.routes)
+  // No load goes out on the day that it arrives, and no pantry gets food too near its date.
+  claim every outcome in @outcomes { projection.is_sent_in_time(outcome, @area.routes) }
 
 // Lots with the same date go out in the order given. Fails if they'd overfill the area.
 pub fn Plan.new(take area: Area, lots: [Lot]) -> Plan {
@@ -67,6 +69,7 @@ pub fn Plan.try_adding(self, load: Lot) -> Trial {
   claim result.load().lot == load and result.outcomes.size == @outcomes.size + 1
   claim (result.overflow is none) == space.always_fits(result.outcomes, @area.pallets)
   claim projection.keeps_to_routes(result.outcomes, @area.routes)
+  claim every outcome in result.outcomes { projection.is_sent_in_time(outcome, @area.routes) }
   claim lists_every_loss(result.losses, @outcomes, result.outcomes.without(result.position))
   claim every loss in result.losses { loss.cases > 0 }
 

@@ -36,6 +36,17 @@ spec fn limit_of(routes: [Route], delivery: Delivery) -> Int {
   if route.weekdays.has(days.weekday(delivery.day)) { route.cases } else { 0 }
 }
 
+// A load waits until the day after it arrives, and a pantry gets the days left that it needs.
+pub spec fn may_carry(routes: [Route], delivery: Delivery, lot: Lot) -> Bool {
+  route = routes.get(delivery.route) else return false
+  is_ready = delivery.day > lot.arrives or (lot.is_on_hand and delivery.day == lot.arrives)
+  is_ready and delivery.day + route.min_days_left <= lot.use_by
+}
+
+pub spec fn is_sent_in_time(outcome: Outcome, routes: [Route]) -> Bool {
+  every shipment in outcome.shipments { may_carry(routes, shipment.delivery, outcome.lot) }
+}
+
 // The cases that earlier lots have put on each delivery.
 type Loads = Map<Delivery, Cases>
 
@@ -51,6 +62,7 @@ pub fn project(lots: [Lot], routes: [Route]) -> List<Outcome> {
   claim result.size == lots.size
   claim every i in 0..lots.size { result[i].lot == lots[i] }
   claim keeps_to_routes(result, routes)
+  claim every outcome in result { is_sent_in_time(outcome, routes) }
 
   var outcomes = List<Outcome>(), loads = Loads(), full_days = Set<Day>()
   for lot in lots {
@@ -65,7 +77,7 @@ pub fn project(lots: [Lot], routes: [Route]) -> List<Outcome> {
 // `full_days` only saves time. Without it, each lot would try every route on every day that the
 // lots before it had filled.
 fn send_lot(lot: Lot, routes: [Route], edit loads: Loads, edit full_days: Set<Day>) -> Outcome {
-  claim result.lot == lot
+  claim result.lot == lot and is_sent_in_time(result, routes)
   claim every each: Delivery {
     load_of(loads, each) == load_of(old loads, each) + share_of(result, each)
   }
