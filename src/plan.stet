@@ -11,6 +11,8 @@ pub type Plan { pub readonly area: Area, pub readonly outcomes: List<Outcome> }
   claim projection.keeps_to_routes(@outcomes, @area.routes)
   // No load goes out on the day that it arrives, and no pantry gets food too near its date.
   claim every outcome in @outcomes { projection.is_sent_in_time(outcome, @area.routes) }
+  // No food waits or is wasted while a delivery that could take it has room.
+  claim projection.serves_in_order(@outcomes, @area.routes)
 
 // Lots with the same date go out in the order given. Fails if they'd overfill the area.
 pub fn Plan.new(take area: Area, lots: [Lot]) -> Plan {
@@ -68,8 +70,7 @@ pub fn Trial.extra_waste(self) -> Int { @losses.sum(loss => loss.cases) }
 pub fn Plan.try_adding(self, load: Lot) -> Trial {
   claim result.load().lot == load and result.outcomes.size == @outcomes.size + 1
   claim (result.overflow is none) == space.always_fits(result.outcomes, @area.pallets)
-  claim projection.keeps_to_routes(result.outcomes, @area.routes)
-  claim every outcome in result.outcomes { projection.is_sent_in_time(outcome, @area.routes) }
+  claim projection.is_projection(result.outcomes, @area.routes)
   claim lists_every_loss(result.losses, @outcomes, result.outcomes.without(result.position))
   claim every loss in result.losses { loss.cases > 0 }
 

@@ -47,6 +47,36 @@ pub spec fn is_sent_in_time(outcome: Outcome, routes: [Route]) -> Bool {
   every shipment in outcome.shipments { may_carry(routes, shipment.delivery, outcome.lot) }
 }
 
+// Deliveries leave day by day, and on one day in the order of their routes.
+spec fn leaves_before(first: Delivery, second: Delivery) -> Bool {
+  first.day < second.day or (first.day == second.day and first.route < second.route)
+}
+
+// The delivery could have taken this food, but some of it goes out later or is wasted.
+pub spec fn leaves_behind(routes: [Route], delivery: Delivery, outcome: Outcome) -> Bool {
+  may_carry(routes, delivery, outcome.lot)
+    and (outcome.wasted > 0
+      or any each in outcome.shipments { leaves_before(delivery, each.delivery) })
+}
+
+// A delivery leaves food behind only if it's full of that lot and the ones before it.
+pub spec fn serves_in_order(outcomes: [Outcome], routes: [Route]) -> Bool {
+  every i in 0..outcomes.size {
+    every delivery: Delivery {
+      if leaves_behind(routes, delivery, outcomes[i]) {
+        carried(outcomes[..i + 1], delivery) >= limit_of(routes, delivery)
+      }
+    }
+  }
+}
+
+// Together these leave no choice: they fix how many cases of each lot go on each delivery.
+pub spec fn is_projection(outcomes: [Outcome], routes: [Route]) -> Bool {
+  keeps_to_routes(outcomes, routes)
+    and serves_in_order(outcomes, routes)
+    and every outcome in outcomes { is_sent_in_time(outcome, routes) }
+}
+
 // The cases that earlier lots have put on each delivery.
 type Loads = Map<Delivery, Cases>
 
@@ -56,17 +86,28 @@ spec fn are_within_limits(loads: Loads, routes: [Route]) -> Bool {
   every delivery: Delivery { load_of(loads, delivery) <= limit_of(routes, delivery) }
 }
 
+spec fn has_room(loads: Loads, routes: [Route], delivery: Delivery) -> Bool {
+  load_of(loads, delivery) < limit_of(routes, delivery)
+}
+
+spec fn are_full(full_days: Set<Day>, loads: Loads, routes: [Route]) -> Bool {
+  every each: Delivery {
+    if full_days.has(each.day) { not has_room(loads, routes, each) }
+  }
+}
+
 // Gives each lot in turn the earliest room that's left on the routes. So if the lots are in order
 // of date, every delivery takes the earliest-dated food that it can.
 pub fn project(lots: [Lot], routes: [Route]) -> List<Outcome> {
   claim result.size == lots.size
   claim every i in 0..lots.size { result[i].lot == lots[i] }
-  claim keeps_to_routes(result, routes)
-  claim every outcome in result { is_sent_in_time(outcome, routes) }
+  claim is_projection(result, routes)
 
   var outcomes = List<Outcome>(), loads = Loads(), full_days = Set<Day>()
   for lot in lots {
     invariant every delivery: Delivery { carried(outcomes, delivery) == load_of(loads, delivery) }
+    invariant are_full(full_days, loads, routes)
+    invariant serves_in_order(outcomes, routes)
 
     outcomes.push(send_lot(lot, routes, edit loads, edit full_days))
   }
@@ -77,21 +118,50 @@ pub fn project(lots: [Lot], routes: [Route]) -> List<Outcome> {
 // `full_days` only saves time. Without it, each lot would try every route on every day that the
 // lots before it had filled.
 fn send_lot(lot: Lot, routes: [Route], edit loads: Loads, edit full_days: Set<Day>) -> Outcome {
+  proved require are_full(full_days, loads, routes)
+  claim are_full(full_days, loads, routes)
   claim result.lot == lot and is_sent_in_time(result, routes)
   claim every each: Delivery {
     load_of(loads, each) == load_of(old loads, each) + share_of(result, each)
   }
 
   claim if are_within_limits(old loads, routes) { are_within_limits(loads, routes) }
+  claim every each: Delivery {
+    if leaves_behind(routes, each, result) { not has_room(loads, routes, each) }
+  }
 
   var outcome = Outcome { lot, shipments: [], wasted: lot.cases }
   fewest_days_left = routes.map(route => route.min_days_left).min() else return outcome
   for day in lot.first_day_out()..lot.use_by - fewest_days_left + 1 {
+    invariant outcome.lot == lot and are_full(full_days, loads, routes)
+    invariant every each in outcome.shipments { each.delivery.day < day }
+    invariant every each: Delivery {
+      if each.day < day and leaves_behind(routes, each, outcome) {
+        not has_room(loads, routes, each)
+      }
+    }
+
     if outcome.wasted == 0 { break }
     if full_days.has(day) { continue }
 
     var is_full = true
     for index, route in routes {
+      invariant outcome.lot == lot and are_full(full_days, loads, routes)
+      invariant every each in outcome.shipments {
+        leaves_before(each.delivery, Delivery { day, route: index })
+      }
+
+      invariant every each: Delivery {
+        if is_full and each.day == day and each.route < index { not has_room(loads, routes, each) }
+      }
+
+      invariant every each: Delivery {
+        if leaves_before(each, Delivery { day, route: index })
+            and leaves_behind(routes, each, outcome) {
+          not has_room(loads, routes, each)
+        }
+      }
+
       delivery = Delivery { day, route: index }
       if outcome.send(delivery, route, edit loads) > 0 { is_full = false }
     }
