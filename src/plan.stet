@@ -1,11 +1,11 @@
 // The plan for one storage area, and what one more load would do to it.
 import ./days { Day }
 import ./food { Area, Cases, Lot }
-import ./projection { Outcome }
+import ./projection { Delivery, Outcome }
 import ./space { Overflow }
 
-// The outcomes are in order of use-by date.
 pub type Plan { pub readonly area: Area, pub readonly outcomes: List<Outcome> }
+  claim is_by_date(@outcomes)
   // No plan overfills its area on any day, or sends a pantry more than it can take.
   claim space.always_fits(@outcomes, @area.pallets)
   claim projection.keeps_to_routes(@outcomes, @area.routes)
@@ -14,11 +14,43 @@ pub type Plan { pub readonly area: Area, pub readonly outcomes: List<Outcome> }
   // No food waits or is wasted while a delivery that could take it has room.
   claim projection.serves_in_order(@outcomes, @area.routes)
 
+spec fn is_by_date(outcomes: [Outcome]) -> Bool {
+  every j in 0..outcomes.size {
+    every i in 0..j { outcomes[i].lot.use_by <= outcomes[j].lot.use_by }
+  }
+}
+
+// The outcomes are of just these lots, by date, and on the same date in the order given.
+pub spec fn is_in_turn(outcomes: [Outcome], lots: [Lot]) -> Bool {
+  is_by_date(outcomes)
+    and keeps_ties(outcomes.map(outcome => outcome.lot), lots, (a, b) => a.use_by < b.use_by)
+}
+
+// No delivery takes later-dated food while it leaves behind earlier-dated food that it could take.
+pub proof fn sends_earliest_first(plan: Plan, delivery: Delivery, left: Size, other: Size) {
+  require left < plan.outcomes.size, other < plan.outcomes.size
+  require projection.leaves_behind(plan.area.routes, delivery, plan.outcomes[left])
+  require plan.outcomes[left].lot.use_by < plan.outcomes[other].lot.use_by
+  claim projection.share_of(plan.outcomes[other], delivery) == 0
+}
+
+// Food is wasted only if every delivery that could have taken it is full.
+pub proof fn wastes_only_for_lack_of_room(plan: Plan, delivery: Delivery) {
+  spec routes = plan.area.routes
+  claim every outcome in plan.outcomes {
+    if outcome.wasted > 0 and projection.may_carry(routes, delivery, outcome.lot) {
+      projection.carried(plan.outcomes, delivery) == projection.limit_of(routes, delivery)
+    }
+  }
+}
+
 // Lots with the same date go out in the order given. Fails if they'd overfill the area.
 pub fn Plan.new(take area: Area, lots: [Lot]) -> Plan {
   claim if succeeds {
     is_permutation(result.lots(), lots) and result.area == old area
   }
+
+  claim if succeeds { is_in_turn(result.outcomes, lots) }
 
   by_date = lots.sorted_by(lot => lot.use_by)
   outcomes = projection.project(by_date, area.routes)
@@ -70,12 +102,15 @@ pub fn Trial.extra_waste(self) -> Int { @losses.sum(loss => loss.cases) }
 pub fn Plan.try_adding(self, load: Lot) -> Trial {
   claim result.load().lot == load and result.outcomes.size == @outcomes.size + 1
   claim (result.overflow is none) == space.always_fits(result.outcomes, @area.pallets)
-  claim projection.is_projection(result.outcomes, @area.routes)
+  claim projection.is_projection(result.outcomes, @area.routes) and is_by_date(result.outcomes)
   claim lists_every_loss(result.losses, @outcomes, result.outcomes.without(result.position))
   claim every loss in result.losses { loss.cases > 0 }
 
   // On the same date, food that's already promised goes first.
+  claim every later in result.outcomes[result.position + 1..] { load.use_by < later.lot.use_by }
+
   position = @outcomes.count(outcome => outcome.lot.use_by <= load.use_by)
+  proof count_splits_by_date(@outcomes, load.use_by)
   var lots = @lots()
   lots.insert(position, load)
   outcomes = projection.project(lots, @area.routes)
@@ -90,6 +125,13 @@ pub fn Plan.try_adding(self, load: Lot) -> Trial {
   }
 
   Trial { outcomes, position, losses, overflow }
+}
+
+proof fn count_splits_by_date(outcomes: [Outcome], date: Day) {
+  require is_by_date(outcomes)
+  claim every i in 0..outcomes.size {
+    (outcomes[i].lot.use_by <= date) == (i < outcomes.count(outcome => outcome.lot.use_by <= date))
+  }
 }
 
 // Each lot that would waste more is listed with how much more, and the list adds up to just that.

@@ -23,15 +23,15 @@ pub spec fn keeps_to_routes(outcomes: [Outcome], routes: [Route]) -> Bool {
   every delivery: Delivery { carried(outcomes, delivery) <= limit_of(routes, delivery) }
 }
 
-spec fn carried(outcomes: [Outcome], delivery: Delivery) -> Int {
+pub spec fn carried(outcomes: [Outcome], delivery: Delivery) -> Int {
   outcomes.sum(outcome => share_of(outcome, delivery))
 }
 
-spec fn share_of(outcome: Outcome, delivery: Delivery) -> Int {
+pub spec fn share_of(outcome: Outcome, delivery: Delivery) -> Int {
   outcome.shipments.sum(each => if each.delivery == delivery { each.cases } else { 0 })
 }
 
-spec fn limit_of(routes: [Route], delivery: Delivery) -> Int {
+pub spec fn limit_of(routes: [Route], delivery: Delivery) -> Int {
   route = routes.get(delivery.route) else return 0
   if route.weekdays.has(days.weekday(delivery.day)) { route.cases } else { 0 }
 }
