@@ -57,11 +57,11 @@ pub fn lots_of(small: [SmallLot]) -> List<Lot> {
 }
 
 pub fn routes_of(small: [SmallRoute]) -> List<Route> {
-  small.map(each => Route {
-    pantry: "Pantry",
-    weekdays: each.weekdays,
-    cases: each.cases,
-    min_days_left: each.min_days_left,
+  List.filled_by(small.size, i => Route {
+    pantry: "pantry {i}",
+    weekdays: small[i].weekdays,
+    cases: small[i].cases,
+    min_days_left: small[i].min_days_left,
   })
 }
 

@@ -1,6 +1,6 @@
 // The plan for one storage area, and what one more load would do to it.
 import ./days { Day }
-import ./food { Area, Cases, Lot }
+import ./food { Area, Cases, Lot, Route }
 import ./projection { Delivery, Outcome }
 import ./space { Overflow }
 
@@ -66,6 +66,16 @@ pub data Pick { pantry: Text, food: Text, use_by: Day, cases: Cases }
 pub fn Plan.picks_on(self, day: Day) -> List<Pick> {
   claim every pick in result { day <= pick.use_by }
 
+  // It gives each pantry just the cases of each food and date that the plan sends it that day.
+  claim every line: Pick {
+    listed_cases(result, line) == planned_cases(@outcomes, @area.routes, day, line)
+  }
+
+  // No line sends a truck to a pantry that isn't expecting one, or with food that it can't use.
+  claim every pick in result {
+    any route in @area.routes { is_welcome(pick, route, day) }
+  }
+
   var picks = List<Pick>()
   for outcome in @outcomes {
     for shipment in outcome.shipments {
@@ -81,6 +91,31 @@ pub fn Plan.picks_on(self, day: Day) -> List<Pick> {
   }
 
   picks
+}
+
+// These two add up the cases that have the same pantry, food and date as `line`.
+spec fn listed_cases(picks: [Pick], line: Pick) -> Int {
+  picks.sum(pick => {
+    is_alike = pick.pantry == line.pantry and pick.food == line.food and pick.use_by == line.use_by
+    if is_alike { pick.cases } else { 0 }
+  })
+}
+
+spec fn planned_cases(outcomes: [Outcome], routes: [Route], day: Day, line: Pick) -> Int {
+  outcomes.sum(outcome => outcome.shipments.sum(each => {
+    is_alike = routes.get(each.delivery.route) is some(route)
+      and route.pantry == line.pantry
+      and outcome.lot.food == line.food
+      and outcome.lot.use_by == line.use_by
+    if is_alike and each.delivery.day == day { each.cases } else { 0 }
+  }))
+}
+
+spec fn is_welcome(pick: Pick, route: Route, day: Day) -> Bool {
+  route.pantry == pick.pantry
+    and route.weekdays.has(days.weekday(day))
+    and 1 <= pick.cases <= route.cases
+    and day + route.min_days_left <= pick.use_by
 }
 
 // Cases of a lot in the plan that would be wasted only because of a new load.

@@ -44,3 +44,19 @@ test "the losses are the model's" (small: SmallLots, small_routes: SmallRoutes, 
       == after[lot.food].sum(day => day.wasted) - before[lot.food].sum(day => day.wasted)
   }
 }
+
+test "each day's delivery list is the model's" (small: SmallLots, small_routes: SmallRoutes) {
+  (lots, routes) = (model.lots_of(small), model.routes_of(small_routes))
+  plan = Plan.new(Area { name: "Cooler", pallets: 99, routes }, lots)
+  history = model.live_through(lots, routes)
+  for day in monday..model.end_day {
+    listed = plan.picks_on(day)
+      .flat_map(pick => List.filled(pick.cases, "{pick.pantry}, {pick.food}, {pick.use_by}"))
+    sent = lots.flat_map(
+      lot => history[lot.food][day].sent_to.map(
+        route => "{routes[route].pantry}, {lot.food}, {lot.use_by}"
+      )
+    )
+    expect listed.sorted() == sent.sorted()
+  }
+}

@@ -15,6 +15,7 @@ pub type Outcome {
 }
   // No food is sent after its use-by date, or before it has arrived.
   claim every shipment in @shipments { @lot.arrives <= shipment.delivery.day <= @lot.use_by }
+  claim every shipment in @shipments { shipment.cases > 0 }
   // In the end, each case has been either sent or wasted.
   claim @shipments.sum(shipment => shipment.cases) + @wasted == @lot.cases
 
