@@ -14,6 +14,12 @@ pub data Offer {
 
 // The load that would arrive if this many pallets were taken.
 pub fn Offer.load(self, pallets: Pallets) -> Lot {
+  // The claims about suggestions and promises call this, so it has its own. The load is just that
+  // many full pallets of the offered food, which come by truck on the offer's day.
+  claim result.cases == pallets * @cases_per_pallet and result.cases_per_pallet == @cases_per_pallet
+  claim result.food == @food and Date.from_day_number(result.use_by) == @use_by
+  claim not result.is_on_hand and Date.from_day_number(result.arrives) == @arrives
+
   Lot {
     food: @food,
     cases: pallets * @cases_per_pallet,

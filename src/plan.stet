@@ -137,6 +137,7 @@ pub fn Trial.extra_waste(self) -> Int { @losses.sum(loss => loss.cases) }
 pub fn Plan.try_adding(self, load: Lot) -> Trial {
   claim result.load().lot == load and result.outcomes.size == @outcomes.size + 1
   claim (result.overflow is none) == space.always_fits(result.outcomes, @area.pallets)
+  claim if result.overflow is some(over) { space.overfills(result.outcomes, @area.pallets, over) }
   claim projection.is_projection(result.outcomes, @area.routes) and is_by_date(result.outcomes)
   claim lists_every_loss(result.losses, @outcomes, result.outcomes.without(result.position))
   claim every loss in result.losses { loss.cases > 0 }

@@ -39,12 +39,14 @@ pub fn pallets_on(outcomes: [Outcome], day: Day) -> Int {
 
 pub data Overflow { day: Day, pallets: Int }
 
+pub spec fn overfills(outcomes: [Outcome], capacity: Int, over: Overflow) -> Bool {
+  over.pallets == space_needed(outcomes, over.day) and over.pallets > capacity
+}
+
 // An area only gets fuller when something arrives, so those are the only days to look at.
 pub fn first_overflow(outcomes: [Outcome], capacity: Size) -> Overflow? {
   claim if result is none { always_fits(outcomes, capacity) }
-  claim if result is some(over) {
-    over.pallets == space_needed(outcomes, over.day) and over.pallets > capacity
-  }
+  claim if result is some(over) { overfills(outcomes, capacity, over) }
 
   arrival_days = Set.of(outcomes.map(outcome => outcome.lot.arrives)).keys().sorted()
   for day in arrival_days {

@@ -1,5 +1,5 @@
 // How many pallets of an offer to take.
-import ./food { Pallets }
+import ./food { Lot, Pallets }
 import ./offer { Offer }
 import ./plan { Plan, Trial }
 import ./space { Overflow }
@@ -9,7 +9,11 @@ pub type Harm =
   | crowds_out(cases: Int)  // food that's already promised would be wasted
   | spoils(cases: Int)      // some of the load itself would be wasted
 
-pub fn worst_harm(trial: Trial) -> Harm? {
+fn worst_harm(plan: Plan, load: Lot) -> Harm? {
+  claim (result is none) == is_harmless(plan, plan.try_adding(load))
+  claim if result is some(harm) { is_worst_harm(harm, plan, plan.try_adding(load)) }
+
+  trial = plan.try_adding(load)
   if trial.overflow is some(overflow) { return :overfills(overflow) }
   if not trial.losses.is_empty() { return :crowds_out(trial.extra_waste()) }
   if trial.load().wasted > 0 { return :spoils(trial.load().wasted) }
@@ -27,17 +31,25 @@ pub fn suggest(plan: Plan, offer: Offer) -> Suggestion {
   claim if result.pallets < offer.pallets
       and plan.try_adding(offer.load(result.pallets + 1)) returns one_more {
     not is_harmless(plan, one_more)
+      and result.harm_of_more is some(harm)
+      and is_worst_harm(harm, plan, one_more)
   }
+
+  claim (result.harm_of_more is none) == (result.pallets == offer.pallets)
 
   var harmless = 0, too_many = offer.pallets + 1
   var harm_of_more: Harm? = none
   while too_many - harmless > 1 {
     invariant harmless == 0 or is_harmless(plan, plan.try_adding(offer.load(harmless)))
-    invariant too_many > offer.pallets
-      or not is_harmless(plan, plan.try_adding(offer.load(too_many)))
+    invariant 0 <= harmless < too_many <= offer.pallets + 1
+    invariant (harm_of_more is none) == (too_many > offer.pallets)
+    invariant if harm_of_more is some(harm) {
+      not is_harmless(plan, plan.try_adding(offer.load(too_many)))
+        and is_worst_harm(harm, plan, plan.try_adding(offer.load(too_many)))
+    }
 
     middle = (harmless + too_many) / 2
-    if worst_harm(plan.try_adding(offer.load(middle))) is some(harm) {
+    if worst_harm(plan, offer.load(middle)) is some(harm) {
       (too_many, harm_of_more) = (middle, harm)
     } else {
       harmless = middle
@@ -55,4 +67,19 @@ spec fn is_harmless(plan: Plan, trial: Trial) -> Bool {
     and load.shipments.sum(shipment => shipment.cases) == load.lot.cases
     and others.size == plan.outcomes.size
     and every i in 0..others.size { others[i].wasted <= plan.outcomes[i].wasted }
+}
+
+// The trial does this harm, by just this amount, and none that's listed above it in Harm.
+spec fn is_worst_harm(harm: Harm, plan: Plan, trial: Trial) -> Bool {
+  others = trial.outcomes.without(trial.position)
+  if others.size != plan.outcomes.size { return false }
+  fits = space.always_fits(trial.outcomes, plan.area.pallets)
+  extra_waste =
+    range_list(0, others.size).sum(i => max(others[i].wasted - plan.outcomes[i].wasted, 0))
+  match harm {
+    :overfills(over) => space.overfills(trial.outcomes, plan.area.pallets, over)
+    :crowds_out(cases) => fits and cases > 0 and cases == extra_waste
+    :spoils(cases) =>
+      fits and extra_waste == 0 and cases > 0 and cases == trial.outcomes[trial.position].wasted
+  }
 }
