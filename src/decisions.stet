@@ -19,7 +19,7 @@ fn Answer.is_within(self, offered: Offer) -> Bool {
   }
 }
 
-// In the order that they were made.
+// In the order that the offers were accepted or referred.
 data Saved { decisions: List<Decision> }
 Saved is Json { is_saved = true }
 

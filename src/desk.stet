@@ -164,17 +164,23 @@ pub fn Desk.describe_overflow(self, offered: Offer, overflow: Overflow) -> Text 
 pub fn Desk.after(self, entry: Entry, action: Action) -> Desk {
   if @objection(entry, action) is some(message) { fail Problem { message } }
 
-  var kept = @decisions.filter(decision => decision.offer != entry.offer)
   answer: Answer = match action {
     :accept(pallets) => :promised(pallets)
     :refer(to) => :referred(to)
     :receive => :received(entry.promised_pallets() else panic("only a promise can be received"))
     :undo if entry.status is :decided(:received(pallets)) => :promised(pallets)
-    :undo => return Desk.new(@sheets, kept)
+    :undo => return Desk.new(@sheets, @decisions.filter(decision => decision.offer != entry.offer))
   }
 
-  kept.push(Decision { offer: entry.offer, answer })
-  Desk.new(@sheets, kept)
+  // A receipt takes its promise's place, so that undoing it gives the load its turn back.
+  var next = copy @decisions
+  if next.find_where(decision => decision.offer == entry.offer) is some(at) {
+    next[at] = Decision { offer: entry.offer, answer }
+  } else {
+    next.push(Decision { offer: entry.offer, answer })
+  }
+
+  Desk.new(@sheets, next)
 }
 
 // The pallets that the donor expects to deliver, whether or not there's still room for them.

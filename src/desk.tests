@@ -69,6 +69,17 @@ test "an overdue load stays in the plan until it's received, and an undecided on
   expect later.act(peas, :accept(1)) fails Problem { .. }
 }
 
+test "a promise keeps its turn and its room when its receipt is undone" {
+  twin = sample.with_row(:offers, "Other Dairy,Kefir,Cooler,10,80,2027-01-12,2027-01-19")
+  var due = Sheets { ..twin, today: sample.today + 1, stock: [] }
+  both = Desk.new(due, []).act(yogurt, :accept(4)).act(1, :accept(4))
+  restored = both.act(yogurt, :receive).act(yogurt, :undo)
+  expect restored.plans[0].lots().map(lot => lot.food) == ["Yogurt", "Kefir"]
+
+  due.areas[0].pallets = 4
+  expect Desk.new(due, restored.decisions).plans[0].lots().map(lot => lot.food) == ["Yogurt"]
+}
+
 test "a promise that no longer fits is flagged, and holds up other offers for its area" {
   decided = sample_desk().act(yogurt, :accept(4))
   recounted = Desk.new(sample.with_row(:stock, "Ham,Cooler,5,1,2027-06-01"), decided.decisions)

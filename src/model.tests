@@ -103,7 +103,7 @@ pub fn live_through(lots: [Lot], routes: [Route]) -> Map<Text, List<LotDay>> {
 fn earliest_dated(lots: [Lot], left: [Int], day: Int, route: Route) -> Int? {
   var best: Int? = none
   for i, lot in lots {
-    is_here = lot.is_on_hand or lot.arrives < day
+    is_here = lot.arrives < day or (lot.is_on_hand and lot.arrives == day)
     if left[i] == 0 or not is_here or day + route.min_days_left > lot.use_by { continue }
     if best is some(other) and lots[other].use_by <= lot.use_by { continue }
     best = i

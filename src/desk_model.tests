@@ -1,0 +1,262 @@
+// Runs a small food bank for some days, with every kind of decision and of change to its sheets,
+// and compares the desk with a model after each step. The model is written from NOTES.md.
+import random { Rng }
+import time { Date }
+import ./days { Day, Weekday }
+import ./decisions { Answer }
+import ./desk { Action, Desk, Entry, Status }
+import ./food { Area, Lot, Pallets, Route }
+import ./model { LotDay, end_day, monday }
+import ./offer { Offer }
+import ./paperwork
+import ./sheets { Problem, Sheets, Stock }
+import ./space { Overflow }
+
+// `turn` says when the offer was accepted or referred. Nothing later changes it.
+data Record { offer: Offer, answer: Answer, turn: Int }
+
+data Bank { sheets: Sheets, records: List<Record> = [] }
+
+// What an area is planned for: its stock, and then a load for each offer in `with_room`.
+data Floor { lots: List<Lot>, with_room: List<Offer> = [], left_out: List<(Offer, Overflow)> = [] }
+
+fn histories(area: Area, lots: [Lot]) -> List<List<LotDay>> {
+  named = List.filled_by(lots.size, i => Lot { ..lots[i], food: "lot {i}" })
+  model.live_through(named, area.routes).values()
+}
+
+fn overflow_of(area: Area, lots: [Lot]) -> Overflow? {
+  lived = histories(area, lots)
+  for day in monday..end_day {
+    pallets = lived.sum(history => history[day].pallets)
+    if pallets > area.pallets { return Overflow { day, pallets } }
+  }
+
+  none
+}
+
+fn Bank.load(self, offered: Offer, pallets: Pallets) -> Lot {
+  Lot {
+    food: offered.food,
+    cases: pallets * offered.cases_per_pallet,
+    cases_per_pallet: offered.cases_per_pallet,
+    arrives: max(offered.arrives.day_number(), @sheets.today),
+    is_on_hand: false,
+    use_by: offered.use_by.day_number(),
+  }
+}
+
+fn Bank.stock_in(self, area: Area) -> List<Lot> {
+  @sheets.stock.filter(stock => stock.area == area.name).map(stock => stock.lot)
+}
+
+fn Bank.floor(self, area: Area) -> Floor {
+  var floor = Floor { lots: @stock_in(area) }
+  for record in @records.sorted_by(each => each.turn) {
+    :promised(pallets) = record.answer else continue
+    if record.offer.area != area.name { continue }
+    load = @load(record.offer, pallets)
+    if overflow_of(area, floor.lots + [load]) is some(overflow) {
+      floor.left_out.push((record.offer, overflow))
+    } else {
+      floor.lots.push(load)
+      floor.with_room.push(record.offer)
+    }
+  }
+
+  floor
+}
+
+fn Bank.area_for(self, offered: Offer) -> Area {
+  @sheets.areas.first_where(area => area.name == offered.area) else panic("no area is removed")
+}
+
+fn Bank.status(self, offered: Offer) -> Status {
+  record = @records.first_where(each => each.offer == offered) else {
+    return if offered.arrives.day_number() < @sheets.today { :missed } else { :open }
+  }
+
+  :promised(pallets) = record.answer else return :decided(record.answer)
+  for (other, overflow) in @floor(@area_for(offered)).left_out {
+    if other == offered { return :no_room(pallets, overflow) }
+  }
+
+  :decided(record.answer)
+}
+
+// Returns false if the action is refused.
+fn Bank.act(edit self, offered: Offer, action: Action, turn: Int) -> Bool {
+  (arrives, today) = (offered.arrives.day_number(), @sheets.today)
+  if @records.find_where(record => record.offer == offered) is some(at) {
+    match (action, copy @records[at].answer) {
+      (:receive, :promised(pallets)) if arrives <= today => @records[at].answer = :received(pallets)
+      (:undo, :received(pallets)) => @records[at].answer = :promised(pallets)
+      (:undo, _) => _ = @records.remove(at)
+      else => return false
+    }
+
+    return true
+  }
+
+  answer: Answer = match action {
+    :refer(to) => :referred(to)
+    :accept(pallets) if arrives >= today and @can_take(offered, pallets) => :promised(pallets)
+    else => return false
+  }
+
+  @records.push(Record { offer: offered, answer, turn })
+  true
+}
+
+fn Bank.can_take(self, offered: Offer, pallets: Pallets) -> Bool {
+  area = @area_for(offered)
+  floor = @floor(area)
+  1 <= pallets <= offered.pallets
+    and floor.left_out.is_empty()
+    and overflow_of(area, floor.lots + [@load(offered, pallets)]) is none
+}
+
+fn Bank.expect_queue(self, shown: Desk) {
+  unlisted = @records.filter(
+    record => record.answer is :promised(_) and not @sheets.offers.has(record.offer)
+  )
+  expected = (unlisted.map(record => record.offer) + @sheets.offers)
+    .sorted_by(offered => offered.arrives)
+    .map(offered => Entry {
+      offer: offered,
+      status: @status(offered),
+      is_listed: @sheets.offers.has(offered),
+    })
+
+  expect shown.queue == expected
+
+  promised = expected.filter(entry => entry.status is :decided(:promised(_)) | :no_room(_, _))
+  expect paperwork.calendar(shown).map(truck => (truck.offer, truck.warning == "NO ROOM"))
+    == promised.map(entry => (entry.offer, entry.status is :no_room(_, _)))
+}
+
+fn Bank.expect_plans(self, shown: Desk) {
+  for i, area in @sheets.areas {
+    floor = @floor(area)
+    lived = histories(area, floor.lots)
+    order = List.filled_by(floor.lots.size, at => at).sorted_by(at => (floor.lots[at].use_by, at))
+    expect shown.plans[i].outcomes.map(outcome => (outcome.lot, Int(outcome.wasted)))
+      == order.map(at => (floor.lots[at], lived[at].sum(day => day.wasted)))
+    for entry in shown.queue.filter(each => each.offer.area == area.name) {
+      position = shown.position_in_plan(entry)
+      expect position.map(at => order[at] - @stock_in(area).size)
+        == floor.with_room.find(entry.offer).map(at => Int(at))
+    }
+  }
+}
+
+// There are few foods, sizes and dates, so that loads often tie, or are equal.
+const area_names: [Str; 2] = ["Cooler", "Dry"]
+const last_morning = monday + 6
+
+fn any_use_by(edit rng: Rng) -> Day { monday + 3 * (1 + rng.below(3)) }
+
+fn any_routes(edit rng: Rng) -> List<Route> {
+  List.filled_by(rng.below(3), i => Route {
+    pantry: "pantry {i}",
+    weekdays: Weekday.all.filter(_ => rng.below(2) == 0),
+    cases: 1 + rng.below(2),
+    min_days_left: rng.below(3),
+  })
+}
+
+fn any_offer(edit rng: Rng, donor: Str, today: Day) -> Offer {
+  Offer {
+    donor,
+    food: "Milk",
+    area: area_names[rng.below(2)],
+    pallets: 1 + rng.below(3),
+    cases_per_pallet: 1 + rng.below(2),
+    arrives: Date.from_day_number(today + rng.below(3)),
+    use_by: Date.from_day_number(any_use_by(edit rng)),
+  }
+}
+
+fn any_action(edit rng: Rng) -> Action {
+  match rng.below(10) {
+    0..=3 => :accept(1 + rng.below(2))
+    4 => :accept(rng.below(5))
+    5 => :refer("")
+    6 | 7 => :receive
+    else => :undo
+  }
+}
+
+type Change =
+  | next_day
+  | add_offer
+  | edit_offer
+  | remove_offer
+  | add_stock
+  | remove_stock
+  | resize
+  | reroute
+
+fn change_sheets(edit sheets: Sheets, edit rng: Rng, turn: Int) {
+  area = rng.below(2)
+  row = rng.below(sheets.offers.size)
+  match Change.all[rng.below(Change.all.size)] {
+    :next_day => {
+      sheets.today = min(sheets.today + 1, last_morning)
+      for edit stock in sheets.stock { stock.lot.arrives = sheets.today }
+    }
+    :add_offer => sheets.offers.insert(row, any_offer(edit rng, "donor {turn}", sheets.today))
+    :edit_offer => sheets.offers[row].pallets = 1 + rng.below(3)
+    :remove_offer => if sheets.offers.size > 1 { _ = sheets.offers.remove(row) }
+    :add_stock => {
+      lot = model.on_hand("Milk", rng.below(5), any_use_by(edit rng))
+      sheets.stock.push(Stock {
+        area: area_names[area],
+        lot: Lot { ..lot, cases_per_pallet: 2, arrives: sheets.today },
+      })
+    }
+    :remove_stock => _ = sheets.stock.pop()
+    :resize => sheets.areas[area].pallets = rng.below(7)
+    :reroute => sheets.areas[area].routes = any_routes(edit rng)
+  }
+}
+
+test "the desk agrees with the model through decisions, changed sheets and passing days" (
+  seed: u64,
+) {
+  var rng = random.new(seed)
+  var bank = Bank {
+    sheets: Sheets {
+      today: monday,
+      areas: area_names.map(name => Area { name, pallets: 5, routes: any_routes(edit rng) }),
+      stock: [],
+      offers: List.filled_by(6, i => any_offer(edit rng, "first donor {i}", monday)),
+    },
+  }
+
+  var shown = Desk.new(bank.sheets, [])
+  for turn in 0..80 {
+    if rng.below(3) == 0 {
+      var changed = copy bank
+      change_sheets(edit changed.sheets, edit rng, turn)
+      if changed.sheets.areas.any(area => overflow_of(area, changed.stock_in(area)) is not none) {
+        expect Desk.new(changed.sheets, shown.decisions) fails Problem { .. }
+        continue
+      }
+
+      bank = changed
+      shown = Desk.new(bank.sheets, decisions.from_json(decisions.to_json(shown.decisions)))
+    } else {
+      (entry, action) = (shown.queue[rng.below(shown.queue.size)], any_action(edit rng))
+      if not bank.act(entry.offer, action, turn) {
+        expect shown.after(entry, action) fails Problem { .. }
+        continue
+      }
+
+      shown = shown.after(entry, action)
+    }
+
+    bank.expect_queue(shown)
+    bank.expect_plans(shown)
+  }
+}
