@@ -1,5 +1,7 @@
 // The offer queue, with a plan for each storage area. It's all worked out afresh from the sheets
 // and the decisions whenever either changes.
+part promises
+
 import ./days { Day }
 import ./decisions { Answer, Decision }
 import ./food { Area, Lot, Pallets }
@@ -21,44 +23,118 @@ pub data Entry { offer: Offer, status: Status, is_listed: Bool }
 pub type Desk {
   pub readonly sheets: Sheets,
   pub readonly decisions: List<Decision>,
-  pub readonly plans: List<Plan> = [],
-  pub readonly queue: List<Entry> = [],
+  pub readonly plans: List<Plan>,
+  pub readonly queue: List<Entry>,
+  decided: List<Entry>,  // one for each decision, in the same order
 }
+  claim stands_for(@decided, @decisions) and has_known_areas(@sheets, @decisions)
+  // Each area is planned for just its stock and its promised loads, in the order of acceptance. A
+  // promise is left out only if its entry says so, and never to make room for a newer one.
+  claim @plans.size == @sheets.areas.size and every i in 0..@plans.size {
+    @plans[i].area == @sheets.areas[i] and keeps_promises(@plans[i], @sheets, @decided)
+  }
+  // Every promise is in the queue, whatever has become of its row in offers.csv.
+  claim every entry in @decided {
+    if entry.status is :decided(:promised(_)) | :no_room(_, _) { @queue.has(entry) }
+  }
+  // The queue makes up no decision, and never shows a decided offer as undecided.
+  claim every entry in @queue { @decided.has(entry) or is_undecided(entry, @decided) }
 
 pub fn Desk.new(sheets: Sheets, decisions: List<Decision>) -> Desk {
-  var desk = Desk { sheets, decisions }
-  for decision in decisions { desk.queue_decided(decision) }
-  for area in sheets.areas { desk.plan_area(area) }
-  for offered in sheets.offers {
-    if not decisions.any(decision => decision.offer == offered) { desk.queue_undecided(offered) }
+  claim if succeeds { result.sheets == sheets and result.decisions == decisions }
+
+  // It refuses only a promise whose area is missing, or stock that overfills an area by itself.
+  claim if fails {
+    not has_known_areas(sheets, decisions)
+      or any area in sheets.areas { is_overstocked(sheets, area) }
   }
 
-  // The order doesn't depend on the status, so an offer keeps its place when it's decided.
-  desk.queue.sort_by(entry => (entry.offer.arrives, sheets.offers.find(entry.offer) else -1))
-  desk
+  var decided = decided_entries(sheets, decisions)
+  plans = plan_areas(sheets, edit decided)
+  Desk { sheets, decisions, plans, queue: make_queue(sheets, decided), decided }
 }
 
-fn Desk.queue_decided(edit self, decision: Decision) {
-  offered = decision.offer
-  is_promised = decision.answer is :promised(_)
-  if is_promised and not @sheets.areas.any(area => area.name == offered.area) {
-    fail Problem {
-      message: "storage.csv must list {offered.area}, where {offered.food} from {offered.donor} is promised a place",
+fn decided_entries(sheets: Sheets, made: [Decision]) -> List<Entry> {
+  claim succeeds == has_known_areas(sheets, made)
+  claim if succeeds {
+    stands_for(result, made) and every entry in result { entry.status is :decided(_) }
+  }
+
+  var entries = List<Entry>()
+  for Decision { offer: offered, answer } in made {
+    if answer is :promised(_) and not sheets.areas.any(area => area.name == offered.area) {
+      fail Problem {
+        message: "storage.csv must list {offered.area}, where {offered.food} from {offered.donor} is promised a place",
+      }
+    }
+
+    entries.push(Entry {
+      offer: offered,
+      status: :decided(answer),
+      is_listed: sheets.offers.has(offered),
+    })
+  }
+
+  entries
+}
+
+fn plan_areas(sheets: Sheets, edit decided: List<Entry>) -> List<Plan> {
+  // Reading storage.csv refuses a name that's listed twice.
+  require every j in 0..sheets.areas.size {
+    every i in 0..j { sheets.areas[i].name != sheets.areas[j].name }
+  }
+
+  proved require every entry in decided { entry.status is :decided(_) }
+  claim only_flags_promises(old decided, decided)
+  claim if succeeds {
+    result.size == sheets.areas.size and every i in 0..result.size {
+      result[i].area == sheets.areas[i] and keeps_promises(result[i], sheets, decided)
     }
   }
 
-  is_listed = @sheets.offers.has(offered)
-  if is_listed or is_promised {
-    @queue.push(Entry { offer: offered, status: :decided(decision.answer), is_listed })
+  claim if fails {
+    any area in sheets.areas { is_overstocked(sheets, area) }
   }
+
+  var plans = List<Plan>()
+  for at, area in sheets.areas {
+    invariant plans.size == at and only_flags_promises(old decided, decided)
+    invariant every i in 0..at {
+      plans[i].area == sheets.areas[i] and keeps_promises(plans[i], sheets, decided)
+    }
+
+    invariant every i in at..sheets.areas.size { has_no_flags(sheets.areas[i], decided) }
+
+    spec before = decided
+    area_plan = plan_area(sheets, area, edit decided)
+    prove every i in 0..at { keeps_promises(plans[i], sheets, decided) } by {
+      plan_ignores_other_areas(plans[i], sheets, before, decided)
+    }
+
+    plans.push(area_plan)
+  }
+
+  plans
 }
 
 // Plans the area's stock and promised loads. If they no longer all fit, older promises come first.
-fn Desk.plan_area(edit self, area: Area) {
-  today = @sheets.today
-  var lots = @sheets.stock.filter(stock => stock.area == area.name).map(stock => stock.lot)
-  loads = @queue.filter_map(entry => entry.promised_load(area, today))
-  { return @plans.push(Plan.new(area, lots + loads)) } catch Overflow(_) {}
+fn plan_area(sheets: Sheets, area: Area, edit decided: List<Entry>) -> Plan {
+  proved require has_no_flags(area, decided)
+  claim only_flags_promises(old decided, decided)
+  claim every i in 0..decided.size {
+    decided[i].offer.area == area.name or decided[i] == (old decided)[i]
+  }
+
+  claim if succeeds {
+    result.area == area and keeps_promises(result, sheets, decided)
+  }
+
+  claim if fails { is_overstocked(sheets, area) }
+
+  var lots = sheets.stock.filter(stock => stock.area == area.name).map(stock => stock.lot)
+  {
+    return Plan.new(area, with_promised_loads(lots, sheets, area, decided))
+  } catch Overflow(_) {}
 
   var fitting = Plan.new(area, lots) catch overflow {
     fail Problem {
@@ -66,17 +142,44 @@ fn Desk.plan_area(edit self, area: Area) {
     }
   }
 
-  for edit entry in @queue {
-    load = entry.promised_load(area, today) else continue
+  for at in 0..decided.size {
+    invariant only_flags_promises(old decided, decided)
+    invariant every i in 0..decided.size {
+      (i < at and decided[i].offer.area == area.name) or decided[i] == (old decided)[i]
+    }
+
+    invariant lots == food_for(sheets, area, decided[..at])
+    invariant fitting.area == area and plan.is_in_turn(fitting.outcomes, lots)
+    invariant every i in 0..at { is_treated_fairly(decided[i], decided[..i], sheets, area) }
+
+    load = decided[at].promised_load(area, sheets.today) else continue
     fitting = Plan.new(area, copy lots + [load]) catch overflow {
-      entry.status = :no_room(load.cases / load.cases_per_pallet, overflow)
+      decided[at].status = :no_room(load.cases / load.cases_per_pallet, overflow)
       continue
     }
 
     lots.push(load)
   }
 
-  @plans.push(fitting)
+  fitting
+}
+
+fn with_promised_loads(
+  take lots: List<Lot>,
+  sheets: Sheets,
+  area: Area,
+  decided: [Entry],
+) -> List<Lot> {
+  proved require lots == stock_in(sheets, area)
+  claim result == food_for(sheets, area, decided)
+
+  for at, entry in decided {
+    invariant lots == food_for(sheets, area, decided[..at])
+
+    if entry.promised_load(area, sheets.today) is some(load) { lots.push(load) }
+  }
+
+  lots
 }
 
 // A load that's overdue is expected today, until it's marked as received.
@@ -87,9 +190,23 @@ fn Entry.promised_load(self, area: Area, today: Day) -> Lot? {
   Lot { ..load, arrives: max(load.arrives, today) }
 }
 
-fn Desk.queue_undecided(edit self, offered: Offer) {
-  status: Status = if offered.arrives.day_number() < @sheets.today { :missed } else { :open }
-  @queue.push(Entry { offer: offered, status, is_listed: true })
+fn make_queue(sheets: Sheets, decided: [Entry]) -> List<Entry> {
+  claim every entry in decided {
+    if entry.status is :decided(:promised(_)) | :no_room(_, _) { result.has(entry) }
+  }
+
+  claim every entry in result { decided.has(entry) or is_undecided(entry, decided) }
+
+  var queue = decided.filter(entry => entry.is_listed or entry.promised_pallets() is not none)
+  for offered in sheets.offers {
+    if decided.any(entry => entry.offer == offered) { continue }
+    status: Status = if offered.arrives.day_number() < sheets.today { :missed } else { :open }
+    queue.push(Entry { offer: offered, status, is_listed: true })
+  }
+
+  // The order doesn't depend on the status, so an offer keeps its place when it's decided.
+  queue.sort_by(entry => (entry.offer.arrives, sheets.offers.find(entry.offer) else -1))
+  queue
 }
 
 pub fn Desk.plan_for(self, offered: Offer) -> read Plan {
@@ -109,9 +226,8 @@ pub fn Desk.trial(self, offered: Offer, pallets: Pallets) -> Trial {
 pub fn Desk.position_in_plan(self, entry: Entry) -> Size? {
   area_plan = @plan_for(entry.offer)
   load = try entry.promised_load(area_plan.area, @sheets.today)
-  twins = @queue.filter(each => each.promised_load(area_plan.area, @sheets.today) == load)
-  in_order = @decisions.filter(decision => twins.any(twin => twin.offer == decision.offer))
-  var earlier = try in_order.find_where(decision => decision.offer == entry.offer)
+  twins = @decided.filter(each => each.promised_load(area_plan.area, @sheets.today) == load)
+  var earlier = try twins.find_where(twin => twin.offer == entry.offer)
   for position, outcome in area_plan.outcomes {
     if outcome.lot != load { continue }
     if earlier == 0 { return position }

@@ -51,11 +51,20 @@ pub fn Plan.new(take area: Area, lots: [Lot]) -> Plan {
   }
 
   claim if succeeds { is_in_turn(result.outcomes, lots) }
+  claim if fails over { would_overfill(old area, lots, over) }
 
   by_date = lots.sorted_by(lot => lot.use_by)
   outcomes = projection.project(by_date, area.routes)
   if space.first_overflow(outcomes, area.pallets) is some(overflow) { fail overflow }
   Plan { area, outcomes }
+}
+
+pub spec fn would_overfill(area: Area, lots: [Lot], over: Overflow) -> Bool {
+  any outcomes: List<Outcome> {
+    is_in_turn(outcomes, lots)
+      and projection.is_projection(outcomes, area.routes)
+      and space.overfills(outcomes, area.pallets, over)
+  }
 }
 
 pub fn Plan.lots(self) -> List<Lot> { @outcomes.map(outcome => outcome.lot) }
