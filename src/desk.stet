@@ -278,6 +278,36 @@ pub fn Desk.describe_overflow(self, offered: Offer, overflow: Overflow) -> Text 
 
 // Returns the desk as it would be after the action.
 pub fn Desk.after(self, entry: Entry, action: Action) -> Desk {
+  // No other offer's decision is changed, dropped or put out of order.
+  claim if succeeds {
+    result.sheets == @sheets
+      and apart_from(result.decisions, entry.offer) == apart_from(@decisions, entry.offer)
+  }
+
+  // A new answer replaces none, and comes after all the others.
+  claim if succeeds and @queue.has(entry) and action is :accept(pallets) {
+    result.decisions == @decisions + [Decision { offer: entry.offer, answer: :promised(pallets) }]
+  }
+
+  claim if succeeds and @queue.has(entry) and action is :refer(to) {
+    result.decisions == @decisions + [Decision { offer: entry.offer, answer: :referred(to) }]
+  }
+
+  // A load keeps its pallets and its turn when it's received, and when that's undone.
+  claim if succeeds and action is :receive {
+    entry.status is :decided(:promised(pallets)) | :no_room(pallets, _)
+      and is_changed_in_place(@decisions, result.decisions, entry.offer, :received(pallets))
+  }
+
+  claim if succeeds and action is :undo and entry.status is :decided(:received(pallets)) {
+    is_changed_in_place(@decisions, result.decisions, entry.offer, :promised(pallets))
+  }
+
+  // Only an undo removes a decision.
+  claim if succeeds and action is :undo and entry.status is not :decided(:received(_)) {
+    result.decisions == apart_from(@decisions, entry.offer)
+  }
+
   if @objection(entry, action) is some(message) { fail Problem { message } }
 
   answer: Answer = match action {

@@ -253,7 +253,12 @@ test "the desk agrees with the model through decisions, changed sheets and passi
         continue
       }
 
-      shown = shown.after(entry, action)
+      next = shown.after(entry, action)
+      if action is :accept(pallets) {
+        expect next.plan_for(entry.offer).outcomes == shown.trial(entry.offer, pallets).outcomes
+      }
+
+      shown = next
     }
 
     bank.expect_queue(shown)

@@ -11,18 +11,47 @@ pub data Arrival { offer: Offer, pallets: Pallets, space: Text, warning: Text }
 
 // Every load that's promised and not yet received, in order of arrival.
 pub fn calendar(desk: Desk) -> List<Arrival> {
-  desk.queue.filter_map(entry => {
-    pallets = try entry.promised_pallets()
+  // No promised truck comes as a surprise, and nobody waits for one that wasn't promised.
+  claim every decision in desk.decisions {
+    if decision.answer is :promised(pallets) {
+      any truck in result { truck.offer == decision.offer and truck.pallets == pallets }
+    }
+  }
+
+  claim every truck in result {
+    any decision in desk.decisions {
+      decision.offer == truck.offer and decision.answer == :promised(truck.pallets)
+    }
+  }
+
+  // One that's left out of the plan has a warning.
+  claim every entry in desk.queue {
+    if entry.status is :no_room(_, _) {
+      any truck in result { truck.offer == entry.offer and truck.warning == "NO ROOM" }
+    }
+  }
+
+  var trucks = List<Arrival>()
+  for at, entry in desk.queue {
+    invariant every done in desk.queue[..at] {
+      if done.promised_pallets() is some(promised) {
+        any truck in trucks { truck.offer == done.offer and truck.pallets == promised }
+      }
+    }
+
+    pallets = entry.promised_pallets() else continue
     plan = desk.plan_for(entry.offer)
     day = max(entry.offer.arrives.day_number(), desk.sheets.today)
     used = space.pallets_on(plan.outcomes, day)
-    some(Arrival {
+    trucks.push(Arrival {
       offer: entry.offer,
       pallets,
       space: if entry.status is :no_room(_, _) { "" } else { "{used} of {plan.area.pallets}" },
       warning: warning_for(entry, desk.sheets.today),
     })
-  })
+  }
+
+  trucks
 }
 
 fn warning_for(entry: Entry, today: days.Day) -> Str {

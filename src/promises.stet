@@ -70,6 +70,20 @@ spec fn is_overstocked(sheets: Sheets, area: Area) -> Bool {
   any overflow: Overflow { plan.would_overfill(area, stock_in(sheets, area), overflow) }
 }
 
+spec fn apart_from(made: [Decision], offered: Offer) -> [Decision] {
+  made.filter(decision => decision.offer != offered)
+}
+
+spec fn is_changed_in_place(
+  before: [Decision],
+  after: [Decision],
+  offered: Offer,
+  answer: Answer,
+) -> Bool {
+  at = before.find_where(decision => decision.offer == offered) else return true
+  after.size == before.size and after[at].offer == offered and after[at].answer == answer
+}
+
 spec fn has_no_flags(area: Area, decided: [Entry]) -> Bool {
   every entry in decided { entry.offer.area != area.name or entry.status is :decided(_) }
 }
