@@ -53,10 +53,14 @@ fn show_header(edit state: App) {
   })
 }
 
-// Every screen's numbers leave these loads out, so every screen says so.
+// Every screen's numbers leave these loads out, so every screen says so. The count comes first,
+// since a very long list is cut short to leave room for the queue.
 fn warn_of_unplanned_loads(state: App) {
   stuck = state.desk.queue.filter(entry => entry.status is :no_room(_, _))
   if stuck.is_empty() { return }
   foods = stuck.map(entry => entry.offer.food).join(", ")
-  ui.label("Promised, but left out of the plan for lack of room: {foods}", style: look.bad)
+  count = stuck.size.with_noun("load", "loads")
+  ui.column(height: :at_most(3), children: () => {
+    ui.text("{count} promised, but left out of the plan for lack of room: {foods}", style: look.bad)
+  })
 }

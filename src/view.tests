@@ -135,6 +135,28 @@ test "a promise that has lost its room or its row is pointed out" {
   expect screen_after("{each(Screen.all).key}").contains("for lack of room: Frozen peas")
 }
 
+test "every screen names all the promises that have lost their room" {
+  _ = screen_after("py" + down + "py" + down.repeat(2) + "py" + down + "py")
+  Fs.files["bank/stock.csv"] = copy sample.text_of(:stock).lines()[0].bytes
+  Fs.files["bank/storage.csv"] = copy "area,pallets\nCooler,0\nFreezer,0\nDry,0".bytes
+  expect screen_after("{each(Screen.all).key}")
+    .replace("\n", " ")
+    .contains("for lack of room: Yogurt, Frozen peas, Pasta, Orange juice")
+}
+
+test "promises that are too many to name are counted, and can still be settled" {
+  for load in 0..30 {
+    Fs.files["bank/offers.csv"].extend("Mill,Oats {load},Dry,1,1,2027-01-11,2028-01-01\n")
+  }
+
+  Fs.files["bank/stock.csv"] = copy sample.text_of(:stock).lines()[0].bytes
+  _ = screen_after(("py" + down).repeat(30))
+  Fs.files["bank/storage.csv"] = copy sample.text_of(:storage).replace("30", "0").bytes
+  expect screen_after("")
+    .contains(each("30 loads promised, but left out", "NO ROOM for 1", "u undo"))
+  expect screen_after("uy").contains("29 loads promised, but left out")
+}
+
 test "a decision that can't be saved isn't shown as made" {
   Fs.free_bytes = 0
   expect screen_after("py").contains(each("Not saved.", "suggest 2 of 10"))
