@@ -4,6 +4,7 @@ import json
 import ./days { Day }
 import ./decisions { Decision }
 import ./desk { Action, Desk, Entry }
+import ./offer { Offer }
 import ./paperwork
 import ./sheets { Problem, Sheets }
 
@@ -18,8 +19,24 @@ pub fn load(folder: Path, today: Day) -> Desk {
       return Desk.new(parsed, [])
     }
 
-    Desk.new(parsed, decisions.from_json(saved))
+    made = decisions.from_json(saved)
+    refuse_repeats(made)
+    Desk.new(parsed, made)
   })
+}
+
+// The program never saves two decisions on one offer, but merging two copies of the file could.
+fn refuse_repeats(made: [Decision]) {
+  var seen = Set<Offer>()
+  for Decision { offer: offered, .. } in made {
+    if seen.has(offered) {
+      fail Problem {
+        message: "{decisions_file} is damaged: {offered.food} from {offered.donor} is decided twice",
+      }
+    }
+
+    seen.add(offered)
+  }
 }
 
 fn read_sheets(folder: Path, today: Day) -> Sheets {

@@ -38,6 +38,15 @@ test "damaged decisions are reported and left alone" {
   expect Fs.files["bank/decisions.json"] == damaged
 }
 
+test "an offer that's decided twice is refused, so its load isn't counted twice" {
+  promise = save_first(load("bank", today), :accept(2)).decisions[0]
+  second = Decision { ..promise, answer: each(:promised(2), :referred("")) }
+  Fs.files["bank/decisions.json"] = decisions.to_json([promise, second]).into_bytes()
+  expect load("bank", today) fails Problem {
+    message: "decisions.json is damaged: Yogurt from Meadow Dairy is decided twice",
+  }
+}
+
 test "a missing sheet is named" {
   expect load("elsewhere", today) fails Problem {
     message: "elsewhere/storage.csv: no such file or folder",
