@@ -123,7 +123,6 @@ proof fn plan_ignores_other_areas(
   require agree_on(area_plan.area, before, after), keeps_promises(area_plan, sheets, before)
   claim keeps_promises(area_plan, sheets, after)
 
-  food_ignores_other_areas(sheets, area_plan.area, before, after)
   prove every i in 0..after.size {
     is_treated_fairly(after[i], after[..i], sheets, area_plan.area)
   } by {

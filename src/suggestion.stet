@@ -41,8 +41,6 @@ pub fn suggest(plan: Plan, offer: Offer) -> Suggestion {
   var harm_of_more: Harm? = none
   while too_many - harmless > 1 {
     invariant harmless == 0 or is_harmless(plan, plan.try_adding(offer.load(harmless)))
-    invariant 0 <= harmless < too_many <= offer.pallets + 1
-    invariant (harm_of_more is none) == (too_many > offer.pallets)
     invariant if harm_of_more is some(harm) {
       not is_harmless(plan, plan.try_adding(offer.load(too_many)))
         and is_worst_harm(harm, plan, plan.try_adding(offer.load(too_many)))
