@@ -21,6 +21,13 @@ test "an offer isn't accepted on a projection that's out of date" {
   expect load("bank", today).decisions == []
 }
 
+test "a promise that someone else has changed isn't overwritten" {
+  mine = save_first(load("bank", today), :accept(1))
+  theirs = save_first(save_first(mine, :undo), :accept(2))
+  expect save("bank", today, mine, mine.queue[1], :accept(1)) fails Problem { .. }
+  expect load("bank", today).decisions == theirs.decisions
+}
+
 test "receiving a load picks up its new row in the stock" {
   shown = save_first(load("bank", today), :accept(2))
   Fs.files["bank/stock.csv"].extend("Yogurt,Cooler,155,80,2027-01-19\n")

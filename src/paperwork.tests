@@ -48,6 +48,7 @@ test "a load stays on the calendar with a warning if it's late, unlisted or has 
   unlisted = Desk.new(Sheets { ..sample.parsed(), offers: [] }, made)
   crowded = Desk.new(sample.with_row(:stock, "Fish,Freezer,40,40,2028-01-01"), made)
   expect calendar(late)[0].warning == "overdue" and calendar(unlisted)[0].warning == "unlisted"
+  expect calendar(late)[0].space == "4 of 12"
   expect calendar(crowded)[0].warning == "NO ROOM" and replies(crowded) == []
 }
 

@@ -57,6 +57,11 @@ test "the days say how to scroll them" {
   expect screen_after("").contains("Tab scrolls") and screen_after("\t").contains("↑↓ scroll")
 }
 
+test "the days go on until the area's last case has gone" {
+  // With the pasta, the dry store has 1,820 cases, and pantries take 480 a week.
+  expect screen_after(down.repeat(3) + "\t" + end).contains("Fri 5 Feb · · · 20 · · 1/30")
+}
+
 test "l loads changed sheets, and keeps the old ones if there's a mistake" {
   var run = start()
   Fs.files["bank/stock.csv"].extend("Ham,Cooler,40,40,2027-01-20\n")
@@ -75,6 +80,12 @@ test "the extra waste is shown before an offer is taken, and then it's what the 
 
   expect run.press("y").contains("taking 7 of 10")
   expect start().state.desk.plans[0].outcomes.map(outcome => outcome.wasted) == [20, 0, 20, 360, 0]
+}
+
+test "every lot that would lose cases is named before an offer is taken" {
+  Fs.files["bank/stock.csv"].extend("Ham,Cooler,40,40,2027-01-20\n")
+  expect screen_after(right.repeat(2) + "p")
+    .contains(each("an extra 100 cases", "• 60 cases of Cottage cheese", "• 40 cases of Ham"))
 }
 
 test "taking one offer lowers the suggestion for another" {
@@ -187,6 +198,15 @@ test "the stock screen accounts for every case, on any day from today" {
 test "the deliveries screen says what each pantry gets" {
   expect screen_after("5" + right).contains("St. Brigid's Milk Sat 16 Jan 100")
   expect screen_after("5" + right.repeat(6)).contains("Nothing goes out")
+}
+
+test "the stock and deliveries screens cover every area" {
+  expect screen_after("4").contains(
+    each("Chicken thighs Freezer Sun 30 May 360 40 320", "Cereal Dry Mon 15 Mar 180 90 90")
+  )
+  expect screen_after("5").contains(
+    each("Eastside Pantry Chicken thighs Sun 30 May 40", "Eastside Pantry Cereal Mon 15 Mar 90")
+  )
 }
 
 test "an empty queue says how to fill it" {
