@@ -4,6 +4,7 @@
 - **What does "food already promised" cover?** We take it to be the stock on hand and every load that has been accepted. An offer crowds it out if more of it would be wasted, or if an accepted load would have no room. Going out later, but still in date, isn't crowding out.
 - **How is "what each pantry can take" measured?** In cases for each delivery, from each storage area. Any food in an area can fill that, so a pantry can't ask for milk and refuse yogurt.
 - **May the coordinator accept an offer that causes waste?** Yes, once it has been shown to her. She can never accept one that overfills an area.
+- **Is undoing a receipt a new acceptance?** We take it not to be. The load gets its old turn back, so a load that was accepted in the meantime can be the one that loses its room, and no extra waste is shown first.
 
 ## Rules that must always hold
 1. No food is sent after its use-by date, or before it has arrived.
@@ -11,8 +12,8 @@
 3. Every case is delivered, remaining or wasted. None is lost or counted twice.
 4. Before I accept an offer, I see all the extra waste that it causes in food that I already have or have promised to take.
 5. The suggested pallets fit, all reach pantries in time, and waste no other food.
-6. A pantry gets food only on its delivery days, no more than it can take, and the earliest-dated first.
-7. A load that I've promised to take is never dropped without my being told.
+6. A pantry gets food only on its delivery days, no more than it can take, with the days left that it needs, and the earliest-dated first. Food is wasted only if no pantry had room for it.
+7. A load that I've promised to take is never dropped without my being told, and never loses its room to a newer promise.
 
 ## Other rules
 - Of lots with the same date, stock goes out first, and then loads in the order that they were accepted. On one day, pantries are served in the order of pantries.csv.
