@@ -37,6 +37,10 @@ pub type Desk {
   claim every entry in @decided {
     if entry.status is :decided(:promised(_)) | :no_room(_, _) { @queue.has(entry) }
   }
+  // So is every offer that's listed there.
+  claim every offered in @sheets.offers {
+    any entry in @queue { entry.offer == offered }
+  }
   // The queue makes up no decision, and never shows a decided offer as undecided.
   claim every entry in @queue { @decided.has(entry) or is_undecided(entry, @decided) }
 
@@ -57,7 +61,9 @@ pub fn Desk.new(sheets: Sheets, decisions: List<Decision>) -> Desk {
 fn decided_entries(sheets: Sheets, made: [Decision]) -> List<Entry> {
   claim succeeds == has_known_areas(sheets, made)
   claim if succeeds {
-    stands_for(result, made) and every entry in result { entry.status is :decided(_) }
+    stands_for(result, made) and every entry in result {
+      entry.status is :decided(_) and entry.is_listed == sheets.offers.has(entry.offer)
+    }
   }
 
   var entries = List<Entry>()
@@ -191,11 +197,15 @@ fn Entry.promised_load(self, area: Area, today: Day) -> Lot? {
 }
 
 fn make_queue(sheets: Sheets, decided: [Entry]) -> List<Entry> {
+  proved require every entry in decided { entry.is_listed == sheets.offers.has(entry.offer) }
   claim every entry in decided {
     if entry.status is :decided(:promised(_)) | :no_room(_, _) { result.has(entry) }
   }
 
   claim every entry in result { decided.has(entry) or is_undecided(entry, decided) }
+  claim every offered in sheets.offers {
+    any entry in result { entry.offer == offered }
+  }
 
   var queue = decided.filter(entry => entry.is_listed or entry.promised_pallets() is not none)
   for offered in sheets.offers {

@@ -92,6 +92,7 @@ spec fn has_no_flags(area: Area, decided: [Entry]) -> Bool {
 spec fn only_flags_promises(before: [Entry], after: [Entry]) -> Bool {
   after.size == before.size and every i in 0..before.size {
     after[i].offer == before[i].offer
+      and after[i].is_listed == before[i].is_listed
       and (after[i].status == before[i].status
         or (after[i].status is :no_room(pallets, _)
           and before[i].status == :decided(:promised(pallets))))
