@@ -1,5 +1,6 @@
 // These tests press keys on the sample, with no terminal.
 import ./sample
+import ./sheets { Sheet }
 
 with Fs, Disk, FileInfo, FileControl = sample.disk()
 
@@ -25,6 +26,10 @@ fn Run.press(edit self, keys: Str) -> Text {
 fn screen_after(keys: Str) -> Text {
   var run = start()
   run.press(keys)
+}
+
+fn write_rows(sheet: Sheet, rows: Str) {
+  Fs.files["bank/{sheet.file}"] = copy "{sample.text_of(sheet).lines()[0]}\n{rows}".bytes
 }
 
 test "the first offer is shown at its suggestion, day by day" {
@@ -135,6 +140,25 @@ test "a load can be marked as received once it's due" {
   expect screen_after("pym").contains("Only an accepted load that's due")
   var next_day = start(today: sample.today + 1)
   expect next_day.press("my").contains("received 2")
+}
+
+test "a load that comes today isn't sent out today, which would hide an offer's waste" {
+  write_rows(:pantries, "Eastside,Mon Tue Wed,Cooler,80,0")
+  write_rows(:stock, "")
+  write_rows(
+    :offers,
+    "Meadow,Yogurt,Cooler,2,80,2027-01-11,2027-01-13\nOther,Kefir,Cooler,1,80,2027-01-11,2027-01-12",
+  )
+
+  // She takes the yogurt, and when its truck comes, does whatever the screen tells her to.
+  var run = start()
+  if run.press("aym").contains("Mark Yogurt from Meadow as received?") {
+    write_rows(:stock, "Yogurt,Cooler,160,80,2027-01-13")
+    _ = run.press("y")
+  }
+
+  expect run.press("5").contains("Nothing goes out on this day.")
+  expect run.press("1" + down + "a").contains("This wastes an extra 80 cases")
 }
 
 test "a promise that has lost its room or its row is pointed out" {
