@@ -313,6 +313,15 @@ pub fn Desk.after(self, entry: Entry, action: Action) -> Desk {
     is_changed_in_place(@decisions, result.decisions, entry.offer, :promised(pallets))
   }
 
+  // Stock may go out today, so no load is handed over to the stock before it may go out itself.
+  claim if succeeds {
+    every decision in result.decisions {
+      if decision.answer is :received(pallets) and not @decisions.has(decision) {
+        decision.offer.load(pallets).first_day_out() <= @sheets.today
+      }
+    }
+  }
+
   // Only an undo removes a decision.
   claim if succeeds and action is :undo and entry.status is not :decided(:received(_)) {
     result.decisions == apart_from(@decisions, entry.offer)
