@@ -251,14 +251,17 @@ pub type Action = accept(pallets: Pallets) | refer(to: Text) | receive | undo
 
 // Says why the action can't be taken, or returns none if it can.
 pub fn Desk.objection(self, entry: Entry, action: Action) -> Text? {
-  is_due = entry.offer.arrives.day_number() <= @sheets.today
+  // stock.csv is this morning's count, and all of it may go out today.
+  was_due_before_today = entry.offer.arrives.day_number() < @sheets.today
   match (action, entry.status) {
     (:accept(pallets), :open) => @objection_to_load(entry.offer, pallets)
     (:accept(_), :missed) => "Its arrival day has passed. Give it a new one in offers.csv."
     (:refer(_), :open | :missed) => none
     (:accept(_) | :refer(_), _) => "This offer is decided. Press u to undo that first."
-    (:receive, :decided(:promised(_)) | :no_room(_, _)) if is_due => none
-    (:receive, _) => "Only an accepted load that's due can be marked as received."
+    (:receive, :decided(:promised(_)) | :no_room(_, _)) if was_due_before_today => none
+    (:receive, :decided(:promised(_)) | :no_room(_, _)) =>
+      "Wait until the morning after it comes. Then add it to stock.csv, and press l and m."
+    (:receive, _) => "Only an accepted load can be marked as received."
     (:undo, :open | :missed) => "There's no decision to undo."
     (:undo, _) => none
   }

@@ -71,8 +71,10 @@ test "an overdue load stays in the plan until it's received, and an undecided on
 
 test "a promise keeps its turn and its room when its receipt is undone" {
   twin = sample.with_row(:offers, "Other Dairy,Kefir,Cooler,10,80,2027-01-12,2027-01-19")
-  var due = Sheets { ..twin, today: sample.today + 1, stock: [] }
-  both = Desk.new(due, []).act(yogurt, :accept(4)).act(1, :accept(4))
+  var due = Sheets { ..twin, today: sample.today + 2, stock: [] }
+  accepted =
+    Desk.new(Sheets { ..due, today: sample.today }, []).act(yogurt, :accept(4)).act(1, :accept(4))
+  both = Desk.new(due, accepted.decisions)
   restored = both.act(yogurt, :receive).act(yogurt, :undo)
   expect restored.plans[0].lots().map(lot => lot.food) == ["Yogurt", "Kefir"]
 

@@ -89,7 +89,7 @@ fn Bank.act(edit self, offered: Offer, action: Action, turn: Int) -> Bool {
   (arrives, today) = (offered.arrives.day_number(), @sheets.today)
   if @records.find_where(record => record.offer == offered) is some(at) {
     match (action, copy @records[at].answer) {
-      (:receive, :promised(pallets)) if arrives <= today => @records[at].answer = :received(pallets)
+      (:receive, :promised(pallets)) if arrives < today => @records[at].answer = :received(pallets)
       (:undo, :received(pallets)) => @records[at].answer = :promised(pallets)
       (:undo, _) => _ = @records.remove(at)
       else => return false

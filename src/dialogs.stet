@@ -16,7 +16,7 @@ pub fn show(edit state: App) {
         show_consequences((state.preview else panic("an open offer has a preview")).trial.value)
       :refer(_) => ui.text("Who should {entry.offer.donor} try instead? This may be left empty.")
       :receive => ui.text(
-        "Add what's left of it to stock.csv first. From now on it's planned only from there."
+        "Add it to stock.csv first. From now on it's planned only from there. If it came today, wait until tomorrow, or it may be planned for deliveries that have already left."
       )
       :undo if entry.status is :decided(:received(_)) =>
         ui.text("It will be expected again, so take it out of stock.csv.")

@@ -136,9 +136,13 @@ test "an offer is referred to whoever is typed, and that can be undone" {
   expect screen_after("uy").contains("suggest 2 of 10")
 }
 
-test "a load can be marked as received once it's due" {
-  expect screen_after("pym").contains("Only an accepted load that's due")
-  var next_day = start(today: sample.today + 1)
+test "a load can be marked as received from the morning after it's due" {
+  expect screen_after("m").contains("Only an accepted load")
+  expect screen_after("pym").contains("Wait until the morning after")
+  var due_day = start(today: sample.today + 1)
+  expect due_day.press("m").contains("Wait until the morning after")
+  var next_day = start(today: sample.today + 2)
+  expect next_day.press("m").contains("If it came today")
   expect next_day.press("my").contains("received 2")
 }
 
