@@ -35,6 +35,13 @@ test "receiving a load picks up its new row in the stock" {
   expect lots.filter(lot => lot.food == "Yogurt").map(lot => lot.cases) == [155]
 }
 
+test "decisions still stand when storage.csv writes their area in capitals" {
+  decided = save_first(load("bank", today), each(:refer("County"), :accept(2)))
+  Fs.files["bank/storage.csv"] = copy sample.text_of(:storage).replace("Cooler", "COOLER").bytes
+  expect load("bank", today).queue.map(entry => entry.status)
+    == decided.queue.map(entry => entry.status)
+}
+
 test "damaged decisions are reported and left alone" {
   shown = load("bank", today)
   good = decisions.to_json(save_first(shown, :accept(7)).decisions)
