@@ -1,6 +1,9 @@
+import random
 import sim
 import tasks
+import ./desk { Status }
 import ./sample { today }
+import ./sheets { Sheet }
 
 with Fs, Disk, FileInfo, FileControl = sample.disk()
 
@@ -37,9 +40,46 @@ test "receiving a load picks up its new row in the stock" {
 
 test "decisions still stand when storage.csv writes their area in capitals" {
   decided = save_first(load("bank", today), each(:refer("County"), :accept(2)))
-  Fs.files["bank/storage.csv"] = copy sample.text_of(:storage).replace("Cooler", "COOLER").bytes
-  expect load("bank", today).queue.map(entry => entry.status)
-    == decided.queue.map(entry => entry.status)
+  spell_cooler(:storage, "COOLER")
+  expect load("bank", today).statuses() == decided.statuses()
+}
+
+// The sample's cooler, in each way that the sheets take to be the same name.
+const spellings: [Str; 3] = ["Cooler", "COOLER", " cooler"]
+
+fn spell_cooler(sheet: Sheet, spelling: Str) {
+  Fs.files["bank/{sheet.file}"] = copy sample.text_of(sheet).replace("Cooler", spelling).bytes
+}
+
+fn Desk.statuses(self) -> List<Status> { @queue.map(entry => entry.status) }
+
+test "however the sheets come to spell an area, each decision has the same effect" (seed: u64) {
+  run_as_written()
+  var rng = random.new(seed)
+  var shown = load("bank", today)
+  for position in 0..shown.queue.size {
+    action: Action = if rng.below(3) == 0 { :refer("") } else { :accept(1) }
+    shown = save("bank", today, shown, shown.queue[position], action)
+  }
+
+  // `unchanged` takes the same actions, with the sheets as they were.
+  later = today + 10
+  var unchanged = load("bank", later)
+  for _ in 0..8 {
+    shown = load("bank", later)
+    expect shown.statuses() == unchanged.statuses()
+
+    spell_cooler(Sheet.all[rng.below(Sheet.all.size)], spellings[rng.below(spellings.size)])
+    position = rng.below(shown.queue.size)
+    action: Action = if rng.below(3) == 0 { :undo } else { :receive }
+    unchanged = unchanged.after(unchanged.queue[position], action) catch _ { continue }
+
+    // Only a receipt may be saved without loading changed sheets first.
+    if action is :undo { shown = load("bank", later) }
+    saved = save("bank", later, shown, shown.queue[position], action)
+    expect saved.statuses() == unchanged.statuses()
+    expect saved.decisions.size == unchanged.decisions.size
+  }
 }
 
 test "damaged decisions are reported and left alone" {
