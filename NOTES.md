@@ -21,7 +21,7 @@
 - Each suggestion allows for the stock and the accepted loads, but not for other undecided offers.
 - An undecided offer whose arrival day has passed can be referred, but not taken.
 - An accepted load stays in the plan until it's marked as received or undone. It can be marked only from the day after its arrival day, since stock may go out at once. If it's overdue, it's planned as arriving today. Undoing a receipt makes it expected again, with the turn that it had when it was accepted.
-- An offer is known by its whole row. If the row changes, it's a new offer, and a promise made for the old one stays, marked "unlisted". Referred and received offers leave the queue with their rows.
+- An offer is known by its whole row, though its area may be written in any capitals, in any sheet. If the row changes, it's a new offer, and a promise made for the old one stays, marked "unlisted". Referred and received offers leave the queue with their rows.
 - If the sheets change so that accepted loads no longer all fit, older promises keep their room. The others are left out of the plan, counted on every screen, named there as far as three lines allow, and given no reply. Nothing more can be taken for their area until they're undone, received or fit again.
 - A decision is refused if the date, the sheets or the decisions have changed since they were loaded. Marking a load as received takes the new date and sheets instead.
 - The folder isn't loaded if the stock alone overfills an area, if an area with a promised load is missing, if an area, an offer or a pantry's delivery is listed twice, or if decisions.json decides an offer twice.

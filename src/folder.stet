@@ -21,7 +21,7 @@ pub fn load(folder: Path, today: Day) -> Desk {
 
     made = decisions.from_json(saved)
     refuse_repeats(made)
-    Desk.new(parsed, made)
+    Desk.new(parsed, respelled(made, parsed))
   })
 }
 
@@ -37,6 +37,18 @@ fn refuse_repeats(made: [Decision]) {
 
     seen.add(offered)
   }
+}
+
+// A decision follows its offer when storage.csv comes to spell the area differently. If an offer
+// has been decided under two spellings, only one decision takes the new one.
+fn respelled(take made: List<Decision>, current: Sheets) -> List<Decision> {
+  var decided = Set.of(made.map(decision => decision.offer))
+  for i in reverse 0..made.size {
+    offered = current.respell(made[i].offer)
+    if decided.add(offered) { made[i] = Decision { ..made[i], offer: offered } }
+  }
+
+  made
 }
 
 fn read_sheets(folder: Path, today: Day) -> Sheets {
@@ -57,14 +69,15 @@ pub fn save(folder: Path, today: Day, shown: Desk, entry: Entry, action: Action)
     next = if current == shown.sheets {
       shown.after(entry, action)
     } else if action is :receive {
-      Desk.new(current, shown.decisions).after(entry, action)
+      Desk.new(current, respelled(shown.decisions, current))
+        .after(Entry { ..entry, offer: current.respell(entry.offer) }, action)
     } else {
       fail stale
     }
 
     io.update("{folder}/{decisions_file}", wait: 2s, saved => {
       on_disk: List<Decision> = if saved is some(bytes) { decisions.from_json(bytes) } else { [] }
-      if on_disk != shown.decisions { fail stale }
+      if respelled(on_disk, shown.sheets) != shown.decisions { fail stale }
       decisions.to_json(next.decisions).into_bytes()
     })
 

@@ -44,6 +44,15 @@ test "decisions still stand when storage.csv writes their area in capitals" {
   expect load("bank", today).statuses() == decided.statuses()
 }
 
+test "an offer that was decided under two spellings is planned once" {
+  promise = save_first(load("bank", today), :accept(2)).decisions[0]
+  referral = Decision { offer: Offer { ..promise.offer, area: "COOLER" }, answer: :referred("") }
+  Fs.files["bank/decisions.json"] = decisions.to_json([referral, promise]).into_bytes()
+  spell_cooler(:storage, each("Cooler", "cooler"))
+  shown = load("bank", today)
+  expect shown.statuses() == [:decided(:promised(2)), :open, :open, :open, :open]
+}
+
 // The sample's cooler, in each way that the sheets take to be the same name.
 const spellings: [Str; 3] = ["Cooler", "COOLER", " cooler"]
 

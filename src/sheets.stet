@@ -99,6 +99,12 @@ fn Sheets.find_area(self, name: Str) -> Size {
     else fail Problem { message: "storage.csv has no area called {name}" }
 }
 
+// An offer that was read from earlier sheets, with its area as these ones spell it.
+pub fn Sheets.respell(self, offered: Offer) -> Offer {
+  area = @areas.first_where(each => is_same_name(each.name, offered.area)) else return offered
+  Offer { ..offered, area: area.name }
+}
+
 fn Sheets.add_area(edit self, row: StorageRow) {
   if @areas.any(area => is_same_name(area.name, row.area)) {
     fail Problem { message: "{row.area} is listed twice" }
