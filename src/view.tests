@@ -217,6 +217,16 @@ test "w writes the paperwork, with what was decided on another terminal" {
   expect run.press("w").contains("Not written.")
 }
 
+test "a promise that has gone from decisions.json is named, and stays on the written calendar" {
+  var run = start()
+  _ = run.press("pyw")
+  _ = Fs.files.swap_remove("bank/decisions.json")
+  expect run.press(each("w", "l"))
+    .replace("\n", " ")
+    .contains("2 pallets of Yogurt from Meadow Dairy")
+  expect Fs.files[each("bank/receiving.csv", "bank/replies.txt")].contains("Meadow Dairy")
+}
+
 test "the stock screen accounts for every case, on any day from today" {
   expect screen_after("4" + left).contains("Bagged salad Cooler Tue 12 Jan 200 180 20 · 20")
   expect screen_after("4" + right).contains("Bagged salad Cooler Tue 12 Jan 200 180 · 20 ·")
