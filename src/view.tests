@@ -1,4 +1,5 @@
 // These tests press keys on the sample, with no terminal.
+import random
 import ./sample
 import ./sheets { Sheet }
 
@@ -8,6 +9,7 @@ const down = "\x1b[B"
 const right = "\x1b[C"
 const left = "\x1b[D"
 const page_down = "\x1b[6~"
+const home = "\x1b[H"
 const end = "\x1b[F"
 
 type Run { state: App, session: ui.Session }
@@ -225,6 +227,60 @@ test "a promise that has gone from decisions.json is named, and stays on the wri
     .replace("\n", " ")
     .contains("2 pallets of Yogurt from Meadow Dairy")
   expect Fs.files[each("bank/receiving.csv", "bank/replies.txt")].contains("Meadow Dairy")
+}
+
+type Step =
+  | take_one
+  | refer
+  | receive
+  | undo
+  | undo_elsewhere
+  | delete_file
+  | restore_file
+  | load
+  | write
+
+test "whatever happens to decisions.json, she's told of just the promises that she didn't end" (
+  seed: u64,
+) {
+  run_as_written()
+  var rng = random.new(seed)
+  var run = start(), copies: List<List<u8>> = []
+  for turn in 0..30 {
+    // Loads are promised at first, and are due by the end.
+    if turn == 15 { run = start(today: sample.today + 10) }
+    select = home + down.repeat(rng.below(5))
+    match Step.all[rng.below(Step.all.size)] {
+      :take_one => _ = run.press(select + "py")
+      :refer => _ = run.press(select + "r\r")
+      :receive => _ = run.press(select + "my")
+      :undo => _ = run.press(select + "uy")
+      :undo_elsewhere => _ = screen_after(select + "uy")
+      :delete_file => _ = Fs.files.swap_remove("bank/decisions.json")
+      :restore_file => if rng.choice(copies) is some(older) {
+        Fs.files["bank/decisions.json"] = copy older
+      }
+      :load => run.expect_to_be_told("l")
+      :write => run.expect_to_be_told("w")
+    }
+
+    if Fs.files.get("bank/decisions.json") is some(saved) { copies.push(saved) }
+  }
+}
+
+fn Run.expect_to_be_told(edit self, key: Str) {
+  before = copy @state.desk.queue
+  screen = @press(key).replace("\n", " ")
+  var has_lost_any = false
+  for position, entry in before {
+    pallets = entry.promised_pallets() else continue
+    now = @state.desk.queue[position]
+    is_lost = now.promised_pallets() != pallets and now.status != :decided(:received(pallets))
+    expect screen.contains("{look.pallets(pallets)} of {entry.offer.food} from") == is_lost
+    if is_lost { has_lost_any = true }
+  }
+
+  if key == "w" { expect screen.contains("Wrote") != has_lost_any }
 }
 
 test "the stock screen accounts for every case, on any day from today" {
