@@ -24,5 +24,6 @@
 - An offer is known by its whole row, though its area may be written in any capitals, in any sheet. If the row changes, it's a new offer, and a promise made for the old one stays, marked "unlisted". Referred and received offers leave the queue with their rows.
 - If the sheets change so that accepted loads no longer all fit, older promises keep their room. The others are left out of the plan, counted on every screen, named there as far as three lines allow, and given no reply. Nothing more can be taken for their area until they're undone, received or fit again.
 - A decision is refused if the date, the sheets or the decisions have changed since they were loaded. Marking a load as received takes the new date and sheets instead.
+- If loading the folder again finds that a promise has gone from decisions.json, as when it's undone on another terminal or the file is lost, the loads are named. If `w` found that, it writes nothing until it's pressed again.
 - The folder isn't loaded if the stock alone overfills an area, if an area with a promised load is missing, if an area, an offer or a pantry's delivery is listed twice, or if decisions.json decides an offer twice.
 - So that totals can't overflow, a row may have at most a million pallets, a million cases on a pallet, and a trillion cases.

@@ -3,7 +3,9 @@ import ./days { Day, Today }
 import ./desk { Action, Desk, Entry }
 import ./folder
 import ./food { Pallets }
+import ./look
 import ./plan { Trial }
+import ./sheets { Problem }
 import ./suggestion { Suggestion }
 
 // The part of an open offer that's being tried.
@@ -100,21 +102,36 @@ pub fn App.confirm(edit self) {
 }
 
 pub fn App.reload(edit self) {
-  loaded = folder.load(@path, @today.day()) catch problem { return @refuse(problem.message) }
-  @replace_desk(loaded)
+  @load_folder() catch problem { return @refuse(problem.message) }
   @notice = :done("Loaded the files again.")
 }
 
 // It loads the folder first, so that the calendar has loads that someone else has accepted.
 pub fn App.write_paperwork(edit self) {
   {
-    @replace_desk(folder.load(@path, @today.day()))
+    @load_folder()
     folder.write_paperwork(@path, @desk.value)
   } catch problem {
     return @refuse("Not written. {problem.message}")
   }
 
   @notice = :done("Wrote {folder.calendar_file} and {folder.replies_file}.")
+}
+
+// If the folder has lost a promise, this loads it and then fails. So she's told before anything
+// replaces the paperwork, which may be the last record of that load.
+fn App.load_folder(edit self) {
+  loaded = folder.load(@path, @today.day())
+  lost = @desk.promises_missing_from(loaded)
+  @replace_desk(loaded)
+  if lost.is_empty() { return }
+
+  loads = lost.map(
+    ((offered, pallets)) => "{look.pallets(pallets)} of {offered.food} from {offered.donor}"
+  )
+  fail Problem {
+    message: "{lost.size.with_noun("promise has", "promises have")} gone from {folder.decisions_file}. Unless someone meant that, restore the file or decide again: {loads.join(", ")}.",
+  }
 }
 
 fn App.replace_desk(edit self, take next: Desk) {

@@ -247,6 +247,17 @@ pub fn Desk.position_in_plan(self, entry: Entry) -> Size? {
   panic("a promised load that has room is in the plan")
 }
 
+// The loads promised here that a later desk neither expects nor has received, with their pallets.
+pub fn Desk.promises_missing_from(self, later: Desk) -> List<(Offer, Pallets)> {
+  @decisions.filter_map(decision => {
+    :promised(pallets) = decision.answer else return none
+    offered = later.sheets.respell(decision.offer)
+    kept = later.decisions.first_where(each => each.offer == offered)?.answer
+    if kept == :promised(pallets) or kept == :received(pallets) { return none }
+    some((copy decision.offer, pallets))
+  })
+}
+
 pub type Action = accept(pallets: Pallets) | refer(to: Text) | receive | undo
 
 // Says why the action can't be taken, or returns none if it can.

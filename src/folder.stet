@@ -8,7 +8,7 @@ import ./offer { Offer }
 import ./paperwork
 import ./sheets { Problem, Sheets }
 
-const decisions_file = "decisions.json"
+pub const decisions_file = "decisions.json"
 pub const calendar_file = "receiving.csv"
 pub const replies_file = "replies.txt"
 

@@ -229,6 +229,13 @@ test "a promise that has gone from decisions.json is named, and stays on the wri
   expect Fs.files[each("bank/receiving.csv", "bank/replies.txt")].contains("Meadow Dairy")
 }
 
+test "a respelled area isn't taken for a lost promise" {
+  var run = start()
+  _ = run.press("py")
+  write_rows(:storage, "COOLER,24\nFreezer,12\nDry,30")
+  expect run.press("w").contains(each("Wrote", "taking 2 of 10"))
+}
+
 type Step =
   | take_one
   | refer
