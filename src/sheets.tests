@@ -50,6 +50,12 @@ test "a sheet may have no rows, but it needs its header" {
   expect sample.with_text(:stock, each("", "Milk,Cooler,300,60,2027-01-16")) fails Problem { .. }
 }
 
+test "a sheet that's cut short anywhere in its header is refused" {
+  sheet = each(Sheet.all)
+  header = sample.text_of(sheet).lines()[0]
+  expect sample.with_text(sheet, header.first_bytes(each(0..header.size))) fails Problem { .. }
+}
+
 test "a mistake is reported with its file and line" {
   expect problem_with(:storage, "cooler,3") == "storage.csv: line 5: cooler is listed twice"
   expect problem_with(:pantries, "A,{each("Mon-Fri", "")},Dry,5,0")
