@@ -24,28 +24,31 @@ pub data Problem { message: Text }
 // `text_of` supplies each sheet's contents.
 pub fn parse<E>(today: Day, text_of: fn(Sheet) -> Text fails E) -> Sheets {
   var sheets = Sheets { today, areas: [], stock: [], offers: [] }
-  each_row(:storage, text_of(:storage), row => sheets.add_area(row.decode<StorageRow>(trimmed)))
-  each_row(:pantries, text_of(:pantries), row => sheets.add_route(row.decode<PantryRow>(trimmed)))
-  each_row(:stock, text_of(:stock), row => sheets.add_stock(row.decode<StockRow>(trimmed)))
-  each_row(:offers, text_of(:offers), row => sheets.add_offer(row.decode<OfferRow>(trimmed)))
+  each_row<StorageRow>(:storage, text_of(:storage), row => sheets.add_area(row))
+  each_row<PantryRow>(:pantries, text_of(:pantries), row => sheets.add_route(row))
+  each_row<StockRow>(:stock, text_of(:stock), row => sheets.add_stock(row))
+  each_row<OfferRow>(:offers, text_of(:offers), row => sheets.add_offer(row))
   sheets
 }
 
 const trimmed = csv.RecordOptions { trim_cells: true }
 
-fn each_row(sheet: Sheet, text: Str, add: fn(csv.Reader) fails Problem | csv.RecordError) {
+fn each_row<Row: csv.Csv + Owned>(sheet: Sheet, text: Str, add: fn(Row) fails Problem) {
   {
     var reader = csv.named_reader(text, csv.guess_separator(text))
     reader.rename_columns(name => name.trim().lower_ascii().replace(" ", "_"))
 
-    // Every sheet has this column. An export that went wrong mustn't read as an empty warehouse.
-    if not reader.names.has("area") {
-      fail Problem { message: "the first row must name the columns, including \"area\"" }
+    // An export that went wrong mustn't read as an empty warehouse.
+    for column in csv.column_names<Row>() {
+      if not reader.names.has(column) {
+        fail Problem { message: "the first row must name the columns, including \"{column}\"" }
+      }
     }
 
     while reader.next() {
       if reader.row.all(cell => cell.is_blank()) { continue }
-      add(reader) catch Problem(e) { fail Problem { message: "line {reader.line}: {e.message}" } }
+      row = reader.decode<Row>(trimmed)
+      add(row) catch Problem(e) { fail Problem { message: "line {reader.line}: {e.message}" } }
     }
   } catch e {
     reason = match e {
