@@ -45,6 +45,11 @@ test "a blank min_days_left is 0, and a pantry that takes nothing has no route" 
   expect routes.last() == Route { pantry: "A", weekdays: [:sunday, :monday], cases: 5 }
 }
 
+test "a pantry that's given 0 cases above its usual row is listed twice" {
+  expect problem_with(:pantries, "A,Mon,Dry,0,\nA,Mon Thu,Dry,5,")
+    == "pantries.csv: line 14: A already has a Dry delivery on one of those days"
+}
+
 test "a sheet may have no rows, but it needs its header" {
   expect sample.with_text(:stock, "food,area,cases,cases_per_pallet,use_by").stock == []
   expect sample.with_text(:stock, each("", "Milk,Cooler,300,60,2027-01-16")) fails Problem { .. }
