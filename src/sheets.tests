@@ -50,6 +50,28 @@ test "a pantry that's given 0 cases above its usual row is listed twice" {
     == "pantries.csv: line 14: A already has a Dry delivery on one of those days"
 }
 
+type Cell = Int where 0 <= it <= 2
+data SmallRow { pantry: Cell, days: Cell, area: Cell, cases: Cell, min_days_left: Cell }
+type SmallRows = List<SmallRow> where it.size <= 6
+
+test "pantries.csv is read just if no two rows are for one delivery" (rows: SmallRows) {
+  (pantries, weekdays, areas) =
+    (["A", "a", "B"], ["Mon", "Mon Thu", "Thu"], ["Dry", "DRY", "Cooler"])
+  var text = "pantry,days,area,cases,min_days_left", deliveries = List<Text>()
+  for row in rows {
+    (pantry, on_days, area) = (pantries[row.pantry], weekdays[row.days], areas[row.area])
+    text.add("\n{pantry},{on_days},{area},{row.cases},{row.min_days_left}")
+    for day in on_days.words() { deliveries.push("{pantry} {day} {area}".lower_ascii()) }
+  }
+
+  if Set.of(deliveries).size < deliveries.size {
+    expect sample.with_text(:pantries, text) fails Problem { .. }
+  } else {
+    expect sample.with_text(:pantries, text).areas.sum(area => area.routes.size)
+      == rows.count(row => row.cases > 0)
+  }
+}
+
 test "a sheet may have no rows, but it needs its header" {
   expect sample.with_text(:stock, "food,area,cases,cases_per_pallet,use_by").stock == []
   expect sample.with_text(:stock, each("", "Milk,Cooler,300,60,2027-01-16")) fails Problem { .. }
