@@ -28,6 +28,9 @@ pub fn parse<E>(today: Day, text_of: fn(Sheet) -> Text fails E) -> Sheets {
   each_row<PantryRow>(:pantries, text_of(:pantries), row => sheets.add_route(row))
   each_row<StockRow>(:stock, text_of(:stock), row => sheets.add_stock(row))
   each_row<OfferRow>(:offers, text_of(:offers), row => sheets.add_offer(row))
+
+  // Plans would search a route that takes nothing on every day until the last use-by date.
+  for edit area in sheets.areas { area.routes.retain(route => route.cases > 0) }
   sheets
 }
 
@@ -125,8 +128,6 @@ fn Sheets.add_route(edit self, row: PantryRow) {
     fail Problem { message: "{row.pantry} already has a {area.name} delivery on one of those days" }
   }
 
-  // Plans would search a route that takes nothing on every day until the last use-by date.
-  if row.cases == 0 { return }
   area.routes.push(Route {
     pantry: row.pantry,
     weekdays,
