@@ -44,3 +44,11 @@ test "each case goes where the model sends it" (small: SmallLots, small_routes: 
     }
   }
 }
+
+// Trying each pantry on each day for each lot would take far more steps than a test is allowed.
+test "a backlog is planned quickly when most pantries need more days left than it has" {
+  choosy = Route { ..daily(5), min_days_left: 365 }
+  lots = List.filled(5000, on_hand("Rice", 100, use_by: monday + 364))
+  outcomes = project(lots, List.filled(2000, choosy) + [daily(5)])
+  expect outcomes.sum(outcome => outcome.wasted) == 5000 * 100 - 365 * 5
+}
