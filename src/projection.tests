@@ -46,9 +46,15 @@ test "each case goes where the model sends it" (small: SmallLots, small_routes: 
 }
 
 // Trying each pantry on each day for each lot would take far more steps than a test is allowed.
-test "a backlog is planned quickly when most pantries need more days left than it has" {
-  choosy = Route { ..daily(5), min_days_left: 365 }
-  lots = List.filled(5000, on_hand("Rice", 100, use_by: monday + 364))
-  outcomes = project(lots, List.filled(2000, choosy) + [daily(5)])
+test "a backlog is planned quickly, whatever keeps most pantries from taking it" {
+  others = each(
+    List.filled(2000, Route { ..daily(5), min_days_left: 365 }),
+    List.filled_by(2000, i => Route { ..daily(5), min_days_left: 365 + i }),
+    List.filled(2000, daily(0)),
+  )
+  routes = each(others + [daily(5)], [daily(5)] + others)
+  date_count = each(1, 365)
+  lots = List.filled_by(5000, i => on_hand("Rice", 100, use_by: monday + 364 - i % date_count))
+  outcomes = project(lots.sorted_by(lot => lot.use_by), routes)
   expect outcomes.sum(outcome => outcome.wasted) == 5000 * 100 - 365 * 5
 }
