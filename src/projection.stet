@@ -91,9 +91,18 @@ spec fn has_room(loads: Loads, routes: [Route], delivery: Delivery) -> Bool {
   load_of(loads, delivery) < limit_of(routes, delivery)
 }
 
-spec fn are_full(full_days: Set<Day>, loads: Loads, routes: [Route]) -> Bool {
+// For each day that has been tried, a date. Food that's dated before it can't go out on that day,
+// since every pantry that still has room needs more days left.
+type Cutoffs = Map<Day, Int>
+
+spec fn is_cutoff_for(cutoff: Int, loads: Loads, routes: [Route], delivery: Delivery) -> Bool {
+  route = routes.get(delivery.route) else return true
+  cutoff <= delivery.day + route.min_days_left or not has_room(loads, routes, delivery)
+}
+
+spec fn are_right(cutoffs: Cutoffs, loads: Loads, routes: [Route]) -> Bool {
   every each: Delivery {
-    if full_days.has(each.day) { not has_room(loads, routes, each) }
+    if cutoffs.get(each.day) is some(cutoff) { is_cutoff_for(cutoff, loads, routes, each) }
   }
 }
 
@@ -104,23 +113,23 @@ pub fn project(lots: [Lot], routes: [Route]) -> List<Outcome> {
   claim every i in 0..lots.size { result[i].lot == lots[i] }
   claim is_projection(result, routes)
 
-  var outcomes = List<Outcome>(), loads = Loads(), full_days = Set<Day>()
+  var outcomes = List<Outcome>(), loads = Loads(), cutoffs = Cutoffs()
   for lot in lots {
     invariant every delivery: Delivery { carried(outcomes, delivery) == load_of(loads, delivery) }
-    invariant are_full(full_days, loads, routes)
+    invariant are_right(cutoffs, loads, routes)
     invariant serves_in_order(outcomes, routes)
 
-    outcomes.push(send_lot(lot, routes, edit loads, edit full_days))
+    outcomes.push(send_lot(lot, routes, edit loads, edit cutoffs))
   }
 
   outcomes
 }
 
-// `full_days` only saves time. Without it, each lot would try every route on every day that the
-// lots before it had filled.
-fn send_lot(lot: Lot, routes: [Route], edit loads: Loads, edit full_days: Set<Day>) -> Outcome {
-  proved require are_full(full_days, loads, routes)
-  claim are_full(full_days, loads, routes)
+// `cutoffs` only saves time. Without it, each lot would try every route on every day that has no
+// room left for it.
+fn send_lot(lot: Lot, routes: [Route], edit loads: Loads, edit cutoffs: Cutoffs) -> Outcome {
+  proved require are_right(cutoffs, loads, routes)
+  claim are_right(cutoffs, loads, routes)
   claim result.lot == lot and is_sent_in_time(result, routes)
   claim every each: Delivery {
     load_of(loads, each) == load_of(old loads, each) + share_of(result, each)
@@ -134,7 +143,7 @@ fn send_lot(lot: Lot, routes: [Route], edit loads: Loads, edit full_days: Set<Da
   var outcome = Outcome { lot, shipments: [], wasted: lot.cases }
   fewest_days_left = routes.map(route => route.min_days_left).min() else return outcome
   for day in lot.first_day_out()..lot.use_by - fewest_days_left + 1 {
-    invariant outcome.lot == lot and are_full(full_days, loads, routes)
+    invariant outcome.lot == lot and are_right(cutoffs, loads, routes)
     invariant every each in outcome.shipments { each.delivery.day < day }
     invariant every each: Delivery {
       if each.day < day and leaves_behind(routes, each, outcome) {
@@ -143,17 +152,17 @@ fn send_lot(lot: Lot, routes: [Route], edit loads: Loads, edit full_days: Set<Da
     }
 
     if outcome.wasted == 0 { break }
-    if full_days.has(day) { continue }
+    if cutoffs.get(day) is some(known) and lot.use_by < known { continue }
 
-    var is_full = true
+    var cutoff = Int.max_value()
     for index, route in routes {
-      invariant outcome.lot == lot and are_full(full_days, loads, routes)
+      invariant outcome.lot == lot and are_right(cutoffs, loads, routes)
       invariant every each in outcome.shipments {
         leaves_before(each.delivery, Delivery { day, route: index })
       }
 
       invariant every each: Delivery {
-        if is_full and each.day == day and each.route < index { not has_room(loads, routes, each) }
+        if each.day == day and each.route < index { is_cutoff_for(cutoff, loads, routes, each) }
       }
 
       invariant every each: Delivery {
@@ -164,10 +173,12 @@ fn send_lot(lot: Lot, routes: [Route], edit loads: Loads, edit full_days: Set<Da
       }
 
       delivery = Delivery { day, route: index }
-      if outcome.send(delivery, route, edit loads) > 0 { is_full = false }
+      if outcome.send(delivery, route, edit loads) > 0 {
+        cutoff = min(cutoff, day + route.min_days_left)
+      }
     }
 
-    if is_full { full_days.add(day) }
+    cutoffs[day] = cutoff
   }
 
   outcome
