@@ -106,6 +106,7 @@ spec fn agree_on(area: Area, before: [Entry], after: [Entry]) -> Bool {
   }
 }
 
+// The prover can do without this, but it's the reason that one area's flags leave the others alone.
 proof fn food_ignores_other_areas(sheets: Sheets, area: Area, before: [Entry], after: [Entry]) {
   require agree_on(area, before, after)
   claim food_for(sheets, area, before) == food_for(sheets, area, after)
