@@ -1,11 +1,7 @@
 # Notes
 
 ## Open questions about the spec
-- **What does "food already promised" cover?** We take it to be the stock on hand and every load that has been accepted. An offer crowds it out if more of it would be wasted, or if an accepted load would have no room. Going out later, but still in date, isn't crowding out.
-- **How is "what each pantry can take" measured?** In cases for each delivery, from each storage area. Any food in an area can fill that, so a pantry can't ask for milk and refuse yogurt.
-- **May the coordinator accept an offer that causes waste?** Yes, once it has been shown to her. She can never accept one that overfills an area.
 - **Is undoing a receipt a new acceptance?** We take it not to be. The load gets its old turn back, so a load that was accepted in the meantime can be the one that loses its room, and no extra waste is shown first. The other way is to show both before the undo.
-- **Should a load be marked as received on the day that it comes?** We say no, since stock.csv can't say that a lot came after today's deliveries. So a load shows as overdue the next morning until it's marked, one that comes early can't be marked until its day is over, and only the question on the screen stops a late one from being marked too soon. The other way is a column in stock.csv for the day that a lot came.
 - **Should a corrected row in offers.csv keep its promise?** It doesn't. After a typo is mended, the row is a new offer that competes with its own promise, and if both are taken, the donor gets two replies. If an unlisted load is marked as received by mistake, that can't be undone until its row is put back. The other way is an id for each offer.
 - **Should there be a suggestion for an area where a promise has no room?** There is one, which leaves that promise out and can't be taken. The other way is to show none.
 - **Should the program start when the stock alone overfills an area?** It doesn't, since no plan could fit. So one full cooler also shuts her out of the calendar and the other areas, until stock.csv or storage.csv is changed.
@@ -21,11 +17,14 @@
 7. A load that I've promised to take is never dropped without my being told, and never loses its room to a newer promise.
 
 ## Other rules
+- "Food already promised" is the stock on hand and every accepted load. An offer crowds it out if more of it would be wasted, or if an accepted load would have no room. Going out later, but still in date, isn't crowding out.
+- What a pantry can take is a number of cases for each delivery, from each storage area. Any food in the area can fill that.
+- An offer that wastes food may be taken once the waste has been shown. One that overfills an area never may.
 - Of lots with the same date, stock goes out first, and then loads in the order that they were accepted. On one day, pantries are served in the order of pantries.csv.
 - Food may go out on its use-by date, and what's left is wasted that night. Stock that's already out of date takes up space today.
 - Each suggestion allows for the stock and the accepted loads that have room, but not for other undecided offers.
 - An undecided offer whose arrival day has passed can be referred, but not taken.
-- An accepted load stays in the plan until it's marked as received or undone. It can be marked only from the day after its arrival day, since stock may go out at once. If it's overdue, it's planned as arriving today. Undoing a receipt makes it expected again, with the turn that it had when it was accepted.
+- An accepted load stays in the plan until it's marked as received or undone. It can be marked only from the day after its arrival day, since stock may go out at once. That holds for a truck that comes early too, and only the question on the screen stops a late one from being marked on the day that it comes. If it's overdue, it's planned as arriving today. Undoing a receipt makes it expected again, with the turn that it had when it was accepted.
 - An offer is known by its whole row, though its area may be written in any capitals, in any sheet. If the row changes, it's a new offer, and a promise made for the old one stays, marked "unlisted". Referred and received offers leave the queue with their rows.
 - If the sheets change so that accepted loads no longer all fit, older promises keep their room. The others are left out of the plan, counted on every screen, named there as far as three lines allow, and given no reply. Nothing more can be taken for their area until they're undone, received or fit again.
 - A decision is refused if the date, the sheets or the decisions have changed since they were loaded. Marking a load as received takes the new date and sheets instead.
