@@ -198,6 +198,43 @@ test "promises that are too many to name are counted, and can still be settled" 
   expect screen_after("uy").contains("29 loads promised, but left out")
 }
 
+fn resize_cooler(spaces: Int) { write_rows(:storage, "Cooler,{spaces}\nFreezer,12\nDry,30") }
+
+test "with one area overfull, the others can still be worked on" {
+  _ = screen_after("py")
+  resize_cooler(18)
+  var run = start()
+  expect run.press("{each(Screen.all).key}")
+    .contains("Cooler is overfull, with 19 pallets in 18 spaces.")
+
+  queue = run.press("1")
+  for row in [
+    "Yogurt Tue 12 Jan Tue 19 Jan 2, area overfull",
+    "Frozen peas Wed 13 Jan Tue 31 Aug suggest 4 of 8",
+    "Cream cakes Sat 16 Jan Sun 17 Jan blocked",
+    "Pasta Mon 18 Jan 30 Jun 2028 suggest 6 of 6",
+    "Orange juice Wed 20 Jan Mon 25 Jan blocked",
+  ] {
+    expect queue.contains(row)
+  }
+
+  for blocked in [2, 4] { _ = run.press(home + down.repeat(blocked) + "ay") }
+  expect run.state.desk.decisions.size == 1
+
+  _ = run.press(home + down + "pyw")
+  expect Fs.files["bank/receiving.csv"].utf8_lossy().lines()[1..] == [
+    "2027-01-12,Meadow Dairy,Yogurt,Cooler,2,160,2027-01-19,,area overfull",
+    "2027-01-13,Polar Foods,Frozen peas,Freezer,4,240,2027-08-31,12 of 12,",
+  ]
+  expect Fs.files["bank/replies.txt"].utf8_lossy().lines().filter(line => line.starts_with("To "))
+    == ["To Polar Foods:"]
+
+  resize_cooler(24)
+  mended = run.press("l")
+  expect not mended.contains("overfull")
+  expect mended.contains("taking 2 of 10") and mended.contains("suggest 8 of 12")
+}
+
 test "a decision that can't be saved isn't shown as made" {
   Fs.free_bytes = 0
   expect screen_after("py").contains(each("Not saved.", "suggest 2 of 10"))
