@@ -47,11 +47,8 @@ pub type Desk {
 pub fn Desk.new(sheets: Sheets, decisions: List<Decision>) -> Desk {
   claim if succeeds { result.sheets == sheets and result.decisions == decisions }
 
-  // It refuses only a promise whose area is missing, or stock that overfills an area by itself.
-  claim if fails {
-    not has_known_areas(sheets, decisions)
-      or any area in sheets.areas { is_overstocked(sheets, area) }
-  }
+  // No amount of food, in any area, shuts her out. Only a promise whose area is missing is refused.
+  claim succeeds == has_known_areas(sheets, decisions)
 
   var decided = decided_entries(sheets, decisions)
   plans = plan_areas(sheets, edit decided)

@@ -1,4 +1,5 @@
 import ./model { SmallLot, SmallLots, SmallRoutes, UpTo10, UpTo3 }
+import ./projection { Outcome }
 import ./sample
 
 // Positions in the sample's queue.
@@ -97,6 +98,25 @@ test "stock that's more than its area holds is refused" {
   expect Desk.new(sample.with_row(:stock, "Ham,Freezer,4,1,2027-06-01"), []) fails Problem {
     message: "stock.csv puts 13 pallets in Freezer, but storage.csv says that it holds 12",
   }
+}
+
+test "whatever the size of one area, the others have the same plans and suggestions" {
+  made = sample_desk().act(yogurt, :accept(2)).act(peas, :accept(1)).act(3, :accept(1)).decisions
+  decided = made.first_items(each(0..=3))
+  var resized = sample.parsed()
+  changed = each(0..3)
+  resized.areas[changed].pallets = each(0..=30)
+  name = resized.areas[changed].name
+  expect Desk.new(resized, copy decided).outside(name)
+    == Desk.new(sample.parsed(), copy decided).outside(name)
+}
+
+// Each offer for another area, with that area's lots as planned, and any suggestion.
+fn Desk.outside(self, name: Str) -> List<(Entry, List<Outcome>, Suggestion?)> {
+  @queue.filter(entry => entry.offer.area != name).map(entry => {
+    advice: Suggestion? = if entry.status is :open { @suggest(entry.offer) } else { none }
+    (copy entry, copy @plan_for(entry.offer).outcomes, advice)
+  })
 }
 
 test "an area can't be removed while a load is promised for it" {
