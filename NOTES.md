@@ -4,12 +4,11 @@
 - **Is undoing a receipt a new acceptance?** We take it not to be. The load gets its old turn back, so a load that was accepted in the meantime can be the one that loses its room, and no extra waste is shown first. The other way is to show both before the undo.
 - **Should a corrected row in offers.csv keep its promise?** It doesn't. After a typo is mended, the row is a new offer that competes with its own promise, and if both are taken, the donor gets two replies. If an unlisted load is marked as received by mistake, that can't be undone until its row is put back. The other way is an id for each offer.
 - **Should there be a suggestion for an area where a promise has no room?** There is one, which leaves that promise out and can't be taken. The other way is to show none.
-- **Should the program start when the stock alone overfills an area?** It doesn't, since no plan could fit. So one full cooler also shuts her out of the calendar and the other areas, until stock.csv or storage.csv is changed.
 - **Should a decisions.json that's missing at the start be an error?** It's taken as a new food bank, so if the file is lost between runs, the promises go with no warning. Nor does anything notice a stock.csv that's days old, or a sheet that has lost its last rows.
 
 ## Rules that must always hold
 1. No food is sent after its use-by date, or before it has arrived.
-2. No storage area is overfilled on any day.
+2. No plan overfills a storage area on any day, and an overfull area never changes another area's plan or suggestions.
 3. Every case is delivered, remaining or wasted. None is lost or counted twice.
 4. Before I accept an offer, I see all the extra waste that it causes in food that I already have or have promised to take.
 5. The suggested pallets fit, all reach pantries in time, and waste no other food.
@@ -27,7 +26,9 @@
 - An accepted load stays in the plan until it's marked as received or undone. It can be marked only from the day after its arrival day, since stock may go out at once. That holds for a truck that comes early too, and only the question on the screen stops a late one from being marked on the day that it comes. If it's overdue, it's planned as arriving today. Undoing a receipt makes it expected again, with the turn that it had when it was accepted.
 - An offer is known by its whole row, though its area may be written in any capitals, in any sheet. If the row changes, it's a new offer, and a promise made for the old one stays, marked "unlisted". Referred and received offers leave the queue with their rows.
 - If the sheets change so that accepted loads no longer all fit, older promises keep their room. The others are left out of the plan, counted on every screen, named there as far as three lines allow, and given no reply. Nothing more can be taken for their area until they're undone, received or fit again.
+- An area is overfull if its stock alone takes more spaces than it has. It has no plan, so its food isn't on the stock and deliveries screens. Every screen counts such areas, and gives each one's name, pallets and spaces as far as six lines allow.
+- An overfull area's promises stay in the queue and on the calendar, with no spaces figure and no reply. Their warning is "area overfull", in place of any other. They can be received or undone, and its offers can be referred, but no offer can be taken there and no receipt undone.
 - A decision is refused if the date, the sheets or the decisions have changed since they were loaded. Marking a load as received takes the new date and sheets instead.
 - If loading the folder again finds that a promise has gone from decisions.json, as when it's undone on another terminal or the file is lost, the loads are counted, and named as far as the screen allows. If `w` found that, it writes nothing until it's pressed again.
-- The folder isn't loaded if a sheet lacks a column, if the stock alone overfills an area, if an area with a promised load is missing, if an area, an offer or a pantry's delivery is listed twice, or if decisions.json decides an offer twice.
+- The folder isn't loaded if a sheet lacks a column, if an area with a promised load is missing, if an area, an offer or a pantry's delivery is listed twice, or if decisions.json decides an offer twice.
 - So that totals can't overflow, a row may have at most a million pallets, a million cases on a pallet, and a trillion cases.

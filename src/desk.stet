@@ -1,5 +1,5 @@
-// The offer queue, with a plan for each storage area. It's all worked out afresh from the sheets
-// and the decisions whenever either changes.
+// The offer queue, with a plan for each storage area that isn't overfull. It's all worked out
+// afresh from the sheets and the decisions whenever either changes.
 part promises
 
 import ./days { Day }
@@ -13,9 +13,16 @@ import ./suggestion { Suggestion }
 
 pub type Status =
   | open
-  | missed  // its arrival day went by with no decision
+  | blocked  // it's undecided, and can't be tried or taken until its area is put right
+  | missed   // its arrival day went by with no decision
   | decided(Answer)
   | no_room(promised: Pallets, Overflow)  // the sheets have changed, and it's left out of the plan
+  | area_overfull(promised: Pallets)
+
+// An area whose stock alone takes up more spaces than it has, so that no plan could fit.
+pub data Overfull { area: Area, overflow: Overflow }
+
+type Outlook = planned(Plan) | overfull(Overfull)
 
 // `is_listed` is false for a promise whose row has gone from offers.csv.
 pub data Entry { offer: Offer, status: Status, is_listed: Bool }
@@ -23,19 +30,22 @@ pub data Entry { offer: Offer, status: Status, is_listed: Bool }
 pub type Desk {
   pub readonly sheets: Sheets,
   pub readonly decisions: List<Decision>,
-  pub readonly plans: List<Plan>,
+  outlooks: List<Outlook>,  // one for each area, in the same order
   pub readonly queue: List<Entry>,
   decided: List<Entry>,  // one for each decision, in the same order
 }
   claim stands_for(@decided, @decisions) and has_known_areas(@sheets, @decisions)
   // Each area is planned for just its stock and its promised loads, in the order of acceptance. A
   // promise is left out only if its entry says so, and never to make room for a newer one.
-  claim @plans.size == @sheets.areas.size and every i in 0..@plans.size {
-    @plans[i].area == @sheets.areas[i] and keeps_promises(@plans[i], @sheets, @decided)
+  // An area has no plan only if its own stock overfills it, and then all its promises say so.
+  claim @outlooks.size == @sheets.areas.size and every i in 0..@outlooks.size {
+    is_outlook_for(@outlooks[i], @sheets.areas[i], @sheets, @decided)
   }
   // Every promise is in the queue, whatever has become of its row in offers.csv.
   claim every entry in @decided {
-    if entry.status is :decided(:promised(_)) | :no_room(_, _) { @queue.has(entry) }
+    if entry.status is :decided(:promised(_)) | :no_room(_, _) | :area_overfull(_) {
+      @queue.has(entry)
+    }
   }
   // So is every offer that's listed there.
   claim every offered in @sheets.offers {
@@ -51,8 +61,8 @@ pub fn Desk.new(sheets: Sheets, decisions: List<Decision>) -> Desk {
   claim succeeds == has_known_areas(sheets, decisions)
 
   var decided = decided_entries(sheets, decisions)
-  plans = plan_areas(sheets, edit decided)
-  Desk { sheets, decisions, plans, queue: make_queue(sheets, decided), decided }
+  outlooks = plan_areas(sheets, edit decided)
+  Desk { sheets, decisions, outlooks, queue: make_queue(sheets, decided, outlooks), decided }
 }
 
 fn decided_entries(sheets: Sheets, made: [Decision]) -> List<Entry> {
@@ -81,7 +91,7 @@ fn decided_entries(sheets: Sheets, made: [Decision]) -> List<Entry> {
   entries
 }
 
-fn plan_areas(sheets: Sheets, edit decided: List<Entry>) -> List<Plan> {
+fn plan_areas(sheets: Sheets, edit decided: List<Entry>) -> List<Outlook> {
   // Reading storage.csv refuses a name that's listed twice.
   require every j in 0..sheets.areas.size {
     every i in 0..j { sheets.areas[i].name != sheets.areas[j].name }
@@ -89,60 +99,50 @@ fn plan_areas(sheets: Sheets, edit decided: List<Entry>) -> List<Plan> {
 
   proved require every entry in decided { entry.status is :decided(_) }
   claim only_flags_promises(old decided, decided)
-  claim if succeeds {
-    result.size == sheets.areas.size and every i in 0..result.size {
-      result[i].area == sheets.areas[i] and keeps_promises(result[i], sheets, decided)
-    }
-  }
+  claim result.size == sheets.areas.size
+    and every i in 0..result.size { is_outlook_for(result[i], sheets.areas[i], sheets, decided) }
 
-  claim if fails {
-    any area in sheets.areas { is_overstocked(sheets, area) }
-  }
-
-  var plans = List<Plan>()
+  var outlooks = List<Outlook>()
   for at, area in sheets.areas {
-    invariant plans.size == at and only_flags_promises(old decided, decided)
+    invariant outlooks.size == at and only_flags_promises(old decided, decided)
     invariant every i in 0..at {
-      plans[i].area == sheets.areas[i] and keeps_promises(plans[i], sheets, decided)
+      is_outlook_for(outlooks[i], sheets.areas[i], sheets, decided)
     }
 
     invariant every i in at..sheets.areas.size { has_no_flags(sheets.areas[i], decided) }
 
     spec before = decided
-    area_plan = plan_area(sheets, area, edit decided)
-    prove every i in 0..at { keeps_promises(plans[i], sheets, decided) } by {
-      plan_ignores_other_areas(plans[i], sheets, before, decided)
+    outlook = plan_area(sheets, area, edit decided)
+    prove every i in 0..at {
+      is_outlook_for(outlooks[i], sheets.areas[i], sheets, decided)
+    } by {
+      outlook_ignores_other_areas(outlooks[i], sheets.areas[i], sheets, before, decided)
     }
 
-    plans.push(area_plan)
+    outlooks.push(outlook)
   }
 
-  plans
+  outlooks
 }
 
 // Plans the area's stock and promised loads. If they no longer all fit, older promises come first.
-fn plan_area(sheets: Sheets, area: Area, edit decided: List<Entry>) -> Plan {
+fn plan_area(sheets: Sheets, area: Area, edit decided: List<Entry>) -> Outlook {
   proved require has_no_flags(area, decided)
   claim only_flags_promises(old decided, decided)
   claim every i in 0..decided.size {
     decided[i].offer.area == area.name or decided[i] == (old decided)[i]
   }
 
-  claim if succeeds {
-    result.area == area and keeps_promises(result, sheets, decided)
-  }
-
-  claim if fails { is_overstocked(sheets, area) }
+  claim is_outlook_for(result, area, sheets, decided)
 
   var lots = sheets.stock.filter(stock => stock.area == area.name).map(stock => stock.lot)
   {
-    return Plan.new(area, with_promised_loads(lots, sheets, area, decided))
+    return :planned(Plan.new(area, with_promised_loads(lots, sheets, area, decided)))
   } catch Overflow(_) {}
 
   var fitting = Plan.new(area, lots) catch overflow {
-    fail Problem {
-      message: "stock.csv puts {overflow.pallets} pallets in {area.name}, but storage.csv says that it holds {area.pallets}",
-    }
+    flag_as_overfull(area, edit decided)
+    return :overfull(Overfull { area, overflow })
   }
 
   for at in 0..decided.size {
@@ -164,7 +164,15 @@ fn plan_area(sheets: Sheets, area: Area, edit decided: List<Entry>) -> Plan {
     lots.push(load)
   }
 
-  fitting
+  :planned(fitting)
+}
+
+fn flag_as_overfull(area: Area, edit decided: List<Entry>) {
+  for edit entry in decided {
+    if entry.offer.area == area.name and entry.status is :decided(:promised(pallets)) {
+      entry.status = :area_overfull(pallets)
+    }
+  }
 }
 
 fn with_promised_loads(
@@ -193,10 +201,12 @@ fn Entry.promised_load(self, area: Area, today: Day) -> Lot? {
   Lot { ..load, arrives: max(load.arrives, today) }
 }
 
-fn make_queue(sheets: Sheets, decided: [Entry]) -> List<Entry> {
+fn make_queue(sheets: Sheets, decided: [Entry], outlooks: [Outlook]) -> List<Entry> {
   proved require every entry in decided { entry.is_listed == sheets.offers.has(entry.offer) }
   claim every entry in decided {
-    if entry.status is :decided(:promised(_)) | :no_room(_, _) { result.has(entry) }
+    if entry.status is :decided(:promised(_)) | :no_room(_, _) | :area_overfull(_) {
+      result.has(entry)
+    }
   }
 
   claim every entry in result { decided.has(entry) or is_undecided(entry, decided) }
@@ -207,7 +217,14 @@ fn make_queue(sheets: Sheets, decided: [Entry]) -> List<Entry> {
   var queue = decided.filter(entry => entry.is_listed or entry.promised_pallets() is not none)
   for offered in sheets.offers {
     if decided.any(entry => entry.offer == offered) { continue }
-    status: Status = if offered.arrives.day_number() < sheets.today { :missed } else { :open }
+    status: Status = if offered.arrives.day_number() < sheets.today {
+      :missed
+    } else if overfull_area_for(offered, outlooks) is not none {
+      :blocked
+    } else {
+      :open
+    }
+
     queue.push(Entry { offer: offered, status, is_listed: true })
   }
 
@@ -216,9 +233,48 @@ fn make_queue(sheets: Sheets, decided: [Entry]) -> List<Entry> {
   queue
 }
 
+fn overfull_area_for(offered: Offer, outlooks: [Outlook]) -> read Overfull? {
+  from outlooks
+
+  for outlook in outlooks {
+    if outlook is :overfull(over) and over.area.name == offered.area { return over }
+  }
+
+  none
+}
+
+pub fn Desk.plans(self) -> List<read Plan> {
+  var plans = List<read Plan>()
+  for outlook in @outlooks {
+    if outlook is :planned(area_plan) { plans.push(area_plan) }
+  }
+
+  plans
+}
+
+pub fn Desk.overfull_areas(self) -> List<read Overfull> {
+  var areas = List<read Overfull>()
+  for outlook in @outlooks {
+    if outlook is :overfull(over) { areas.push(over) }
+  }
+
+  areas
+}
+
+pub fn Overfull.describe(self) -> Text {
+  pallets = @overflow.pallets.with_noun("pallet", "pallets")
+  "{@area.name} is overfull, with {pallets} in {@area.pallets.with_noun("space", "spaces")}."
+}
+
+// Only for an offer that's open, or a promise that isn't marked :area_overfull.
 pub fn Desk.plan_for(self, offered: Offer) -> read Plan {
-  @plans.first_where(each => each.area.name == offered.area)
-    else panic("every offer in the queue has a known area")
+  from self
+
+  for outlook in @outlooks {
+    if outlook is :planned(area_plan) and area_plan.area.name == offered.area { return area_plan }
+  }
+
+  panic("the offer's area has a plan")
 }
 
 pub fn Desk.suggest(self, offered: Offer) -> Suggestion {
@@ -231,6 +287,7 @@ pub fn Desk.trial(self, offered: Offer, pallets: Pallets) -> Trial {
 
 // Finds a promised load among its plan's outcomes, where equal loads are in order of acceptance.
 pub fn Desk.position_in_plan(self, entry: Entry) -> Size? {
+  if entry.status is not :decided(:promised(_)) { return none }
   area_plan = @plan_for(entry.offer)
   load = try entry.promised_load(area_plan.area, @sheets.today)
   twins = @decided.filter(each => each.promised_load(area_plan.area, @sheets.today) == load)
@@ -263,16 +320,26 @@ pub fn Desk.objection(self, entry: Entry, action: Action) -> Text? {
   was_due_before_today = entry.offer.arrives.day_number() < @sheets.today
   match (action, entry.status) {
     (:accept(pallets), :open) => @objection_to_load(entry.offer, pallets)
+    (:accept(_), :blocked) => @what_to_settle(entry.offer)
     (:accept(_), :missed) => "Its arrival day has passed. Give it a new one in offers.csv."
-    (:refer(_), :open | :missed) => none
+    (:refer(_), :open | :blocked | :missed) => none
     (:accept(_) | :refer(_), _) => "This offer is decided. Press u to undo that first."
-    (:receive, :decided(:promised(_)) | :no_room(_, _)) if was_due_before_today => none
-    (:receive, :decided(:promised(_)) | :no_room(_, _)) =>
+    (:receive, _) if entry.promised_pallets() is none =>
+      "Only an accepted load can be marked as received."
+    (:receive, _) if was_due_before_today => none
+    (:receive, _) =>
       "Wait until the morning after it comes. Then add it to stock.csv, and press l and m."
-    (:receive, _) => "Only an accepted load can be marked as received."
-    (:undo, :open | :missed) => "There's no decision to undo."
+    (:undo, :open | :blocked | :missed) => "There's no decision to undo."
+    (:undo, :decided(:received(_))) if overfull_area_for(entry.offer, @outlooks) is not none =>
+      @what_to_settle(entry.offer)
     (:undo, _) => none
   }
+}
+
+// Says why no load can be added to this offer's area, and what to do about it.
+pub fn Desk.what_to_settle(self, offered: Offer) -> Text {
+  over = overfull_area_for(offered, @outlooks) else panic("the offer's area is overfull")
+  "First settle {over.area.name}, which is overfull. Correct stock.csv or storage.csv, and press l."
 }
 
 fn Desk.objection_to_load(self, offered: Offer, pallets: Pallets) -> Text? {
@@ -316,7 +383,7 @@ pub fn Desk.after(self, entry: Entry, action: Action) -> Desk {
 
   // A load keeps its pallets and its turn when it's received, and when that's undone.
   claim if succeeds and action is :receive {
-    entry.status is :decided(:promised(pallets)) | :no_room(pallets, _)
+    entry.status is :decided(:promised(pallets)) | :no_room(pallets, _) | :area_overfull(pallets)
       and is_changed_in_place(@decisions, result.decisions, entry.offer, :received(pallets))
   }
 
@@ -362,7 +429,7 @@ pub fn Desk.after(self, entry: Entry, action: Action) -> Desk {
 // The pallets that the donor expects to deliver, whether or not there's still room for them.
 pub fn Entry.promised_pallets(self) -> Pallets? {
   match @status {
-    :decided(:promised(pallets)) | :no_room(pallets, _) => pallets
+    :decided(:promised(pallets)) | :no_room(pallets, _) | :area_overfull(pallets) => pallets
     else => none
   }
 }

@@ -16,7 +16,7 @@ fn Desk.suggested(self) -> List<Pallets> {
 }
 
 fn Desk.planned(self, name: Str) -> List<Lot> {
-  @plans.flat_map(each => each.lots()).filter(lot => lot.food == name)
+  @plans().flat_map(each => each.lots()).filter(lot => lot.food == name)
 }
 
 test "each offer gets a suggestion, which allows for the offers that have been accepted" {
@@ -47,7 +47,7 @@ test "equal loads from two donors are told apart in the plan" {
   twin = sample.with_row(:offers, "Other Dairy,Yogurt,Cooler,10,80,2027-01-12,2027-01-19")
   both = Desk.new(twin, []).act(1, :accept(4)).act(0, :accept(4))
   positions = both.queue.filter_map(entry => both.position_in_plan(entry))
-  expect positions.map(position => both.plans[0].outcomes[position].wasted) == [100, 0]
+  expect positions.map(position => both.plans()[0].outcomes[position].wasted) == [100, 0]
 }
 
 test "a promise outlives its row in offers.csv" {
@@ -77,10 +77,10 @@ test "a promise keeps its turn and its room when its receipt is undone" {
     Desk.new(Sheets { ..due, today: sample.today }, []).act(yogurt, :accept(4)).act(1, :accept(4))
   both = Desk.new(due, accepted.decisions)
   restored = both.act(yogurt, :receive).act(yogurt, :undo)
-  expect restored.plans[0].lots().map(lot => lot.food) == ["Yogurt", "Kefir"]
+  expect restored.plans()[0].lots().map(lot => lot.food) == ["Yogurt", "Kefir"]
 
   due.areas[0].pallets = 4
-  expect Desk.new(due, restored.decisions).plans[0].lots().map(lot => lot.food) == ["Yogurt"]
+  expect Desk.new(due, restored.decisions).plans()[0].lots().map(lot => lot.food) == ["Yogurt"]
 }
 
 test "a promise that no longer fits is flagged, and holds up other offers for its area" {
@@ -94,10 +94,12 @@ test "a promise that no longer fits is flagged, and holds up other offers for it
   expect recounted.act(yogurt, :undo).act(juice, :accept(1)).planned("Orange juice").size == 1
 }
 
-test "stock that's more than its area holds is refused" {
-  expect Desk.new(sample.with_row(:stock, "Ham,Freezer,4,1,2027-06-01"), []) fails Problem {
-    message: "stock.csv puts 13 pallets in Freezer, but storage.csv says that it holds 12",
-  }
+test "an area is planned unless its stock is more than it holds" {
+  expect Desk.new(sample.with_row(:stock, "Ham,Freezer,3,1,2027-06-01"), []).plans().size == 3
+  crowded = Desk.new(sample.with_row(:stock, "Ham,Freezer,4,1,2027-06-01"), [])
+  expect crowded.plans().map(each => each.area.name) == ["Cooler", "Dry"]
+  expect crowded.overfull_areas().map(over => over.describe())
+    == ["Freezer is overfull, with 13 pallets in 12 spaces."]
 }
 
 test "whatever the size of one area, the others have the same plans and suggestions" {
@@ -149,7 +151,7 @@ test "the plan after each acceptance is the trial that was shown" (
     trial = desk.trial(entry.offer, 1 + extra)
     if trial.overflow is none {
       desk = desk.after(entry, :accept(1 + extra))
-      expect desk.plans[0].outcomes == trial.outcomes
+      expect desk.plans()[0].outcomes == trial.outcomes
     } else {
       expect desk.after(entry, :accept(1 + extra)) fails Problem { .. }
     }

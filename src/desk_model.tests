@@ -50,6 +50,8 @@ fn Bank.stock_in(self, area: Area) -> List<Lot> {
   @sheets.stock.filter(stock => stock.area == area.name).map(stock => stock.lot)
 }
 
+fn Bank.is_overfull(self, area: Area) -> Bool { overflow_of(area, @stock_in(area)) is not none }
+
 fn Bank.floor(self, area: Area) -> Floor {
   var floor = Floor { lots: @stock_in(area) }
   for record in @records.sorted_by(each => each.turn) {
@@ -72,12 +74,15 @@ fn Bank.area_for(self, offered: Offer) -> Area {
 }
 
 fn Bank.status(self, offered: Offer) -> Status {
+  area = @area_for(offered)
   record = @records.first_where(each => each.offer == offered) else {
-    return if offered.arrives.day_number() < @sheets.today { :missed } else { :open }
+    if offered.arrives.day_number() < @sheets.today { return :missed }
+    return if @is_overfull(area) { :blocked } else { :open }
   }
 
   :promised(pallets) = record.answer else return :decided(record.answer)
-  for (other, overflow) in @floor(@area_for(offered)).left_out {
+  if @is_overfull(area) { return :area_overfull(pallets) }
+  for (other, overflow) in @floor(area).left_out {
     if other == offered { return :no_room(pallets, overflow) }
   }
 
@@ -90,6 +95,7 @@ fn Bank.act(edit self, offered: Offer, action: Action, turn: Int) -> Bool {
   if @records.find_where(record => record.offer == offered) is some(at) {
     match (action, copy @records[at].answer) {
       (:receive, :promised(pallets)) if arrives < today => @records[at].answer = :received(pallets)
+      (:undo, :received(_)) if @is_overfull(@area_for(offered)) => return false
       (:undo, :received(pallets)) => @records[at].answer = :promised(pallets)
       (:undo, _) => _ = @records.remove(at)
       else => return false
@@ -112,6 +118,7 @@ fn Bank.can_take(self, offered: Offer, pallets: Pallets) -> Bool {
   area = @area_for(offered)
   floor = @floor(area)
   1 <= pallets <= offered.pallets
+    and not @is_overfull(area)
     and floor.left_out.is_empty()
     and overflow_of(area, floor.lots + [@load(offered, pallets)]) is none
 }
@@ -130,17 +137,35 @@ fn Bank.expect_queue(self, shown: Desk) {
 
   expect shown.queue == expected
 
-  promised = expected.filter(entry => entry.status is :decided(:promised(_)) | :no_room(_, _))
-  expect paperwork.calendar(shown).map(truck => (truck.offer, truck.warning == "NO ROOM"))
-    == promised.map(entry => (entry.offer, entry.status is :no_room(_, _)))
+  promised = expected.filter(
+    entry => entry.status is :decided(:promised(_)) | :no_room(_, _) | :area_overfull(_)
+  )
+  trucks = paperwork.calendar(shown)
+  expect trucks.map(truck => truck.offer) == promised.map(entry => entry.offer)
+  for i, truck in trucks {
+    expect (truck.warning == "NO ROOM") == (promised[i].status is :no_room(_, _))
+    expect (truck.warning == "area overfull") == (promised[i].status is :area_overfull(_))
+    expect truck.space.is_empty() == (promised[i].status is not :decided(_))
+  }
+
+  answered = expected.filter(entry => entry.status is :decided(:promised(_) | :referred(_)))
+  expect paperwork.replies(shown).map(reply => reply.donor)
+    == answered.map(entry => entry.offer.donor)
 }
 
 fn Bank.expect_plans(self, shown: Desk) {
-  for i, area in @sheets.areas {
+  expect shown.overfull_areas().map(over => (over.area.name, over.overflow))
+    == @sheets.areas.filter_map(
+      area => overflow_of(area, @stock_in(area)).map(over => (area.name, over))
+    )
+
+  planned = @sheets.areas.filter(area => not @is_overfull(area))
+  expect shown.plans().size == planned.size
+  for i, area in planned {
     floor = @floor(area)
     lived = histories(area, floor.lots)
     order = List.filled_by(floor.lots.size, at => at).sorted_by(at => (floor.lots[at].use_by, at))
-    expect shown.plans[i].outcomes.map(outcome => (outcome.lot, Int(outcome.wasted)))
+    expect shown.plans()[i].outcomes.map(outcome => (outcome.lot, Int(outcome.wasted)))
       == order.map(at => (floor.lots[at], lived[at].sum(day => day.wasted)))
     for entry in shown.queue.filter(each => each.offer.area == area.name) {
       position = shown.position_in_plan(entry)
@@ -237,14 +262,7 @@ test "the desk agrees with the model through decisions, changed sheets and passi
   var shown = Desk.new(bank.sheets, [])
   for turn in 0..80 {
     if rng.below(3) == 0 {
-      var changed = copy bank
-      change_sheets(edit changed.sheets, edit rng, turn)
-      if changed.sheets.areas.any(area => overflow_of(area, changed.stock_in(area)) is not none) {
-        expect Desk.new(changed.sheets, shown.decisions) fails Problem { .. }
-        continue
-      }
-
-      bank = changed
+      change_sheets(edit bank.sheets, edit rng, turn)
       shown = Desk.new(bank.sheets, decisions.from_json(decisions.to_json(shown.decisions)))
     } else {
       (entry, action) = (shown.queue[rng.below(shown.queue.size)], any_action(edit rng))

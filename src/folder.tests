@@ -34,7 +34,7 @@ test "a promise that someone else has changed isn't overwritten" {
 test "receiving a load picks up its new row in the stock" {
   shown = save_first(load("bank", today), :accept(2))
   Fs.files["bank/stock.csv"].extend("Yogurt,Cooler,155,80,2027-01-19\n")
-  lots = save_first(shown, :receive, day: today + 2).plans[0].lots()
+  lots = save_first(shown, :receive, day: today + 2).plans()[0].lots()
   expect lots.filter(lot => lot.food == "Yogurt").map(lot => lot.cases) == [155]
 }
 

@@ -85,7 +85,9 @@ fn status_cell(edit state: App, row: Size) -> (Text, Style) {
   offered = entry.offer.pallets
   match entry.status {
     :open => ("suggest {state.suggestion_at(row).pallets} of {offered}", look.plain)
+    :blocked => ("blocked", look.caution)
     :missed => ("missed", look.caution)
+    :area_overfull(pallets) => ("{pallets}, area overfull", look.bad)
     :no_room(pallets, _) => ("NO ROOM for {pallets}", look.bad)
     :decided(:promised(pallets)) if not entry.is_listed =>
       ("taking {pallets}, unlisted", look.caution)
@@ -96,8 +98,7 @@ fn status_cell(edit state: App, row: Size) -> (Text, Style) {
 }
 
 fn show_offer(state: App, entry: Entry) {
-  area_plan = state.desk.plan_for(entry.offer)
-  (today, capacity) = (state.desk.sheets.today, area_plan.area.pallets)
+  today = state.desk.sheets.today
   var title = "{entry.offer.food}, for {entry.offer.area}"
   if state.preview is some(preview) {
     title = "Trying ← {preview.pallets} → of {look.pallets(entry.offer.pallets)}: {title}"
@@ -106,7 +107,11 @@ fn show_offer(state: App, entry: Entry) {
   ui.panel(title, height: :fill, () => {
     ui.text(
       explanation(state, entry),
-      style: if entry.status is :no_room(_, _) { look.bad } else { look.strong },
+      style: if entry.status is :no_room(_, _) | :area_overfull(_) {
+        look.bad
+      } else {
+        look.strong
+      },
     )
     if state.preview is some(Preview { trial, .. }) {
       if trial.overflow is some(overflow) {
@@ -121,14 +126,21 @@ fn show_offer(state: App, entry: Entry) {
       show_extra_waste(trial.value)
       DayTable {
         today,
-        capacity,
+        capacity: state.desk.plan_for(entry.offer).area.pallets,
         outcomes: trial.outcomes,
         position: trial.position,
         losses: trial.losses,
       }.show()
     } else if state.desk.position_in_plan(entry) is some(position) {
+      area_plan = state.desk.plan_for(entry.offer)
       show_load(area_plan.outcomes[position])
-      DayTable { today, capacity, outcomes: area_plan.outcomes, position, losses: [] }.show()
+      DayTable {
+        today,
+        capacity: area_plan.area.pallets,
+        outcomes: area_plan.outcomes,
+        position,
+        losses: [],
+      }.show()
     }
   })
 }
@@ -136,6 +148,8 @@ fn show_offer(state: App, entry: Entry) {
 fn explanation(state: App, entry: Entry) -> Text {
   match entry.status {
     :open => explain_suggestion(state, entry)
+    :blocked => state.desk.what_to_settle(entry.offer)
+    :area_overfull(pallets) => "Still taking {look.pallets(pallets)}, but it has no plan and no reply. {state.desk.what_to_settle(entry.offer)}"
     :missed => "Its arrival day has passed. Give it a new one in offers.csv, or refer it."
     :no_room(_, overflow) => "This was promised, but {state.desk.describe_overflow(entry.offer, overflow)}, so it's left out of the plan. "
       + "Undo it and decide again, or mark it as received if it's already in stock.csv."

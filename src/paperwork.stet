@@ -31,6 +31,14 @@ pub fn calendar(desk: Desk) -> List<Arrival> {
     }
   }
 
+  claim every entry in desk.queue {
+    if entry.status is :area_overfull(_) {
+      any truck in result {
+        truck.offer == entry.offer and truck.warning == "area overfull"
+      }
+    }
+  }
+
   var trucks = List<Arrival>()
   for at, entry in desk.queue {
     invariant every done in desk.queue[..at] {
@@ -40,13 +48,10 @@ pub fn calendar(desk: Desk) -> List<Arrival> {
     }
 
     pallets = entry.promised_pallets() else continue
-    plan = desk.plan_for(entry.offer)
-    day = max(entry.offer.arrives.day_number(), desk.sheets.today)
-    used = space.pallets_on(plan.outcomes, day)
     trucks.push(Arrival {
       offer: entry.offer,
       pallets,
-      space: if entry.status is :no_room(_, _) { "" } else { "{used} of {plan.area.pallets}" },
+      space: if entry.status is :decided(_) { space_on_arrival(desk, entry.offer) } else { "" },
       warning: warning_for(entry, desk.sheets.today),
     })
   }
@@ -54,7 +59,14 @@ pub fn calendar(desk: Desk) -> List<Arrival> {
   trucks
 }
 
+fn space_on_arrival(desk: Desk, offered: Offer) -> Text {
+  plan = desk.plan_for(offered)
+  day = max(offered.arrives.day_number(), desk.sheets.today)
+  "{space.pallets_on(plan.outcomes, day)} of {plan.area.pallets}"
+}
+
 fn warning_for(entry: Entry, today: days.Day) -> Str {
+  if entry.status is :area_overfull(_) { return "area overfull" }
   if entry.status is :no_room(_, _) { return "NO ROOM" }
   if entry.offer.arrives.day_number() < today { return "overdue" }
   if entry.is_listed { "" } else { "unlisted" }
@@ -86,7 +98,7 @@ pub fn calendar_csv(desk: Desk) -> Text {
 
 pub data Reply { donor: Text, body: Text }
 
-// A promise that has lost its room gets no reply, since that would invite a truck that can't
+// A promise that's left out of the plan gets no reply, since that would invite a truck that can't
 // unload.
 pub fn replies(desk: Desk) -> List<Reply> {
   desk.queue.filter_map(entry => {

@@ -22,7 +22,7 @@ const stock_columns = [
 
 pub fn show_stock(edit state: App) {
   day = state.viewed_day
-  plans = state.desk.plans
+  plans = state.desk.plans()
   rows = List
     .filled_by(plans.size, area => List.filled_by(plans[area].outcomes.size, lot => (area, lot)))
     .flat_map(each => each)
@@ -63,7 +63,7 @@ const delivery_columns = [
 
 pub fn show_deliveries(edit state: App) {
   day = state.viewed_day
-  picks = state.desk.plans.flat_map(plan => plan.picks_on(day)).sorted_by(pick => pick.pantry[..])
+  picks = state.desk.plans().flat_map(plan => plan.picks_on(day)).sorted_by(pick => pick.pantry[..])
   ui.panel("Deliveries on ← {days.full_name(day)} →", height: :fill, children: () => {
     if picks.is_empty() { return ui.text("Nothing goes out on this day.") }
     state.plan_row = ui.table_list(

@@ -2,7 +2,7 @@
 // that have been decided, oldest first.
 part of desk
 
-// There's an entry for each decision. It has that answer, or says that the promise has no room.
+// There's an entry for each decision. It has that answer, or says why the promise isn't planned.
 spec fn stands_for(decided: [Entry], made: [Decision]) -> Bool {
   decided.size == made.size and every i in 0..made.size {
     decided[i].offer == made[i].offer and tells_of(decided[i].status, made[i].answer)
@@ -12,8 +12,8 @@ spec fn stands_for(decided: [Entry], made: [Decision]) -> Bool {
 spec fn tells_of(status: Status, answer: Answer) -> Bool {
   match status {
     :decided(given) => given == answer
-    :no_room(pallets, _) => answer == :promised(pallets)
-    :open | :missed => false
+    :no_room(pallets, _) | :area_overfull(pallets) => answer == :promised(pallets)
+    :open | :blocked | :missed => false
   }
 }
 
@@ -52,7 +52,7 @@ spec fn is_treated_fairly(entry: Entry, older: [Entry], sheets: Sheets, area: Ar
     return plan.would_overfill(area, food_for(sheets, area, older) + [load], overflow)
   }
 
-  true
+  entry.offer.area != area.name or entry.status is not :area_overfull(_)
 }
 
 spec fn keeps_promises(area_plan: Plan, sheets: Sheets, decided: [Entry]) -> Bool {
@@ -62,12 +62,22 @@ spec fn keeps_promises(area_plan: Plan, sheets: Sheets, decided: [Entry]) -> Boo
     }
 }
 
-spec fn is_undecided(entry: Entry, decided: [Entry]) -> Bool {
-  entry.status is :open | :missed and every other in decided { other.offer != entry.offer }
+// Nothing here reads another area's stock or promises, so one that's overfull can't affect the
+// rest.
+spec fn is_outlook_for(outlook: Outlook, area: Area, sheets: Sheets, decided: [Entry]) -> Bool {
+  match outlook {
+    :planned(area_plan) => area_plan.area == area and keeps_promises(area_plan, sheets, decided)
+    :overfull(over) => over.area == area
+      and plan.would_overfill(area, stock_in(sheets, area), over.overflow)
+      and every entry in decided {
+        entry.offer.area != area.name or entry.status is not :decided(:promised(_)) | :no_room(_, _)
+      }
+  }
 }
 
-spec fn is_overstocked(sheets: Sheets, area: Area) -> Bool {
-  any overflow: Overflow { plan.would_overfill(area, stock_in(sheets, area), overflow) }
+spec fn is_undecided(entry: Entry, decided: [Entry]) -> Bool {
+  entry.status is :open | :blocked | :missed
+    and every other in decided { other.offer != entry.offer }
 }
 
 spec fn apart_from(made: [Decision], offered: Offer) -> [Decision] {
@@ -88,13 +98,13 @@ spec fn has_no_flags(area: Area, decided: [Entry]) -> Bool {
   every entry in decided { entry.offer.area != area.name or entry.status is :decided(_) }
 }
 
-// All that has changed is that some promises are now said to have no room.
+// All that has changed is that some promises are now said to be left out of the plan.
 spec fn only_flags_promises(before: [Entry], after: [Entry]) -> Bool {
   after.size == before.size and every i in 0..before.size {
     after[i].offer == before[i].offer
       and after[i].is_listed == before[i].is_listed
       and (after[i].status == before[i].status
-        or (after[i].status is :no_room(pallets, _)
+        or (after[i].status is :no_room(pallets, _) | :area_overfull(pallets)
           and before[i].status == :decided(:promised(pallets))))
   }
 }
@@ -116,18 +126,19 @@ proof fn food_ignores_other_areas(sheets: Sheets, area: Area, before: [Entry], a
   }
 }
 
-proof fn plan_ignores_other_areas(
-  area_plan: Plan,
+proof fn outlook_ignores_other_areas(
+  outlook: Outlook,
+  area: Area,
   sheets: Sheets,
   before: [Entry],
   after: [Entry],
 ) {
-  require agree_on(area_plan.area, before, after), keeps_promises(area_plan, sheets, before)
-  claim keeps_promises(area_plan, sheets, after)
+  require agree_on(area, before, after), is_outlook_for(outlook, area, sheets, before)
+  claim is_outlook_for(outlook, area, sheets, after)
 
-  prove every i in 0..after.size {
-    is_treated_fairly(after[i], after[..i], sheets, area_plan.area)
-  } by {
-    food_ignores_other_areas(sheets, area_plan.area, before[..i], after[..i])
+  if outlook is :planned(_) {
+    prove every i in 0..after.size { is_treated_fairly(after[i], after[..i], sheets, area) } by {
+      food_ignores_other_areas(sheets, area, before[..i], after[..i])
+    }
   }
 }

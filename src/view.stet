@@ -16,6 +16,7 @@ pub fn show(edit state: App) {
   })
 
   show_header(edit state)
+  warn_of_overfull_areas(state)
   warn_of_unplanned_loads(state)
   match state.screen {
     :offers => offers_view.show(edit state)
@@ -50,6 +51,16 @@ fn show_header(edit state: App) {
 
     ui.spacer()
     ui.label(days.full_name(state.desk.sheets.today), style: look.strong)
+  })
+}
+
+// The count comes first, since a very long list is cut short to leave room for the other areas.
+fn warn_of_overfull_areas(state: App) {
+  overfull = state.desk.overfull_areas()
+  if overfull.is_empty() { return }
+  count = overfull.size.with_noun("area isn't", "areas aren't")
+  ui.column(height: :at_most(6), children: () => {
+    ui.text("{count} planned. {overfull.map(over => over.describe()).join(" ")}", style: look.bad)
   })
 }
 

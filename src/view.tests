@@ -86,7 +86,8 @@ test "the extra waste is shown before an offer is taken, and then it's what the 
   expect asked.contains("540 delivered in time, 20 wasted") and start().state.desk.decisions == []
 
   expect run.press("y").contains("taking 7 of 10")
-  expect start().state.desk.plans[0].outcomes.map(outcome => outcome.wasted) == [20, 0, 20, 360, 0]
+  expect start().state.desk.plans()[0].outcomes.map(outcome => outcome.wasted)
+    == [20, 0, 20, 360, 0]
 }
 
 test "every lot that would lose cases is named before an offer is taken" {
@@ -233,6 +234,49 @@ test "with one area overfull, the others can still be worked on" {
   mended = run.press("l")
   expect not mended.contains("overfull")
   expect mended.contains("taking 2 of 10") and mended.contains("suggest 8 of 12")
+}
+
+test "an overfull area's food is left out of the stock and deliveries screens" {
+  _ = screen_after("py")
+  resize_cooler(18)
+  shown = screen_after(each("4", "5", "5" + right.repeat(3)))
+  expect not shown.contains(each("Milk", "Yogurt")) and shown.contains("Chicken thighs")
+}
+
+test "in an overfull area she can refer, receive and undo, but not take or undo a receipt" {
+  _ = screen_after("py" + end + "py")
+  resize_cooler(18)
+  var run = start(today: sample.today + 2)
+  expect run.press("my").contains("received 2")
+  expect run.press("u").contains("First settle Cooler, which is overfull.")
+  expect run.press("y").contains("received 2")
+
+  undone = run.press(end + "uy")
+  expect undone.contains("Mon 25 Jan blocked") and undone.contains("First settle Cooler")
+  expect not undone.contains("Pallet spaces") and not run.press(right + "p").contains("Take")
+  expect run.press("rCounty\r3").contains("Please try County.")
+  expect run.press("1uy").contains("Mon 25 Jan blocked")
+}
+
+test "every overfull area is named, or if there are too many, counted" {
+  write_rows(:storage, "Cooler,18\nFreezer,1\nDry,0")
+  expect screen_after("")
+    .replace("\n", " ")
+    .contains(
+      each(
+        "Cooler is overfull, with 19 pallets in 18 spaces.",
+        "Freezer is overfull, with 9 pallets in 1 space.",
+        "Dry is overfull, with 24 pallets in 0 spaces.",
+      )
+    )
+
+  resize_cooler(24)
+  for shed in 0..40 {
+    Fs.files["bank/storage.csv"].extend("\nShed {shed},0")
+    Fs.files["bank/stock.csv"].extend("Oats,Shed {shed},1,1,2028-01-01\n")
+  }
+
+  expect screen_after("").contains(each("40 areas aren't planned.", "Suggest 2 pallets."))
 }
 
 test "a decision that can't be saved isn't shown as made" {
