@@ -43,3 +43,17 @@ test "a mistake in a sheet stops it before it takes the screen" {
   expect main() == 1 and Stdout.out.is_empty()
   expect Log.lines == ["intime: storage.csv: line 5: Dry is listed twice"]
 }
+
+test "it won't start as a new food bank while receiving.csv lists a load" {
+  run_as_written()
+  Stdin.after(1s, "pywq")
+  expect main() == 0
+  _ = Fs.files.swap_remove("bank/decisions.json")
+
+  before = copy Fs.files
+  Stdin.after(1s, "wq")
+  expect main() == 1 and Fs.files == before
+  expect Log.lines == [
+    "intime: decisions.json is missing, but receiving.csv lists 2 pallets of Yogurt from Meadow Dairy. Restore decisions.json, or move receiving.csv away to start afresh.",
+  ]
+}

@@ -310,6 +310,18 @@ test "a promise that has gone from decisions.json is named, and stays on the wri
   expect Fs.files[each("bank/receiving.csv", "bank/replies.txt")].contains("Meadow Dairy")
 }
 
+test "with decisions.json lost, she starts afresh once receiving.csv lists no load" {
+  _ = screen_after("pyw")
+  _ = Fs.files.swap_remove("bank/decisions.json")
+  expect start() fails sheets.Problem { .. }
+
+  calendar = Fs.files.swap_remove("bank/receiving.csv") else panic("w wrote it")
+  header = calendar.utf8_lossy().lines()[0]
+  kept: Str? = each(none, header, "")
+  if kept is some(text) { Fs.files["bank/receiving.csv"] = copy text.bytes }
+  expect screen_after("").contains("suggest 2 of 10")
+}
+
 test "a respelled area isn't taken for a lost promise" {
   var run = start()
   _ = run.press("py")
