@@ -1,4 +1,5 @@
 // These tests press keys on the sample, with no terminal.
+import csv
 import random
 import ./sample
 import ./sheets { Sheet }
@@ -339,6 +340,7 @@ type Step =
   | restore_file
   | load
   | write
+  | restart
 
 test "whatever happens to decisions.json, she's told of just the promises that she didn't end" (
   seed: u64,
@@ -348,24 +350,58 @@ test "whatever happens to decisions.json, she's told of just the promises that s
   var run = start(), copies: List<List<u8>> = []
   for turn in 0..30 {
     // Loads are promised at first, and are due by the end.
-    if turn == 15 { run = start(today: sample.today + 10) }
+    today = if turn < 15 { sample.today } else { sample.today + 10 }
+    if turn == 15 { run = start_again(today) }
     select = home + down.repeat(rng.below(5))
     match Step.all[rng.below(Step.all.size)] {
       :take_one => _ = run.press(select + "py")
       :refer => _ = run.press(select + "r\r")
       :receive => _ = run.press(select + "my")
       :undo => _ = run.press(select + "uy")
-      :undo_elsewhere => _ = screen_after(select + "uy")
+      :undo_elsewhere => {
+        var other = start_again(sample.today)
+        _ = other.press(select + "uy")
+      }
       :delete_file => _ = Fs.files.swap_remove("bank/decisions.json")
       :restore_file => if rng.choice(copies) is some(older) {
         Fs.files["bank/decisions.json"] = copy older
       }
       :load => run.expect_to_be_told("l")
       :write => run.expect_to_be_told("w")
+      :restart => run = start_again(today)
     }
 
     if Fs.files.get("bank/decisions.json") is some(saved) { copies.push(saved) }
   }
+}
+
+// If the calendar is the only record of any load, she has to be told of each before a run can
+// start.
+fn start_again(today: days.Day) -> Run {
+  before = copy Fs.files
+  rows: List<List<Text>> = if before.get("bank/receiving.csv") is some(written) {
+    csv.rows(written.utf8_lossy(), ',')
+  } else {
+    []
+  }
+
+  if rows.size > 1 and not before.has("bank/decisions.json") {
+    refusal = refusal_to_start()
+    for row in rows[1..] {
+      pallets = row[4].to_int() else panic("that column has the pallets")
+      expect refusal.contains("{look.pallets(pallets)} of {row[2]} from {row[1]}")
+    }
+
+    expect Fs.files == before
+    _ = Fs.files.swap_remove("bank/receiving.csv")
+  }
+
+  start(today: today)
+}
+
+fn refusal_to_start() -> Text {
+  _ = start() catch problem { return problem.message }
+  "It started."
 }
 
 fn Run.expect_to_be_told(edit self, key: Str) {
