@@ -4,7 +4,6 @@
 - **Is undoing a receipt a new acceptance?** We take it not to be. The load gets its old turn back, so a load that was accepted in the meantime can be the one that loses its room, and no extra waste is shown first. The other way is to show both before the undo.
 - **Should a corrected row in offers.csv keep its promise?** It doesn't. After a typo is mended, the row is a new offer that competes with its own promise, and if both are taken, the donor gets two replies. If an unlisted load is marked as received by mistake, that can't be undone until its row is put back. The other way is an id for each offer.
 - **Should there be a suggestion for an area where a promise has no room?** There is one, which leaves that promise out and can't be taken. The other way is to show none.
-- **Should a decisions.json that's missing at the start be an error?** It's taken as a new food bank, so if the file is lost between runs, the promises go with no warning. Nor does anything notice a stock.csv that's days old, or a sheet that has lost its last rows.
 
 ## Rules that must always hold
 1. No food is sent after its use-by date, or before it has arrived.
@@ -30,5 +29,6 @@
 - An overfull area's promises stay in the queue and on the calendar, with no spaces figure and no reply. Their warning is "area overfull", in place of any other. They can be received or undone, and its offers can be referred, but no offer can be taken there and no receipt undone.
 - A decision is refused if the date, the sheets or the decisions have changed since they were loaded. Marking a load as received takes the new date and sheets instead.
 - If loading the folder again finds that a promise has gone from decisions.json, as when it's undone on another terminal or the file is lost, the loads are counted, and named as far as the screen allows. If `w` found that, it writes nothing until it's pressed again.
+- If decisions.json is missing at the start, a receiving.csv that can't be read stops the program, as one that lists a load does.
 - The folder isn't loaded if a sheet lacks a column, if an area with a promised load is missing, if an area, an offer or a pantry's delivery is listed twice, or if decisions.json decides an offer twice.
 - So that totals can't overflow, a row may have at most a million pallets, a million cases on a pallet, and a trillion cases.

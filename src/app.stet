@@ -39,7 +39,7 @@ pub type App {
 
 pub fn App.open(path: Path, today: Today) -> App {
   day = today.day()
-  var app = App { path, today, desk: Frozen.of(folder.load(path, day)), viewed_day: day }
+  var app = App { path, today, desk: Frozen.of(folder.open(path, day)), viewed_day: day }
   app.start_preview()
   app
 }
@@ -126,9 +126,7 @@ fn App.load_folder(edit self) {
   @replace_desk(loaded)
   if lost.is_empty() { return }
 
-  loads = lost.map(
-    ((offered, pallets)) => "{look.pallets(pallets)} of {offered.food} from {offered.donor}"
-  )
+  loads = lost.map(((offered, pallets)) => look.load(pallets, offered.food, offered.donor))
   fail Problem {
     message: "{lost.size.with_noun("promise has", "promises have")} gone from {folder.decisions_file}. Unless someone meant that, restore the file or decide again: {loads.join(", ")}.",
   }

@@ -1,9 +1,12 @@
 // The food bank's folder, which has its sheets, its decisions and its paperwork.
+import csv
 import io
 import json
 import ./days { Day }
 import ./decisions { Decision }
 import ./desk { Action, Desk, Entry }
+import ./food { Pallets }
+import ./look
 import ./offer { Offer }
 import ./paperwork
 import ./sheets { Problem, Sheets }
@@ -12,17 +15,73 @@ pub const decisions_file = "decisions.json"
 pub const calendar_file = "receiving.csv"
 pub const replies_file = "replies.txt"
 
-pub fn load(folder: Path, today: Day) -> Desk {
+// Loads the folder at the start of a run. With no decisions it's a new food bank, unless the
+// calendar says otherwise.
+pub fn open(folder: Path, today: Day) -> Desk {
   with_problems(() => {
     parsed = read_sheets(folder, today)
-    saved = io.read("{folder}/{decisions_file}") catch io.Error { reason: :missing, .. } {
+    made = read_decisions(folder) else {
+      refuse_forgotten_loads(folder)
       return Desk.new(parsed, [])
     }
 
-    made = decisions.from_json(saved)
-    refuse_repeats(made)
     Desk.new(parsed, respelled(made, parsed))
   })
+}
+
+// Loads it again during a run, whose own desk can tell what a lost file held.
+pub fn load(folder: Path, today: Day) -> Desk {
+  with_problems(() => {
+    parsed = read_sheets(folder, today)
+    Desk.new(parsed, respelled(read_decisions(folder) else [], parsed))
+  })
+}
+
+// Returns none if the file is missing.
+fn read_decisions(folder: Path) -> List<Decision>? {
+  saved = io.read("{folder}/{decisions_file}") catch io.Error { reason: :missing, .. } {
+    return none
+  }
+
+  made = decisions.from_json(saved)
+  refuse_repeats(made)
+  made
+}
+
+// The calendar may be the last record of its loads, and the next `w` would write over it.
+fn refuse_forgotten_loads(folder: Path) {
+  advice = "Restore {decisions_file}, or move {calendar_file} away to start afresh."
+  loads = with_problems(() => loads_on_calendar(folder)) catch problem {
+    fail Problem {
+      message: "{decisions_file} is missing, and {calendar_file} may list loads ({problem.message}). {advice}",
+    }
+  }
+
+  if loads.is_empty() { return }
+  fail Problem {
+    message: "{decisions_file} is missing, but {calendar_file} lists {loads.join(", ")}. {advice}",
+  }
+}
+
+data CalendarRow is csv.Csv { donor: Text, food: Text, pallets: Pallets }
+
+fn loads_on_calendar(folder: Path) -> List<Text> {
+  written = io.read("{folder}/{calendar_file}") catch io.Error { reason: :missing, .. } {
+    return []
+  }
+
+  // A spreadsheet may have saved it again, in another encoding.
+  text = written.utf8_lossy()
+  if text.trim_prefix("\u{feff}").is_blank() { return [] }
+
+  var loads = List<Text>()
+  sheets.each_row<CalendarRow>(calendar_file, text, row => {
+    loads.push(
+      look.load(row.pallets, csv.unescape_formula(row.food), csv.unescape_formula(row.donor))
+    )
+  })
+
+  loads
 }
 
 // The program never saves two decisions on one offer, but merging two copies of the file could.

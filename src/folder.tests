@@ -110,6 +110,28 @@ test "an offer that's decided twice is refused, so its load isn't counted twice"
   }
 }
 
+fn refusal_with_calendar(calendar: [u8]) -> Text {
+  Fs.files["bank/receiving.csv"] = copy calendar
+  _ = open("bank", today) catch problem { return problem.message }
+  "It started."
+}
+
+test "with no decisions, a calendar's loads are named even if a spreadsheet has saved it again" {
+  calendar = concat(["Donor;Food;Pallets\r\nCaf", [0xe9], ";Rolls;1\r\n;;\r\n'=A;Oats;2\r\n"])
+  expect refusal_with_calendar(calendar)
+    .contains("lists 1 pallet of Rolls from Caf\u{fffd}, 2 pallets of Oats from =A. Restore")
+}
+
+test "with no decisions, a calendar that can't be read isn't taken to be empty" {
+  expect refusal_with_calendar(each("Meadow,Yogurt,2", "donor,food,pallets\nMeadow,Yog"))
+    .contains(each("receiving.csv may list loads", "move receiving.csv away"))
+}
+
+test "a calendar is no obstacle while there's a decisions file, even one with no decisions" {
+  _ = save_first(save_first(load("bank", today), :accept(2)), :undo)
+  expect refusal_with_calendar("donor,food,pallets\nMeadow,Yogurt,2") == "It started."
+}
+
 test "a missing sheet is named" {
   expect load("elsewhere", today) fails Problem {
     message: "elsewhere/storage.csv: no such file or folder",

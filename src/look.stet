@@ -13,6 +13,8 @@ pub const bad = Style { color: :red, bold: true }
 pub fn cases(count: Int) -> Text { count.with_noun("case", "cases") }
 pub fn pallets(count: Int) -> Text { count.with_noun("pallet", "pallets") }
 
+pub fn load(count: Int, food: Str, donor: Str) -> Text { "{pallets(count)} of {food} from {donor}" }
+
 pub const day_width = 11
 
 pub fn day_column(title: Str) -> ui.TableColumn {

@@ -23,7 +23,7 @@ pub fn show_calendar(desk: Desk) {
 fn show_arrival(arrival: Arrival) {
   offer = arrival.offer
   ui.row(gap: 1, padding: (2, 0), () => {
-    ui.text("{look.pallets(arrival.pallets)} of {offer.food} from {offer.donor}", width: :fill)
+    ui.text(look.load(arrival.pallets, offer.food, offer.donor), width: :fill)
     ui.label(arrival.warning, style: look.bad)
     ui.label(
       if arrival.space.is_empty() { offer.area } else { "{offer.area}: {arrival.space} full" }

@@ -24,10 +24,10 @@ pub data Problem { message: Text }
 // `text_of` supplies each sheet's contents.
 pub fn parse<E>(today: Day, text_of: fn(Sheet) -> Text fails E) -> Sheets {
   var sheets = Sheets { today, areas: [], stock: [], offers: [] }
-  each_row<StorageRow>(:storage, text_of(:storage), row => sheets.add_area(row))
-  each_row<PantryRow>(:pantries, text_of(:pantries), row => sheets.add_route(row))
-  each_row<StockRow>(:stock, text_of(:stock), row => sheets.add_stock(row))
-  each_row<OfferRow>(:offers, text_of(:offers), row => sheets.add_offer(row))
+  each_row<StorageRow>(Sheet.storage.file, text_of(:storage), row => sheets.add_area(row))
+  each_row<PantryRow>(Sheet.pantries.file, text_of(:pantries), row => sheets.add_route(row))
+  each_row<StockRow>(Sheet.stock.file, text_of(:stock), row => sheets.add_stock(row))
+  each_row<OfferRow>(Sheet.offers.file, text_of(:offers), row => sheets.add_offer(row))
 
   // Plans would search a route that takes nothing on every day until the last use-by date.
   for edit area in sheets.areas { area.routes.retain(route => route.cases > 0) }
@@ -36,7 +36,8 @@ pub fn parse<E>(today: Day, text_of: fn(Sheet) -> Text fails E) -> Sheets {
 
 const trimmed = csv.RecordOptions { trim_cells: true }
 
-fn each_row<Row: csv.Csv + Owned>(sheet: Sheet, text: Str, add: fn(Row) fails Problem) {
+// Reads a spreadsheet however it was saved. A problem names the file and the line.
+pub fn each_row<Row: csv.Csv + Owned>(file: Str, text: Str, add: fn(Row) fails Problem) {
   {
     var reader = csv.named_reader(text, csv.guess_separator(text))
     reader.rename_columns(name => name.trim().lower_ascii().replace(" ", "_"))
@@ -60,7 +61,7 @@ fn each_row<Row: csv.Csv + Owned>(sheet: Sheet, text: Str, add: fn(Row) fails Pr
       csv.RecordError(error) => "line {error.line}: {error.column}: {error.message}"
     }
 
-    fail Problem { message: "{sheet.file}: {reason}" }
+    fail Problem { message: "{file}: {reason}" }
   }
 }
 
