@@ -169,6 +169,65 @@ test "a load that comes today isn't sent out today, which would hide an offer's 
   expect run.press("1" + down + "a").contains("This wastes an extra 80 cases")
 }
 
+// Pantries take 20 cases in time, and there are 20 each of Milk and Kefir. She takes the Milk.
+fn take_milk_on_monday(spaces: Int) -> Run {
+  write_rows(:storage, "Cooler,{spaces}")
+  write_rows(:pantries, "Eastside,Wed,Cooler,20,0")
+  write_rows(:stock, "")
+  write_rows(
+    :offers,
+    "Meadow,Milk,Cooler,2,10,2027-01-11,2027-01-14\nHill,Kefir,Cooler,2,10,2027-01-12,2027-01-14",
+  )
+
+  var run = start()
+  expect run.press("ay").contains("taking 2 of 2")
+  run
+}
+
+fn receive_milk_on_tuesday(spaces: Int) -> Run {
+  _ = take_milk_on_monday(spaces)
+  var run = start(today: sample.today + 1)
+  expect run.press("my").contains("received 2")
+  run
+}
+
+// Returns just the open question's words, on one line.
+fn Run.question_after(edit self, keys: Str) -> Text {
+  _ = @press(keys)
+  frame =
+    @session.render((edit provider) => with ui.View = edit provider { dialogs.show(edit @state) })
+  frame.text().replace("│", " ").words().list().join(" ")
+}
+
+test "the extra waste is shown before a receipt is undone, and then it's what the plan wastes" {
+  var run = receive_milk_on_tuesday(spaces: 4)
+  expect run.question_after(down + "ay" + home + "u").contains(
+    each(
+      "This wastes an extra 20 cases of other food: • 20 cases of Kefir, use by Thu 14 Jan 2027",
+      "No other promise would lose its room.",
+      "out of stock.csv and press l first",
+    )
+  )
+
+  before = copy Fs.files
+  expect run.press("\x1b").contains("received 2") and Fs.files == before
+  expect run.press("uy5" + right).contains("Eastside Milk Thu 14 Jan 20")
+  expect run.press("4" + right).contains("Kefir Cooler Thu 14 Jan 20 · · 20 ·")
+}
+
+test "a promise that would lose its room is named before a receipt is undone" {
+  var run = receive_milk_on_tuesday(spaces: 2)
+  expect run.question_after(down + "ay" + home + "u")
+    .contains("2 pallets of Kefir from Hill would lose their room")
+  expect run.press("y")
+    .contains(each("Mon 11 Jan Thu 14 Jan taking 2 of 2", "Tue 12 Jan Thu 14 Jan NO ROOM for 2"))
+}
+
+test "undoing a receipt does no harm to an offer that's undecided" {
+  var run = receive_milk_on_tuesday(spaces: 4)
+  expect run.question_after("u").contains("This wastes no other food.")
+}
+
 test "a promise that has lost its room or its row is pointed out" {
   _ = screen_after(down + "py")
   Fs.files["bank/offers.csv"] = copy sample.text_of(:offers).lines()[0].bytes
