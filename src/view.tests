@@ -228,6 +228,62 @@ test "undoing a receipt does no harm to an offer that's undecided" {
   expect run.question_after("u").contains("This wastes no other food.")
 }
 
+// No two lots have the same food, so that a lot can be followed from one plan to the next.
+fn write_crowded_cooler(edit rng: random.Rng) {
+  write_rows(:storage, "Cooler,{4 + rng.below(5)}")
+  write_rows(:pantries, "Eastside,Wed Thu Fri,Cooler,{5 + rng.below(15)},0")
+  write_rows(:stock, "Ham,Cooler,10,10,2027-01-14\nEggs,Cooler,10,10,2027-01-15")
+  offers = List.filled_by(
+    6,
+    i => "Farm,Gift {i},Cooler,{1 + rng.below(3)},10,2027-01-{11 + i / 2},2027-01-{13 + rng.below(3)}",
+  )
+  write_rows(:offers, offers.join("\n"))
+}
+
+test "the question before undoing a receipt gives just the harm that the undo then does" (
+  seed: u64,
+) {
+  run_as_written()
+  var rng = random.new(seed)
+  write_crowded_cooler(edit rng)
+  _ = screen_after("py" + down + "py")
+  var run = start((80, 40), sample.today + 1)
+  _ = run.press("my" + down + "my" + (down + "ay").repeat(4))
+  write_rows(:storage, "Cooler,{2 + rng.below(7)}")
+  _ = run.press("l")
+
+  for position in 0..2 {
+    before = copy run.state.desk
+    question = run.question_after(home + down.repeat(position) + "u")
+    _ = run.press("y")
+    after = run.state.desk
+    undone = after.queue[position]
+    expect question.contains("no room for this load itself") == (undone.status is :no_room(_, _))
+
+    var total = 0, lines = 0
+    for outcome in after.plans()[0].outcomes {
+      had = before.plans()[0].outcomes.first_where(each => each.lot == outcome.lot)?.wasted else 0
+      if outcome.lot.food == undone.offer.food or outcome.wasted <= had { continue }
+      expect question.contains("• {look.cases(outcome.wasted - had)} of {outcome.lot.food},")
+      (total, lines) = (total + outcome.wasted - had, lines + 1)
+    }
+
+    for i, entry in after.queue {
+      if entry.status is :no_room(pallets, _) and before.queue[i].status is :decided(:promised(_)) {
+        expect question.contains(
+          "• {look.pallets(pallets)} of {entry.offer.food} from Farm would lose"
+        )
+        lines += 1
+      }
+    }
+
+    expect question.count("•") == lines
+    expect question.contains(
+      if total == 0 { "wastes no other food" } else { "an extra {look.cases(total)} of" }
+    )
+  }
+}
+
 test "a promise that has lost its room or its row is pointed out" {
   _ = screen_after(down + "py")
   Fs.files["bank/offers.csv"] = copy sample.text_of(:offers).lines()[0].bytes
