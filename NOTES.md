@@ -1,7 +1,6 @@
 # Notes
 
 ## Open questions about the spec
-- **Is undoing a receipt a new acceptance?** We take it not to be. The load gets its old turn back, so a load that was accepted in the meantime can be the one that loses its room, and no extra waste is shown first. The other way is to show both before the undo.
 - **Should a corrected row in offers.csv keep its promise?** It doesn't. After a typo is mended, the row is a new offer that competes with its own promise, and if both are taken, the donor gets two replies. If an unlisted load is marked as received by mistake, that can't be undone until its row is put back. The other way is an id for each offer.
 - **Should there be a suggestion for an area where a promise has no room?** There is one, which leaves that promise out and can't be taken. The other way is to show none.
 
@@ -13,6 +12,7 @@
 5. The suggested pallets fit, all reach pantries in time, and waste no other food.
 6. A pantry gets food only on its delivery days, no more than it can take, with the days left that it needs, and the earliest-dated first. Food is wasted only if no pantry had room for it.
 7. A load that I've promised to take is never dropped without my being told, and never loses its room to a newer promise.
+8. Before I undo a receipt, I see all the extra waste that it causes, and every promise that would lose its room.
 
 ## Other rules
 - "Food already promised" is the stock on hand and every accepted load. An offer crowds it out if more of it would be wasted, or if an accepted load would have no room. Going out later, but still in date, isn't crowding out.
@@ -23,6 +23,7 @@
 - Each suggestion allows for the stock and the accepted loads that have room, but not for other undecided offers.
 - An undecided offer whose arrival day has passed can be referred, but not taken.
 - An accepted load stays in the plan until it's marked as received or undone. It can be marked only from the day after its arrival day, since stock may go out at once. That holds for a truck that comes early too, and only the question on the screen stops a late one from being marked on the day that it comes. If it's overdue, it's planned as arriving today. Undoing a receipt makes it expected again, with the turn that it had when it was accepted.
+- The question before undoing a receipt goes by the sheets as loaded, and `l` there cancels it and loads them. It also says if the load itself would have no room. A promise that would lose its room is named, and its cases aren't counted as waste. If that lets another promise back into the plan, all of that one's waste counts as extra.
 - An offer is known by its whole row, though its area may be written in any capitals, in any sheet. If the row changes, it's a new offer, and a promise made for the old one stays, marked "unlisted". Referred and received offers leave the queue with their rows.
 - If the sheets change so that accepted loads no longer all fit, older promises keep their room. The others are left out of the plan, counted on every screen, named there as far as three lines allow, and given no reply. Nothing more can be taken for their area until they're undone, received or fit again.
 - An area is overfull if its stock alone takes more spaces than it has. It has no plan, so its food isn't on the stock and deliveries screens. Every screen counts such areas, and gives each one's name, pallets and spaces as far as six lines allow.

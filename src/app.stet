@@ -1,6 +1,7 @@
 // The state of the interface, and what the coordinator can do to it.
 import ./days { Day, Today }
 import ./desk { Action, Desk, Entry }
+import ./fallout { Fallout }
 import ./folder
 import ./food { Pallets }
 import ./look
@@ -30,6 +31,7 @@ pub type App {
   pub readonly selected: Size = 0,
   pub readonly preview: Preview? = none,
   pub readonly proposed: Action? = none,  // for the selected offer, and waiting to be confirmed
+  pub readonly fallout: Fallout? = none,  // if what's proposed is to undo a receipt
   pub partner: Text = "",                 // who a proposed referral is to, as typed so far
   pub screen: Screen = :offers,
   pub readonly viewed_day: Day,  // on the Stock and Deliveries screens
@@ -80,8 +82,16 @@ pub fn App.view_day(edit self, number: Int) {
 }
 
 pub fn App.propose(edit self, action: Action) {
-  if @desk.objection(@entry() else return, action) is some(message) { return @refuse(message) }
+  entry = copy (@entry() else return)
+  if @desk.objection(entry, action) is some(message) { return @refuse(message) }
   if action is :accept(pallets) { @try_pallets(pallets) }
+  @fallout = none
+  if action is :undo and entry.status is :decided(:received(_)) {
+    @fallout = fallout.of_undoing(@desk.value, entry) catch problem {
+      return @refuse(problem.message)
+    }
+  }
+
   @partner.clear()
   @proposed = action
 }

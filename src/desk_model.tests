@@ -5,6 +5,7 @@ import time { Date }
 import ./days { Day, Weekday }
 import ./decisions { Answer }
 import ./desk { Action, Desk, Entry, Status }
+import ./fallout
 import ./food { Area, Lot, Pallets, Route }
 import ./model { LotDay, end_day, monday }
 import ./offer { Offer }
@@ -175,6 +176,40 @@ fn Bank.expect_plans(self, shown: Desk) {
   }
 }
 
+// What each lot in an area wastes. Stock is known by its row, and a load by its offer.
+fn Bank.waste_in(self, area: Area) -> List<((Size, Offer?), Lot, Int)> {
+  (floor, stock_rows) = (@floor(area), @stock_in(area).size)
+  lived = histories(area, floor.lots)
+  List.filled_by(floor.lots.size, at => {
+    name: (Size, Offer?) = if at < stock_rows {
+      (at, none)
+    } else {
+      (0, some(copy floor.with_room[at - stock_rows]))
+    }
+
+    (name, copy floor.lots[at], lived[at].sum(day => day.wasted))
+  })
+}
+
+// `self` is the bank after the receipt was undone, and `shown` is the desk from before.
+fn Bank.expect_fallout(self, before: Bank, shown: Desk, receipt: Entry) {
+  area = @area_for(receipt.offer)
+  earlier = before.waste_in(area)
+  var losses = List<(Lot, Int)>()
+  for (name, lot, wasted) in @waste_in(area) {
+    had = earlier.first_where(each => each.0 == name)?.2 else 0
+    if name.1 != receipt.offer and wasted > had { losses.push((lot, wasted - had)) }
+  }
+
+  with_room = @floor(area).with_room
+  displaced = before.floor(area).with_room.filter(offered => not with_room.has(offered))
+  told = fallout.of_undoing(shown, receipt)
+  expect told.losses.map(loss => (loss.lot, Int(loss.cases)))
+    == losses.sorted_by(loss => loss.0.use_by)
+  expect Set.of(told.displaced.map(entry => entry.offer)) == Set.of(displaced)
+  expect told.has_room == with_room.has(receipt.offer)
+}
+
 // There are few foods, sizes and dates, so that loads often tie, or are equal.
 const area_names: [Str; 2] = ["Cooler", "Dry"]
 const last_morning = monday + 6
@@ -266,6 +301,7 @@ test "the desk agrees with the model through decisions, changed sheets and passi
       shown = Desk.new(bank.sheets, decisions.from_json(decisions.to_json(shown.decisions)))
     } else {
       (entry, action) = (shown.queue[rng.below(shown.queue.size)], any_action(edit rng))
+      before = copy bank
       if not bank.act(entry.offer, action, turn) {
         expect shown.after(entry, action) fails Problem { .. }
         continue
@@ -274,6 +310,10 @@ test "the desk agrees with the model through decisions, changed sheets and passi
       next = shown.after(entry, action)
       if action is :accept(pallets) {
         expect next.plan_for(entry.offer).outcomes == shown.trial(entry.offer, pallets).outcomes
+      }
+
+      if action is :undo and entry.status is :decided(:received(_)) {
+        bank.expect_fallout(before, shown, entry)
       }
 
       shown = next

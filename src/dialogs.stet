@@ -3,9 +3,10 @@ import extra/term_ui as ui
 import ./app { App }
 import ./days
 import ./desk { Action, Entry }
+import ./fallout { Fallout }
 import ./look
 import ./offers_view
-import ./plan { Trial }
+import ./plan { Loss, Trial }
 
 pub fn show(edit state: App) {
   action = state.proposed else return
@@ -19,7 +20,7 @@ pub fn show(edit state: App) {
         "Add it to stock.csv first. From now on it's planned only from there. If it came today, wait until tomorrow, or it may be planned for deliveries that have already left."
       )
       :undo if entry.status is :decided(:received(_)) =>
-        ui.text("It will be expected again, so take it out of stock.csv.")
+        show_fallout(state.fallout else panic("it's worked out when the undo is proposed"))
       :undo =>
         ui.text("If you've already replied to {entry.offer.donor}, you'll need to tell them.")
     }
@@ -29,6 +30,12 @@ pub fn show(edit state: App) {
       ui.label("Press Enter to refer it.", style: look.quiet)
     } else if ui.is_pressed(:char('y'), help: "yes") {
       state.confirm()
+    }
+
+    // That question tells her to press l.
+    if state.fallout is not none and ui.is_pressed(:char('l'), help: "cancel and load") {
+      state.cancel()
+      state.reload()
     }
 
     if ui.is_pressed(:escape, help: "cancel") or ui.is_pressed(:char('n')) { state.cancel() }
@@ -46,24 +53,52 @@ fn title(entry: Entry, action: Action) -> Text {
   }
 }
 
-// The total comes first, so that it's in view however long the list or small the screen.
 fn show_consequences(trial: Trial) {
-  if trial.losses.is_empty() {
-    ui.text("This wastes no other food.", style: look.good)
+  show_losses(trial.losses)
+  ui.label("")
+  offers_view.show_load(trial.load())
+  ui.label("")
+}
+
+// Everything that's counted comes before the lists, which may be too long for the screen.
+fn show_fallout(harm: Fallout) {
+  ui.text(
+    "It will be expected again. This goes by the sheets as loaded, so take the load out of stock.csv and press l first."
+  )
+  ui.label("")
+  if not harm.has_room {
+    ui.text("There would be no room for this load itself.", style: look.bad)
+  }
+
+  if harm.displaced.is_empty() {
+    ui.text("No other promise would lose its room.", style: look.good)
   } else {
+    count = harm.displaced.size.with_noun("promise would lose its", "promises would lose their")
+    ui.text("{count} room.", style: look.bad)
+  }
+
+  show_losses(harm.losses)
+  for entry in harm.displaced {
     ui.text(
-      "This wastes an extra {look.cases(trial.extra_waste())} of other food:",
-      style: look.bad,
+      "• {offers_view.promise_name(entry)} would lose {if entry.promised_pallets() == 1 { "its" } else { "their" }} room"
     )
   }
 
-  for loss in trial.losses {
+  ui.label("")
+}
+
+// The total comes first, so that it's in view however long the list or small the screen.
+fn show_losses(losses: [Loss]) {
+  if losses.is_empty() {
+    ui.text("This wastes no other food.", style: look.good)
+  } else {
+    total = losses.sum(loss => loss.cases)
+    ui.text("This wastes an extra {look.cases(total)} of other food:", style: look.bad)
+  }
+
+  for loss in losses {
     ui.text(
       "• {look.cases(loss.cases)} of {loss.lot.food}, use by {days.full_name(loss.lot.use_by)}"
     )
   }
-
-  ui.label("")
-  offers_view.show_load(trial.load())
-  ui.label("")
 }

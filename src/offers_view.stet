@@ -176,6 +176,14 @@ fn explain_suggestion(state: App, entry: Entry) -> Text {
   "Suggest {look.pallets(advice.pallets)}. With {advice.pallets + 1}, {consequence}."
 }
 
+pub fn promise_name(entry: Entry) -> Text {
+  look.load(
+    entry.promised_pallets() else panic("it's a promise"),
+    entry.offer.food,
+    entry.offer.donor,
+  )
+}
+
 pub fn show_load(load: Outcome) {
   end = load.tally(load.last_day())
   style = if end.wasted > 0 { look.bad } else { look.plain }

@@ -191,11 +191,13 @@ fn receive_milk_on_tuesday(spaces: Int) -> Run {
   run
 }
 
-// Returns just the open question's words, on one line.
+// Returns just the open question's words, on one line. It's drawn in a session of its own, which
+// leaves the run's focus alone.
 fn Run.question_after(edit self, keys: Str) -> Text {
   _ = @press(keys)
+  var alone = ui.Session.new((80, 40))
   frame =
-    @session.render((edit provider) => with ui.View = edit provider { dialogs.show(edit @state) })
+    alone.render((edit provider) => with ui.View = edit provider { dialogs.show(edit @state) })
   frame.text().replace("│", " ").words().list().join(" ")
 }
 
@@ -228,9 +230,20 @@ test "undoing a receipt does no harm to an offer that's undecided" {
   expect run.question_after("u").contains("This wastes no other food.")
 }
 
+test "the undo goes by the sheets as loaded, and l loads them from its question" {
+  _ = take_milk_on_monday(spaces: 2)
+  write_rows(:stock, "Milk,Cooler,20,10,2027-01-14")
+  var run = start(today: sample.today + 1)
+  expect run.question_after("myu").contains("There would be no room for this load itself.")
+  write_rows(:stock, "")
+  expect run.press("ly").contains("received 2")
+  expect not run.question_after("u").contains("no room")
+  expect run.press("y").contains("taking 2 of 2")
+}
+
 // No two lots have the same food, so that a lot can be followed from one plan to the next.
 fn write_crowded_cooler(edit rng: random.Rng) {
-  write_rows(:storage, "Cooler,{4 + rng.below(5)}")
+  write_rows(:storage, "Cooler,8")  // The stock and Monday's two loads always fit.
   write_rows(:pantries, "Eastside,Wed Thu Fri,Cooler,{5 + rng.below(15)},0")
   write_rows(:stock, "Ham,Cooler,10,10,2027-01-14\nEggs,Cooler,10,10,2027-01-15")
   offers = List.filled_by(
@@ -247,7 +260,8 @@ test "the question before undoing a receipt gives just the harm that the undo th
   var rng = random.new(seed)
   write_crowded_cooler(edit rng)
   _ = screen_after("py" + down + "py")
-  var run = start((80, 40), sample.today + 1)
+  write_rows(:storage, "Cooler,{4 + rng.below(5)}")
+  var run = start(today: sample.today + 1)
   _ = run.press("my" + down + "my" + (down + "ay").repeat(4))
   write_rows(:storage, "Cooler,{2 + rng.below(7)}")
   _ = run.press("l")
