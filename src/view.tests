@@ -298,6 +298,16 @@ test "the question before undoing a receipt gives just the harm that the undo th
   }
 }
 
+test "where a promise has no room, other offers are blocked until it's settled" {
+  var run = take_milk_on_monday(spaces: 4)
+  write_rows(:storage, "Cooler,1")
+  shown = run.press("l" + down + right)
+  expect shown.contains("NO ROOM for 2") and shown.contains("Kefir Tue 12 Jan Thu 14 Jan blocked")
+  expect shown.contains("First settle Milk from Meadow")
+  expect not shown.lower_ascii().contains(each("suggest", "trying", "pallet spaces"))
+  expect run.press(home + "uy").contains("Kefir Tue 12 Jan Thu 14 Jan suggest 1 of 2")
+}
+
 test "a promise that has lost its room or its row is pointed out" {
   _ = screen_after(down + "py")
   Fs.files["bank/offers.csv"] = copy sample.text_of(:offers).lines()[0].bytes
