@@ -53,6 +53,10 @@ pub type Desk {
   }
   // The queue makes up no decision, and never shows a decided offer as undecided.
   claim every entry in @queue { @decided.has(entry) or is_undecided(entry, @decided) }
+  // An offer is open only if every promise for its area is in the plan.
+  claim every entry in @queue {
+    if entry.status is :open { has_no_flags(entry.offer.area, @decided) }
+  }
 
 pub fn Desk.new(sheets: Sheets, decisions: List<Decision>) -> Desk {
   claim if succeeds { result.sheets == sheets and result.decisions == decisions }
@@ -109,7 +113,7 @@ fn plan_areas(sheets: Sheets, edit decided: List<Entry>) -> List<Outlook> {
       is_outlook_for(outlooks[i], sheets.areas[i], sheets, decided)
     }
 
-    invariant every i in at..sheets.areas.size { has_no_flags(sheets.areas[i], decided) }
+    invariant every i in at..sheets.areas.size { has_no_flags(sheets.areas[i].name, decided) }
 
     spec before = decided
     outlook = plan_area(sheets, area, edit decided)
@@ -127,7 +131,7 @@ fn plan_areas(sheets: Sheets, edit decided: List<Entry>) -> List<Outlook> {
 
 // Plans the area's stock and promised loads. If they no longer all fit, older promises come first.
 fn plan_area(sheets: Sheets, area: Area, edit decided: List<Entry>) -> Outlook {
-  proved require has_no_flags(area, decided)
+  proved require has_no_flags(area.name, decided)
   claim only_flags_promises(old decided, decided)
   claim every i in 0..decided.size {
     decided[i].offer.area == area.name or decided[i] == (old decided)[i]
@@ -277,12 +281,30 @@ pub fn Desk.plan_for(self, offered: Offer) -> read Plan {
   panic("the offer's area has a plan")
 }
 
+// The plan that an open offer is tried against.
+fn Desk.plan_to_try(self, offered: Offer) -> read Plan {
+  from self
+  require @queue.any(entry => entry.offer == offered and entry.status is :open)
+
+  // No suggestion or trial leaves out a load that's promised for its area.
+  claim result.area.name == offered.area
+  claim every decision in @decisions {
+    if decision.offer.area == offered.area and decision.answer is :promised(pallets) {
+      any outcome in result.outcomes {
+        outcome.lot == expected_load(decision.offer, pallets, @sheets.today)
+      }
+    }
+  }
+
+  @plan_for(offered)
+}
+
 pub fn Desk.suggest(self, offered: Offer) -> Suggestion {
-  suggestion.suggest(@plan_for(offered), offered)
+  suggestion.suggest(@plan_to_try(offered), offered)
 }
 
 pub fn Desk.trial(self, offered: Offer, pallets: Pallets) -> Trial {
-  @plan_for(offered).try_adding(offered.load(pallets))
+  @plan_to_try(offered).try_adding(offered.load(pallets))
 }
 
 // Finds a promised load among its plan's outcomes, where equal loads are in order of acceptance.

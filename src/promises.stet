@@ -94,8 +94,8 @@ spec fn is_changed_in_place(
   after.size == before.size and after[at].offer == offered and after[at].answer == answer
 }
 
-spec fn has_no_flags(area: Area, decided: [Entry]) -> Bool {
-  every entry in decided { entry.offer.area != area.name or entry.status is :decided(_) }
+spec fn has_no_flags(area_name: Str, decided: [Entry]) -> Bool {
+  every entry in decided { entry.offer.area != area_name or entry.status is :decided(_) }
 }
 
 // All that has changed is that some promises are now said to be left out of the plan.
