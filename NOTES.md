@@ -2,7 +2,6 @@
 
 ## Open questions about the spec
 - **Should a corrected row in offers.csv keep its promise?** It doesn't. After a typo is mended, the row is a new offer that competes with its own promise, and if both are taken, the donor gets two replies. If an unlisted load is marked as received by mistake, that can't be undone until its row is put back. The other way is an id for each offer.
-- **Should there be a suggestion for an area where a promise has no room?** There is one, which leaves that promise out and can't be taken. The other way is to show none.
 
 ## Rules that must always hold
 1. No food is sent after its use-by date, or before it has arrived.
@@ -13,6 +12,7 @@
 6. A pantry gets food only on its delivery days, no more than it can take, with the days left that it needs, and the earliest-dated first. Food is wasted only if no pantry had room for it.
 7. A load that I've promised to take is never dropped without my being told, and never loses its room to a newer promise.
 8. Before I undo a receipt, I see all the extra waste that it causes, and every promise that would lose its room.
+9. No suggestion leaves out a load promised for its area.
 
 ## Other rules
 - "Food already promised" is the stock on hand and every accepted load. An offer crowds it out if more of it would be wasted, or if an accepted load would have no room. Going out later, but still in date, isn't crowding out.
@@ -20,12 +20,13 @@
 - An offer that wastes food may be taken once the waste has been shown. One that overfills an area never may.
 - Of lots with the same date, stock goes out first, and then loads in the order that they were accepted. On one day, pantries are served in the order of pantries.csv.
 - Food may go out on its use-by date, and what's left is wasted that night. Stock that's already out of date takes up space today.
-- Each suggestion allows for the stock and the accepted loads that have room, but not for other undecided offers.
+- Each suggestion allows for the stock and the accepted loads, but not for other undecided offers.
+- An undecided offer is "blocked" if its area is overfull, or a promise there has no room. It has no suggestion or projection, says what to settle first, and can be referred but not taken. One whose arrival day has passed still shows as "missed".
 - An undecided offer whose arrival day has passed can be referred, but not taken.
 - An accepted load stays in the plan until it's marked as received or undone. It can be marked only from the day after its arrival day, since stock may go out at once. That holds for a truck that comes early too, and only the question on the screen stops a late one from being marked on the day that it comes. If it's overdue, it's planned as arriving today. Undoing a receipt makes it expected again, with the turn that it had when it was accepted.
 - The question before undoing a receipt goes by the sheets as loaded, and `l` there cancels it and loads them. It also says if the load itself would have no room. A promise that would lose its room is named, and its cases aren't counted as waste. If that lets another promise back into the plan, all of that one's waste counts as extra.
 - An offer is known by its whole row, though its area may be written in any capitals, in any sheet. If the row changes, it's a new offer, and a promise made for the old one stays, marked "unlisted". Referred and received offers leave the queue with their rows.
-- If the sheets change so that accepted loads no longer all fit, older promises keep their room. The others are left out of the plan, counted on every screen, named there as far as three lines allow, and given no reply. Nothing more can be taken for their area until they're undone, received or fit again.
+- If the sheets change so that accepted loads no longer all fit, older promises keep their room. The others are left out of the plan, counted on every screen, named there as far as three lines allow, and given no reply. Their area's offers are blocked until they're undone, received or fit again.
 - An area is overfull if its stock alone takes more spaces than it has. It has no plan, so its food isn't on the stock and deliveries screens. Every screen counts such areas, and gives each one's name, pallets and spaces as far as six lines allow.
 - An overfull area's promises stay in the queue and on the calendar, with no spaces figure and no reply. Their warning is "area overfull", in place of any other. They can be received or undone, and its offers can be referred, but no offer can be taken there and no receipt undone.
 - A decision is refused if the date, the sheets or the decisions have changed since they were loaded. Marking a load as received takes the new date and sheets instead.

@@ -223,7 +223,8 @@ fn make_queue(sheets: Sheets, decided: [Entry], outlooks: [Outlook]) -> List<Ent
     if decided.any(entry => entry.offer == offered) { continue }
     status: Status = if offered.arrives.day_number() < sheets.today {
       :missed
-    } else if overfull_area_for(offered, outlooks) is not none {
+    } else if overfull_area_for(offered, outlooks) is not none
+        or decided.any(entry => entry.is_left_out_of(offered.area)) {
       :blocked
     } else {
       :open
@@ -235,6 +236,10 @@ fn make_queue(sheets: Sheets, decided: [Entry], outlooks: [Outlook]) -> List<Ent
   // The order doesn't depend on the status, so an offer keeps its place when it's decided.
   queue.sort_by(entry => (entry.offer.arrives, sheets.offers.find(entry.offer) else -1))
   queue
+}
+
+fn Entry.is_left_out_of(self, area_name: Str) -> Bool {
+  @offer.area == area_name and @status is :no_room(_, _) | :area_overfull(_)
 }
 
 fn overfull_area_for(offered: Offer, outlooks: [Outlook]) -> read Overfull? {
@@ -296,7 +301,9 @@ fn Desk.plan_to_try(self, offered: Offer) -> read Plan {
     }
   }
 
-  @plan_for(offered)
+  area_plan = @plan_for(offered)
+  proof food_has_every_promise(@sheets, area_plan.area, @decided)
+  area_plan
 }
 
 pub fn Desk.suggest(self, offered: Offer) -> Suggestion {
@@ -360,20 +367,18 @@ pub fn Desk.objection(self, entry: Entry, action: Action) -> Text? {
 
 // Says why no load can be added to this offer's area, and what to do about it.
 pub fn Desk.what_to_settle(self, offered: Offer) -> Text {
-  over = overfull_area_for(offered, @outlooks) else panic("the offer's area is overfull")
-  "First settle {over.area.name}, which is overfull. Correct stock.csv or storage.csv, and press l."
+  if overfull_area_for(offered, @outlooks) is some(over) {
+    return "First settle {over.area.name}, which is overfull. Correct stock.csv or storage.csv, and press l."
+  }
+
+  stuck = @queue.first_where(entry => entry.is_left_out_of(offered.area))
+    else panic("an area that isn't overfull is blocked only by a promise with no room")
+  "First settle {stuck.offer.food} from {stuck.offer.donor}, which is promised but has no room."
 }
 
 fn Desk.objection_to_load(self, offered: Offer, pallets: Pallets) -> Text? {
   if not 1 <= pallets <= offered.pallets {
     return "Choose from 1 to {offered.pallets} pallets, or refer the offer."
-  }
-
-  // The plan leaves such a load out, so a trial wouldn't show the harm to it.
-  if @queue.first_where(
-    entry => entry.status is :no_room(_, _) and entry.offer.area == offered.area
-  ) is some(stuck) {
-    return "First settle {stuck.offer.food} from {stuck.offer.donor}, which is promised but has no room."
   }
 
   overflow = try @trial(offered, pallets).overflow

@@ -78,7 +78,7 @@ fn Bank.status(self, offered: Offer) -> Status {
   area = @area_for(offered)
   record = @records.first_where(each => each.offer == offered) else {
     if offered.arrives.day_number() < @sheets.today { return :missed }
-    return if @is_overfull(area) { :blocked } else { :open }
+    return if @is_overfull(area) or not @floor(area).left_out.is_empty() { :blocked } else { :open }
   }
 
   :promised(pallets) = record.answer else return :decided(record.answer)

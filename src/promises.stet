@@ -116,6 +116,18 @@ spec fn agree_on(area: Area, before: [Entry], after: [Entry]) -> Bool {
   }
 }
 
+proof fn food_has_every_promise(sheets: Sheets, area: Area, decided: [Entry]) {
+  claim every entry in decided {
+    if entry.offer.area == area.name and entry.status is :decided(:promised(pallets)) {
+      food_for(sheets, area, decided).has(expected_load(entry.offer, pallets, sheets.today))
+    }
+  }
+
+  if decided.size > 0 {
+    food_has_every_promise(sheets, area, decided[..decided.size - 1])
+  }
+}
+
 // The prover can do without this, but it's the reason that one area's flags leave the others alone.
 proof fn food_ignores_other_areas(sheets: Sheets, area: Area, before: [Entry], after: [Entry]) {
   require agree_on(area, before, after)
