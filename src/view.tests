@@ -317,6 +317,23 @@ test "a promise that has lost its room or its row is pointed out" {
   expect screen_after("{each(Screen.all).key}").contains("for lack of room: Frozen peas")
 }
 
+test "a corrected row warns of the promise that it may replace" {
+  var run = start()
+  _ = run.press("py")
+  Fs.files["bank/offers.csv"] =
+    copy sample.text_of(:offers).replace("Meadow Dairy", "Meadow Dairies").bytes
+  promise = "2 pallets of Yogurt from Meadow Dairy"
+  shown = run.press("l" + down).replace("\n", " ")
+  expect shown.contains("suggest 0 of 10") and shown.contains(promise)
+  expect run.question_after("p")
+    .contains(each(promise, "If this offer replaces it, undo it first."))
+  _ = run.press("\x1b")
+  expect not run.press(end).contains("unlisted promise")
+
+  mended = run.press(home + "uy")
+  expect mended.contains("suggest 2 of 10") and not mended.contains("unlisted")
+}
+
 test "every screen names all the promises that have lost their room" {
   _ = screen_after("py" + down + "py" + down.repeat(2) + "py" + down + "py")
   Fs.files["bank/stock.csv"] = copy sample.text_of(:stock).lines()[0].bytes
