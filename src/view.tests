@@ -1,6 +1,7 @@
 // These tests press keys on the sample, with no terminal.
 import csv
 import random
+import ./model
 import ./sample
 import ./sheets { Sheet }
 
@@ -332,6 +333,40 @@ test "a corrected row warns of the promise that it may replace" {
 
   mended = run.press(home + "uy")
   expect mended.contains("suggest 2 of 10") and not mended.contains("unlisted")
+}
+
+// Whether the edited row is for the promise's area, and if not, what becomes of that area.
+type Move = same_area | other_area | from_full_area | from_overfull_area
+
+test "however a promised row is edited, it's warned of just if it keeps its donor or its food" (
+  donor: model.UpTo3,
+  food: model.UpTo3,
+  move: Move,
+  is_still_listed: Bool,
+) {
+  run_as_written()
+  row = "Café Zoë,Crème,Cooler,2,10,2027-01-12,2027-01-19\n"
+  write_rows(:offers, row)
+  _ = screen_after("ay")
+
+  // The first two of each are the same name, and the last swaps the donor with the food.
+  (donors, foods) =
+    (["Café Zoë", "CAFÉ ZOË", "Café Zoë 2", "Crème"], ["Crème", "crÈme", "Cream", "Café Zoë"])
+  area = if move is :same_area { "Cooler" } else { "Dry" }
+  edited = "{donors[donor]},{foods[food]},{area},1,20,2027-01-13,2027-06-01\n"
+  write_rows(:offers, if is_still_listed { row + edited } else { edited })
+  write_rows(:stock, "Ham,Cooler,1000,1000,2028-01-01")
+  if move is :from_full_area { resize_cooler(1) }
+  if move is :from_overfull_area { resize_cooler(0) }
+
+  var run = start()
+  is_linked = not is_still_listed and (donor < 2 or food < 2)
+  for shown in [run.press(end).replace("\n", " "), run.question_after("a")] {
+    expect shown.contains("1 unlisted promise") == is_linked
+    expect shown.contains("2 pallets of Crème from Café Zoë") == is_linked
+  }
+
+  expect run.press("y").contains("taking 1 of 1")
 }
 
 test "every screen names all the promises that have lost their room" {
