@@ -341,6 +341,15 @@ pub fn Desk.promises_missing_from(self, later: Desk) -> List<(Offer, Pallets)> {
   })
 }
 
+// The unlisted promises that this offer may be a correction of. Their areas may have changed too.
+pub fn Desk.lookalikes(self, offered: Offer) -> List<Entry> {
+  @queue.filter(
+    entry => not entry.is_listed
+      and (sheets.is_same_name(entry.offer.donor, offered.donor)
+        or sheets.is_same_name(entry.offer.food, offered.food))
+  )
+}
+
 pub type Action = accept(pallets: Pallets) | refer(to: Text) | receive | undo
 
 // Says why the action can't be taken, or returns none if it can.

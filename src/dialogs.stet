@@ -13,8 +13,10 @@ pub fn show(edit state: App) {
   entry = copy (state.entry() else panic("an action is proposed for the selected offer"))
   ui.dialog("decide", title(entry, action), width: :fixed(70), children: () => {
     match action {
-      :accept(_) =>
-        show_consequences((state.preview else panic("an open offer has a preview")).trial.value)
+      :accept(_) => show_consequences(
+        (state.preview else panic("an open offer has a preview")).trial.value,
+        state.desk.lookalikes(entry.offer),
+      )
       :refer(_) => ui.text("Who should {entry.offer.donor} try instead? This may be left empty.")
       :receive => ui.text(
         "Add it to stock.csv first. From now on it's planned only from there. If it came today, wait until tomorrow, or it may be planned for deliveries that have already left."
@@ -53,10 +55,19 @@ fn title(entry: Entry, action: Action) -> Text {
   }
 }
 
-fn show_consequences(trial: Trial) {
+// The lookalikes are named last, so that however many there are, the extra waste is in view.
+fn show_consequences(trial: Trial, lookalikes: [Entry]) {
+  if not lookalikes.is_empty() {
+    ui.text(offers_view.lookalike_warning(lookalikes.size), style: look.caution)
+  }
+
   show_losses(trial.losses)
   ui.label("")
   offers_view.show_load(trial.load())
+  if not lookalikes.is_empty() {
+    ui.text(offers_view.lookalike_names(lookalikes), style: look.caution)
+  }
+
   ui.label("")
 }
 

@@ -35,7 +35,7 @@ pub fn show(edit state: App) {
     )
     state.select(selected)
     if state.entry() is some(entry) {
-      ui.component("offer {selected}", () => show_offer(state, entry))
+      ui.component("offer {selected}", () => show_offer(state, entry, rows))
     }
   })
 
@@ -97,7 +97,7 @@ fn status_cell(edit state: App, row: Size) -> (Text, Style) {
   }
 }
 
-fn show_offer(state: App, entry: Entry) {
+fn show_offer(state: App, entry: Entry, rows: Size) {
   today = state.desk.sheets.today
   var title = "{entry.offer.food}, for {entry.offer.area}"
   if state.preview is some(preview) {
@@ -113,6 +113,10 @@ fn show_offer(state: App, entry: Entry) {
         look.strong
       },
     )
+    if entry.status is :open | :blocked {
+      warn_of_lookalikes(state.desk.lookalikes(entry.offer), rows / 4)
+    }
+
     if state.preview is some(Preview { trial, .. }) {
       if trial.overflow is some(overflow) {
         ui.text(
@@ -174,6 +178,24 @@ fn explain_suggestion(state: App, entry: Entry) -> Text {
   }
 
   "Suggest {look.pallets(advice.pallets)}. With {advice.pallets + 1}, {consequence}."
+}
+
+// The names come last, since a long list is cut short to leave room for the projection.
+fn warn_of_lookalikes(promises: [Entry], max_rows: Size) {
+  if promises.is_empty() { return }
+  ui.column(height: :at_most(max_rows), children: () => {
+    ui.text("{lookalike_warning(promises.size)} {lookalike_names(promises)}", style: look.caution)
+  })
+}
+
+pub fn lookalike_warning(count: Size) -> Text {
+  promises = count.with_noun("unlisted promise has", "unlisted promises have")
+  advice = if count == 1 { "it, undo it" } else { "one, undo that one" }
+  "{promises} the same donor or food. If this offer replaces {advice} first."
+}
+
+pub fn lookalike_names(promises: [Entry]) -> Text {
+  "Already promised: {promises.map(entry => promise_name(entry)).join(", ")}."
 }
 
 pub fn promise_name(entry: Entry) -> Text {

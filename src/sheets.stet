@@ -99,7 +99,7 @@ data OfferRow is csv.Csv {
   use_by: Date,
 }
 
-fn is_same_name(a: Str, b: Str) -> Bool { unicode.name_key(a) == unicode.name_key(b) }
+pub fn is_same_name(a: Str, b: Str) -> Bool { unicode.name_key(a) == unicode.name_key(b) }
 
 fn Sheets.find_area(self, name: Str) -> Size {
   @areas.find_where(area => is_same_name(area.name, name))

@@ -369,6 +369,23 @@ test "however a promised row is edited, it's warned of just if it keeps its dono
   expect run.press("y").contains("taking 1 of 1")
 }
 
+test "lookalikes that are too many to name are counted, and don't hide the extra waste" {
+  for load in 0..40 {
+    Fs.files["bank/offers.csv"].extend("Meadow Dairy,Oats {load},Dry,1,1,2027-03-01,2028-01-01\n")
+  }
+
+  write_rows(:storage, "Cooler,24\nFreezer,12\nDry,99")
+  _ = screen_after(down.repeat(5) + ("ay" + down).repeat(40))
+  Fs.files["bank/offers.csv"] = copy sample.text_of(:offers).bytes
+  var run = start()
+  projection = run.press(right)
+  expect projection.contains("40 unlisted promises have") and projection.contains("Oats 0")
+  expect projection.contains("Extra waste in other food: 60 cases")
+  question = run.press("p")
+  expect question.contains("40 unlisted promises have") and question.contains("an extra 60 cases")
+  expect run.press(page_down.repeat(5)).contains("39")
+}
+
 test "every screen names all the promises that have lost their room" {
   _ = screen_after("py" + down + "py" + down.repeat(2) + "py" + down + "py")
   Fs.files["bank/stock.csv"] = copy sample.text_of(:stock).lines()[0].bytes
