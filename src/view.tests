@@ -141,6 +141,13 @@ test "an offer is referred to whoever is typed, and that can be undone" {
   expect screen_after("uy").contains("suggest 2 of 10")
 }
 
+fn pasted(text: Str) -> Text { "\x1b[200~{text}\x1b[201~" }
+
+test "a tab that's pasted into a referral becomes a space" {
+  _ = screen_after("r" + pasted("North\tBank") + "\rw")
+  expect Fs.files["bank/replies.txt"].ends_with("Please try North Bank.\n")
+}
+
 test "a load can be marked as received from the morning after it's due" {
   expect screen_after("m").contains("Only an accepted load")
   expect screen_after("pym").contains("Wait until the morning after")
