@@ -1,6 +1,7 @@
 // These tests press keys on the sample, with no terminal.
 import csv
 import random
+import ./decisions
 import ./model
 import ./sample
 import ./sheets { Sheet }
@@ -146,6 +147,22 @@ fn pasted(text: Str) -> Text { "\x1b[200~{text}\x1b[201~" }
 test "a tab that's pasted into a referral becomes a space" {
   _ = screen_after("r" + pasted("North\tBank") + "\rw")
   expect Fs.files["bank/replies.txt"].ends_with("Please try North Bank.\n")
+}
+
+test "each control character in a referral becomes a space, whether it's pasted or already saved" {
+  // These are all the control characters, then a line separator and a change of direction.
+  code = each(List.filled_by(32, i => i) + List.filled_by(33, i => 0x7f + i) + [0x2028, 0x202e])
+  control = Char.of(u32(code)) else panic("each is a character")
+  partner = "{control}Zoë's{control}Food{control}{control}Bank{control}"
+  if each(true, false) {
+    _ = screen_after("r" + pasted(partner) + "\r")
+  } else {
+    referral = decisions.Decision { offer: sample.parsed().offers[0], answer: :referred(partner) }
+    Fs.files["bank/decisions.json"] = decisions.to_json([referral]).into_bytes()
+  }
+
+  expect screen_after("w").contains("Referred to Zoë's Food Bank.")
+  expect Fs.files["bank/replies.txt"].ends_with("Please try Zoë's Food  Bank.\n")
 }
 
 test "a load can be marked as received from the morning after it's due" {
