@@ -29,6 +29,7 @@
 - If the sheets change so that accepted loads no longer all fit, older promises keep their room. The others are left out of the plan, counted on every screen, named there as far as three lines allow, and given no reply. Their area's offers are blocked until they're undone, received or fit again.
 - An area is overfull if its stock alone takes more spaces than it has. It has no plan, so its food isn't on the stock and deliveries screens. Every screen counts such areas, and gives each one's name, pallets and spaces as far as six lines allow.
 - An overfull area's promises stay in the queue and on the calendar, with no spaces figure and no reply. Their warning is "area overfull", in place of any other. They can be received or undone, and its offers can be referred, but no offer can be taken there and no receipt undone.
+- In a referral, even one that's already saved, each control character becomes a space, as does a line separator or a mark that changes the text's direction. Spaces at either end are then dropped.
 - A decision is refused if the date, the sheets or the decisions have changed since they were loaded. Marking a load as received takes the new date and sheets instead.
 - If loading the folder again finds that a promise has gone from decisions.json, as when it's undone on another terminal or the file is lost, the loads are counted, and named as far as the screen allows. If `w` found that, it writes nothing until it's pressed again.
 - If decisions.json is missing at the start, a receiving.csv that can't be read stops the program, as one that lists a load does.

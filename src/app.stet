@@ -1,5 +1,6 @@
 // The state of the interface, and what the coordinator can do to it.
 import ./days { Day, Today }
+import ./decisions
 import ./desk { Action, Desk, Entry }
 import ./fallout { Fallout }
 import ./folder
@@ -101,7 +102,7 @@ pub fn App.cancel(edit self) { @proposed = none }
 // The screen changes only once the decision is saved.
 pub fn App.confirm(edit self) {
   var action = @proposed.take() else return
-  if action is :refer(_) { action = :refer(@partner.trim()) }
+  if action is :refer(_) { action = :refer(decisions.tidy_partner(@partner)) }
   entry = @entry() else panic("an action is proposed for the selected offer")
   saved = folder.save(@path, @today.day(), @desk.value, entry, action) catch problem {
     return @refuse("Not saved. {problem.message}")

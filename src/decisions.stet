@@ -19,6 +19,16 @@ fn Answer.is_within(self, offered: Offer) -> Bool {
   }
 }
 
+// A partner's name as it may go in a reply. A paste can hold anything.
+pub fn tidy_partner(typed: Str) -> Text {
+  var name = ""
+  for char in typed.chars {
+    name.push_char(if char.is_unsafe_to_print() { ' ' } else { char })
+  }
+
+  name.trim()
+}
+
 // In the order that the offers were accepted or referred.
 data Saved { decisions: List<Decision> }
 Saved is Json { is_saved = true }
@@ -27,4 +37,10 @@ pub fn to_json(decisions: List<Decision>) -> Text {
   json.pretty(json.encode(Saved { decisions })) + "\n"
 }
 
-pub fn from_json(bytes: [u8]) -> List<Decision> { json.decode_saved<Saved>(bytes).decisions }
+// Earlier versions saved a partner's name just as it was pasted.
+pub fn from_json(bytes: [u8]) -> List<Decision> {
+  json.decode_saved<Saved>(bytes).decisions.map(decision => {
+    :referred(to) = decision.answer else return decision
+    Decision { ..decision, answer: :referred(tidy_partner(to)) }
+  })
+}
