@@ -111,7 +111,13 @@ fn respelled(take made: List<Decision>, current: Sheets) -> List<Decision> {
 }
 
 fn read_sheets(folder: Path, today: Day) -> Sheets {
-  sheets.parse(today, sheet => io.read_text("{folder}/{sheet.file}"))
+  sheets.parse(today, sheet => {
+    io.read_text("{folder}/{sheet.file}") catch io.Error { reason: :not_utf8, .. } {
+      fail Problem {
+        message: "{sheet.file} isn't UTF-8. In your spreadsheet, save it as \"CSV UTF-8\".",
+      }
+    }
+  })
 }
 
 // Saves an action that was chosen while looking at `shown`, and returns the desk that results. If

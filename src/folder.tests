@@ -132,6 +132,17 @@ test "a calendar is no obstacle while there's a decisions file, even one with no
   expect refusal_with_calendar("donor,food,pallets\nMeadow,Yogurt,2") == "It started."
 }
 
+test "a sheet that isn't UTF-8 is named, with how to save it" {
+  sheet = each(Sheet.all)
+
+  // These are Windows-1252 and UTF-16.
+  bytes: List<u8> = each(['C', 'a', 'f', 0xe9], [0xff, 0xfe, 'a', 0])
+  Fs.files["bank/{sheet.file}"] = bytes
+  expect load("bank", today) fails Problem {
+    message: "{sheet.file} isn't UTF-8. In your spreadsheet, save it as \"CSV UTF-8\".",
+  }
+}
+
 test "a missing sheet is named" {
   expect load("elsewhere", today) fails Problem {
     message: "elsewhere/storage.csv: no such file or folder",
