@@ -16,7 +16,7 @@ pub type Status =
   | blocked  // it's undecided, and can't be tried or taken until its area is put right
   | missed   // its arrival day went by with no decision
   | decided(Answer)
-  | no_room(promised: Pallets, Overflow)  // the sheets have changed, and it's left out of the plan
+  | no_room(promised: Pallets, Overflow)  // it no longer fits, and is left out of the plan
   | area_overfull(promised: Pallets)
 
 // An area whose stock alone takes up more spaces than it has, so that no plan could fit.
@@ -56,6 +56,14 @@ pub type Desk {
   // An offer is open only if every promise for its area is in the plan.
   claim every entry in @queue {
     if entry.status is :open { has_no_flags(entry.offer.area, @decided) }
+  }
+  // It's blocked only by its own area.
+  claim every entry in @queue {
+    if entry.status is :blocked {
+      not has_no_flags(entry.offer.area, @decided) or any outlook in @outlooks {
+        outlook is :overfull(over) and over.area.name == entry.offer.area
+      }
+    }
   }
 
 pub fn Desk.new(sheets: Sheets, decisions: List<Decision>) -> Desk {
@@ -253,6 +261,8 @@ fn overfull_area_for(offered: Offer, outlooks: [Outlook]) -> read Overfull? {
 }
 
 pub fn Desk.plans(self) -> List<read Plan> {
+  claim every area_plan: Plan { result.has(area_plan) == @outlooks.has(:planned(area_plan)) }
+
   var plans = List<read Plan>()
   for outlook in @outlooks {
     if outlook is :planned(area_plan) { plans.push(area_plan) }
@@ -262,6 +272,8 @@ pub fn Desk.plans(self) -> List<read Plan> {
 }
 
 pub fn Desk.overfull_areas(self) -> List<read Overfull> {
+  claim every over: Overfull { result.has(over) == @outlooks.has(:overfull(over)) }
+
   var areas = List<read Overfull>()
   for outlook in @outlooks {
     if outlook is :overfull(over) { areas.push(over) }

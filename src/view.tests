@@ -676,6 +676,33 @@ test "an empty queue says how to fill it" {
   expect screen_after(right + end).contains("There are no offers.")
 }
 
+// The yogurt is promised and has lost its row, and the peas have been received.
+test "with a promise left out of the plan, after any keys, the queue is the one that's saved" (
+  storage: model.UpTo3,
+  choices: List<u8>,
+) {
+  run_as_written()
+  _ = screen_after(right.repeat(5) + "py" + down + "py")
+  var later = start(today: sample.today + 3)
+  expect later.press(down + "my").contains("received 4")
+  Fs.files["bank/offers.csv"] = copy sample.text_of(:offers).replace("Meadow", "Hill").bytes
+  (cooler, others) = [(20, 30), (18, 30), (20, 0), (0, 0)][storage]
+  write_rows(:storage, "Cooler,{cooler}\nFreezer,{others}\nDry,{others}")
+
+  var run = start()
+  _ = run.press("")
+  run.press_any(choices)
+  expect run.state.desk.queue == start().state.desk.queue
+}
+
+fn Run.press_any(edit self, choices: [u8]) {
+  for choice in choices.first_items(30) {
+    events = @session.active_events()
+    @session.send_event(events[choice % events.size])
+    _ = @press("")
+  }
+}
+
 test "after any keys, on a screen of any size, the queue is the one that's saved" (
   columns: u8,
   rows: u8,
@@ -684,11 +711,6 @@ test "after any keys, on a screen of any size, the queue is the one that's saved
   run_as_written()
   var run = start((Int(columns) % 120, Int(rows) % 40))
   _ = run.press("")
-  for choice in choices.first_items(30) {
-    events = run.session.active_events()
-    run.session.send_event(events[choice % events.size])
-    _ = run.press("")
-  }
-
+  run.press_any(choices)
   expect run.state.desk.queue == start().state.desk.queue
 }

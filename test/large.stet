@@ -1,4 +1,5 @@
 // Runs the built program for a very large food bank, with two years of dry goods in stock.
+import io
 import ./driver { in_days }
 
 const pantry_count = 500
@@ -38,4 +39,9 @@ fn main() {
     ("5", "Deliveries on"),
     ("w", "Wrote"),
   ])
+
+  // The load has been received, and the dry store has shrunk.
+  io.save("decisions.json", io.read_text("decisions.json").replace("promised", "received"))
+  io.save("storage.csv", io.read_text("storage.csv").replace("Dry,20000", "Dry,10"))
+  driver.play([("", "Dry is overfull"), ("u", "This wastes"), ("y", "taking 26 of 26")])
 }
