@@ -1,6 +1,7 @@
 # Notes
 
 ## Open questions about the spec
+None.
 
 ## Rules that must always hold
 1. No food is sent after its use-by date, or before it has arrived.
