@@ -149,6 +149,7 @@ proof fn outlook_ignores_other_areas(
   claim is_outlook_for(outlook, area, sheets, after)
 
   if outlook is :planned(_) {
+    // Each promise is judged against the older food in its own area, which hasn't changed.
     prove every i in 0..after.size { is_treated_fairly(after[i], after[..i], sheets, area) } by {
       food_ignores_other_areas(sheets, area, before[..i], after[..i])
     }
