@@ -34,7 +34,7 @@ pub fn show(edit state: App) {
       state.confirm()
     }
 
-    // That question tells her to press l.
+    // The question before undoing a receipt tells her to press l, so that key has to work there.
     if state.fallout is not none and ui.is_pressed(:char('l'), help: "cancel and load") {
       state.cancel()
       state.reload()
