@@ -1,38 +1,49 @@
 # Notes
 
 ## Open questions about the spec
-None.
+- Should a receipt be undone in an overfull area, if its own load is what overfills it? The ticket says "as now", and rule 8 needs a plan to compare with, so it's still refused. To undo a mistyped receipt there, raise the area's pallets in storage.csv for a moment.
 
 ## Rules that must always hold
 1. No food is sent after its use-by date, or before it has arrived.
-2. No plan overfills a storage area on any day, and an overfull area never changes another area's plan or suggestions.
+2. No plan overfills a storage area today or on any later day, and an overfull area never changes another area's plan or suggestions.
 3. Every case is delivered, remaining or wasted. None is lost or counted twice.
 4. Before I accept an offer, I see all the extra waste that it causes in food that I already have or have promised to take.
 5. The suggested pallets fit, all reach pantries in time, and waste no other food.
 6. A pantry gets food only on its delivery days, no more than it can take, with the days left that it needs, and the earliest-dated first. Food is wasted only if no pantry had room for it.
-7. A load that I've promised to take is never dropped without my being told, and never loses its room to a newer promise.
+7. A load that I've promised to take is never dropped without my being told, and never loses its room to a newer promise. Food that has come keeps its room ahead of every promise.
 8. Before I undo a receipt, I see all the extra waste that it causes, and every promise that would lose its room.
 9. No suggestion leaves out a load promised for its area.
+10. Every case counted, or received since the count, is sent, wasted or on hand, exactly once.
+11. If nothing is edited or newly decided, and each planned load is received as promised, a later morning's stock in a dated area is just what the earlier plan gave.
+12. Before I receive a load in a dated area that isn't overfull, I see its own waste, all the extra waste in other food from the count's day on, and every promise that would lose its room.
+13. The program never changes my sheets.
 
 ## Other rules
 - "Food already promised" is the stock on hand and every accepted load. An offer crowds it out if more of it would be wasted, or if an accepted load would have no room. Going out later, but still in date, isn't crowding out.
 - What a pantry can take is a number of cases for each delivery, from each storage area. Any food in the area can fill that.
 - An offer that wastes food may be taken once the waste has been shown. One that overfills an area never may.
-- Of lots with the same date, stock goes out first, and then loads in the order that they were accepted. On one day, pantries are served in the order of pantries.csv.
-- Food may go out on its use-by date, and what's left is wasted that night. Stock that's already out of date takes up space today.
+- Of lots with the same date, stock goes out first, and then loads in the order that they were accepted, whether or not they've come. On one day, pantries are served in the order of pantries.csv.
+- Food may go out on its use-by date, and what's left is wasted that night. Stock that's already out of date takes up space on the day that it's counted, and a load on the day that it comes.
 - Each suggestion allows for the stock and the accepted loads, but not for other undecided offers.
 - An undecided offer is "blocked" if its area is overfull, or a promise there has no room. It has no suggestion or projection, says what to settle first, and can be referred but not taken. One whose arrival day has passed still shows as "missed".
 - An undecided offer whose arrival day has passed can be referred, but not taken.
-- An accepted load stays in the plan until it's marked as received or undone. It can be marked only from the day after its arrival day, since stock may go out at once. That holds for a truck that comes early too, and only the question on the screen stops a late one from being marked on the day that it comes. If it's overdue, it's planned as arriving today. Undoing a receipt makes it expected again, with the turn that it had when it was accepted.
-- The question before undoing a receipt goes by the sheets as loaded, and `l` there cancels it and loads them. It also says if the load itself would have no room. A promise that would lose its room is named, and its cases aren't counted as waste. If that lets another promise back into the plan, all of that one's waste counts as extra.
-- An offer is known by its whole row, though its area may be written in any capitals, in any sheet. If the row changes, it's a new offer, and a promise made for the old one stays, marked "unlisted". Referred and received offers leave the queue with their rows, so the receipt of an unlisted load can't be undone until its row is put back.
+- An accepted load stays in the plan until it's marked as received or undone. In an undated area, it can be marked only from the day after its arrival day, since stock may go out at once. That holds for a truck that comes early too, and only the question on the screen stops a late one from being marked on the day that it comes. If it's overdue, it's planned as arriving today. Undoing a receipt makes it expected again, with the turn that it had when it was accepted.
+- A dated area is worked forward from its count, with the loads that came on or after the count's day. Promises play no part in past days, and past days' space isn't checked.
+- A load that came before the count's day isn't added, nor is one that was received in an undated area or by an earlier version. Only for these does undoing the receipt say to take the load out of stock.csv. If an area's date is blanked, a load that came today is still added.
+- In a dated area, the day that a load came is filled in as today, even if it was due earlier. A receipt that would make the area overfull is refused. The promise as it stands is what its waste is compared with.
+- "This morning" is before any truck. So a load that came today is in the plan, but isn't yet in estimate.csv or in the stock screen's cases received. The stock screen gives each lot's cases from this morning on, and leaves out lots that had gone by then.
+- Every screen counts the areas whose counts are more than seven days old, and names them as far as two lines allow.
+- estimate.csv leaves out lots with no cases. A name that a spreadsheet would take for a formula or a number is written there with a ' before it, which is dropped when stock.csv is read.
+- The question before undoing a receipt goes by the sheets as loaded, and `l` there cancels it and loads them. It also says if the load itself would have no room. A promise that would lose its room is named, and its cases aren't counted as waste. If that lets another promise back into the plan, all of that one's waste counts as extra. The question before a receipt counts waste in the same way.
+- An offer is known by its whole row, though its area may be written in any capitals, in any sheet. If the row changes, it's a new offer, and a promise made for the old one stays, marked "unlisted". A received load that's added to its area's count stays in the queue too, until a count takes it in. Other received offers, and referred ones, leave the queue with their rows, so such a receipt can't be undone until its row is put back.
 - If an open or blocked offer has the same donor or the same food as an unlisted promise, in any capitals and any area, its panel warns of that, and so does the question before it's taken. They count such promises, and name them as far as the screen allows. The offer may still be taken.
 - If the sheets change so that accepted loads no longer all fit, older promises keep their room. The others are left out of the plan, counted on every screen, named there as far as three lines allow, and given no reply. Their area's offers are blocked until they're undone, received or fit again.
-- An area is overfull if its stock alone takes more spaces than it has. It has no plan, so its food isn't on the stock and deliveries screens. Every screen counts such areas, and gives each one's name, pallets and spaces as far as six lines allow.
+- An area is overfull if this morning's stock and the loads that came today take more spaces than it has. It has no plan, so its lots aren't on the stock and deliveries screens, though its totals since the count are. Every screen counts such areas, and gives each one's name, pallets and spaces as far as six lines allow.
 - An overfull area's promises stay in the queue and on the calendar, with no spaces figure and no reply. Their warning is "area overfull", in place of any other. They can be received or undone, and its offers can be referred, but no offer can be taken there and no receipt undone.
 - In a referral, even one that's already saved, each control character becomes a space, as does a line separator or a mark that changes the text's direction. Spaces at either end are then dropped.
-- A decision is refused if the date, the sheets or the decisions have changed since they were loaded. Marking a load as received takes the new date and sheets instead.
-- If loading the folder again finds that a promise has gone from decisions.json, as when it's undone on another terminal or the file is lost, the loads are counted, and named as far as the screen allows. If `w` found that, it writes nothing until it's pressed again.
+- A decision is refused if the date, the sheets or the decisions have changed since they were loaded. Marking a load as received in an undated area takes the new date and sheets instead, unless they give the area a date.
+- If loading the folder again finds that a promise has gone from decisions.json, as when it's undone on another terminal or the file is lost, the loads are counted, and named as far as the screen allows. That includes a received load that no count has taken in. If `w` found that, it writes nothing until it's pressed again.
 - If decisions.json is missing at the start, a receiving.csv that can't be read stops the program, as one that lists a load does.
 - The folder isn't loaded if a sheet lacks a column, if an area with a promised load is missing, if an area, an offer or a pantry's delivery is listed twice, or if decisions.json decides an offer twice.
-- So that totals can't overflow, a row may have at most a million pallets, a million cases on a pallet, and a trillion cases.
+- Nor is it loaded if a received load's area is missing, until every area has been counted since the day that load came. The area may only have been renamed.
+- So that totals can't overflow, a row may have at most a million pallets, a million cases on a pallet, and a trillion cases. A receipt may have a trillion cases too.
