@@ -149,10 +149,10 @@ fn plan_area(sheets: Sheets, area: Area, edit decided: List<Entry>) -> Outlook {
 
   var lots = sheets.stock.filter(stock => stock.area == area.name).map(stock => stock.lot)
   {
-    return :planned(Plan.new(area, with_promised_loads(lots, sheets, area, decided)))
+    return :planned(Plan.new(area, sheets.today, with_promised_loads(lots, sheets, area, decided)))
   } catch Overflow(_) {}
 
-  var fitting = Plan.new(area, lots) catch overflow {
+  var fitting = Plan.new(area, sheets.today, lots) catch overflow {
     flag_as_overfull(area, edit decided)
     return :overfull(Overfull { area, overflow })
   }
@@ -164,11 +164,12 @@ fn plan_area(sheets: Sheets, area: Area, edit decided: List<Entry>) -> Outlook {
     }
 
     invariant lots == food_for(sheets, area, decided[..at])
-    invariant fitting.area == area and plan.is_in_turn(fitting.outcomes, lots)
+    invariant fitting.area == area and fitting.today == sheets.today
+    invariant plan.is_in_turn(fitting.outcomes, lots)
     invariant every i in 0..at { is_treated_fairly(decided[i], decided[..i], sheets, area) }
 
     load = decided[at].promised_load(area, sheets.today) else continue
-    fitting = Plan.new(area, copy lots + [load]) catch overflow {
+    fitting = Plan.new(area, sheets.today, copy lots + [load]) catch overflow {
       decided[at].status = :no_room(load.cases / load.cases_per_pallet, overflow)
       continue
     }

@@ -4,10 +4,15 @@ import ./food { Area, Cases, Lot, Route }
 import ./projection { Delivery, Outcome }
 import ./space { Overflow }
 
-pub type Plan { pub readonly area: Area, pub readonly outcomes: List<Outcome> }
+// Its outcomes start from the area's count, which may be before today.
+pub type Plan {
+  pub readonly area: Area,
+  pub readonly today: Day,
+  pub readonly outcomes: List<Outcome>,
+}
   claim is_by_date(@outcomes)
-  // No plan overfills its area on any day, or sends a pantry more than it can take.
-  claim space.always_fits(@outcomes, @area.pallets)
+  // No plan overfills its area from today on, or sends a pantry more than it can take.
+  claim space.always_fits(@outcomes, @area.pallets, @today)
   claim projection.keeps_to_routes(@outcomes, @area.routes)
   // No load goes out on the day that it arrives, and no pantry gets food too near its date.
   claim every outcome in @outcomes { projection.is_sent_in_time(outcome, @area.routes) }
@@ -45,25 +50,25 @@ pub proof fn wastes_only_for_lack_of_room(plan: Plan, delivery: Delivery) {
 }
 
 // Lots with the same date go out in the order given. Fails if they'd overfill the area.
-pub fn Plan.new(take area: Area, lots: [Lot]) -> Plan {
+pub fn Plan.new(take area: Area, today: Day, lots: [Lot]) -> Plan {
   claim if succeeds {
-    is_permutation(result.lots(), lots) and result.area == old area
+    is_permutation(result.lots(), lots) and result.area == old area and result.today == today
   }
 
   claim if succeeds { is_in_turn(result.outcomes, lots) }
-  claim if fails over { would_overfill(old area, lots, over) }
+  claim if fails over { would_overfill(old area, today, lots, over) }
 
   by_date = lots.sorted_by(lot => lot.use_by)
   outcomes = projection.project(by_date, area.routes)
-  if space.first_overflow(outcomes, area.pallets) is some(overflow) { fail overflow }
-  Plan { area, outcomes }
+  if space.first_overflow(outcomes, area.pallets, today) is some(overflow) { fail overflow }
+  Plan { area, today, outcomes }
 }
 
-pub spec fn would_overfill(area: Area, lots: [Lot], over: Overflow) -> Bool {
+pub spec fn would_overfill(area: Area, today: Day, lots: [Lot], over: Overflow) -> Bool {
   any outcomes: List<Outcome> {
     is_in_turn(outcomes, lots)
       and projection.is_projection(outcomes, area.routes)
-      and space.overfills(outcomes, area.pallets, over)
+      and space.overfills(outcomes, area.pallets, today, over)
   }
 }
 
@@ -145,8 +150,11 @@ pub fn Trial.extra_waste(self) -> Int { @losses.sum(loss => loss.cases) }
 
 pub fn Plan.try_adding(self, load: Lot) -> Trial {
   claim result.load().lot == load and result.outcomes.size == @outcomes.size + 1
-  claim (result.overflow is none) == space.always_fits(result.outcomes, @area.pallets)
-  claim if result.overflow is some(over) { space.overfills(result.outcomes, @area.pallets, over) }
+  claim (result.overflow is none) == space.always_fits(result.outcomes, @area.pallets, @today)
+  claim if result.overflow is some(over) {
+    space.overfills(result.outcomes, @area.pallets, @today, over)
+  }
+
   claim projection.is_projection(result.outcomes, @area.routes) and is_by_date(result.outcomes)
   claim lists_every_loss(result.losses, @outcomes, result.outcomes.without(result.position))
   claim every loss in result.losses { loss.cases > 0 }
@@ -159,7 +167,7 @@ pub fn Plan.try_adding(self, load: Lot) -> Trial {
   var lots = @lots()
   lots.insert(position, load)
   outcomes = projection.project(lots, @area.routes)
-  overflow = space.first_overflow(outcomes, @area.pallets)
+  overflow = space.first_overflow(outcomes, @area.pallets, @today)
 
   var losses = List<Loss>()
   for i, before in @outcomes {

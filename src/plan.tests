@@ -1,7 +1,7 @@
 import ./model { SmallLot, SmallLots, SmallRoutes, arriving, daily, monday, on_hand }
 
 fn cooler(pallets: food.Pallets, lots: [Lot]) -> Plan {
-  Plan.new(Area { name: "Cooler", pallets, routes: [daily(10)] }, lots)
+  Plan.new(Area { name: "Cooler", pallets, routes: [daily(10)] }, monday, lots)
 }
 
 test "there's no plan for more than the area holds" {
@@ -37,7 +37,7 @@ test "a load that's gone in time can still hold other food back, so that a later
 
 test "the losses are the model's" (small: SmallLots, small_routes: SmallRoutes, new: SmallLot) {
   (lots, routes, load) = (model.lots_of(small), model.routes_of(small_routes), new.lot("new"))
-  trial = Plan.new(Area { name: "Cooler", pallets: 99, routes }, lots).try_adding(load)
+  trial = Plan.new(Area { name: "Cooler", pallets: 99, routes }, monday, lots).try_adding(load)
   (before, after) = (model.live_through(lots, routes), model.live_through(lots + [load], routes))
   for lot in lots {
     expect trial.losses.filter(loss => loss.lot == lot).sum(loss => loss.cases)
@@ -47,7 +47,7 @@ test "the losses are the model's" (small: SmallLots, small_routes: SmallRoutes, 
 
 test "each day's delivery list is the model's" (small: SmallLots, small_routes: SmallRoutes) {
   (lots, routes) = (model.lots_of(small), model.routes_of(small_routes))
-  plan = Plan.new(Area { name: "Cooler", pallets: 99, routes }, lots)
+  plan = Plan.new(Area { name: "Cooler", pallets: 99, routes }, monday, lots)
   history = model.live_through(lots, routes)
   for day in monday..model.end_day {
     listed = plan.picks_on(day)

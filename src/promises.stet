@@ -49,7 +49,7 @@ spec fn food_for(sheets: Sheets, area: Area, decided: [Entry]) -> [Lot] {
 spec fn is_treated_fairly(entry: Entry, older: [Entry], sheets: Sheets, area: Area) -> Bool {
   if entry.offer.area == area.name and entry.status is :no_room(pallets, overflow) {
     load = expected_load(entry.offer, pallets, sheets.today)
-    return plan.would_overfill(area, food_for(sheets, area, older) + [load], overflow)
+    return plan.would_overfill(area, sheets.today, food_for(sheets, area, older) + [load], overflow)
   }
 
   entry.offer.area != area.name or entry.status is not :area_overfull(_)
@@ -66,9 +66,11 @@ spec fn keeps_promises(area_plan: Plan, sheets: Sheets, decided: [Entry]) -> Boo
 // rest.
 spec fn is_outlook_for(outlook: Outlook, area: Area, sheets: Sheets, decided: [Entry]) -> Bool {
   match outlook {
-    :planned(area_plan) => area_plan.area == area and keeps_promises(area_plan, sheets, decided)
+    :planned(area_plan) => area_plan.area == area
+      and area_plan.today == sheets.today
+      and keeps_promises(area_plan, sheets, decided)
     :overfull(over) => over.area == area
-      and plan.would_overfill(area, stock_in(sheets, area), over.overflow)
+      and plan.would_overfill(area, sheets.today, stock_in(sheets, area), over.overflow)
       and every entry in decided {
         entry.offer.area != area.name or entry.status is not :decided(:promised(_)) | :no_room(_, _)
       }

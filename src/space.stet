@@ -17,8 +17,9 @@ pub spec fn space_needed(outcomes: [Outcome], day: Int) -> Int {
   outcomes.sum(outcome => pallets_stored(outcome, day))
 }
 
-pub spec fn always_fits(outcomes: [Outcome], capacity: Int) -> Bool {
-  every day: Day { space_needed(outcomes, day) <= capacity }
+// Past days aren't checked, since nothing can be done about them.
+pub spec fn always_fits(outcomes: [Outcome], capacity: Int, today: Day) -> Bool {
+  every day: Day { day < today or space_needed(outcomes, day) <= capacity }
 }
 
 // Lots don't share pallets, so one that's partly empty takes a whole space.
@@ -39,38 +40,42 @@ pub fn pallets_on(outcomes: [Outcome], day: Day) -> Int {
 
 pub data Overflow { day: Day, pallets: Int }
 
-pub spec fn overfills(outcomes: [Outcome], capacity: Int, over: Overflow) -> Bool {
-  over.pallets == space_needed(outcomes, over.day) and over.pallets > capacity
+pub spec fn overfills(outcomes: [Outcome], capacity: Int, today: Day, over: Overflow) -> Bool {
+  over.day >= today and over.pallets == space_needed(outcomes, over.day) and over.pallets > capacity
 }
 
-// An area only gets fuller when something arrives, so those are the only days to look at.
-pub fn first_overflow(outcomes: [Outcome], capacity: Size) -> Overflow? {
-  claim if result is none { always_fits(outcomes, capacity) }
-  claim if result is some(over) { overfills(outcomes, capacity, over) }
+// An area only gets fuller when something arrives, so after today, those are the only days to look
+// at.
+pub fn first_overflow(outcomes: [Outcome], capacity: Size, today: Day) -> Overflow? {
+  claim if result is none { always_fits(outcomes, capacity, today) }
+  claim if result is some(over) { overfills(outcomes, capacity, today, over) }
 
-  arrival_days = Set.of(outcomes.map(outcome => outcome.lot.arrives)).keys().sorted()
+  arrival_days = Set.of(outcomes.map(outcome => max(outcome.lot.arrives, today))).keys().sorted()
   for day in arrival_days {
     pallets = pallets_on(outcomes, day)
     if pallets > capacity { return Overflow { day, pallets } }
   }
 
-  prove every day: Day { space_needed(outcomes, day) <= capacity } by {
-    fits_between_arrivals(outcomes, capacity, day)
+  prove every day: Day { day < today or space_needed(outcomes, day) <= capacity } by {
+    fits_between_arrivals(outcomes, capacity, today, day)
   }
 
   none
 }
 
 // On a day with no arrival, no lot has more pallets than the day before. Going back a day at a time
-// ends at an arrival or an empty area, since no date is a million days before day 0.
-proof fn fits_between_arrivals(outcomes: [Outcome], capacity: Size, day: Int) {
-  require every outcome in outcomes { space_needed(outcomes, outcome.lot.arrives) <= capacity }
-  claim space_needed(outcomes, day) <= capacity
-  decreases max(day + 1_000_000, 0)
+// ends at an arrival, an empty area or today.
+proof fn fits_between_arrivals(outcomes: [Outcome], capacity: Size, today: Day, day: Int) {
+  require every outcome in outcomes {
+    space_needed(outcomes, max(outcome.lot.arrives, today)) <= capacity
+  }
+
+  claim day < today or space_needed(outcomes, day) <= capacity
+  decreases max(day - today, 0)
 
   if every outcome in outcomes { day < outcome.lot.arrives } {
     sum_same(outcomes, outcome => pallets_stored(outcome, day), _ => 0)
-  } else if every outcome in outcomes { day != outcome.lot.arrives } {
-    fits_between_arrivals(outcomes, capacity, day - 1)
+  } else if day > today and every outcome in outcomes { day != outcome.lot.arrives } {
+    fits_between_arrivals(outcomes, capacity, today, day - 1)
   }
 }

@@ -57,11 +57,11 @@ pub fn suggest(plan: Plan, offer: Offer) -> Suggestion {
   Suggestion { pallets: harmless, harm_of_more }
 }
 
-// The load fits on every day, all of it is sent, and no lot in the plan wastes more.
+// The load fits from today on, all of it is sent, and no lot in the plan wastes more.
 spec fn is_harmless(plan: Plan, trial: Trial) -> Bool {
   load = trial.outcomes[trial.position]
   others = trial.outcomes.without(trial.position)
-  space.always_fits(trial.outcomes, plan.area.pallets)
+  space.always_fits(trial.outcomes, plan.area.pallets, plan.today)
     and load.shipments.sum(shipment => shipment.cases) == load.lot.cases
     and others.size == plan.outcomes.size
     and every i in 0..others.size { others[i].wasted <= plan.outcomes[i].wasted }
@@ -71,11 +71,11 @@ spec fn is_harmless(plan: Plan, trial: Trial) -> Bool {
 spec fn is_worst_harm(harm: Harm, plan: Plan, trial: Trial) -> Bool {
   others = trial.outcomes.without(trial.position)
   if others.size != plan.outcomes.size { return false }
-  fits = space.always_fits(trial.outcomes, plan.area.pallets)
+  fits = space.always_fits(trial.outcomes, plan.area.pallets, plan.today)
   extra_waste =
     range_list(0, others.size).sum(i => max(others[i].wasted - plan.outcomes[i].wasted, 0))
   match harm {
-    :overfills(over) => space.overfills(trial.outcomes, plan.area.pallets, over)
+    :overfills(over) => space.overfills(trial.outcomes, plan.area.pallets, plan.today, over)
     :crowds_out(cases) => fits and cases > 0 and cases == extra_waste
     :spoils(cases) =>
       fits and extra_waste == 0 and cases > 0 and cases == trial.outcomes[trial.position].wasted

@@ -5,7 +5,7 @@ import ./model {
 
 // The pantries take a pallet a day, and the yogurt can go out on four days.
 fn for_yogurt(offered: Pallets, capacity: Pallets, stock: [Lot]) -> Suggestion {
-  cooler = Plan.new(Area { name: "Cooler", pallets: capacity, routes: [daily(10)] }, stock)
+  cooler = Plan.new(Area { name: "Cooler", pallets: capacity, routes: [daily(10)] }, monday, stock)
   suggest(cooler, offer_of(arriving("Yogurt", 0, monday, use_by: monday + 4), offered))
 }
 
@@ -44,7 +44,7 @@ test "it's the most that the model finds harmless, of all amounts" (
     if peak_pallets(after) <= capacity and waste(after) == waste(before) { most = pallets }
   }
 
-  cooler = Plan.new(Area { name: "Cooler", pallets: capacity, routes }, lots)
+  cooler = Plan.new(Area { name: "Cooler", pallets: capacity, routes }, monday, lots)
   expect suggest(cooler, offered).pallets == most
 }
 
