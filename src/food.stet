@@ -11,8 +11,8 @@ pub data Lot {
   food: Text,
   cases: Cases,
   cases_per_pallet: CasesPerPallet,
-  arrives: Day,  // the first day that it takes up space
-  is_on_hand: Bool,
+  arrives: Day,      // the first day that it takes up space
+  is_on_hand: Bool,  // it was there for the count, and didn't come by truck after it
   use_by: Day,
 }
 
@@ -20,6 +20,9 @@ pub data Lot {
 pub fn Lot.first_day_out(self) -> Int {
   if @is_on_hand { @arrives } else { @arrives + 1 }
 }
+
+// Whether it had come by that morning, before any truck.
+pub fn Lot.has_come_by(self, day: Day) -> Bool { @first_day_out() <= day }
 
 // What's left is thrown out at the end of this day. Food that's already out of date when it's
 // counted still takes up space on that day.
@@ -37,4 +40,11 @@ pub fn Route.cases_on(self, day: Day) -> Cases {
   if @weekdays.has(days.weekday(day)) { @cases } else { 0 }
 }
 
-pub data Area { name: Text, pallets: Pallets, routes: List<Route> }
+pub data Area {
+  name: Text,
+  pallets: Pallets,
+  routes: List<Route>,
+  counted: Day? = none,  // the morning that its stock was counted, if storage.csv says
+}
+
+pub fn Area.count_day(self, today: Day) -> Day { @counted else today }

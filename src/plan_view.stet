@@ -20,12 +20,14 @@ const stock_columns = [
   number_column("At risk"),
 ]
 
+// The figures start from this morning, and leave out the lots that had gone by then.
 pub fn show_stock(edit state: App) {
-  day = state.viewed_day
+  (day, today) = (state.viewed_day, state.desk.sheets.today)
   plans = state.desk.plans()
   rows = List
     .filled_by(plans.size, area => List.filled_by(plans[area].outcomes.size, lot => (area, lot)))
     .flat_map(each => each)
+    .filter(((area, lot)) => plans[area].outcomes[lot].last_day() >= today)
   ui.panel("Stock and accepted loads, at the end of ← {days.full_name(day)} →", () => {
     state.plan_row = ui.table_list(
       "stock",
@@ -35,13 +37,13 @@ pub fn show_stock(edit state: App) {
       (row, column) => {
         (area, lot) = rows[row]
         outcome = plans[area].outcomes[lot]
-        tally = outcome.tally(day)
+        (morning, tally) = (outcome.tally_before(today), outcome.tally(day))
         match column {
           0 => ui.label(outcome.lot.food)
           1 => ui.label(plans[area].area.name)
-          2 => ui.label(days.short_name(outcome.lot.use_by, state.desk.sheets.today))
-          3 => look.number(outcome.lot.cases)
-          4 => look.number(tally.delivered, look.good)
+          2 => ui.label(days.short_name(outcome.lot.use_by, today))
+          3 => look.number(morning.remaining)
+          4 => look.number(tally.delivered - morning.delivered, look.good)
           5 => look.number(tally.remaining)
           6 => look.number(tally.wasted, look.bad)
           else => look.number(outcome.wasted - tally.wasted, look.caution)

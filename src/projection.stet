@@ -216,6 +216,23 @@ pub fn Outcome.tally(self, day: Day) -> Tally {
   Tally { delivered, remaining: @lot.cases - delivered - wasted, wasted }
 }
 
+// The same for a day's morning, before anything has gone out.
+pub fn Outcome.tally_before(self, day: Day) -> Tally {
+  claim result.delivered + result.remaining + result.wasted == @lot.cases
+  claim result.delivered >= 0 and result.remaining >= 0 and result.wasted >= 0
+
+  // Nothing happens overnight, or before the lot is there.
+  claim every eve: Day {
+    if eve + 1 == day { result == @tally(eve) }
+  }
+
+  claim if day <= @lot.arrives { result.remaining == @lot.cases }
+
+  delivered = @shipments.sum(each => if each.delivery.day < day { each.cases } else { 0 })
+  wasted = if day > @lot.discard_day() { @wasted } else { 0 }
+  Tally { delivered, remaining: @lot.cases - delivered - wasted, wasted }
+}
+
 pub fn Outcome.sent_on(self, day: Day) -> Int {
   @shipments.sum(each => if each.delivery.day == day { each.cases } else { 0 })
 }

@@ -41,6 +41,7 @@ test "each case goes where the model sends it" (small: SmallLots, small_routes: 
       expect outcome.sent_on(day) == expected.sent_to.size
       expect outcome.wasted_on(day) == expected.wasted
       expect outcome.tally(day).remaining == expected.left
+      expect outcome.tally_before(day + 1) == outcome.tally(day)
     }
   }
 }

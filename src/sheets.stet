@@ -16,6 +16,7 @@ pub table Sheet | file: Str {
 pub data Stock { area: Text, lot: Lot }
 
 // What the sheets say on the morning of `today`. Areas are named as storage.csv spells them.
+// The stock is as it was counted, so each lot arrives on its area's count day.
 pub data Sheets { today: Day, areas: List<Area>, stock: List<Stock>, offers: List<Offer> }
 
 // Something that the coordinator has to put right, in words for her.
@@ -34,7 +35,7 @@ pub fn parse<E>(today: Day, text_of: fn(Sheet) -> Text fails E) -> Sheets {
   sheets
 }
 
-const trimmed = csv.RecordOptions { trim_cells: true }
+const record_options = csv.RecordOptions { trim_cells: true, allow_missing: ["counted"] }
 
 // Reads a spreadsheet however it was saved. A problem names the file and the line.
 pub fn each_row<Row: csv.Csv + Owned>(file: Str, text: Str, add: fn(Row) fails Problem) {
@@ -44,14 +45,14 @@ pub fn each_row<Row: csv.Csv + Owned>(file: Str, text: Str, add: fn(Row) fails P
 
     // An export that went wrong mustn't read as an empty warehouse.
     for column in csv.column_names<Row>() {
-      if not reader.names.has(column) {
+      if not reader.names.has(column) and not record_options.allow_missing.has(column) {
         fail Problem { message: "the first row must name the columns, including \"{column}\"" }
       }
     }
 
     while reader.next() {
       if reader.row.all(cell => cell.is_blank()) { continue }
-      row = reader.decode<Row>(trimmed)
+      row = reader.decode<Row>(record_options)
       add(row) catch Problem(e) { fail Problem { message: "line {reader.line}: {e.message}" } }
     }
   } catch e {
@@ -71,7 +72,7 @@ fn is_name(text: Str) -> Bool {
   not text.is_blank() and not text.chars.any(char => char.is_unsafe_to_print() or char == '\n')
 }
 
-data StorageRow is csv.Csv { area: Name, pallets: Pallets }
+data StorageRow is csv.Csv { area: Name, pallets: Pallets, counted: Date? }
 
 data PantryRow is csv.Csv {
   pantry: Name,
@@ -117,7 +118,12 @@ fn Sheets.add_area(edit self, row: StorageRow) {
     fail Problem { message: "{row.area} is listed twice" }
   }
 
-  @areas.push(Area { name: row.area, pallets: row.pallets, routes: [] })
+  if row.counted is some(date) and date.day_number() > @today {
+    fail Problem { message: "counted: {date} is after today" }
+  }
+
+  counted = row.counted.map(date => date.day_number())
+  @areas.push(Area { name: row.area, pallets: row.pallets, routes: [], counted })
 }
 
 fn Sheets.add_route(edit self, row: PantryRow) {
@@ -147,16 +153,17 @@ fn parse_weekdays(text: Str) -> List<Weekday> {
 }
 
 fn Sheets.add_stock(edit self, row: StockRow) {
+  area = @areas[@find_area(row.area)]
   lot = Lot {
     food: row.food,
     cases: row.cases,
     cases_per_pallet: row.cases_per_pallet,
-    arrives: @today,
+    arrives: area.count_day(@today),
     is_on_hand: true,
     use_by: row.use_by.day_number(),
   }
 
-  @stock.push(Stock { area: @areas[@find_area(row.area)].name, lot })
+  @stock.push(Stock { area: area.name, lot })
 }
 
 fn Sheets.add_offer(edit self, row: OfferRow) {

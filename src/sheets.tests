@@ -115,3 +115,25 @@ test "a damaged sheet is read or refused, with no panic" (sheet: Sheet, position
   bytes[Int(position) % bytes.size] = byte
   _ = sample.with_text(sheet, bytes.utf8_lossy()) catch Problem(_) {}
 }
+
+fn with_cooler_counted(cell: Str) -> Sheets {
+  sample.with_text(:storage, "area,pallets,Counted\nFreezer,12,\nCooler,24,{cell}\nDry,30, ")
+}
+
+test "an area's stock is from the day of its count, or from today if it has none" {
+  (cell, day) = each(("2027-01-04", sample.today - 7), (" 2027-01-11 ", sample.today))
+  sheets = with_cooler_counted(cell)
+  expect sheets.areas.map(area => area.counted) == [none, day, none]
+  for stock in sheets.stock {
+    expect stock.lot.arrives == if stock.area == "Cooler" { day } else { sample.today }
+  }
+}
+
+test "a count's date is refused if it's bad, or after today" {
+  _ = with_cooler_counted(each("2027-01-12", "2027-02-30", "11/1/27", "Monday")) catch problem {
+    expect problem.message.starts_with("storage.csv: line 3: counted: ")
+    return
+  }
+
+  expect false
+}

@@ -714,3 +714,66 @@ test "after any keys, on a screen of any size, the queue is the one that's saved
   run.press_any(choices)
   expect run.state.desk.queue == start().state.desk.queue
 }
+
+// The sample's week, in January 2027.
+const tuesday = sample.today + 1
+const friday = sample.today + 4
+
+fn date_counts(date: Str, cooler_spaces: Int = 24) {
+  rows = "area,pallets,counted\nCooler,{cooler_spaces},{date}\nFreezer,12,{date}\nDry,30,{date}\n"
+  Fs.files["bank/storage.csv"] = copy rows.bytes
+}
+
+fn screen_on(today: days.Day, keys: Str) -> Text {
+  var run = start(today: today)
+  run.press(keys)
+}
+
+test "a dated count is carried forward to this morning" {
+  date_counts("2027-01-11")
+  expect screen_on(friday, "4").lines()[3..9] == [
+    "Cottage cheese Cooler Wed 20 Jan 360 160 200 · ·",
+    "Eggs Cooler Fri 5 Feb 240 · 240 · ·",
+    "Chicken thighs Freezer Sun 30 May 250 · 250 · ·",
+    "Rice Dry 1 Mar 2028 320 120 200 · ·",
+    "Canned beans Dry 30 Sep 2028 720 · 720 · ·",
+    "",
+  ]
+}
+
+test "an area is overfull by this morning's stock, and not by its count" {
+  date_counts("2027-01-11", cooler_spaces: 10)
+  expect not screen_on(friday, "").contains("overfull")
+  date_counts("2027-01-11", cooler_spaces: 9)
+  expect screen_on(friday, "").contains("Cooler is overfull, with 10 pallets in 9 spaces.")
+}
+
+test "a load that's only promised plays no part in past days" {
+  date_counts("2027-01-11")
+  _ = screen_after("py")
+  expect screen_on(friday, "2").contains("2 pallets of Yogurt from Meadow Dairy overdue")
+  expect screen_on(friday, "4").contains("Cottage cheese Cooler Wed 20 Jan 360")
+  expect not screen_on(friday, "5").contains("Yogurt")
+  expect screen_on(friday, "5" + right).contains("Mobile Market Yogurt")
+}
+
+fn blank_the_coolers_date() {
+  Fs.files["bank/storage.csv"] =
+    copy "area,pallets,counted\nCooler,24,\nFreezer,12,2027-01-11\nDry,30,2027-01-11".bytes
+}
+
+test "an area with no date is counted this morning, beside others that have one" {
+  date_counts("2027-01-11")
+  _ = screen_after("py")
+  blank_the_coolers_date()
+  expect screen_on(tuesday, "4")
+    .contains(each("Bagged salad Cooler Tue 12 Jan 200", "Chicken thighs Freezer Sun 30 May 320"))
+  expect screen_on(tuesday, "m").contains("Wait until the morning after")
+}
+
+test "the folder is refused on a day before its count" {
+  date_counts("2027-01-11")
+  expect start(today: sample.today - 1) fails sheets.Problem {
+    message: "storage.csv: line 2: counted: 2027-01-11 is after today",
+  }
+}
