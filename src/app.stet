@@ -37,6 +37,7 @@ pub type App {
   pub screen: Screen = :offers,
   pub readonly viewed_day: Day,  // on the Stock and Deliveries screens
   pub plan_row: Size = 0,        // the row that's selected there
+  pub count_row: Size = 0,       // among the dated areas, on the Stock screen
   pub notice: Notice? = none,
 }
 

@@ -7,6 +7,7 @@ import ./decisions { Answer, Decision }
 import ./food { Area, Lot, Pallets }
 import ./offer { Offer }
 import ./plan { Plan, Trial }
+import ./projection { Outcome }
 import ./sheets { Problem, Sheets }
 import ./space { Overflow }
 import ./suggestion { Suggestion }
@@ -19,8 +20,9 @@ pub type Status =
   | no_room(promised: Pallets, Overflow)  // it no longer fits, and is left out of the plan
   | area_overfull(promised: Pallets)
 
-// An area whose stock alone takes up more spaces than it has, so that no plan could fit.
-pub data Overfull { area: Area, overflow: Overflow }
+// An area whose stock alone takes up more spaces than it has, so that no plan could fit. Its
+// `outcomes` only serve to say what has become of its food up to this morning.
+pub data Overfull { area: Area, overflow: Overflow, outcomes: List<Outcome> }
 
 type Outlook = planned(Plan) | overfull(Overfull)
 
@@ -154,7 +156,7 @@ fn plan_area(sheets: Sheets, area: Area, edit decided: List<Entry>) -> Outlook {
 
   var fitting = Plan.new(area, sheets.today, lots) catch overflow {
     flag_as_overfull(area, edit decided)
-    return :overfull(Overfull { area, overflow })
+    return :overfull(Overfull { area, overflow, outcomes: plan.project_in_turn(lots, area.routes) })
   }
 
   for at in 0..decided.size {
@@ -281,6 +283,14 @@ pub fn Desk.overfull_areas(self) -> List<read Overfull> {
   }
 
   areas
+}
+
+// The lots of the area at this position in storage.csv, from its count on, even if it's overfull.
+pub fn Desk.outcomes_at(self, position: Size) -> [Outcome] {
+  match @outlooks[position] {
+    :planned(area_plan) => area_plan.outcomes
+    :overfull(over) => over.outcomes
+  }
 }
 
 pub fn Overfull.describe(self) -> Text {

@@ -58,10 +58,16 @@ pub fn Plan.new(take area: Area, today: Day, lots: [Lot]) -> Plan {
   claim if succeeds { is_in_turn(result.outcomes, lots) }
   claim if fails over { would_overfill(old area, today, lots, over) }
 
-  by_date = lots.sorted_by(lot => lot.use_by)
-  outcomes = projection.project(by_date, area.routes)
+  outcomes = project_in_turn(lots, area.routes)
   if space.first_overflow(outcomes, area.pallets, today) is some(overflow) { fail overflow }
   Plan { area, today, outcomes }
+}
+
+// What would become of the lots if there were room for them all.
+pub fn project_in_turn(lots: [Lot], routes: [Route]) -> List<Outcome> {
+  claim is_in_turn(result, lots) and projection.is_projection(result, routes)
+
+  projection.project(lots.sorted_by(lot => lot.use_by), routes)
 }
 
 pub spec fn would_overfill(area: Area, today: Day, lots: [Lot], over: Overflow) -> Bool {

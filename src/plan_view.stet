@@ -4,6 +4,7 @@ import extra/term_ui as ui
 import ./app { App }
 import ./days
 import ./look
+import ./morning
 
 fn number_column(title: Str) -> ui.TableColumn {
   ui.TableColumn { title, width: :fit, align: :right }
@@ -37,13 +38,13 @@ pub fn show_stock(edit state: App) {
       (row, column) => {
         (area, lot) = rows[row]
         outcome = plans[area].outcomes[lot]
-        (morning, tally) = (outcome.tally_before(today), outcome.tally(day))
+        (start, tally) = (outcome.tally_before(today), outcome.tally(day))
         match column {
           0 => ui.label(outcome.lot.food)
           1 => ui.label(plans[area].area.name)
           2 => ui.label(days.short_name(outcome.lot.use_by, today))
-          3 => look.number(morning.remaining)
-          4 => look.number(tally.delivered - morning.delivered, look.good)
+          3 => look.number(start.remaining)
+          4 => look.number(tally.delivered - start.delivered, look.good)
           5 => look.number(tally.remaining)
           6 => look.number(tally.wasted, look.bad)
           else => look.number(outcome.wasted - tally.wasted, look.caution)
@@ -53,7 +54,51 @@ pub fn show_stock(edit state: App) {
     ui.label("At risk: remaining cases that won't go out before their date.", style: look.quiet)
   })
 
+  show_counts(edit state)
   handle_keys(edit state)
+}
+
+const count_columns = [
+  ui.TableColumn { title: "Area" },
+  look.day_column("Counted on"),
+  number_column("Counted"),
+  number_column("Received"),
+  number_column("Sent"),
+  number_column("Wasted"),
+  number_column("Left"),
+]
+
+const max_count_rows = 4
+
+fn show_counts(edit state: App) {
+  shown = copy state.desk
+  areas = shown.sheets.areas
+  dated =
+    List.filled_by(areas.size, at => at).filter_map(at => areas[at].counted.map(day => (at, day)))
+  if dated.is_empty() { return }
+  hint = if dated.size > max_count_rows {
+    " (Tab, then ↑↓, for all {dated.size} areas)"
+  } else {
+    ""
+  }
+
+  ui.panel("Cases since each count, up to this morning{hint}", () => {
+    state.count_row = ui.table_list(
+      "counts",
+      count_columns,
+      dated.size,
+      state.count_row,
+      height: :fixed(min(dated.size, max_count_rows) + 1),
+      cell: (row, column) => {
+        (at, day) = dated[row]
+        if column == 0 { return ui.label(areas[at].name) }
+        if column == 1 { return ui.label(state.day_name(day)) }
+        total = morning.account(shown.outcomes_at(at), shown.sheets.today)
+        figures = [total.counted, total.received, total.sent, total.wasted, total.left]
+        ui.label(figures[column - 2].with_commas(), align: :right)
+      },
+    )
+  })
 }
 
 const delivery_columns = [

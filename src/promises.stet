@@ -71,6 +71,8 @@ spec fn is_outlook_for(outlook: Outlook, area: Area, sheets: Sheets, decided: [E
       and keeps_promises(area_plan, sheets, decided)
     :overfull(over) => over.area == area
       and plan.would_overfill(area, sheets.today, stock_in(sheets, area), over.overflow)
+      and plan.is_in_turn(over.outcomes, stock_in(sheets, area))
+      and projection.is_projection(over.outcomes, area.routes)
       and every entry in decided {
         entry.offer.area != area.name or entry.status is not :decided(:promised(_)) | :no_room(_, _)
       }

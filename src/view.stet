@@ -18,6 +18,7 @@ pub fn show(edit state: App) {
   show_header(edit state)
   warn_of_overfull_areas(state)
   warn_of_unplanned_loads(state)
+  warn_of_old_counts(state)
   match state.screen {
     :offers => offers_view.show(edit state)
     :receiving => paperwork_view.show_calendar(state.desk.value)
@@ -73,5 +74,22 @@ fn warn_of_unplanned_loads(state: App) {
   count = stuck.size.with_noun("load", "loads")
   ui.column(height: :at_most(3), children: () => {
     ui.text("{count} promised, but left out of the plan for lack of room: {foods}", style: look.bad)
+  })
+}
+
+const max_count_age = 7
+
+// The number of areas comes first, since a long list is cut short.
+fn warn_of_old_counts(state: App) {
+  stale = state.desk.sheets.areas.filter_map(area => {
+    day = try area.counted
+    if state.desk.sheets.today - day <= max_count_age { return none }
+    some("{area.name} ({state.day_name(day)})")
+  })
+
+  if stale.is_empty() { return }
+  count = stale.size.with_noun("count is", "counts are")
+  ui.column(height: :at_most(2), children: () => {
+    ui.text("{count} more than {max_count_age} days old: {stale.join(", ")}", style: look.caution)
   })
 }

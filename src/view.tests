@@ -777,3 +777,47 @@ test "the folder is refused on a day before its count" {
     message: "storage.csv: line 2: counted: 2027-01-11 is after today",
   }
 }
+
+test "the stock screen accounts for each dated area since its count, even if it's overfull" {
+  date_counts("2027-01-11", cooler_spaces: each(24, 9))
+  expect screen_on(friday, each("4", "4" + right)).contains(
+    each(
+      "Area Counted on Counted Received Sent Wasted Left",
+      "Cooler Mon 11 Jan 1,160 0 540 20 600",
+      "Freezer Mon 11 Jan 360 0 110 0 250",
+      "Dry Mon 11 Jan 1,400 0 360 0 1,040",
+    )
+  )
+}
+
+test "an undated area has no account" {
+  expect not screen_after("4").contains("Counted")
+  blank_the_coolers_date()
+  shown = screen_after("4")
+  expect shown.contains("Freezer Mon 11 Jan 360 0 0 0 360") and not shown.contains("Cooler Mon 11")
+}
+
+test "every dated area's account can be reached, however many there are" {
+  date_counts("2027-01-11")
+  for shed in 0..40 {
+    Fs.files["bank/storage.csv"].extend("Shed {shed},0,2027-01-01\n")
+  }
+
+  var run = start()
+  expect run.press("4").contains(each("40 counts are more than", "all 43 areas", "Bagged salad"))
+  _ = run.press(end)
+  expect run.state.plan_row == 7
+  expect run.press("\t" + end).contains("Shed 39 Fri 1 Jan 0 0 0 0 0")
+  expect run.press(right).contains("Tue 12 Jan 2027")
+}
+
+test "every screen warns of a count that's more than seven days old" {
+  date_counts("2027-01-11")
+  key = "{each(Screen.all).key}"
+  expect not screen_on(sample.today + 7, key).contains("days old")
+  expect screen_on(sample.today + 8, key)
+    .replace("\n", " ")
+    .contains(
+      "3 counts are more than 7 days old: Cooler (Mon 11 Jan), Freezer (Mon 11 Jan), Dry (Mon 11 Jan)"
+    )
+}
