@@ -127,7 +127,9 @@ pub fn App.write_paperwork(edit self) {
     return @refuse("Not written. {problem.message}")
   }
 
-  @notice = :done("Wrote {folder.calendar_file} and {folder.replies_file}.")
+  @notice = :done(
+    "Wrote {folder.calendar_file} and {folder.replies_file}. This morning's stock is in {folder.estimate_file}."
+  )
 }
 
 // If the folder has lost a promise, this loads it and then fails. So she's told before anything

@@ -14,6 +14,7 @@ import ./sheets { Problem, Sheets }
 pub const decisions_file = "decisions.json"
 pub const calendar_file = "receiving.csv"
 pub const replies_file = "replies.txt"
+pub const estimate_file = "estimate.csv"
 
 // Loads the folder at the start of a run. With no decisions it's a new food bank, unless the
 // calendar says otherwise.
@@ -154,6 +155,7 @@ pub fn write_paperwork(folder: Path, shown: Desk) {
   with_problems(() => {
     io.save("{folder}/{calendar_file}", paperwork.calendar_csv(shown))
     io.save("{folder}/{replies_file}", paperwork.replies_text(shown))
+    io.save("{folder}/{estimate_file}", paperwork.estimate_csv(shown))
   })
 }
 

@@ -1,5 +1,6 @@
 // Where an area's food stands on one morning, before any truck. Its outcomes start from its count.
 import ./days { Day }
+import ./food { Lot }
 import ./projection { Outcome }
 
 // What has become of the area's cases since its count.
@@ -27,4 +28,15 @@ pub fn account(outcomes: [Outcome], day: Day) -> Account {
   }
 
   total
+}
+
+// What a count on that morning should find, in the order that it goes out.
+pub fn stock(outcomes: [Outcome], day: Day) -> List<Lot> {
+  claim result.sum(lot => lot.cases) == account(outcomes, day).left
+
+  outcomes.filter_map(outcome => {
+    cases = outcome.tally_before(day).remaining
+    if cases == 0 or not outcome.lot.has_come_by(day) { return none }
+    some(Lot { ..outcome.lot, cases, arrives: day, is_on_hand: true })
+  })
 }

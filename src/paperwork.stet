@@ -1,8 +1,10 @@
-// The receiving calendar and the replies to donors.
+// The receiving calendar, the replies to donors and the estimate of the stock.
 import csv
+import time { Date }
 import ./days
 import ./desk { Desk, Entry }
 import ./food { Pallets }
+import ./morning
 import ./offer { Offer }
 import ./space
 
@@ -92,8 +94,24 @@ pub fn calendar_csv(desk: Desk) -> Text {
     ])
   }
 
-  // Excel needs the byte-order mark to read accents.
-  "\u{feff}{writer.take_text()}"
+  for_excel(writer.take_text())
+}
+
+// Excel needs the byte-order mark to read accents.
+fn for_excel(sheet: Str) -> Text { "\u{feff}{sheet}" }
+
+// This morning's stock, for her to correct and save as stock.csv.
+pub fn estimate_csv(desk: Desk) -> Text {
+  var writer = csv.Writer.for_people(',', [:words, :words])
+  writer.write_row(["food", "area", "cases", "cases_per_pallet", "use_by"])
+  for at, area in desk.sheets.areas {
+    for lot in morning.stock(desk.outcomes_at(at), desk.sheets.today) {
+      use_by = Date.from_day_number(lot.use_by)
+      writer.write_row([lot.food, area.name, "{lot.cases}", "{lot.cases_per_pallet}", "{use_by}"])
+    }
+  }
+
+  for_excel(writer.take_text())
 }
 
 pub data Reply { donor: Text, body: Text }

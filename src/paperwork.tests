@@ -1,6 +1,7 @@
 import ./desk { Action }
+import ./food { Cases, Lot }
 import ./sample
-import ./sheets { Sheets }
+import ./sheets { Sheets, Stock }
 
 fn decided(sheets: Sheets, actions: [(Size, Action)]) -> Desk {
   var current = Desk.new(sheets, [])
@@ -55,4 +56,55 @@ test "a load stays on the calendar with a warning if it's late, unlisted or has 
 test "a donor's name can't run as a formula" {
   listed = sample.with_row(:offers, "=1+1,Oats,Dry,1,10,2027-01-11,2028-01-01")
   expect calendar_csv(decided(listed, [(0, :accept(1))])).contains("'=1+1")
+}
+
+test "an undated area's estimate is its stock, by date, apart from empty lots" {
+  rows = "Ham,Dry,5,2,2027-03-01\nNuts,Dry,0,2,2027-03-01\nOats,Dry,7,3,2027-03-01\nRolls,Dry,1,1,2027-01-02\nPeas,Freezer,99,1,2028-01-01"
+  listed = sample.with_text(:stock, "food,area,cases,cases_per_pallet,use_by\n{rows}")
+  written = estimate_csv(decided(listed, [(0, :accept(2))]))
+  expect written.starts_with("\u{feff}")
+  expect written.lines() == [
+    "food,area,cases,cases_per_pallet,use_by",
+    "Peas,Freezer,99,1,2028-01-01",
+    "Rolls,Dry,1,1,2027-01-02",
+    "Ham,Dry,5,2,2027-03-01",
+    "Oats,Dry,7,3,2027-03-01",
+  ]
+}
+
+test "a food's name can't run as a formula" {
+  listed = sample.with_row(:stock, "=1+1,Dry,1,10,2028-01-01")
+  expect estimate_csv(decided(listed, [])).contains("'=1+1")
+}
+
+const name_parts: [Str; 14] = [
+  "=", "-", "+", "@", "'", "\"", ",", ";", " ", "0", "20", "E5", "é", "Ham",
+]
+
+fn odd_name(choices: [u8]) -> Text {
+  name = choices.first_items(5).map(choice => name_parts[choice % name_parts.size]).join("").trim()
+  if name.is_empty() { "-20 Freezer" } else { name }
+}
+
+test "whatever the names, estimate.csv reads back as the same stock" (
+  food: List<u8>,
+  area: List<u8>,
+  cases: Cases,
+) {
+  var storage = csv.Writer.for_programs(',')
+  storage.write_row(["area", "pallets"])
+  storage.write_row([odd_name(area), "1"])
+  text = storage.take_text()
+  lot = Lot { ..sample.parsed().stock[0].lot, food: odd_name(food), cases: max(cases, 1) }
+  counted = Sheets { ..alone_with(text, ""), stock: [Stock { area: odd_name(area), lot }] }
+  expect alone_with(text, estimate_csv(Desk.new(counted, []))) == counted
+}
+
+// A food bank with no pantries or offers.
+fn alone_with(storage: Str, stock: Str) -> Sheets {
+  sheets.parse(sample.today, sheet => match sheet {
+    :storage => storage
+    :stock if not stock.is_empty() => stock
+    else => sample.text_of(sheet).lines()[0]
+  })
 }

@@ -152,10 +152,12 @@ fn parse_weekdays(text: Str) -> List<Weekday> {
   words.map(word => days.parse_weekday(word) else fail problem)
 }
 
+// The sheet may have been saved from estimate.csv, which has a ' before a name such as =A or 007.
 fn Sheets.add_stock(edit self, row: StockRow) {
-  area = @areas[@find_area(row.area)]
+  area = @areas.first_where(each => is_same_name(each.name, row.area))
+    else @areas[@find_area(csv.unescape_formula(row.area))]
   lot = Lot {
-    food: row.food,
+    food: csv.unescape_formula(row.food),
     cases: row.cases,
     cases_per_pallet: row.cases_per_pallet,
     arrives: area.count_day(@today),

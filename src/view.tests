@@ -821,3 +821,23 @@ test "every screen warns of a count that's more than seven days old" {
       "3 counts are more than 7 days old: Cooler (Mon 11 Jan), Freezer (Mon 11 Jan), Dry (Mon 11 Jan)"
     )
 }
+
+fn estimate_on(today: days.Day) -> List<Text> {
+  expect screen_on(today, "w").contains("This morning's stock is in estimate.csv.")
+  Fs.files["bank/estimate.csv"].utf8_lossy().lines()[1..].map(line => "{line}")
+}
+
+test "w writes this morning's stock, even for an overfull area, and changes no sheet" {
+  date_counts("2027-01-11", cooler_spaces: each(24, 10, 9))
+  before = copy Fs.files
+  expect estimate_on(friday) == [
+    "Cottage cheese,Cooler,360,70,2027-01-20",
+    "Eggs,Cooler,240,60,2027-02-05",
+    "Chicken thighs,Freezer,250,40,2027-05-30",
+    "Rice,Dry,320,50,2028-03-01",
+    "Canned beans,Dry,720,80,2028-09-30",
+  ]
+  for sheet in Sheet.all {
+    expect Fs.files["bank/{sheet.file}"] == before["bank/{sheet.file}"]
+  }
+}
