@@ -1,12 +1,34 @@
 // What the coordinator has told donors.
 import json { Json }
-import ./food { Pallets }
+import time { Date }
+import ./food { Cases, Lot, Pallets }
 import ./offer { Offer }
 
 pub type Answer =
   | promised(pallets: Pallets)
-  | received(pallets: Pallets)  // it has arrived, and stock.csv now accounts for it
-  | referred(to: Text)          // empty if she named nobody
+  | received(pallets: Pallets)                // it has arrived, and stock.csv now accounts for it
+  | referred(to: Text)                        // empty if she named nobody
+  | came(pallets: Pallets, receipt: Receipt)  // received in a dated area, with the pallets promised
+
+// What really came, and when.
+pub data Receipt { day: Date, cases: Cases, use_by: Date }
+  where @cases >= 1, "must have at least one case"
+
+pub fn Receipt.load(self, offered: Offer) -> Lot {
+  // The desk's claims call this, so it has its own.
+  claim result.cases == @cases and result.cases_per_pallet == offered.cases_per_pallet
+  claim result.food == offered.food and Date.from_day_number(result.use_by) == @use_by
+  claim not result.is_on_hand and Date.from_day_number(result.arrives) == @day
+
+  Lot {
+    food: offered.food,
+    cases: @cases,
+    cases_per_pallet: offered.cases_per_pallet,
+    arrives: @day.day_number(),
+    is_on_hand: false,
+    use_by: @use_by.day_number(),
+  }
+}
 
 // A decision holds its own copy of the offer, so that a promise outlives its row in offers.csv.
 pub data Decision { offer: Offer, answer: Answer }
@@ -14,8 +36,16 @@ pub data Decision { offer: Offer, answer: Answer }
 
 fn Answer.is_within(self, offered: Offer) -> Bool {
   match self {
-    :promised(pallets) | :received(pallets) => 1 <= pallets <= offered.pallets
+    :promised(pallets) | :received(pallets) | :came(pallets, _) => 1 <= pallets <= offered.pallets
     :referred(_) => true
+  }
+}
+
+// The pallets that were promised, unless the offer was referred.
+pub fn Answer.pallets(self) -> Pallets? {
+  match self {
+    :promised(pallets) | :received(pallets) | :came(pallets, _) => pallets
+    :referred(_) => none
   }
 }
 

@@ -3,7 +3,7 @@
 part promises
 
 import ./days { Day }
-import ./decisions { Answer, Decision }
+import ./decisions { Answer, Decision, Receipt }
 import ./food { Area, Lot, Pallets }
 import ./offer { Offer }
 import ./plan { Plan, Trial }
@@ -20,13 +20,13 @@ pub type Status =
   | no_room(promised: Pallets, Overflow)  // it no longer fits, and is left out of the plan
   | area_overfull(promised: Pallets)
 
-// An area whose stock alone takes up more spaces than it has, so that no plan could fit. Its
-// `outcomes` only serve to say what has become of its food up to this morning.
+// An area whose stock and received loads take up more spaces than it has, so that no plan could
+// fit. Its `outcomes` only serve to say what has become of its food up to this morning.
 pub data Overfull { area: Area, overflow: Overflow, outcomes: List<Outcome> }
 
 type Outlook = planned(Plan) | overfull(Overfull)
 
-// `is_listed` is false for a promise whose row has gone from offers.csv.
+// `is_listed` is false for a load whose row has gone from offers.csv.
 pub data Entry { offer: Offer, status: Status, is_listed: Bool }
 
 pub type Desk {
@@ -37,9 +37,10 @@ pub type Desk {
   decided: List<Entry>,  // one for each decision, in the same order
 }
   claim stands_for(@decided, @decisions) and has_known_areas(@sheets, @decisions)
-  // Each area is planned for just its stock and its promised loads, in the order of acceptance. A
-  // promise is left out only if its entry says so, and never to make room for a newer one.
-  // An area has no plan only if its own stock overfills it, and then all its promises say so.
+  // Each area is planned for just its count, and then its promised loads and those received since,
+  // in the order of acceptance. A promise is left out only if its entry says so, and never to make
+  // room for a newer one. An area has no plan only if the food that has come overfills it, and then
+  // all its promises say so.
   claim @outlooks.size == @sheets.areas.size and every i in 0..@outlooks.size {
     is_outlook_for(@outlooks[i], @sheets.areas[i], @sheets, @decided)
   }
@@ -48,6 +49,10 @@ pub type Desk {
     if entry.status is :decided(:promised(_)) | :no_room(_, _) | :area_overfull(_) {
       @queue.has(entry)
     }
+  }
+  // So is every received load, until a count takes it in.
+  claim every entry in @decided {
+    if entry.awaits_count(@sheets) { @queue.has(entry) }
   }
   // So is every offer that's listed there.
   claim every offered in @sheets.offers {
@@ -71,7 +76,7 @@ pub type Desk {
 pub fn Desk.new(sheets: Sheets, decisions: List<Decision>) -> Desk {
   claim if succeeds { result.sheets == sheets and result.decisions == decisions }
 
-  // No amount of food, in any area, shuts her out. Only a promise whose area is missing is refused.
+  // No amount of food, in any area, shuts her out. Only a load whose area is missing is refused.
   claim succeeds == has_known_areas(sheets, decisions)
 
   var decided = decided_entries(sheets, decisions)
@@ -89,9 +94,17 @@ fn decided_entries(sheets: Sheets, made: [Decision]) -> List<Entry> {
 
   var entries = List<Entry>()
   for Decision { offer: offered, answer } in made {
-    if answer is :promised(_) and not sheets.areas.any(area => area.name == offered.area) {
+    if answer is :promised(_) and not sheets.has_area(offered.area) {
       fail Problem {
         message: "storage.csv must list {offered.area}, where {offered.food} from {offered.donor} is promised a place",
+      }
+    }
+
+    if answer is :came(_, receipt)
+        and not sheets.has_area(offered.area)
+        and sheets.awaits_count(offered.area, receipt.day) {
+      fail Problem {
+        message: "storage.csv must list {offered.area}, where {offered.food} from {offered.donor} was received on {receipt.day}, until every area has been counted since",
       }
     }
 
@@ -139,7 +152,8 @@ fn plan_areas(sheets: Sheets, edit decided: List<Entry>) -> List<Outlook> {
   outlooks
 }
 
-// Plans the area's stock and promised loads. If they no longer all fit, older promises come first.
+// Plans the area's stock and loads. If they no longer all fit, food that has come keeps its room,
+// and then older promises come first.
 fn plan_area(sheets: Sheets, area: Area, edit decided: List<Entry>) -> Outlook {
   proved require has_no_flags(area.name, decided)
   claim only_flags_promises(old decided, decided)
@@ -151,12 +165,13 @@ fn plan_area(sheets: Sheets, area: Area, edit decided: List<Entry>) -> Outlook {
 
   var lots = sheets.stock.filter(stock => stock.area == area.name).map(stock => stock.lot)
   {
-    return :planned(Plan.new(area, sheets.today, with_promised_loads(lots, sheets, area, decided)))
+    return :planned(Plan.new(area, sheets.today, with_loads(lots, sheets, area, decided)))
   } catch Overflow(_) {}
 
-  var fitting = Plan.new(area, sheets.today, lots) catch overflow {
+  here = lots + received_loads(decided, area, sheets.today)
+  var fitting = Plan.new(area, sheets.today, here) catch overflow {
     flag_as_overfull(area, edit decided)
-    return :overfull(Overfull { area, overflow, outcomes: plan.project_in_turn(lots, area.routes) })
+    return :overfull(Overfull { area, overflow, outcomes: plan.project_in_turn(here, area.routes) })
   }
 
   for at in 0..decided.size {
@@ -167,13 +182,19 @@ fn plan_area(sheets: Sheets, area: Area, edit decided: List<Entry>) -> Outlook {
 
     invariant lots == food_for(sheets, area, decided[..at])
     invariant fitting.area == area and fitting.today == sheets.today
-    invariant plan.is_in_turn(fitting.outcomes, lots)
-    invariant every i in 0..at { is_treated_fairly(decided[i], decided[..i], sheets, area) }
+    invariant plan.is_in_turn(
+      fitting.outcomes,
+      lots + received_in(decided[at..], area, sheets.today),
+    )
+    invariant every i in 0..at { is_treated_fairly(decided, i, sheets, area) }
 
-    load = decided[at].promised_load(area, sheets.today) else continue
-    fitting = Plan.new(area, sheets.today, copy lots + [load]) catch overflow {
-      decided[at].status = :no_room(load.cases / load.cases_per_pallet, overflow)
-      continue
+    load = decided[at].planned_load(area, sheets.today) else continue
+    if decided[at].status is :decided(:promised(pallets)) {
+      newer = received_loads(decided[at + 1..], area, sheets.today)
+      fitting = Plan.new(area, sheets.today, copy lots + [load] + newer) catch overflow {
+        decided[at].status = :no_room(pallets, overflow)
+        continue
+      }
     }
 
     lots.push(load)
@@ -190,27 +211,35 @@ fn flag_as_overfull(area: Area, edit decided: List<Entry>) {
   }
 }
 
-fn with_promised_loads(
-  take lots: List<Lot>,
-  sheets: Sheets,
-  area: Area,
-  decided: [Entry],
-) -> List<Lot> {
+fn with_loads(take lots: List<Lot>, sheets: Sheets, area: Area, decided: [Entry]) -> List<Lot> {
   proved require lots == stock_in(sheets, area)
   claim result == food_for(sheets, area, decided)
 
   for at, entry in decided {
     invariant lots == food_for(sheets, area, decided[..at])
 
-    if entry.promised_load(area, sheets.today) is some(load) { lots.push(load) }
+    if entry.planned_load(area, sheets.today) is some(load) { lots.push(load) }
   }
 
   lots
 }
 
+fn received_loads(decided: [Entry], area: Area, today: Day) -> List<Lot> {
+  claim result == received_in(decided, area, today)
+
+  decided.filter_map(entry => entry.received_load(area, today))
+}
+
+// A load that came before the count's day is part of the stock, so it isn't added again.
+fn Entry.received_load(self, area: Area, today: Day) -> Lot? {
+  :decided(:came(_, receipt)) = @status else return none
+  if @offer.area != area.name or receipt.day.day_number() < area.count_day(today) { return none }
+  receipt.load(@offer)
+}
+
 // A load that's overdue is expected today, until it's marked as received.
-fn Entry.promised_load(self, area: Area, today: Day) -> Lot? {
-  :decided(:promised(pallets)) = @status else return none
+fn Entry.planned_load(self, area: Area, today: Day) -> Lot? {
+  :decided(:promised(pallets)) = @status else return @received_load(area, today)
   if @offer.area != area.name { return none }
   load = @offer.load(pallets)
   Lot { ..load, arrives: max(load.arrives, today) }
@@ -224,12 +253,18 @@ fn make_queue(sheets: Sheets, decided: [Entry], outlooks: [Outlook]) -> List<Ent
     }
   }
 
+  claim every entry in decided {
+    if entry.awaits_count(sheets) { result.has(entry) }
+  }
+
   claim every entry in result { decided.has(entry) or is_undecided(entry, decided) }
   claim every offered in sheets.offers {
     any entry in result { entry.offer == offered }
   }
 
-  var queue = decided.filter(entry => entry.is_listed or entry.promised_pallets() is not none)
+  var queue = decided.filter(
+    entry => entry.is_listed or entry.promised_pallets() is not none or entry.awaits_count(sheets)
+  )
   for offered in sheets.offers {
     if decided.any(entry => entry.offer == offered) { continue }
     status: Status = if offered.arrives.day_number() < sheets.today {
@@ -293,12 +328,17 @@ pub fn Desk.outcomes_at(self, position: Size) -> [Outcome] {
   }
 }
 
-pub fn Overfull.describe(self) -> Text {
-  pallets = @overflow.pallets.with_noun("pallet", "pallets")
-  "{@area.name} is overfull, with {pallets} in {@area.pallets.with_noun("space", "spaces")}."
+pub fn Overfull.describe(self) -> Text { "{@area.name} is overfull, with {@figures()}." }
+
+fn Overfull.figures(self) -> Text {
+  "{@overflow.pallets.with_noun("pallet", "pallets")} in {@area.pallets.with_noun("space", "spaces")}"
 }
 
-// Only for an offer that's open, or a promise that isn't marked :area_overfull.
+pub fn Desk.is_overfull(self, offered: Offer) -> Bool {
+  overfull_area_for(offered, @outlooks) is not none
+}
+
+// Only for an offer whose area isn't overfull.
 pub fn Desk.plan_for(self, offered: Offer) -> read Plan {
   from self
 
@@ -337,12 +377,13 @@ pub fn Desk.trial(self, offered: Offer, pallets: Pallets) -> Trial {
   @plan_to_try(offered).try_adding(offered.load(pallets))
 }
 
-// Finds a promised load among its plan's outcomes, where equal loads are in order of acceptance.
+// Finds a load among its plan's outcomes, where equal loads are in order of acceptance.
 pub fn Desk.position_in_plan(self, entry: Entry) -> Size? {
-  if entry.status is not :decided(:promised(_)) { return none }
+  is_added = entry.status is :decided(:promised(_)) or entry.awaits_count(@sheets)
+  if not is_added or @is_overfull(entry.offer) { return none }
   area_plan = @plan_for(entry.offer)
-  load = try entry.promised_load(area_plan.area, @sheets.today)
-  twins = @decided.filter(each => each.promised_load(area_plan.area, @sheets.today) == load)
+  load = try entry.planned_load(area_plan.area, @sheets.today)
+  twins = @decided.filter(each => each.planned_load(area_plan.area, @sheets.today) == load)
   var earlier = try twins.find_where(twin => twin.offer == entry.offer)
   for position, outcome in area_plan.outcomes {
     if outcome.lot != load { continue }
@@ -350,16 +391,22 @@ pub fn Desk.position_in_plan(self, entry: Entry) -> Size? {
     earlier -= 1
   }
 
-  panic("a promised load that has room is in the plan")
+  panic("a load that has room is in the plan")
 }
 
 // The loads promised here that a later desk neither expects nor has received, with their pallets.
+// One that has come counts until a count takes it in, since its cases are recorded nowhere else.
 pub fn Desk.promises_missing_from(self, later: Desk) -> List<(Offer, Pallets)> {
   @decisions.filter_map(decision => {
-    :promised(pallets) = decision.answer else return none
     offered = later.sheets.respell(decision.offer)
+    pallets = match decision.answer {
+      :promised(promised) => promised
+      :came(promised, receipt) if later.sheets.awaits_count(offered.area, receipt.day) => promised
+      else => return none
+    }
+
     kept = later.decisions.first_where(each => each.offer == offered)?.answer
-    if kept == :promised(pallets) or kept == :received(pallets) { return none }
+    if kept is some(answer) and answer.pallets() == pallets { return none }
     some((copy decision.offer, pallets))
   })
 }
@@ -368,16 +415,22 @@ pub fn Desk.promises_missing_from(self, later: Desk) -> List<(Offer, Pallets)> {
 pub fn Desk.lookalikes(self, offered: Offer) -> List<Entry> {
   @queue.filter(
     entry => not entry.is_listed
+      and entry.promised_pallets() is not none
       and (sheets.is_same_name(entry.offer.donor, offered.donor)
         or sheets.is_same_name(entry.offer.food, offered.food))
   )
 }
 
-pub type Action = accept(pallets: Pallets) | refer(to: Text) | receive | undo
+pub type Action =
+  | accept(pallets: Pallets)
+  | refer(to: Text)
+  | receive          // in an undated area
+  | record(Receipt)  // in a dated one
+  | undo
 
-// Says why the action can't be taken, or returns none if it can.
+// Says why the action can't be taken, or returns none. Only `after` can tell if a receipt fits.
 pub fn Desk.objection(self, entry: Entry, action: Action) -> Text? {
-  // stock.csv is this morning's count, and all of it may go out today.
+  // In an undated area, stock.csv is this morning's count, and all of it may go out today.
   was_due_before_today = entry.offer.arrives.day_number() < @sheets.today
   match (action, entry.status) {
     (:accept(pallets), :open) => @objection_to_load(entry.offer, pallets)
@@ -385,14 +438,20 @@ pub fn Desk.objection(self, entry: Entry, action: Action) -> Text? {
     (:accept(_), :missed) => "Its arrival day has passed. Give it a new one in offers.csv."
     (:refer(_), :open | :blocked | :missed) => none
     (:accept(_) | :refer(_), _) => "This offer is decided. Press u to undo that first."
-    (:receive, _) if entry.promised_pallets() is none =>
+    (:receive | :record(_), _) if entry.promised_pallets() is none =>
       "Only an accepted load can be marked as received."
+    (:record(_), _) if not @sheets.is_dated(entry.offer.area) =>
+      "Give {entry.offer.area} a date in storage.csv first."
+    (:record(receipt), _) if receipt.day.day_number() > @sheets.today =>
+      "The day it came can't be after today."
+    (:record(_), _) => none
+    (:receive, _) if @sheets.is_dated(entry.offer.area) =>
+      "{entry.offer.area} now has a date in storage.csv. Press l, and then m to say what came."
     (:receive, _) if was_due_before_today => none
     (:receive, _) =>
       "Wait until the morning after it comes. Then add it to stock.csv, and press l and m."
     (:undo, :open | :blocked | :missed) => "There's no decision to undo."
-    (:undo, :decided(:received(_))) if overfull_area_for(entry.offer, @outlooks) is not none =>
-      @what_to_settle(entry.offer)
+    (:undo, _) if entry.is_received() and @is_overfull(entry.offer) => @what_to_settle(entry.offer)
     (:undo, _) => none
   }
 }
@@ -446,7 +505,14 @@ pub fn Desk.after(self, entry: Entry, action: Action) -> Desk {
       and is_changed_in_place(@decisions, result.decisions, entry.offer, :received(pallets))
   }
 
-  claim if succeeds and action is :undo and entry.status is :decided(:received(pallets)) {
+  claim if succeeds and action is :record(receipt) {
+    entry.status is :decided(:promised(pallets)) | :no_room(pallets, _) | :area_overfull(pallets)
+      and is_changed_in_place(@decisions, result.decisions, entry.offer, :came(pallets, receipt))
+  }
+
+  claim if succeeds
+      and action is :undo
+      and entry.status is :decided(:received(pallets) | :came(pallets, _)) {
     is_changed_in_place(@decisions, result.decisions, entry.offer, :promised(pallets))
   }
 
@@ -459,8 +525,22 @@ pub fn Desk.after(self, entry: Entry, action: Action) -> Desk {
     }
   }
 
+  // Nothing is recorded as having come after today. In a dated area, where she doesn't add loads to
+  // stock.csv, no load is received without saying what came.
+  claim if succeeds and action is :record(receipt) { receipt.day.day_number() <= @sheets.today }
+  claim if succeeds and action is :receive {
+    every area in @sheets.areas { area.name != entry.offer.area or area.counted is none }
+  }
+
+  // No receipt makes its area overfull.
+  claim if succeeds and action is :record(_) and result.is_overfull(entry.offer) {
+    @is_overfull(entry.offer)
+  }
+
   // Only an undo removes a decision.
-  claim if succeeds and action is :undo and entry.status is not :decided(:received(_)) {
+  claim if succeeds
+      and action is :undo
+      and entry.status is not :decided(:received(_) | :came(_, _)) {
     result.decisions == apart_from(@decisions, entry.offer)
   }
 
@@ -470,7 +550,9 @@ pub fn Desk.after(self, entry: Entry, action: Action) -> Desk {
     :accept(pallets) => :promised(pallets)
     :refer(to) => :referred(to)
     :receive => :received(entry.promised_pallets() else panic("only a promise can be received"))
-    :undo if entry.status is :decided(:received(pallets)) => :promised(pallets)
+    :record(receipt) =>
+      :came(entry.promised_pallets() else panic("only a promise can be received"), receipt)
+    :undo if entry.status is :decided(:received(pallets) | :came(pallets, _)) => :promised(pallets)
     :undo => return Desk.new(@sheets, @decisions.filter(decision => decision.offer != entry.offer))
   }
 
@@ -482,7 +564,21 @@ pub fn Desk.after(self, entry: Entry, action: Action) -> Desk {
     next.push(Decision { offer: entry.offer, answer })
   }
 
-  Desk.new(@sheets, next)
+  changed = Desk.new(@sheets, next)
+  if action is :record(_)
+      and not @is_overfull(entry.offer)
+      and overfull_area_for(entry.offer, changed.outlooks) is some(over) {
+    fail Problem { message: "That won't fit: {over.area.name} would have {over.figures()}." }
+  }
+
+  changed
+}
+
+pub fn Entry.is_received(self) -> Bool { @status is :decided(:received(_) | :came(_, _)) }
+
+// Whether it's a received load that's added to its area's count.
+pub fn Entry.awaits_count(self, sheets: Sheets) -> Bool {
+  @status is :decided(:came(_, receipt)) and sheets.awaits_count(@offer.area, receipt.day)
 }
 
 // The pallets that the donor expects to deliver, whether or not there's still room for them.

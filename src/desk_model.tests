@@ -3,11 +3,12 @@
 import random { Rng }
 import time { Date }
 import ./days { Day, Weekday }
-import ./decisions { Answer }
+import ./decisions { Answer, Receipt }
 import ./desk { Action, Desk, Entry, Status }
 import ./fallout
 import ./food { Area, Lot, Pallets, Route }
 import ./model { LotDay, end_day, monday }
+import ./morning
 import ./offer { Offer }
 import ./paperwork
 import ./sheets { Problem, Sheets, Stock }
@@ -26,9 +27,9 @@ fn histories(area: Area, lots: [Lot]) -> List<List<LotDay>> {
   model.live_through(named, area.routes).values()
 }
 
-fn overflow_of(area: Area, lots: [Lot]) -> Overflow? {
+fn Bank.overflow_of(self, area: Area, lots: [Lot]) -> Overflow? {
   lived = histories(area, lots)
-  for day in monday..end_day {
+  for day in @sheets.today..end_day {
     pallets = lived.sum(history => history[day].pallets)
     if pallets > area.pallets { return Overflow { day, pallets } }
   }
@@ -51,23 +52,53 @@ fn Bank.stock_in(self, area: Area) -> List<Lot> {
   @sheets.stock.filter(stock => stock.area == area.name).map(stock => stock.lot)
 }
 
-fn Bank.is_overfull(self, area: Area) -> Bool { overflow_of(area, @stock_in(area)) is not none }
+// What came, unless a count has taken it in.
+fn Bank.added(self, record: Record) -> Lot? {
+  :came(_, receipt) = record.answer else return none
+  if receipt.day.day_number() < (@area_for(record.offer).counted else @sheets.today) { return none }
+  Lot {
+    ..@load(record.offer, 0),
+    cases: receipt.cases,
+    arrives: receipt.day.day_number(),
+    use_by: receipt.use_by.day_number(),
+  }
+}
 
-fn Bank.floor(self, area: Area) -> Floor {
+// The food that has come, with just these promises.
+fn Bank.floor_with(self, area: Area, promises: [Offer]) -> Floor {
   var floor = Floor { lots: @stock_in(area) }
   for record in @records.sorted_by(each => each.turn) {
-    :promised(pallets) = record.answer else continue
     if record.offer.area != area.name { continue }
-    load = @load(record.offer, pallets)
-    if overflow_of(area, floor.lots + [load]) is some(overflow) {
-      floor.left_out.push((record.offer, overflow))
+    if record.answer is :promised(pallets) and promises.has(record.offer) {
+      floor.lots.push(@load(record.offer, pallets))
     } else {
-      floor.lots.push(load)
-      floor.with_room.push(record.offer)
+      floor.lots.push(@added(record) else continue)
     }
+
+    floor.with_room.push(record.offer)
   }
 
   floor
+}
+
+fn Bank.overflow_now(self, area: Area) -> Overflow? {
+  @overflow_of(area, @floor_with(area, []).lots)
+}
+
+fn Bank.is_overfull(self, area: Area) -> Bool { @overflow_now(area) is not none }
+
+fn Bank.floor(self, area: Area) -> Floor {
+  var kept = List<Offer>(), left_out = List<(Offer, Overflow)>()
+  for record in @records.sorted_by(each => each.turn) {
+    if record.answer is not :promised(_) or record.offer.area != area.name { continue }
+    if @overflow_of(area, @floor_with(area, kept + [record.offer]).lots) is some(overflow) {
+      left_out.push((record.offer, overflow))
+    } else {
+      kept.push(record.offer)
+    }
+  }
+
+  Floor { ..@floor_with(area, kept), left_out }
 }
 
 fn Bank.area_for(self, offered: Offer) -> Area {
@@ -94,10 +125,20 @@ fn Bank.status(self, offered: Offer) -> Status {
 fn Bank.act(edit self, offered: Offer, action: Action, turn: Int) -> Bool {
   (arrives, today) = (offered.arrives.day_number(), @sheets.today)
   if @records.find_where(record => record.offer == offered) is some(at) {
+    area = @area_for(offered)
+    (is_dated, was_overfull) = (area.counted is not none, @is_overfull(area))
     match (action, copy @records[at].answer) {
-      (:receive, :promised(pallets)) if arrives < today => @records[at].answer = :received(pallets)
-      (:undo, :received(_)) if @is_overfull(@area_for(offered)) => return false
-      (:undo, :received(pallets)) => @records[at].answer = :promised(pallets)
+      (:receive, :promised(pallets)) if not is_dated and arrives < today =>
+        @records[at].answer = :received(pallets)
+      (:record(receipt), :promised(pallets)) if is_dated and receipt.day.day_number() <= today => {
+        @records[at].answer = :came(pallets, receipt)
+        if @is_overfull(area) and not was_overfull {
+          @records[at].answer = :promised(pallets)
+          return false
+        }
+      }
+      (:undo, :received(_) | :came(_, _)) if was_overfull => return false
+      (:undo, :received(pallets) | :came(pallets, _)) => @records[at].answer = :promised(pallets)
       (:undo, _) => _ = @records.remove(at)
       else => return false
     }
@@ -121,12 +162,13 @@ fn Bank.can_take(self, offered: Offer, pallets: Pallets) -> Bool {
   1 <= pallets <= offered.pallets
     and not @is_overfull(area)
     and floor.left_out.is_empty()
-    and overflow_of(area, floor.lots + [@load(offered, pallets)]) is none
+    and @overflow_of(area, floor.lots + [@load(offered, pallets)]) is none
 }
 
 fn Bank.expect_queue(self, shown: Desk) {
   unlisted = @records.filter(
-    record => record.answer is :promised(_) and not @sheets.offers.has(record.offer)
+    record => (record.answer is :promised(_) or @added(record) is not none)
+      and not @sheets.offers.has(record.offer)
   )
   expected = (unlisted.map(record => record.offer) + @sheets.offers)
     .sorted_by(offered => offered.arrives)
@@ -156,9 +198,7 @@ fn Bank.expect_queue(self, shown: Desk) {
 
 fn Bank.expect_plans(self, shown: Desk) {
   expect shown.overfull_areas().map(over => (over.area.name, over.overflow))
-    == @sheets.areas.filter_map(
-      area => overflow_of(area, @stock_in(area)).map(over => (area.name, over))
-    )
+    == @sheets.areas.filter_map(area => @overflow_now(area).map(over => (area.name, over)))
 
   planned = @sheets.areas.filter(area => not @is_overfull(area))
   expect shown.plans().size == planned.size
@@ -172,6 +212,37 @@ fn Bank.expect_plans(self, shown: Desk) {
       position = shown.position_in_plan(entry)
       expect position.map(at => order[at] - @stock_in(area).size)
         == floor.with_room.find(entry.offer).map(at => Int(at))
+    }
+  }
+}
+
+// This morning's stock and accounts, from a model that isn't told of any promise.
+fn Bank.expect_mornings(self, shown: Desk) {
+  today = @sheets.today
+  for at, area in @sheets.areas {
+    lots = @floor_with(area, []).lots.filter(lot => lot.is_on_hand or lot.arrives < today)
+    past = histories(area, lots).map(history => copy history[..today])
+    (sent, wasted) = (
+      past.map(days => days.sum(day => day.sent_to.size)),
+      past.map(days => days.sum(day => day.wasted)),
+    )
+    left = List.filled_by(lots.size, i => Lot {
+      ..lots[i],
+      cases: lots[i].cases - sent[i] - wasted[i],
+      arrives: today,
+      is_on_hand: true,
+    })
+
+    expect morning.stock(shown.outcomes_at(at), today)
+      == left.filter(lot => lot.cases > 0).sorted_by(lot => lot.use_by)
+
+    counted = @stock_in(area).sum(lot => lot.cases)
+    expect morning.account(shown.outcomes_at(at), today) == morning.Account {
+      counted,
+      received: lots.sum(lot => lot.cases) - counted,
+      sent: sent.sum(),
+      wasted: wasted.sum(),
+      left: left.sum(lot => lot.cases),
     }
   }
 }
@@ -247,6 +318,34 @@ fn any_action(edit rng: Rng) -> Action {
   }
 }
 
+// Some are as offered, so that a load that has come can equal one that's promised.
+fn any_receipt(edit rng: Rng, offered: Offer, today: Day) -> Receipt {
+  if rng.below(2) == 0 {
+    cases = (1 + rng.below(2)) * offered.cases_per_pallet
+    return Receipt { day: Date.from_day_number(today), cases, use_by: offered.use_by }
+  }
+
+  Receipt {
+    day: Date.from_day_number(today + 1 - rng.below(5)),
+    cases: 1 + rng.below(6),
+    use_by: Date.from_day_number(any_use_by(edit rng) - 3 * rng.below(2)),
+  }
+}
+
+// Moves an area's count to any day so far, or sometimes blanks its date.
+fn redate(edit sheets: Sheets, edit rng: Rng) {
+  day: Day = monday + rng.below(sheets.today - monday + 1)
+  sheets.areas[rng.below(2)].counted = if rng.below(4) == 0 { none } else { day }
+}
+
+fn date_the_stock(edit sheets: Sheets) {
+  for area in copy sheets.areas {
+    for edit stock in sheets.stock {
+      if stock.area == area.name { stock.lot.arrives = area.counted else sheets.today }
+    }
+  }
+}
+
 type Change =
   | next_day
   | add_offer
@@ -261,19 +360,13 @@ fn change_sheets(edit sheets: Sheets, edit rng: Rng, turn: Int) {
   area = rng.below(2)
   row = rng.below(sheets.offers.size)
   match Change.all[rng.below(Change.all.size)] {
-    :next_day => {
-      sheets.today = min(sheets.today + 1, last_morning)
-      for edit stock in sheets.stock { stock.lot.arrives = sheets.today }
-    }
+    :next_day => sheets.today = min(sheets.today + 1, last_morning)
     :add_offer => sheets.offers.insert(row, any_offer(edit rng, "donor {turn}", sheets.today))
     :edit_offer => sheets.offers[row].pallets = 1 + rng.below(3)
     :remove_offer => if sheets.offers.size > 1 { _ = sheets.offers.remove(row) }
     :add_stock => {
       lot = model.on_hand("Milk", rng.below(5), any_use_by(edit rng))
-      sheets.stock.push(Stock {
-        area: area_names[area],
-        lot: Lot { ..lot, cases_per_pallet: 2, arrives: sheets.today },
-      })
+      sheets.stock.push(Stock { area: area_names[area], lot: Lot { ..lot, cases_per_pallet: 2 } })
     }
     :remove_stock => _ = sheets.stock.pop()
     :resize => sheets.areas[area].pallets = rng.below(7)
@@ -284,11 +377,27 @@ fn change_sheets(edit sheets: Sheets, edit rng: Rng, turn: Int) {
 test "the desk agrees with the model through decisions, changed sheets and passing days" (
   seed: u64,
 ) {
+  compare_with_model(seed, has_dates: false)
+}
+
+test "it agrees when counts are dated, and loads come early, late, short or short-dated" (
+  seed: u64,
+) {
+  compare_with_model(seed, has_dates: true)
+}
+
+fn compare_with_model(seed: u64, has_dates: Bool) {
   var rng = random.new(seed)
+  counted: Day? = if has_dates { monday } else { none }
   var bank = Bank {
     sheets: Sheets {
       today: monday,
-      areas: area_names.map(name => Area { name, pallets: 5, routes: any_routes(edit rng) }),
+      areas: area_names.map(name => Area {
+        name,
+        pallets: 5,
+        routes: any_routes(edit rng),
+        counted,
+      }),
       stock: [],
       offers: List.filled_by(6, i => any_offer(edit rng, "first donor {i}", monday)),
     },
@@ -298,9 +407,16 @@ test "the desk agrees with the model through decisions, changed sheets and passi
   for turn in 0..80 {
     if rng.below(3) == 0 {
       change_sheets(edit bank.sheets, edit rng, turn)
+      if has_dates and rng.below(8) == 0 { redate(edit bank.sheets, edit rng) }
+      date_the_stock(edit bank.sheets)
       shown = Desk.new(bank.sheets, decisions.from_json(decisions.to_json(shown.decisions)))
     } else {
-      (entry, action) = (shown.queue[rng.below(shown.queue.size)], any_action(edit rng))
+      entry = shown.queue[rng.below(shown.queue.size)]
+      var action = any_action(edit rng)
+      if has_dates and action is :receive | :refer(_) and rng.below(4) > 0 {
+        action = :record(any_receipt(edit rng, entry.offer, bank.sheets.today))
+      }
+
       before = copy bank
       if not bank.act(entry.offer, action, turn) {
         expect shown.after(entry, action) fails Problem { .. }
@@ -321,5 +437,6 @@ test "the desk agrees with the model through decisions, changed sheets and passi
 
     bank.expect_queue(shown)
     bank.expect_plans(shown)
+    bank.expect_mornings(shown)
   }
 }

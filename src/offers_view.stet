@@ -93,6 +93,7 @@ fn status_cell(edit state: App, row: Size) -> (Text, Style) {
       ("taking {pallets}, unlisted", look.caution)
     :decided(:promised(pallets)) => ("taking {pallets} of {offered}", look.good)
     :decided(:received(pallets)) => ("received {pallets}", look.quiet)
+    :decided(:came(_, receipt)) => ("received {look.cases(receipt.cases)}", look.quiet)
     :decided(:referred(_)) => ("referred", look.quiet)
   }
 }
@@ -160,6 +161,7 @@ fn explanation(state: App, entry: Entry) -> Text {
     :decided(:promised(_)) if not entry.is_listed => "Still expected, but its row in offers.csv has changed or gone. Undo it if it's no longer coming as agreed."
     :decided(:promised(pallets)) => "Taking {look.pallets(pallets)}."
     :decided(:received(_)) => "Received. It's now planned from stock.csv."
+    :decided(:came(_, _)) => "Received."
     :decided(:referred(to)) => if to.is_empty() {
       "Referred elsewhere."
     } else {

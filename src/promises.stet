@@ -19,10 +19,34 @@ spec fn tells_of(status: Status, answer: Answer) -> Bool {
 
 spec fn has_known_areas(sheets: Sheets, made: [Decision]) -> Bool {
   every decision in made {
-    if decision.answer is :promised(_) {
+    if needs_its_area(decision.answer, sheets) {
       any area in sheets.areas { area.name == decision.offer.area }
     }
   }
+}
+
+spec fn needs_its_area(answer: Answer, sheets: Sheets) -> Bool {
+  match answer {
+    :promised(_) => true
+    :came(_, receipt) => any area in sheets.areas { not is_taken_in(receipt, area, sheets.today) }
+    :received(_) | :referred(_) => false
+  }
+}
+
+// A count takes in every load that came before its day. An undated area is counted this morning.
+spec fn is_taken_in(receipt: Receipt, area: Area, today: Day) -> Bool {
+  receipt.day.day_number() < (area.counted else today)
+}
+
+// The loads that have been received in the area since its count, oldest decision first.
+spec fn received_in(decided: [Entry], area: Area, today: Day) -> [Lot] {
+  decided.filter_map(entry => added_load(entry, area, today))
+}
+
+spec fn added_load(entry: Entry, area: Area, today: Day) -> Lot? {
+  :decided(:came(_, receipt)) = entry.status else return none
+  if entry.offer.area != area.name or is_taken_in(receipt, area, today) { return none }
+  receipt.load(entry.offer)
 }
 
 spec fn expected_load(offered: Offer, pallets: Pallets, today: Day) -> Lot {
@@ -33,7 +57,8 @@ spec fn stock_in(sheets: Sheets, area: Area) -> [Lot] {
   sheets.stock.filter(stock => stock.area == area.name).map(stock => stock.lot)
 }
 
-// The area's stock, and then its promised loads that have room, oldest first.
+// The area's stock, and then its loads, oldest decision first. Those are the promised ones that
+// have room, and the ones received since the count.
 spec fn food_for(sheets: Sheets, area: Area, decided: [Entry]) -> [Lot] {
   newest = decided.last() else return stock_in(sheets, area)
   older = food_for(sheets, area, decided[..decided.size - 1])
@@ -41,15 +66,22 @@ spec fn food_for(sheets: Sheets, area: Area, decided: [Entry]) -> [Lot] {
     return older + [expected_load(newest.offer, pallets, sheets.today)]
   }
 
-  older
+  if added_load(newest, area, sheets.today) is some(load) { older + [load] } else { older }
 }
 
-// If this promise is left out, that's because it would overfill its area along with just the stock
-// and the older promises. So no newer one has taken its room.
-spec fn is_treated_fairly(entry: Entry, older: [Entry], sheets: Sheets, area: Area) -> Bool {
+spec fn food_that_has_come(sheets: Sheets, area: Area, decided: [Entry]) -> [Lot] {
+  stock_in(sheets, area) + received_in(decided, area, sheets.today)
+}
+
+// If this promise is left out, that's because it would overfill its area along with just the food
+// that has come and the older promises. So no newer promise has taken its room.
+spec fn is_treated_fairly(decided: [Entry], at: Int, sheets: Sheets, area: Area) -> Bool {
+  entry = decided.get(at) else return true
   if entry.offer.area == area.name and entry.status is :no_room(pallets, overflow) {
     load = expected_load(entry.offer, pallets, sheets.today)
-    return plan.would_overfill(area, sheets.today, food_for(sheets, area, older) + [load], overflow)
+    (older, newer) =
+      (food_for(sheets, area, decided[..at]), received_in(decided[at + 1..], area, sheets.today))
+    return plan.would_overfill(area, sheets.today, older + [load] + newer, overflow)
   }
 
   entry.offer.area != area.name or entry.status is not :area_overfull(_)
@@ -57,9 +89,7 @@ spec fn is_treated_fairly(entry: Entry, older: [Entry], sheets: Sheets, area: Ar
 
 spec fn keeps_promises(area_plan: Plan, sheets: Sheets, decided: [Entry]) -> Bool {
   plan.is_in_turn(area_plan.outcomes, food_for(sheets, area_plan.area, decided))
-    and every i in 0..decided.size {
-      is_treated_fairly(decided[i], decided[..i], sheets, area_plan.area)
-    }
+    and every i in 0..decided.size { is_treated_fairly(decided, i, sheets, area_plan.area) }
 }
 
 // Nothing here reads another area's stock or promises, so one that's overfull can't affect the
@@ -70,8 +100,13 @@ spec fn is_outlook_for(outlook: Outlook, area: Area, sheets: Sheets, decided: [E
       and area_plan.today == sheets.today
       and keeps_promises(area_plan, sheets, decided)
     :overfull(over) => over.area == area
-      and plan.would_overfill(area, sheets.today, stock_in(sheets, area), over.overflow)
-      and plan.is_in_turn(over.outcomes, stock_in(sheets, area))
+      and plan.would_overfill(
+        area,
+        sheets.today,
+        food_that_has_come(sheets, area, decided),
+        over.overflow,
+      )
+      and plan.is_in_turn(over.outcomes, food_that_has_come(sheets, area, decided))
       and projection.is_projection(over.outcomes, area.routes)
       and every entry in decided {
         entry.offer.area != area.name or entry.status is not :decided(:promised(_)) | :no_room(_, _)
@@ -154,7 +189,7 @@ proof fn outlook_ignores_other_areas(
 
   if outlook is :planned(_) {
     // Each promise is judged against the older food in its own area, which hasn't changed.
-    prove every i in 0..after.size { is_treated_fairly(after[i], after[..i], sheets, area) } by {
+    prove every i in 0..after.size { is_treated_fairly(after, i, sheets, area) } by {
       food_ignores_other_areas(sheets, area, before[..i], after[..i])
     }
   }

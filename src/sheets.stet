@@ -113,6 +113,21 @@ pub fn Sheets.respell(self, offered: Offer) -> Offer {
   Offer { ..offered, area: area.name }
 }
 
+pub fn Sheets.has_area(self, name: Str) -> Bool { @areas.any(area => area.name == name) }
+
+pub fn Sheets.is_dated(self, area_name: Str) -> Bool {
+  @areas.any(area => area.name == area_name and area.counted is not none)
+}
+
+// Whether a load that came on this day has yet to be taken in by a count. If its area is missing,
+// that may only have been renamed, so the load could be in any of them.
+pub fn Sheets.awaits_count(self, area_name: Str, came: Date) -> Bool {
+  is_missing = not @has_area(area_name)
+  @areas.any(
+    area => (is_missing or area.name == area_name) and came.day_number() >= area.count_day(@today)
+  )
+}
+
 fn Sheets.add_area(edit self, row: StorageRow) {
   if @areas.any(area => is_same_name(area.name, row.area)) {
     fail Problem { message: "{row.area} is listed twice" }
