@@ -440,3 +440,66 @@ fn compare_with_model(seed: u64, has_dates: Bool) {
     bank.expect_mornings(shown)
   }
 }
+
+// The same sheets and decisions, opened on another morning.
+fn opened_on(today: Day, shown: Desk) -> Desk {
+  Desk.new(Sheets { ..shown.sheets, today }, shown.decisions)
+}
+
+test "if each planned load comes as promised, a later morning's stock is what the plan gave" (
+  seed: u64,
+) {
+  var rng = random.new(seed)
+  var sheets = Sheets {
+    today: monday + rng.below(3),
+    areas: area_names.map(name => Area {
+      name,
+      pallets: 6,
+      routes: any_routes(edit rng),
+      counted: monday,
+    }),
+    stock: List.filled_by(rng.below(4), _ => Stock {
+      area: area_names[rng.below(2)],
+      lot: Lot { ..model.on_hand("Milk", rng.below(5), any_use_by(edit rng)), cases_per_pallet: 2 },
+    }),
+    offers: [],
+  }
+
+  sheets.offers =
+    List.filled_by(8, i => any_offer(edit rng, "donor {i}", sheets.today + rng.below(3)))
+  var earlier = Desk.new(sheets, [])
+  for _ in 0..8 {
+    earlier = earlier.after(earlier.queue[rng.below(8)], :accept(1 + rng.below(2))) catch _ {
+      continue
+    }
+  }
+
+  // She skips some days, and marks the loads that have come in any order.
+  var later = copy earlier
+  for today in sheets.today..monday + 12 {
+    if rng.below(2) == 0 { continue }
+    later = opened_on(today, later)
+    var rows = List.filled_by(8, row => row)
+    rng.shuffle(edit rows)
+    for row in rows {
+      entry = copy later.queue[row]
+      pallets = entry.promised_pallets() else continue
+      Offer { arrives, cases_per_pallet, use_by, .. } = copy entry.offer
+      if arrives.day_number() > today { continue }
+      later = later.after(entry, :record(Receipt {
+        day: arrives,
+        cases: pallets * cases_per_pallet,
+        use_by,
+      }))
+    }
+
+    for at, area_plan in earlier.plans() {
+      expect later.plans()[at].outcomes == area_plan.outcomes
+      here = area_plan.outcomes.filter(each => each.lot.is_on_hand or each.lot.arrives < today)
+      expect morning.stock(later.outcomes_at(at), today).map(lot => (lot.use_by, Int(lot.cases)))
+        == here
+          .map(each => (each.lot.use_by, each.tally(today - 1).remaining))
+          .filter(lot => lot.1 > 0)
+    }
+  }
+}

@@ -1,6 +1,8 @@
 import random
 import sim
 import tasks
+import time { Date }
+import ./decisions { Receipt }
 import ./desk { Status }
 import ./sample { today }
 import ./sheets { Sheet }
@@ -176,4 +178,102 @@ test "whatever fails, a decision that was reported as saved is kept" {
 
   kept = load("bank", today).decisions
   expect kept == both or (not is_saved and kept == shown.decisions)
+}
+
+fn write_storage(rows: Str) {
+  Fs.files["bank/storage.csv"] = copy "area,pallets,counted\n{rows}".bytes
+}
+
+const counted_on_monday = "Cooler,24,2027-01-11\nFreezer,12,2027-01-11\nDry,30,2027-01-11"
+
+fn yogurt_on_tuesday(cases: food.Cases = 160) -> Action {
+  :record(Receipt {
+    day: Date.from_day_number(today + 1),
+    cases,
+    use_by: Date.from_day_number(today + 8),
+  })
+}
+
+fn Desk.yogurt(self) -> List<food.Cases> {
+  @plans().flat_map(each => each.lots()).filter(lot => lot.food == "Yogurt").map(lot => lot.cases)
+}
+
+fn promise_yogurt() -> Desk {
+  write_storage(counted_on_monday)
+  _ = save_first(load("bank", today), :accept(2))
+  load("bank", today + 1)
+}
+
+test "what came is there when the folder is next loaded, however its area is then spelled" {
+  _ = save_first(promise_yogurt(), yogurt_on_tuesday(130), day: today + 1)
+  write_storage(counted_on_monday.replace("Cooler", each(spellings)))
+  expect load("bank", today + 4).yogurt() == [130]
+}
+
+test "a receipt from before counts had dates isn't added to one" {
+  Fs.files["bank/decisions.json"] = copy `{"decisions": [{"offer": {"donor": "Meadow Dairy", "food": "Yogurt", "area": "Cooler", "pallets": 10, "cases_per_pallet": 80, "arrives": "2027-01-12", "use_by": "2027-01-19"}, "answer": {"received": 2}}]}`.bytes
+  write_storage(counted_on_monday)
+  shown = load("bank", today + 2)
+  expect shown.queue[0].status == :decided(:received(2)) and shown.yogurt() == []
+}
+
+test "what came isn't saved on a projection that's out of date" {
+  shown = promise_yogurt()
+  expect save_first(shown, yogurt_on_tuesday(), day: today + 2) fails Problem { .. }
+  Fs.files["bank/stock.csv"].extend("Ham,Cooler,40,40,2027-01-20\n")
+  expect save_first(shown, yogurt_on_tuesday(), day: today + 1) fails Problem { .. }
+  expect load("bank", today + 1).decisions == shown.decisions
+}
+
+test "a load isn't handed over to stock.csv if its area has been given a date meanwhile" {
+  shown = save_first(load("bank", today), :accept(2))
+  write_storage(counted_on_monday)
+  expect save_first(shown, :receive, day: today + 2) fails Problem {
+    message: "Cooler now has a date in storage.csv. Press l, and then m to say what came.",
+  }
+}
+
+test "a load that came today outlasts its area's date, until the next morning" {
+  _ = save_first(promise_yogurt(), yogurt_on_tuesday(), day: today + 1)
+  write_storage("Cooler,24,\nFreezer,12,\nDry,30,")
+  expect load("bank", today + 1).yogurt() == [160] and load("bank", today + 2).yogurt() == []
+}
+
+test "a received load's area can't be renamed until the areas have been counted since" {
+  _ = save_first(promise_yogurt(), yogurt_on_tuesday(), day: today + 1)
+  for sheet in Sheet.all { spell_cooler(sheet, "Fridge") }
+  write_storage("Fridge,24,2027-01-12\nFreezer,12,\nDry,30,2027-01-13")
+  expect load("bank", today + 4) fails Problem {
+    message: "storage.csv must list Cooler, where Yogurt from Meadow Dairy was received on 2027-01-12, until every area has been counted since",
+  }
+
+  write_storage("Fridge,24,2027-01-13\nFreezer,12,\nDry,30,2027-01-13")
+  expect load("bank", today + 4).yogurt() == []
+}
+
+test "a received load that goes from decisions.json is missed, unless a count has taken it in" {
+  promised = promise_yogurt()
+  received = save_first(promised, yogurt_on_tuesday(130), day: today + 1)
+  expect promised.promises_missing_from(received) == []
+    and received.promises_missing_from(promised) == []
+
+  _ = Fs.files.swap_remove("bank/decisions.json")
+  expect received.promises_missing_from(load("bank", today + 2)) == [(received.queue[0].offer, 2)]
+  write_storage(counted_on_monday.replace("01-11", "01-13"))
+  expect received.promises_missing_from(load("bank", today + 2)) == []
+}
+
+test "of several people who receive a load at once, just one is saved" {
+  shown = promise_yogurt()
+  amounts: List<food.Cases> = [130, 160, 240]
+  results = simulate(only: [], () => {
+    tasks.map(amounts, cases => {
+      _ = save_first(shown, yogurt_on_tuesday(cases), day: today + 1) catch _ { return false }
+      true
+    })
+  })
+
+  winner = results.find(true) else panic("nobody's receipt was saved")
+  expect results.count(is_saved => is_saved) == 1
+  expect load("bank", today + 1).yogurt() == [amounts[winner]]
 }
