@@ -89,7 +89,7 @@ pub fn App.propose(edit self, action: Action) {
   if action is :accept(pallets) { @try_pallets(pallets) }
   @fallout = none
   if action is :undo and entry.status is :decided(:received(_)) {
-    @fallout = fallout.of_undoing(@desk.value, entry) catch problem {
+    @fallout = fallout.of(@desk.value, entry, action) catch problem {
       return @refuse(problem.message)
     }
   }

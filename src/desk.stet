@@ -377,21 +377,35 @@ pub fn Desk.trial(self, offered: Offer, pallets: Pallets) -> Trial {
   @plan_to_try(offered).try_adding(offered.load(pallets))
 }
 
-// Finds a load among its plan's outcomes, where equal loads are in order of acceptance.
-pub fn Desk.position_in_plan(self, entry: Entry) -> Size? {
-  is_added = entry.status is :decided(:promised(_)) or entry.awaits_count(@sheets)
-  if not is_added or @is_overfull(entry.offer) { return none }
-  area_plan = @plan_for(entry.offer)
-  load = try entry.planned_load(area_plan.area, @sheets.today)
-  twins = @decided.filter(each => each.planned_load(area_plan.area, @sheets.today) == load)
-  var earlier = try twins.find_where(twin => twin.offer == entry.offer)
-  for position, outcome in area_plan.outcomes {
-    if outcome.lot != load { continue }
-    if earlier == 0 { return position }
-    earlier -= 1
+// The offer that each lot in one of the desk's plans came from, or none for the counted stock.
+pub fn Desk.offers_in(self, area_plan: Plan) -> List<read Offer?> {
+  from self
+
+  // A plan has its loads by date, and then in order of acceptance.
+  turns = List
+    .filled_by(@decided.size, turn => turn)
+    .filter_map(
+      turn => @decided[turn].planned_load(area_plan.area, @sheets.today)
+        .map(load => (load.use_by, turn))
+    )
+    .sorted()
+  var offers = List<read Offer?>(), seen = 0
+  for outcome in area_plan.outcomes {
+    if outcome.lot.is_on_hand {
+      offers.push(none)
+    } else {
+      offers.push(@decided[turns[seen].1].offer)
+      seen += 1
+    }
   }
 
-  panic("a load that has room is in the plan")
+  offers
+}
+
+// Finds an offer's load among its plan's outcomes.
+pub fn Desk.position_in_plan(self, offered: Offer) -> Size? {
+  if not @sheets.has_area(offered.area) or @is_overfull(offered) { return none }
+  @offers_in(@plan_for(offered)).find_where(each => each == offered)
 }
 
 // The loads promised here that a later desk neither expects nor has received, with their pallets.

@@ -46,7 +46,7 @@ test "a decision has to be undone before it's changed" {
 test "equal loads from two donors are told apart in the plan" {
   twin = sample.with_row(:offers, "Other Dairy,Yogurt,Cooler,10,80,2027-01-12,2027-01-19")
   both = Desk.new(twin, []).act(1, :accept(4)).act(0, :accept(4))
-  positions = both.queue.filter_map(entry => both.position_in_plan(entry))
+  positions = both.queue.filter_map(entry => both.position_in_plan(entry.offer))
   expect positions.map(position => both.plans()[0].outcomes[position].wasted) == [100, 0]
 }
 

@@ -209,7 +209,7 @@ fn Bank.expect_plans(self, shown: Desk) {
     expect shown.plans()[i].outcomes.map(outcome => (outcome.lot, Int(outcome.wasted)))
       == order.map(at => (floor.lots[at], lived[at].sum(day => day.wasted)))
     for entry in shown.queue.filter(each => each.offer.area == area.name) {
-      position = shown.position_in_plan(entry)
+      position = shown.position_in_plan(entry.offer)
       expect position.map(at => order[at] - @stock_in(area).size)
         == floor.with_room.find(entry.offer).map(at => Int(at))
     }
@@ -262,8 +262,8 @@ fn Bank.waste_in(self, area: Area) -> List<((Size, Offer?), Lot, Int)> {
   })
 }
 
-// `self` is the bank after the receipt was undone, and `shown` is the desk from before.
-fn Bank.expect_fallout(self, before: Bank, shown: Desk, receipt: Entry) {
+// `self` is the bank after the receipt was recorded or undone, and `shown` is the desk from before.
+fn Bank.expect_fallout(self, before: Bank, shown: Desk, receipt: Entry, action: Action) {
   area = @area_for(receipt.offer)
   earlier = before.waste_in(area)
   var losses = List<(Lot, Int)>()
@@ -273,12 +273,17 @@ fn Bank.expect_fallout(self, before: Bank, shown: Desk, receipt: Entry) {
   }
 
   with_room = @floor(area).with_room
-  displaced = before.floor(area).with_room.filter(offered => not with_room.has(offered))
-  told = fallout.of_undoing(shown, receipt)
+  displaced = before.floor(area).with_room
+    .filter(offered => offered != receipt.offer and not with_room.has(offered))
+  told = fallout.of(shown, receipt, action)
   expect told.losses.map(loss => (loss.lot, Int(loss.cases)))
     == losses.sorted_by(loss => loss.0.use_by)
   expect Set.of(told.displaced.map(entry => entry.offer)) == Set.of(displaced)
-  expect told.has_room == with_room.has(receipt.offer)
+  expect told.has_room == (action is :record(_) or with_room.has(receipt.offer))
+  expect told.load.map(load => (copy load.lot, Int(load.wasted)))
+    == @waste_in(area)
+      .first_where(each => each.0.1 == receipt.offer)
+      .map(each => (copy each.1, each.2))
 }
 
 // There are few foods, sizes and dates, so that loads often tie, or are equal.
@@ -428,8 +433,10 @@ fn compare_with_model(seed: u64, has_dates: Bool) {
         expect next.plan_for(entry.offer).outcomes == shown.trial(entry.offer, pallets).outcomes
       }
 
-      if action is :undo and entry.status is :decided(:received(_)) {
-        bank.expect_fallout(before, shown, entry)
+      is_undoing_receipt = action is :undo and entry.status is :decided(:received(_) | :came(_, _))
+      if is_undoing_receipt
+          or (action is :record(_) and not before.is_overfull(before.area_for(entry.offer))) {
+        bank.expect_fallout(before, shown, entry, action)
       }
 
       shown = next

@@ -1,4 +1,4 @@
-import ./decisions { Answer, Decision }
+import ./decisions { Answer, Decision, Receipt }
 import ./food { Area, Pallets }
 import ./model { arriving, daily, monday }
 import ./sheets { Sheets }
@@ -20,7 +20,7 @@ fn undo_first(spaces: Pallets, loads: [(Str, Pallets)]) -> Fallout {
 
   areas = [Area { name: "Cooler", pallets: spaces, routes: [daily(10)] }]
   before = Desk.new(Sheets { today: monday, areas: copy areas, stock: [], offers }, made)
-  of_undoing(before, before.queue[0])
+  of(before, before.queue[0], :undo)
 }
 
 test "of equal loads, one's extra waste isn't hidden by another that loses its room" {
@@ -37,5 +37,27 @@ test "a promise that gets its room back has its waste counted" {
 
 test "a load that has no room itself harms nothing" {
   expect undo_first(2, [("A", 3), ("B", 2)])
-    == Fallout { losses: [], displaced: [], has_room: false }
+    == Fallout { losses: [], displaced: [], has_room: false, load: none }
+}
+
+test "a received load isn't mistaken for an equal promise that loses its room" {
+  milk = model.offer_of(arriving("Milk", 10, monday, use_by: monday + 1), 1)
+  came = Receipt { day: milk.arrives, cases: 10, use_by: milk.use_by }
+  offers: List<Offer> = [
+    Offer { ..milk, donor: "A", arrives: milk.use_by },
+    Offer { ..milk, donor: "B" },
+    Offer { ..milk, donor: "C" },
+  ]
+  made: List<Decision> = [
+    Decision { offer: offers[0], answer: :promised(1) },
+    Decision { offer: offers[1], answer: :promised(1) },
+    Decision { offer: offers[2], answer: :came(1, came) },
+  ]
+
+  // A has come a day early, and B can't fit beside it and C. C is wasted either way.
+  areas = [Area { name: "Cooler", pallets: 3, routes: [daily(10)], counted: monday }]
+  before = Desk.new(Sheets { today: monday, areas: copy areas, stock: [], offers }, made)
+  harm = of(before, before.queue[2], :record(Receipt { ..came, cases: 20 }))
+  expect harm.displaced.map(entry => entry.offer.donor) == ["B"]
+  expect harm.losses == [] and harm.load?.wasted == 10
 }

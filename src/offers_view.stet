@@ -136,7 +136,7 @@ fn show_offer(state: App, entry: Entry, rows: Size) {
         position: trial.position,
         losses: trial.losses,
       }.show()
-    } else if state.desk.position_in_plan(entry) is some(position) {
+    } else if state.desk.position_in_plan(entry.offer) is some(position) {
       area_plan = state.desk.plan_for(entry.offer)
       show_load(area_plan.outcomes[position])
       DayTable {
