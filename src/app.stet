@@ -7,11 +7,15 @@ import ./folder
 import ./food { Pallets }
 import ./look
 import ./plan { Trial }
+import ./receipt_form { Form, Review }
 import ./sheets { Problem }
 import ./suggestion { Suggestion }
 
 // The part of an open offer that's being tried.
 pub data Preview { pallets: Pallets, trial: Frozen<Trial>, suggestion: Suggestion }
+
+// The question before the selected offer is received in a dated area.
+pub data Receiving { form: Form, review: Review }
 
 pub table Screen | key: Char | title: Str {
   offers         | '1'       | "Offers"
@@ -34,6 +38,7 @@ pub type App {
   pub readonly proposed: Action? = none,  // for the selected offer, and waiting to be confirmed
   pub readonly fallout: Fallout? = none,  // if what's proposed is to undo a receipt
   pub partner: Text = "",                 // who a proposed referral is to, as typed so far
+  pub readonly receiving: Receiving? = none,
   pub screen: Screen = :offers,
   pub readonly viewed_day: Day,  // on the Stock and Deliveries screens
   pub plan_row: Size = 0,        // the row that's selected there
@@ -85,10 +90,16 @@ pub fn App.view_day(edit self, number: Int) {
 
 pub fn App.propose(edit self, action: Action) {
   entry = copy (@entry() else return)
+  if action is :receive
+      and @desk.sheets.is_dated(entry.offer.area)
+      and entry.promised_pallets() is some(pallets) {
+    return @fill_in(Form.new(entry.offer, pallets, @desk.sheets.today))
+  }
+
   if @desk.objection(entry, action) is some(message) { return @refuse(message) }
   if action is :accept(pallets) { @try_pallets(pallets) }
   @fallout = none
-  if action is :undo and entry.status is :decided(:received(_)) {
+  if action is :undo and entry.is_received() {
     @fallout = fallout.of(@desk.value, entry, action) catch problem {
       return @refuse(problem.message)
     }
@@ -98,12 +109,30 @@ pub fn App.propose(edit self, action: Action) {
   @proposed = action
 }
 
-pub fn App.cancel(edit self) { @proposed = none }
+// The form changes only here, so its review is always of what's on the screen.
+pub fn App.fill_in(edit self, form: Form) {
+  if @receiving?.form == form { return }
+  entry = @entry() else panic("the form is for the selected offer")
+  @receiving = Receiving { form, review: form.review(@desk.value, entry) }
+}
 
-// The screen changes only once the decision is saved.
+pub fn App.cancel(edit self) { (@proposed, @receiving) = (none, none) }
+
+// If the receipt is refused, its question stays open and says why.
+pub fn App.confirm_receipt(edit self) {
+  some(:allowed(receipt, _)) = copy @receiving?.review else return
+  @receiving = none
+  @save(:record(receipt))
+}
+
 pub fn App.confirm(edit self) {
   var action = @proposed.take() else return
   if action is :refer(_) { action = :refer(decisions.tidy_partner(@partner)) }
+  @save(action)
+}
+
+// The screen changes only once the decision is saved.
+fn App.save(edit self, action: Action) {
   entry = @entry() else panic("an action is proposed for the selected offer")
   saved = folder.save(@path, @today.day(), @desk.value, entry, action) catch problem {
     return @refuse("Not saved. {problem.message}")

@@ -1,14 +1,16 @@
 // The questions that come before a decision is saved.
 import extra/term_ui as ui
-import ./app { App }
+import ./app { App, Receiving }
 import ./days
 import ./desk { Action, Entry }
 import ./fallout { Fallout }
 import ./look
 import ./offers_view
 import ./plan { Loss, Trial }
+import ./receipt_form
 
 pub fn show(edit state: App) {
+  if state.receiving is some(receiving) { return show_receiving(edit state, copy receiving) }
   action = state.proposed else return
   entry = copy (state.entry() else panic("an action is proposed for the selected offer"))
   ui.dialog("decide", title(entry, action), width: :fixed(70), children: () => {
@@ -18,11 +20,14 @@ pub fn show(edit state: App) {
         state.desk.lookalikes(entry.offer),
       )
       :refer(_) => ui.text("Who should {entry.offer.donor} try instead? This may be left empty.")
-      :receive | :record(_) => ui.text(
+      :record(_) => panic("it has a question of its own")
+      :receive => ui.text(
         "Add it to stock.csv first. From now on it's planned only from there. If it came today, wait until tomorrow, or it may be planned for deliveries that have already left."
       )
-      :undo if entry.status is :decided(:received(_)) =>
-        show_fallout(state.fallout else panic("it's worked out when the undo is proposed"))
+      :undo if entry.is_received() => show_undoing(
+        state.fallout else panic("it's worked out when the undo is proposed"),
+        is_in_stock: not entry.awaits_count(state.desk.sheets),
+      )
       :undo =>
         ui.text("If you've already replied to {entry.offer.donor}, you'll need to tell them.")
     }
@@ -34,7 +39,7 @@ pub fn show(edit state: App) {
       state.confirm()
     }
 
-    // The question before undoing a receipt tells her to press l, so that key has to work there.
+    // The question before undoing a receipt may tell her to press l, so that key has to work there.
     if state.fallout is not none and ui.is_pressed(:char('l'), help: "cancel and load") {
       state.cancel()
       state.reload()
@@ -43,6 +48,72 @@ pub fn show(edit state: App) {
     if ui.is_pressed(:escape, help: "cancel") or ui.is_pressed(:char('n')) { state.cancel() }
     ui.key_help()
   })
+}
+
+fn show_receiving(edit state: App, receiving: Receiving) {
+  entry = copy (state.entry() else panic("the form is for the selected offer"))
+  ui.dialog("receive", title(entry, :receive), width: :fixed(70), children: () => {
+    var form = copy receiving.form
+    show_field("Day it came", edit form.day, date_name(form.day), next: "Cases")
+    show_field(
+      "Cases",
+      edit form.cases,
+      "{entry.offer.cases_per_pallet.with_commas()} to a pallet",
+      next: "Use by",
+    )
+    show_field("Use by", edit form.use_by, date_name(form.use_by), next: "Day it came")
+    state.fill_in(form)
+
+    ui.label("")
+    match receiving.review {
+      :refused(message) => ui.text(message, style: look.bad)
+      :allowed(receipt, harm) => {
+        if not state.desk.sheets.awaits_count(entry.offer.area, receipt.day) {
+          ui.text(
+            "It came before {entry.offer.area} was counted, so that count has taken it in, and it isn't added.",
+            style: look.caution,
+          )
+        }
+
+        if harm is some(known) {
+          if known.load is some(load) { offers_view.show_load(load) }
+          show_fallout(known)
+        } else {
+          ui.text(
+            "{entry.offer.area} is already overfull, so waste can't be shown.",
+            style: look.caution,
+          )
+        }
+      }
+    }
+
+    // The fields would take these letters, and have no use for them.
+    ui.intercept_keys(event => {
+      match event {
+        :key(:char('y'), :plain) => state.confirm_receipt()
+        :key(:char('n') | :escape, :plain) => state.cancel()
+        else => return false
+      }
+
+      true
+    })
+
+    ui.label("")
+    yes = if receiving.review is :allowed(_, _) { "y yes  " } else { "" }
+    ui.label("{yes}Esc cancel  ↑↓ choose a field", style: look.quiet)
+  })
+}
+
+fn show_field(name: Str, edit typed: Text, note: Str, next: Str) {
+  ui.row(gap: 2, () => {
+    ui.label(name, style: look.strong, width: :fixed(look.day_width))
+    if ui.text_input(name, edit typed, width: :fixed(15)) { ui.focus(next) }
+    ui.label(note, style: look.quiet)
+  })
+}
+
+fn date_name(typed: Str) -> Text {
+  days.full_name((receipt_form.read_date(typed) else return "").day_number())
 }
 
 fn title(entry: Entry, action: Action) -> Text {
@@ -71,16 +142,25 @@ fn show_consequences(trial: Trial, lookalikes: [Entry]) {
   ui.label("")
 }
 
-// Everything that's counted comes before the lists, which may be too long for the screen.
-fn show_fallout(harm: Fallout) {
+fn show_undoing(harm: Fallout, is_in_stock: Bool) {
   ui.text(
-    "It will be expected again. This goes by the sheets as loaded, so take the load out of stock.csv and press l first."
+    if is_in_stock {
+      "It will be expected again. This goes by the sheets as loaded, so take the load out of stock.csv and press l first."
+    } else {
+      "What came will be removed, and the load expected again as it was promised."
+    }
   )
   ui.label("")
   if not harm.has_room {
     ui.text("There would be no room for this load itself.", style: look.bad)
   }
 
+  show_fallout(harm)
+  ui.label("")
+}
+
+// Everything that's counted comes before the lists, which may be too long for the screen.
+fn show_fallout(harm: Fallout) {
   if harm.displaced.is_empty() {
     ui.text("No other promise would lose its room.", style: look.good)
   } else {
@@ -94,8 +174,6 @@ fn show_fallout(harm: Fallout) {
       "• {offers_view.promise_name(entry)} would lose {if entry.promised_pallets() == 1 { "its" } else { "their" }} room"
     )
   }
-
-  ui.label("")
 }
 
 // The total comes first, so that it's in view however long the list or small the screen.

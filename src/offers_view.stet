@@ -59,6 +59,8 @@ fn handle_keys(edit state: App) {
   for (key, help, action) in keys {
     applies = if action is :accept(_) {
       entry.status is :open
+    } else if action is :receive and state.desk.sheets.is_dated(entry.offer.area) {
+      entry.promised_pallets() is not none
     } else {
       state.desk.objection(entry, action) is none
     }

@@ -841,3 +841,185 @@ test "w writes this morning's stock, even for an overfull area, and changes no s
     expect Fs.files["bank/{sheet.file}"] == before["bank/{sheet.file}"]
   }
 }
+
+// Empties one of the form's fields and types in it, and leaves the focus on the first again.
+fn typing(field: Size, text: Str) -> Text {
+  "\t".repeat(field) + "\x15{text}" + "\t".repeat(3 - field)
+}
+
+fn came_on(date: Str) -> Text { typing(0, date) }
+fn with_cases(cases: Str) -> Text { typing(1, cases) }
+fn use_by(date: Str) -> Text { typing(2, date) }
+
+fn take_yogurt_and_open_on(today: days.Day) -> Run {
+  date_counts("2027-01-11")
+  _ = screen_after("py")
+  start(today: today)
+}
+
+fn cooler_on(today: days.Day) -> List<Text> {
+  estimate_on(today).filter(row => row.contains("Cooler"))
+}
+
+const fridays_cooler: List<Text> = [
+  "Yogurt,Cooler,100,80,2027-01-19",
+  "Cottage cheese,Cooler,420,70,2027-01-20",
+  "Eggs,Cooler,240,60,2027-02-05",
+]
+
+test "a load is received on the day it comes, and stays when its row goes" {
+  var run = take_yogurt_and_open_on(tuesday)
+  expect run.press("").contains("m mark received")
+  expect run.question_after("m").contains(
+    each(
+      "Day it came 2027-01-12 Tue 12 Jan 2027 Cases 160 80 to a pallet Use by 2027-01-19 Tue 19 Jan 2027",
+      "160 delivered in time, 0 wasted.",
+      "This wastes no other food.",
+    )
+  )
+  expect run.press("y").contains("received 160 cases")
+  expect run.state.desk.plans()[0]
+      .picks_on(tuesday)
+      .map(pick => (pick.pantry, pick.food, pick.cases))
+    == [("St. Brigid's", "Milk", 100)]
+  expect run.press("2").contains("No loads are expected.")
+
+  write_rows(:offers, sample.text_of(:offers).lines()[2..].join("\n"))
+  expect cooler_on(friday) == fridays_cooler
+  var later = start(today: friday)
+  expect later.press("4").contains("Cooler Mon 11 Jan 1,160 160 540 20 760")
+  expect later.press("1").contains("Yogurt Tue 12 Jan Tue 19 Jan received 160 cases")
+  expect later.press("uy").contains("taking 2, unlisted")
+}
+
+test "a load that's marked late is added from the day it came, until that's undone" {
+  var run = take_yogurt_and_open_on(friday)
+  expect run.question_after("m").contains("Day it came 2027-01-15")
+  deliveries = run.press(came_on("2027-01-12") + "y5")
+  expect deliveries.contains("Hope Kitchen Yogurt Tue 19 Jan 60")
+  expect deliveries.contains("St. Brigid's Yogurt Tue 19 Jan 40")
+  expect cooler_on(friday) == fridays_cooler
+
+  question = run.question_after("1u")
+  expect question.contains("This wastes") and not question.contains("stock.csv")
+  expect run.press("y2").contains("Yogurt from Meadow Dairy overdue")
+  expect cooler_on(friday)[0] == "Cottage cheese,Cooler,360,70,2027-01-20"
+}
+
+test "the waste from what's typed is shown before anything is saved" {
+  var run = take_yogurt_and_open_on(tuesday)
+  before = copy Fs.files
+  (keys, own, others) = each(
+    (with_cases("240"), 0, "an extra 60 cases of other food: • 60 cases of Cottage cheese"),
+    (
+      with_cases("130") + use_by("2027-01-15"),
+      0,
+      "an extra 10 cases of other food: • 10 cases of Milk",
+    ),
+    (with_cases("130") + use_by("2027-01-14"), 70, "This wastes no other food."),
+    (with_cases("640"), 100, "an extra 360 cases of other food: • 360 cases of Cottage cheese"),
+  )
+  shown = run.press("m" + keys).replace("\n", " ")
+  expect shown.contains("in time, {own} wasted.") and shown.contains("y yes")
+  expect run.question_after("").contains(others)
+  expect not run.press(each("n", "\x1b")).contains("Day it came") and Fs.files == before
+}
+
+test "a receipt that makes no sense, or overfills its area, is refused" {
+  var run = take_yogurt_and_open_on(tuesday)
+  before = copy Fs.files
+  (keys, reason) = each(
+    (with_cases("641"), "That won't fit: Cooler would have 25 pallets in 24 spaces."),
+    (with_cases("1000000000000"), "That won't fit"),
+    (with_cases(each("0", "", "-1", "1.5", "1000000000001", "9".repeat(30))), "from 1"),
+    (came_on("2027-01-13"), "can't be after today"),
+    (came_on(each("", "2027-02-30")), "Write the day it came as a date"),
+    (use_by("19/1/27"), "Write the use-by date as a date"),
+  )
+  shown = run.press("m" + keys + "y")
+  expect shown.contains(reason) and not shown.contains("y yes") and Fs.files == before
+}
+
+test "Enter and the arrows move between the fields, and save nothing" {
+  var run = take_yogurt_and_open_on(tuesday)
+  expect run.question_after("m" + each("\r", down) + "\x7f").contains("Cases 16 80 to a pallet")
+}
+
+test "waste that a late receipt caused in past days is shown too" {
+  var run = take_yogurt_and_open_on(sample.today + 14)
+  expect run.question_after("m" + came_on("2027-01-12") + with_cases("240"))
+    .contains("• 60 cases of Cottage cheese, use by Wed 20 Jan 2027")
+}
+
+fn count_as_estimated(date: Str) {
+  Fs.files["bank/stock.csv"] = copy Fs.files["bank/estimate.csv"]
+  date_counts(date)
+}
+
+test "a new count takes in just the loads that came before its day" {
+  var run = take_yogurt_and_open_on(tuesday)
+  _ = run.press("myw")
+  expect not Fs.files["bank/estimate.csv"].contains("Yogurt")
+  count_as_estimated("2027-01-12")
+  expect cooler_on(friday) == fridays_cooler
+
+  run = start(today: friday)
+  count_as_estimated("2027-01-15")
+  expect run.press("l4").contains("Cooler Fri 15 Jan 760 0 0 0 760")
+  expect cooler_on(friday) == fridays_cooler
+  expect run.question_after("1u").contains("take the load out of stock.csv")
+}
+
+test "m says when the count has taken a load in, and doesn't add it" {
+  var run = take_yogurt_and_open_on(tuesday)
+  expect not run.question_after("m" + came_on("2027-01-11")).contains("isn't added")
+  question = run.question_after(came_on("2027-01-10") + with_cases("9999"))
+  expect question.contains("that count has taken it in, and it isn't added.")
+  expect not question.contains("delivered in time")
+  expect run.press("y4").contains("Cooler Mon 11 Jan 1,160 0")
+  expect not run.press("").contains("Yogurt")
+}
+
+test "a load that comes early takes its room ahead of an older promise" {
+  Fs.files["bank/storage.csv"] = copy "area,pallets,counted\nCooler,2,2027-01-11".bytes
+  write_rows(:pantries, "Eastside,Wed,Cooler,20,0")
+  write_rows(:stock, "")
+  write_rows(
+    :offers,
+    "Meadow,Milk,Cooler,2,10,2027-01-12,2027-01-21\nHill,Kefir,Cooler,2,10,2027-01-14,2027-01-21",
+  )
+
+  var run = start()
+  expect run.question_after("ay" + down + "aym")
+    .contains("2 pallets of Milk from Meadow would lose their room")
+  expect run.press("y").contains("Milk Tue 12 Jan Thu 21 Jan NO ROOM for 2")
+  expect run.press("5" + right.repeat(2)).contains("Eastside Kefir Thu 21 Jan 20")
+
+  expect run.press("1uy").count("taking 2 of 2") == 2
+  expect run.press("2").contains("Thu 14 Jan 2027\n2 pallets of Kefir")
+  expect run.press("5" + right.repeat(7))
+    .contains(each("Wed 20 Jan 2027", "Eastside Kefir Thu 21 Jan 20"))
+}
+
+test "in an overfull area a load can still be received, but its waste can't be shown" {
+  var run = take_yogurt_and_open_on(friday)
+  date_counts("2027-01-11", cooler_spaces: 9)
+  expect run.press("lm" + came_on("2027-01-16") + "y").contains("can't be after today")
+  expect run.question_after(came_on("2027-01-12"))
+    .contains("Cooler is already overfull, so waste can't be shown.")
+  expect run.press("y").contains(each("received 160 cases", "with 12 pallets in 9 spaces"))
+  expect cooler_on(friday) == fridays_cooler
+  expect run.press("u").contains("First settle Cooler")
+}
+
+test "a receipt's totals are in view even if its lots don't fit on the screen" {
+  _ = take_yogurt_and_open_on(tuesday)
+  date_counts("2027-01-11", cooler_spaces: 99)
+  for lot in 0..50 {
+    Fs.files["bank/stock.csv"].extend("Ham {lot},Cooler,1,1,2027-01-20\n")
+  }
+
+  var run = start(today: tuesday)
+  expect run.press("m" + with_cases("640")).contains(each("100 wasted", "an extra 380 cases"))
+  expect run.press(page_down.repeat(5)).contains("Ham 19")
+}

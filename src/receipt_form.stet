@@ -1,0 +1,55 @@
+// What she has typed about a load that has come to a dated area, and what recording it would do.
+import time { Date }
+import ./days { Day }
+import ./decisions { Receipt }
+import ./desk { Desk, Entry }
+import ./fallout { Fallout }
+import ./food { Cases, Pallets }
+import ./offer { Offer }
+import ./sheets { Problem }
+
+pub data Form { day: Text, cases: Text, use_by: Text }
+
+// The load as it was promised, but coming today.
+pub fn Form.new(offered: Offer, pallets: Pallets, today: Day) -> Form {
+  Form {
+    day: "{Date.from_day_number(today)}",
+    cases: "{offered.load(pallets).cases}",
+    use_by: "{offered.use_by}",
+  }
+}
+
+pub fn read_date(typed: Str) -> Date? { Date.read(typed.trim()) }
+
+fn Form.receipt(self) -> Receipt {
+  day = read_date(@day)
+    else fail Problem { message: "Write the day it came as a date, like 2027-01-11." }
+  cases = read_cases(@cases)
+    else fail Problem { message: "The cases must be a whole number, from 1 to a trillion." }
+  use_by = read_date(@use_by)
+    else fail Problem { message: "Write the use-by date as a date, like 2027-01-11." }
+  Receipt { day, cases, use_by }
+}
+
+fn read_cases(typed: Str) -> Cases? {
+  cases = try typed.trim().to_int()
+  if cases >= 1 { Cases.of(cases) } else { none }
+}
+
+pub type Review =
+  | refused(Text)
+  | allowed(Receipt, Fallout?)  // an overfull area has no plan to compare with
+
+pub fn Form.review(self, shown: Desk, promise: Entry) -> Review {
+  {
+    receipt = @receipt()
+    if not shown.is_overfull(promise.offer) {
+      return :allowed(receipt, fallout.of(shown, promise, :record(receipt)))
+    }
+
+    if shown.objection(promise, :record(receipt)) is some(message) { fail Problem { message } }
+    :allowed(receipt, none)
+  } catch problem {
+    :refused(problem.message)
+  }
+}
