@@ -34,7 +34,8 @@ pub fn DayTable.show(self) {
     ui.label("  Pallet spaces", style: look.strong)
   })
 
-  last_day = @outcomes.map(outcome => outcome.last_day()).max() else @today
+  // All of the area's food may have gone since its count.
+  last_day = max(@outcomes.map(outcome => outcome.last_day()).max() else @today, @today)
   ui.scroll_list("days", last_day - @today + 1, row => @show_day(@today + row, number_width))
 }
 

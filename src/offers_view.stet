@@ -4,6 +4,7 @@ import extra/tui { Style }
 import ./app { App, Preview }
 import ./day_table { DayTable }
 import ./desk { Action, Entry }
+import ./food { Lot }
 import ./look
 import ./plan { Trial }
 import ./projection { Outcome }
@@ -116,6 +117,11 @@ fn show_offer(state: App, entry: Entry, rows: Size) {
         look.strong
       },
     )
+    if entry.status is :decided(:came(pallets, receipt)) {
+      show_truck(state, "Promised", entry.offer.load(pallets))
+      show_truck(state, "Came", receipt.load(entry.offer))
+    }
+
     if entry.status is :open | :blocked {
       warn_of_lookalikes(state.desk.lookalikes(entry.offer), rows / 4)
     }
@@ -152,6 +158,16 @@ fn show_offer(state: App, entry: Entry, rows: Size) {
   })
 }
 
+fn show_truck(state: App, title: Str, load: Lot) {
+  ui.row(() => {
+    ui.label("{title}:", width: :fixed(10))
+    ui.text(
+      "{look.cases(load.cases)} on {state.day_name(load.arrives)}, use by {state.day_name(load.use_by)}",
+      width: :fill,
+    )
+  })
+}
+
 fn explanation(state: App, entry: Entry) -> Text {
   match entry.status {
     :open => explain_suggestion(state, entry)
@@ -159,11 +175,14 @@ fn explanation(state: App, entry: Entry) -> Text {
     :area_overfull(pallets) => "Still taking {look.pallets(pallets)}, but it has no plan and no reply. {state.desk.what_to_settle(entry.offer)}"
     :missed => "Its arrival day has passed. Give it a new one in offers.csv, or refer it."
     :no_room(_, overflow) => "This was promised, but {state.desk.describe_overflow(entry.offer, overflow)}, so it's left out of the plan. "
-      + "Undo it and decide again, or mark it as received if it's already in stock.csv."
+      + "Undo it and decide again, or mark it as received if {if state.desk.sheets.is_dated(entry.offer.area) { "it has come" } else { "it's already in stock.csv" }}."
     :decided(:promised(_)) if not entry.is_listed => "Still expected, but its row in offers.csv has changed or gone. Undo it if it's no longer coming as agreed."
     :decided(:promised(pallets)) => "Taking {look.pallets(pallets)}."
     :decided(:received(_)) => "Received. It's now planned from stock.csv."
-    :decided(:came(_, _)) => "Received."
+    :decided(:came(_, _)) if entry.awaits_count(state.desk.sheets) =>
+      "Received. It's added to the stock until a count takes it in."
+    :decided(:came(_, _)) =>
+      "Received. A count has taken it in, so it's now planned from stock.csv."
     :decided(:referred(to)) => if to.is_empty() {
       "Referred elsewhere."
     } else {

@@ -1023,3 +1023,52 @@ test "a receipt's totals are in view even if its lots don't fit on the screen" {
   expect run.press("m" + with_cases("640")).contains(each("100 wasted", "an extra 380 cases"))
   expect run.press(page_down.repeat(5)).contains("Ham 19")
 }
+
+test "a received load's panel has what came beside what was promised" {
+  var run = take_yogurt_and_open_on(friday)
+  _ = run.press("m" + came_on("2027-01-13") + with_cases("130") + use_by("2027-01-18") + "y")
+  (date, spaces, days_later, words) = each(
+    ("2027-01-11", 24, 0, "Fri 15 Jan 70 · · 90"),
+    ("2027-01-11", 24, 400, "Of its 130 cases: 130 delivered in time, 0 wasted."),
+    ("2027-01-11", 1, 0, "until a count takes it in"),
+    ("2027-01-14", 24, 0, "A count has taken it in"),
+  )
+  date_counts(date, spaces)
+  shown = screen_on(friday + days_later, "")
+  expect shown.contains(words)
+  expect shown.contains(
+    if days_later == 0 {
+      "Promised: 160 cases on Tue 12 Jan, use by Tue 19 Jan\nCame: 130 cases on Wed 13 Jan, use by Mon 18 Jan"
+    } else {
+      "Came: 130 cases on 13 Jan 2027"
+    }
+  )
+}
+
+test "a received load whose row is edited isn't taken for an unlisted promise" {
+  var run = take_yogurt_and_open_on(tuesday)
+  _ = run.press("my")
+  Fs.files["bank/offers.csv"] = copy sample.text_of(:offers).replace("10,80", "2,80").bytes
+  expect run.press("l").contains("received 160 cases")
+  shown = run.press(down)
+  expect shown.contains("suggest 0 of 2") and not shown.contains("unlisted")
+}
+
+test "in dated areas, after any keys, on a screen of any size, the queue is the one that's saved" (
+  columns: u8,
+  rows: u8,
+  cooler_spaces: model.UpTo3,
+  choices: List<u8>,
+) {
+  run_as_written()
+  date_counts("2027-01-11")
+  _ = screen_after("py" + down + "py" + end + "py")
+  _ = screen_on(tuesday, down + "my")
+  date_counts("2027-01-11", [24, 13, 10, 9][cooler_spaces])
+
+  var run = start((Int(columns) % 120, Int(rows) % 40), today: friday)
+  _ = run.press("m")
+  run.press_any(choices)
+  _ = run.press("y")
+  expect run.state.desk.queue == start(today: friday).state.desk.queue
+}
