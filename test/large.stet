@@ -44,4 +44,23 @@ fn main() {
   io.save("decisions.json", io.read_text("decisions.json").replace("promised", "received"))
   io.save("storage.csv", io.read_text("storage.csv").replace("Dry,20000", "Dry,10"))
   driver.play([("", "Dry is overfull"), ("u", "This wastes"), ("y", "taking 26 of 26")])
+
+  // The stock was counted over a month ago, and the load came three weeks ago, with extra cases.
+  counts = rows(3, i => "{areas[i]},20000,{in_days(-40)}")
+  io.save("storage.csv", "area,pallets,counted\n{counts}")
+  driver.play([
+    ("", "3 counts are more than 7 days old"),
+    ("m", "Of its 2,080 cases"),
+    ("\x15{in_days(-21)}\t0", "Of its 20,800 cases"),
+    ("y", "Saved."),
+    ("4", "20,800"),
+    ("w", "estimate.csv"),
+    ("1u", "What came will be removed"),
+    ("y", "taking 26 of 26"),
+  ])
+
+  // The estimate is the next count.
+  io.rename("estimate.csv", "stock.csv")
+  io.save("storage.csv", io.read_text("storage.csv").replace("{in_days(-40)}", "{in_days(-1)}"))
+  driver.play([("4", "Counted on")])
 }
