@@ -168,12 +168,13 @@ fn plan_area(sheets: Sheets, area: Area, edit decided: List<Entry>) -> Outlook {
     return :planned(Plan.new(area, sheets.today, with_loads(lots, sheets, area, decided)))
   } catch Overflow(_) {}
 
-  here = lots + received_loads(decided, area, sheets.today)
-  var fitting = Plan.new(area, sheets.today, here) catch overflow {
+  outcomes = plan.project_in_turn(lots + received_loads(decided, area, sheets.today), area.routes)
+  if space.first_overflow(outcomes, area.pallets, sheets.today) is some(overflow) {
     flag_as_overfull(area, edit decided)
-    return :overfull(Overfull { area, overflow, outcomes: plan.project_in_turn(here, area.routes) })
+    return :overfull(Overfull { area, overflow, outcomes })
   }
 
+  var fitting = Plan.of(area, sheets.today, outcomes)
   for at in 0..decided.size {
     invariant only_flags_promises(old decided, decided)
     invariant every i in 0..decided.size {

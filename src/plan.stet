@@ -60,6 +60,13 @@ pub fn Plan.new(take area: Area, today: Day, lots: [Lot]) -> Plan {
 
   outcomes = project_in_turn(lots, area.routes)
   if space.first_overflow(outcomes, area.pallets, today) is some(overflow) { fail overflow }
+  Plan.of(area, today, outcomes)
+}
+
+pub fn Plan.of(take area: Area, today: Day, take outcomes: List<Outcome>) -> Plan {
+  proved require is_by_date(outcomes) and projection.is_projection(outcomes, area.routes)
+  proved require space.always_fits(outcomes, area.pallets, today)
+
   Plan { area, today, outcomes }
 }
 
