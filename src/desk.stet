@@ -323,6 +323,21 @@ pub fn Desk.overfull_areas(self) -> List<read Overfull> {
 
 // The lots of the area at this position in storage.csv, from its count on, even if it's overfull.
 pub fn Desk.outcomes_at(self, position: Size) -> [Outcome] {
+  require position < @outlooks.size
+
+  // Each lot that was counted, or received since and before today, is there exactly once. No other
+  // lot is there as if it had come.
+  claim every lot: Lot {
+    if lot.is_on_hand or lot.arrives < @sheets.today {
+      result.map(outcome => outcome.lot).count_of(lot)
+        == food_that_has_come(@sheets, @sheets.areas[position], @decided).count_of(lot)
+    }
+  } by {
+    has_each_lot_once(@outlooks[position], @sheets.areas[position], @sheets, @decided, lot)
+  }
+
+  claim projection.is_projection(result, @sheets.areas[position].routes)
+
   match @outlooks[position] {
     :planned(area_plan) => area_plan.outcomes
     :overfull(over) => over.outcomes

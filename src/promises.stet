@@ -167,6 +167,43 @@ proof fn food_has_every_promise(sheets: Sheets, area: Area, decided: [Entry]) {
   }
 }
 
+// No promise has come by this morning, whatever its date.
+proof fn promises_are_not_here(sheets: Sheets, area: Area, decided: [Entry], lot: Lot) {
+  require lot.is_on_hand or lot.arrives < sheets.today
+  claim food_for(sheets, area, decided).count_of(lot)
+    == food_that_has_come(sheets, area, decided).count_of(lot)
+
+  if decided.size > 0 {
+    promises_are_not_here(sheets, area, decided[..decided.size - 1], lot)
+  }
+}
+
+proof fn has_each_lot_once(
+  outlook: Outlook,
+  area: Area,
+  sheets: Sheets,
+  decided: [Entry],
+  lot: Lot,
+) {
+  require is_outlook_for(outlook, area, sheets, decided)
+
+  spec lots = match outlook {
+    :planned(area_plan) => area_plan.outcomes.map(outcome => outcome.lot)
+    :overfull(over) => over.outcomes.map(outcome => outcome.lot)
+  }
+
+  claim if lot.is_on_hand or lot.arrives < sheets.today {
+    lots.count_of(lot) == food_that_has_come(sheets, area, decided).count_of(lot)
+  }
+
+  if outlook is :overfull(_) {
+    permutation_count_of(lots, food_that_has_come(sheets, area, decided), lot)
+  } else if lot.is_on_hand or lot.arrives < sheets.today {
+    promises_are_not_here(sheets, area, decided, lot)
+    permutation_count_of(lots, food_for(sheets, area, decided), lot)
+  }
+}
+
 // The prover can do without this, but it's the reason that one area's flags leave the others alone.
 proof fn food_ignores_other_areas(sheets: Sheets, area: Area, before: [Entry], after: [Entry]) {
   require agree_on(area, before, after)
@@ -174,6 +211,15 @@ proof fn food_ignores_other_areas(sheets: Sheets, area: Area, before: [Entry], a
 
   if before.size > 0 {
     food_ignores_other_areas(sheets, area, before[..before.size - 1], after[..after.size - 1])
+  }
+}
+
+proof fn receipts_ignore_other_areas(area: Area, today: Day, before: [Entry], after: [Entry]) {
+  require agree_on(area, before, after)
+  claim received_in(before, area, today) == received_in(after, area, today)
+
+  if before.size > 0 {
+    receipts_ignore_other_areas(area, today, before[..before.size - 1], after[..after.size - 1])
   }
 }
 
@@ -187,10 +233,12 @@ proof fn outlook_ignores_other_areas(
   require agree_on(area, before, after), is_outlook_for(outlook, area, sheets, before)
   claim is_outlook_for(outlook, area, sheets, after)
 
+  receipts_ignore_other_areas(area, sheets.today, before, after)
   if outlook is :planned(_) {
-    // Each promise is judged against the older food in its own area, which hasn't changed.
+    // Each promise is judged against food in its own area, which hasn't changed.
     prove every i in 0..after.size { is_treated_fairly(after, i, sheets, area) } by {
       food_ignores_other_areas(sheets, area, before[..i], after[..i])
+      receipts_ignore_other_areas(area, sheets.today, before[i + 1..], after[i + 1..])
     }
   }
 }
