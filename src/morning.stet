@@ -1,7 +1,9 @@
 // Where an area's food stands on one morning, before any truck. Its outcomes start from its count.
+part past
+
 import ./days { Day }
-import ./food { Lot }
-import ./projection { Outcome }
+import ./food { Lot, Route }
+import ./projection { Delivery, Outcome, Shipment }
 
 spec fn is_here(lot: Lot, day: Day) -> Bool {
   lot.arrives < day or (lot.is_on_hand and lot.arrives == day)
@@ -18,6 +20,13 @@ spec fn wasted_before(outcome: Outcome, day: Day) -> Int {
 spec fn cases_left(outcome: Outcome, day: Day) -> Int {
   if not is_here(outcome.lot, day) { return 0 }
   outcome.lot.cases - sent_before(outcome, day) - wasted_before(outcome, day)
+}
+
+// Each lot that has cases left, with how many.
+spec fn lots_left(outcomes: [Outcome], day: Day) -> [(Lot, Int)] {
+  last = outcomes.last() else return []
+  rest = lots_left(outcomes[..outcomes.size - 1], day)
+  if cases_left(last, day) > 0 { rest + [(last.lot, cases_left(last, day))] } else { rest }
 }
 
 // What has become of the area's cases since its count.
@@ -66,14 +75,12 @@ pub fn account(outcomes: [Outcome], day: Day) -> Account {
 
 // What a count on that morning should find, in the order that it goes out.
 pub fn stock(outcomes: [Outcome], day: Day) -> List<Lot> {
-  // It has just the cases that are left of each food, date and size of pallet.
-  claim every kind: Lot {
-    result.sum(lot => if is_alike(lot, kind) { lot.cases } else { 0 })
-      == outcomes.sum(each => if is_alike(each.lot, kind) { cases_left(each, day) } else { 0 })
-  }
+  claim is_count_of(result, lots_left(outcomes, day))
 
   var lots = List<Lot>()
-  for outcome in outcomes {
+  for at, outcome in outcomes {
+    invariant is_count_of(lots, lots_left(outcomes[..at], day))
+
     cases = outcome.tally_before(day).remaining
     if cases > 0 and outcome.lot.has_come_by(day) {
       lots.push(Lot { ..outcome.lot, cases, arrives: day, is_on_hand: true })
@@ -83,8 +90,12 @@ pub fn stock(outcomes: [Outcome], day: Day) -> List<Lot> {
   lots
 }
 
-spec fn is_alike(lot: Lot, other: Lot) -> Bool {
-  lot.food == other.food
-    and lot.use_by == other.use_by
-    and lot.cases_per_pallet == other.cases_per_pallet
+spec fn is_count_of(rows: [Lot], left: [(Lot, Int)]) -> Bool {
+  rows.size == left.size and every i in 0..rows.size {
+    (lot, cases) = left[i]
+    rows[i].cases == cases
+      and rows[i].food == lot.food
+      and rows[i].use_by == lot.use_by
+      and rows[i].cases_per_pallet == lot.cases_per_pallet
+  }
 }
