@@ -52,7 +52,9 @@ pub type Desk {
   }
   // So is every received load, until a count takes it in.
   claim every entry in @decided {
-    if entry.awaits_count(@sheets) { @queue.has(entry) }
+    every area in @sheets.areas {
+      if added_load(entry, area, @sheets.today) is not none { @queue.has(entry) }
+    }
   }
   // So is every offer that's listed there.
   claim every offered in @sheets.offers {
