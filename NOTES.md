@@ -2,6 +2,7 @@
 
 ## Open questions about the spec
 - Should a receipt be undone in an overfull area, if its own load is what overfills it? The ticket says "as now", and rule 8 needs a plan to compare with, so it's still refused. To undo a mistyped receipt there, raise the area's pallets in storage.csv for a moment.
+- If a load was already overdue, the earlier plan had it arriving on that plan's own day. So for rule 11, "as promised" is taken to mean on that day.
 
 ## Rules that must always hold
 1. No food is sent after its use-by date, or before it has arrived.
@@ -30,7 +31,7 @@
 - An accepted load stays in the plan until it's marked as received or undone. In an undated area, it can be marked only from the day after its arrival day, since stock may go out at once. That holds for a truck that comes early too, and only the question on the screen stops a late one from being marked on the day that it comes. If it's overdue, it's planned as arriving today. Undoing a receipt makes it expected again, with the turn that it had when it was accepted.
 - A dated area is worked forward from its count, with the loads that came on or after the count's day. Promises play no part in past days, and past days' space isn't checked.
 - A load that came before the count's day isn't added, nor is one that was received in an undated area or by an earlier version. Only for these does undoing the receipt say to take the load out of stock.csv. If an area's date is blanked, a load that came today is still added.
-- In a dated area, the day that a load came is filled in as today, even if it was due earlier. A receipt that would make the area overfull is refused. The promise as it stands is what its waste is compared with.
+- In a dated area, the day that a load came is filled in as today, whenever it was due. A receipt that would make the area overfull is refused. The promise as it stands is what its waste is compared with.
 - "This morning" is before any truck. So a load that came today is in the plan, but isn't yet in estimate.csv or in the stock screen's cases received. The stock screen gives each lot's cases from this morning on, and leaves out lots that had gone by then.
 - Every screen counts the areas whose counts are more than seven days old, and names them as far as two lines allow.
 - estimate.csv leaves out lots with no cases. A name that a spreadsheet would take for a formula or a number is written there with a ' before it, which is dropped when stock.csv is read.
