@@ -11,17 +11,15 @@ pub proof fn later_loads_make_no_difference(a: [Outcome], b: [Outcome], routes: 
   claim carry_the_same(a, b, day)
   decreases a.size + b.size
 
+  // A lot that hasn't come has nothing on the earlier deliveries, so it can be dropped.
   if a.last() is some(last) and not is_here(last.lot, day) {
-    take_last(a, routes, day)
     later_loads_make_no_difference(a[..a.size - 1], b, routes, day)
   } else if b.last() is some(last) and not is_here(last.lot, day) {
-    take_last(b, routes, day)
     later_loads_make_no_difference(a, b[..b.size - 1], routes, day)
   } else if a.size > 0 and b.size > 0 {
     spec (rest_a, rest_b, x, y) = (a[..a.size - 1], b[..b.size - 1], a[a.size - 1], b[b.size - 1])
     take_last(a, routes, day)
     take_last(b, routes, day)
-    prove x.lot == y.lot and lots_here(rest_a, day) == lots_here(rest_b, day)
     later_loads_make_no_difference(rest_a, rest_b, routes, day)
     prove every each: Delivery {
       each.day >= day or share(x.shipments, each) == share(y.shipments, each)
@@ -32,7 +30,6 @@ pub proof fn later_loads_make_no_difference(a: [Outcome], b: [Outcome], routes: 
 
     totals_follow_shares(x.shipments, y.shipments, day)
     totals_follow_shares(y.shipments, x.shipments, day)
-    prove cases_left(x, day) == cases_left(y, day)
   }
 }
 
@@ -97,15 +94,12 @@ proof fn gets_no_less(
 
   if delivery.day < day and share(x.shipments, delivery) < share(y.shipments, delivery) {
     prove any each in y.shipments { each.delivery == delivery }
+
+    // The prover can do without these two, but they're the reason: x had room, so it had run out.
     prove not projection.leaves_behind(routes, delivery, x)
     prove total_before(x.shipments, day) == x.lot.cases
     prove every each: Delivery {
       each.day >= day or share(x.shipments, each) <= share(y.shipments, each)
-    } by {
-      if each.day < day and each != delivery and share(x.shipments, each) > 0 {
-        prove any sent in x.shipments { sent.delivery == each }
-        prove projection.leaves_behind(routes, each, y)
-      }
     }
 
     leave_out(x.shipments, delivery, day)

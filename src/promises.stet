@@ -196,11 +196,8 @@ proof fn has_each_lot_once(
     lots.count_of(lot) == food_that_has_come(sheets, area, decided).count_of(lot)
   }
 
-  if outlook is :overfull(_) {
-    permutation_count_of(lots, food_that_has_come(sheets, area, decided), lot)
-  } else if lot.is_on_hand or lot.arrives < sheets.today {
+  if lot.is_on_hand or lot.arrives < sheets.today {
     promises_are_not_here(sheets, area, decided, lot)
-    permutation_count_of(lots, food_for(sheets, area, decided), lot)
   }
 }
 
@@ -233,7 +230,6 @@ proof fn outlook_ignores_other_areas(
   require agree_on(area, before, after), is_outlook_for(outlook, area, sheets, before)
   claim is_outlook_for(outlook, area, sheets, after)
 
-  receipts_ignore_other_areas(area, sheets.today, before, after)
   if outlook is :planned(_) {
     // Each promise is judged against food in its own area, which hasn't changed.
     prove every i in 0..after.size { is_treated_fairly(after, i, sheets, area) } by {
