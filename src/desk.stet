@@ -195,7 +195,9 @@ fn plan_area(sheets: Sheets, area: Area, edit decided: List<Entry>) -> Outlook {
     if decided[at].status is :decided(:promised(pallets)) {
       newer = received_loads(decided[at + 1..], area, sheets.today)
       fitting = Plan.new(area, sheets.today, copy lots + [load] + newer) catch overflow {
+        spec unflagged = decided
         decided[at].status = :no_room(pallets, overflow)
+        proof flag_is_fair(unflagged, decided, at, sheets, area)
         continue
       }
     }

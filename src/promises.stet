@@ -211,12 +211,28 @@ proof fn food_ignores_other_areas(sheets: Sheets, area: Area, before: [Entry], a
   }
 }
 
-proof fn receipts_ignore_other_areas(area: Area, today: Day, before: [Entry], after: [Entry]) {
-  require agree_on(area, before, after)
+proof fn same_receipts(area: Area, today: Day, before: [Entry], after: [Entry]) {
+  require before.size == after.size
+  require every i in 0..before.size {
+    added_load(before[i], area, today) == added_load(after[i], area, today)
+  }
+
   claim received_in(before, area, today) == received_in(after, area, today)
 
   if before.size > 0 {
-    receipts_ignore_other_areas(area, today, before[..before.size - 1], after[..after.size - 1])
+    same_receipts(area, today, before[..before.size - 1], after[..after.size - 1])
+  }
+}
+
+// Flagging a promise changes no received load, so the older promises are judged as they were.
+proof fn flag_is_fair(before: [Entry], after: [Entry], at: Size, sheets: Sheets, area: Area) {
+  require at < before.size, before.size == after.size
+  require every i in 0..before.size { i == at or before[i] == after[i] }
+  require before[at].status is :decided(:promised(_)), after[at].status is :no_room(_, _)
+  require every i in 0..at { is_treated_fairly(before, i, sheets, area) }
+  claim every i in 0..at { is_treated_fairly(after, i, sheets, area) } by {
+    food_ignores_other_areas(sheets, area, before[..i], after[..i])
+    same_receipts(area, sheets.today, before[i + 1..], after[i + 1..])
   }
 }
 
@@ -234,7 +250,7 @@ proof fn outlook_ignores_other_areas(
     // Each promise is judged against food in its own area, which hasn't changed.
     prove every i in 0..after.size { is_treated_fairly(after, i, sheets, area) } by {
       food_ignores_other_areas(sheets, area, before[..i], after[..i])
-      receipts_ignore_other_areas(area, sheets.today, before[i + 1..], after[i + 1..])
+      same_receipts(area, sheets.today, before[i + 1..], after[i + 1..])
     }
   }
 }
