@@ -95,8 +95,10 @@ proof fn gets_no_less(
   if delivery.day < day and share(x.shipments, delivery) < share(y.shipments, delivery) {
     prove any each in y.shipments { each.delivery == delivery }
 
-    // The prover can do without these two, but they're the reason: x had room, so it had run out.
+    // The prover can do without this, but it's the reason: x had room there, so it left nothing.
     prove not projection.leaves_behind(routes, delivery, x)
+
+    // So all of its cases went out before this morning.
     prove total_before(x.shipments, day) == x.lot.cases
     prove every each: Delivery {
       each.day >= day or share(x.shipments, each) <= share(y.shipments, each)

@@ -231,7 +231,6 @@ proof fn flag_is_fair(before: [Entry], after: [Entry], at: Size, sheets: Sheets,
   require before[at].status is :decided(:promised(_)), after[at].status is :no_room(_, _)
   require every i in 0..at { is_treated_fairly(before, i, sheets, area) }
   claim every i in 0..at { is_treated_fairly(after, i, sheets, area) } by {
-    food_ignores_other_areas(sheets, area, before[..i], after[..i])
     same_receipts(area, sheets.today, before[i + 1..], after[i + 1..])
   }
 }
