@@ -1,8 +1,8 @@
 # Notes
 
 ## Open questions about the spec
-- Should a receipt be undone in an overfull area, if its own load is what overfills it? The ticket says "as now", and rule 8 needs a plan to compare with, so it's still refused. To undo a mistyped receipt there, raise the area's pallets in storage.csv for a moment.
-- If a load was already overdue, the earlier plan had it arriving on that plan's own day. So for rule 11, "as promised" is taken to mean on that day.
+- May a move take the room of a load that was accepted after it? The ticket keeps a moved load's turn among lots with the same date, and says nothing of room. Its new day is the newer promise, so by rule 7 the move is refused. To make it anyway, first move or undo the other load.
+- Should a load be moved in an overfull area, where its waste and room can't be worked out? The ticket says "any promised load", so it may be, and the question says what can't be shown. Once the area is put right, promises get their room in the order that they were accepted, moved or not.
 
 ## Rules that must always hold
 1. No food is sent after its use-by date, or before it has arrived.
@@ -12,12 +12,14 @@
 5. The suggested pallets fit, all reach pantries in time, and waste no other food.
 6. A pantry gets food only on its delivery days, no more than it can take, with the days left that it needs, and the earliest-dated first. Food is wasted only if no pantry had room for it.
 7. A load that I've promised to take is never dropped without my being told, and never loses its room to a newer promise. Food that has come keeps its room ahead of every promise.
-8. Before I undo a receipt, I see all the extra waste that it causes, and every promise that would lose its room.
+8. Before I undo a receipt in an area that isn't overfull, I see all the extra waste that it causes, and every promise that would lose its room.
 9. No suggestion leaves out a load promised for its area.
 10. Every case counted, or received since the count, is sent, wasted or on hand, exactly once.
-11. If nothing is edited or newly decided, and each planned load is received as promised, a later morning's stock in a dated area is just what the earlier plan gave.
+11. If nothing is edited or newly decided, and each planned load is received as promised, a later morning's stock in a dated area is just what the earlier plan gave. For an overdue load, "as promised" means on the day that the earlier plan had it arriving.
 12. Before I receive a load in a dated area that isn't overfull, I see its own waste, all the extra waste in other food from the count's day on, and every promise that would lose its room.
 13. The program never changes my sheets.
+14. A moved load is expected exactly once, on its latest day, on every screen, in every file written afterward, and after a restart.
+15. A move never changes the load's pallets or use-by date.
 
 ## Other rules
 - "Food already promised" is the stock on hand and every accepted load. An offer crowds it out if more of it would be wasted, or if an accepted load would have no room. Going out later, but still in date, isn't crowding out.
@@ -28,7 +30,9 @@
 - Each suggestion allows for the stock and the accepted loads, but not for other undecided offers.
 - An undecided offer is "blocked" if its area is overfull, or a promise there has no room. It has no suggestion or projection, says what to settle first, and can be referred but not taken. One whose arrival day has passed still shows as "missed".
 - An undecided offer whose arrival day has passed can be referred, but not taken.
-- An accepted load stays in the plan until it's marked as received or undone. In an undated area, it can be marked only from the day after its arrival day, since stock may go out at once. That holds for a truck that comes early too, and only the question on the screen stops a late one from being marked on the day that it comes. If it's overdue, it's planned as arriving today. Undoing a receipt makes it expected again, with the turn that it had when it was accepted.
+- A move that wastes food may be made once its own waste and the extra waste in other food have been shown, counted as for a receipt. Unless the area is overfull, it's refused if the load would have no room on the new day, even if it has none now, or if any other promise would lose its room.
+- A moved load keeps its turn. Its panel says "Moved from" the day first offered, even once it's received, and its reply ends "This replaces" that day. Moved back to that day, it's as if never moved. Undoing its receipt keeps the move, and undoing the promise forgets it.
+- An accepted load stays in the plan until it's marked as received or undone. In an undated area, it can be marked only from the day after it's due, since stock may go out at once. That holds for a truck that comes early too, and only the question on the screen stops a late one from being marked on the day that it comes. If it's overdue, it's planned as arriving today. Undoing a receipt makes it expected again, with the turn that it had when it was accepted.
 - A dated area is worked forward from its count, with the loads that came on or after the count's day. Promises play no part in past days, and past days' space isn't checked.
 - A load that came before the count's day isn't added, nor is one that was received in an undated area or by an earlier version. Only for these does undoing the receipt say to take the load out of stock.csv. If an area's date is blanked, a load that came today is still added.
 - In a dated area, the day that a load came is filled in as today, whenever it was due. A receipt that would make the area overfull is refused. The promise as it stands is what its waste is compared with.
@@ -40,7 +44,7 @@
 - If an open or blocked offer has the same donor or the same food as an unlisted promise, in any capitals and any area, its panel warns of that, and so does the question before it's taken. They count such promises, and name them as far as the screen allows. The offer may still be taken.
 - If the sheets change so that accepted loads no longer all fit, older promises keep their room. The others are left out of the plan, counted on every screen, named there as far as three lines allow, and given no reply. Their area's offers are blocked until they're undone, received or fit again.
 - An area is overfull if this morning's stock and the loads that came today take more spaces than it has. It has no plan, so its lots aren't on the stock and deliveries screens, though its totals since the count are. Every screen counts such areas, and gives each one's name, pallets and spaces as far as six lines allow.
-- An overfull area's promises stay in the queue and on the calendar, with no spaces figure and no reply. Their warning is "area overfull", in place of any other. They can be received or undone, and its offers can be referred, but no offer can be taken there and no receipt undone.
+- An overfull area's promises stay in the queue and on the calendar, with no spaces figure and no reply. Their warning is "area overfull", in place of any other. They can be moved, received or undone, its receipts can be undone, and its offers can be referred, but no offer can be taken there. The question before a move, a dated receipt or undoing a receipt says that waste can't be shown.
 - In a referral, even one that's already saved, each control character becomes a space, as does a line separator or a mark that changes the text's direction. Spaces at either end are then dropped.
 - A decision is refused if the date, the sheets or the decisions have changed since they were loaded. Marking a load as received in an undated area takes the new date and sheets instead, unless they give the area a date.
 - If loading the folder again finds that a promise has gone from decisions.json, as when it's undone on another terminal or the file is lost, the loads are counted, and named as far as the screen allows. That includes a received load that no count has taken in. If `w` found that, it writes nothing until it's pressed again.
