@@ -36,7 +36,7 @@ pub type App {
   pub readonly selected: Size = 0,
   pub readonly preview: Preview? = none,
   pub readonly proposed: Action? = none,  // for the selected offer, and waiting to be confirmed
-  pub readonly fallout: Fallout? = none,  // if what's proposed is to undo a receipt
+  pub readonly fallout: Fallout? = none,  // if that's to undo a receipt, in an area with a plan
   pub partner: Text = "",                 // who a proposed referral is to, as typed so far
   pub readonly receiving: Receiving? = none,
   pub screen: Screen = :offers,
@@ -100,7 +100,7 @@ pub fn App.propose(edit self, action: Action) {
   if action is :accept(pallets) { @try_pallets(pallets) }
   @fallout = none
   if action is :undo and entry.is_received() {
-    @fallout = fallout.of(@desk.value, entry, action) catch problem {
+    @fallout = fallout.if_planned(@desk.value, entry, action) catch problem {
       return @refuse(problem.message)
     }
   }

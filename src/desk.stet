@@ -485,7 +485,6 @@ pub fn Desk.objection(self, entry: Entry, action: Action) -> Text? {
     (:receive, _) =>
       "Wait until the morning after it comes. Then add it to stock.csv, and press l and m."
     (:undo, :open | :blocked | :missed) => "There's no decision to undo."
-    (:undo, _) if entry.is_received() and @is_overfull(entry.offer) => @what_to_settle(entry.offer)
     (:undo, _) => none
   }
 }

@@ -137,7 +137,6 @@ fn Bank.act(edit self, offered: Offer, action: Action, turn: Int) -> Bool {
           return false
         }
       }
-      (:undo, :received(_) | :came(_, _)) if was_overfull => return false
       (:undo, :received(pallets) | :came(pallets, _)) => @records[at].answer = :promised(pallets)
       (:undo, _) => _ = @records.remove(at)
       else => return false
@@ -265,6 +264,10 @@ fn Bank.waste_in(self, area: Area) -> List<((Size, Offer?), Lot, Int)> {
 // `self` is the bank after the receipt was recorded or undone, and `shown` is the desk from before.
 fn Bank.expect_fallout(self, before: Bank, shown: Desk, receipt: Entry, action: Action) {
   area = @area_for(receipt.offer)
+  harm = fallout.if_planned(shown, receipt, action)
+  expect (harm is none) == before.is_overfull(area)
+  told = harm else return
+
   earlier = before.waste_in(area)
   var losses = List<(Lot, Int)>()
   for (name, lot, wasted) in @waste_in(area) {
@@ -275,7 +278,6 @@ fn Bank.expect_fallout(self, before: Bank, shown: Desk, receipt: Entry, action: 
   with_room = @floor(area).with_room
   displaced = before.floor(area).with_room
     .filter(offered => offered != receipt.offer and not with_room.has(offered))
-  told = fallout.of(shown, receipt, action)
   expect told.losses.map(loss => (loss.lot, Int(loss.cases)))
     == losses.sorted_by(loss => loss.0.use_by)
   expect Set.of(told.displaced.map(entry => entry.offer)) == Set.of(displaced)
@@ -434,8 +436,7 @@ fn compare_with_model(seed: u64, has_dates: Bool) {
       }
 
       is_undoing_receipt = action is :undo and entry.status is :decided(:received(_) | :came(_, _))
-      if is_undoing_receipt
-          or (action is :record(_) and not before.is_overfull(before.area_for(entry.offer))) {
+      if is_undoing_receipt or action is :record(_) {
         bank.expect_fallout(before, shown, entry, action)
       }
 

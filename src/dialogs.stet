@@ -25,7 +25,8 @@ pub fn show(edit state: App) {
         "Add it to stock.csv first. From now on it's planned only from there. If it came today, wait until tomorrow, or it may be planned for deliveries that have already left."
       )
       :undo if entry.is_received() => show_undoing(
-        state.fallout else panic("it's worked out when the undo is proposed"),
+        entry.offer.area,
+        state.fallout,
         is_in_stock: not entry.awaits_count(state.desk.sheets),
       )
       :undo =>
@@ -40,7 +41,9 @@ pub fn show(edit state: App) {
     }
 
     // The question before undoing a receipt may tell her to press l, so that key has to work there.
-    if state.fallout is not none and ui.is_pressed(:char('l'), help: "cancel and load") {
+    if action is :undo
+        and entry.is_received()
+        and ui.is_pressed(:char('l'), help: "cancel and load") {
       state.cancel()
       state.reload()
     }
@@ -79,10 +82,7 @@ fn show_receiving(edit state: App, receiving: Receiving) {
           if known.load is some(load) { offers_view.show_load(load) }
           show_fallout(known)
         } else {
-          ui.text(
-            "{entry.offer.area} is already overfull, so waste can't be shown.",
-            style: look.caution,
-          )
+          show_no_plan(entry.offer.area)
         }
       }
     }
@@ -142,7 +142,7 @@ fn show_consequences(trial: Trial, lookalikes: [Entry]) {
   ui.label("")
 }
 
-fn show_undoing(harm: Fallout, is_in_stock: Bool) {
+fn show_undoing(area: Str, harm: Fallout?, is_in_stock: Bool) {
   ui.text(
     if is_in_stock {
       "It will be expected again. This goes by the sheets as loaded, so take the load out of stock.csv and press l first."
@@ -151,12 +151,21 @@ fn show_undoing(harm: Fallout, is_in_stock: Bool) {
     }
   )
   ui.label("")
-  if not harm.has_room {
-    ui.text("There would be no room for this load itself.", style: look.bad)
+  if harm is some(known) {
+    if not known.has_room {
+      ui.text("There would be no room for this load itself.", style: look.bad)
+    }
+
+    show_fallout(known)
+  } else {
+    show_no_plan(area)
   }
 
-  show_fallout(harm)
   ui.label("")
+}
+
+fn show_no_plan(area: Str) {
+  ui.text("{area} is already overfull, so waste can't be shown.", style: look.caution)
 }
 
 // Everything that's counted comes before the lists, which may be too long for the screen.

@@ -5,10 +5,19 @@ import ./food { Cases, Lot }
 import ./offer { Offer }
 import ./plan { Loss }
 import ./projection { Outcome }
+import ./sheets { Problem }
 
 // `displaced` has the promises that would lose their room. The last two are about the load itself,
 // which isn't in the plan if it has no room, or if a count has taken it in.
 pub data Fallout { losses: List<Loss>, displaced: List<Entry>, has_room: Bool, load: Outcome? }
+
+// Returns none for an overfull area, which has no plan to compare with. Fails if the action is
+// refused.
+pub fn if_planned(before: Desk, subject: Entry, action: Action) -> Fallout? {
+  if not before.is_overfull(subject.offer) { return of(before, subject, action) }
+  if before.objection(subject, action) is some(message) { fail Problem { message } }
+  none
+}
 
 // Only for an area that isn't overfull.
 pub fn of(before: Desk, subject: Entry, action: Action) -> Fallout {

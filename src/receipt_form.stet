@@ -43,12 +43,7 @@ pub type Review =
 pub fn Form.review(self, shown: Desk, promise: Entry) -> Review {
   {
     receipt = @receipt()
-    if not shown.is_overfull(promise.offer) {
-      return :allowed(receipt, fallout.of(shown, promise, :record(receipt)))
-    }
-
-    if shown.objection(promise, :record(receipt)) is some(message) { fail Problem { message } }
-    :allowed(receipt, none)
+    :allowed(receipt, fallout.if_planned(shown, promise, :record(receipt)))
   } catch problem {
     :refused(problem.message)
   }

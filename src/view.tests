@@ -476,13 +476,14 @@ test "an overfull area's food is left out of the stock and deliveries screens" {
   expect not shown.contains(each("Milk", "Yogurt")) and shown.contains("Chicken thighs")
 }
 
-test "in an overfull area she can refer, receive and undo, but not take or undo a receipt" {
+test "in an overfull area she can refer, receive and undo, but not take" {
   _ = screen_after("py" + end + "py")
   resize_cooler(18)
   var run = start(today: sample.today + 2)
   expect run.press("my").contains("received 2")
-  expect run.press("u").contains("First settle Cooler, which is overfull.")
-  expect run.press("y").contains("received 2")
+  expect run.question_after("u").contains(each("waste can't be shown", "press l first"))
+  expect run.press("l").contains(each("Loaded the files again.", "received 2"))
+  expect run.press("uy").contains("2, area overfull")
 
   undone = run.press(end + "uy")
   expect undone.contains("Mon 25 Jan blocked") and undone.contains("First settle Cooler")
@@ -1009,7 +1010,27 @@ test "in an overfull area a load can still be received, but its waste can't be s
     .contains("Cooler is already overfull, so waste can't be shown.")
   expect run.press("y").contains(each("received 160 cases", "with 12 pallets in 9 spaces"))
   expect cooler_on(friday) == fridays_cooler
-  expect run.press("u").contains("First settle Cooler")
+  expect run.question_after("u").contains("Cooler is already overfull, so waste can't be shown.")
+}
+
+test "a mistyped receipt can be undone in an overfull area" {
+  _ = take_yogurt_and_open_on(tuesday)
+  date_counts("2027-01-11", cooler_spaces: 15)
+  var run = start(today: tuesday)
+  expect run.press("").contains("Cooler is overfull, with 16 pallets")
+  expect run.press("m" + with_cases("1602") + "y").contains(each("with 37 pallets", "u undo"))
+  question = run.question_after("u")
+  expect question.contains("waste can't be shown") and not question.contains("wastes no")
+  expect run.press("y").contains(each("with 16 pallets", "2, area overfull"))
+}
+
+test "undoing the receipt that overfills an area gives it a plan again" {
+  var run = take_yogurt_and_open_on(tuesday)
+  _ = run.press("m" + with_cases("640") + "y")
+  date_counts("2027-01-11", cooler_spaces: 18)
+  expect run.question_after("lu").contains("waste can't be shown")
+  shown = run.press("y")
+  expect shown.contains("taking 2 of 10") and not shown.contains("overfull")
 }
 
 test "a receipt's totals are in view even if its lots don't fit on the screen" {
