@@ -31,7 +31,8 @@ pub fn Receipt.load(self, offered: Offer) -> Lot {
 }
 
 // A decision holds its own copy of the offer, so that a promise outlives its row in offers.csv.
-pub data Decision { offer: Offer, answer: Answer }
+// That copy still has the day first offered, and `moved_to` is any other day that the load is due.
+pub data Decision { offer: Offer, answer: Answer, moved_to: Date? = none }
   where @answer.is_within(@offer), "must take from one pallet to all that were offered"
 
 fn Answer.is_within(self, offered: Offer) -> Bool {

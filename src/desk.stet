@@ -2,6 +2,7 @@
 // afresh from the sheets and the decisions whenever either changes.
 part promises
 
+import time { Date }
 import ./days { Day }
 import ./decisions { Answer, Decision, Receipt }
 import ./food { Area, Lot, Pallets }
@@ -27,7 +28,7 @@ pub data Overfull { area: Area, overflow: Overflow, outcomes: List<Outcome> }
 type Outlook = planned(Plan) | overfull(Overfull)
 
 // `is_listed` is false for a load whose row has gone from offers.csv.
-pub data Entry { offer: Offer, status: Status, is_listed: Bool }
+pub data Entry { offer: Offer, status: Status, is_listed: Bool, moved_to: Date? = none }
 
 pub type Desk {
   pub readonly sheets: Sheets,
@@ -95,7 +96,7 @@ fn decided_entries(sheets: Sheets, made: [Decision]) -> List<Entry> {
   }
 
   var entries = List<Entry>()
-  for Decision { offer: offered, answer } in made {
+  for Decision { offer: offered, answer, moved_to } in made {
     if answer is :promised(_) and not sheets.has_area(offered.area) {
       fail Problem {
         message: "storage.csv must list {offered.area}, where {offered.food} from {offered.donor} is promised a place",
@@ -114,6 +115,7 @@ fn decided_entries(sheets: Sheets, made: [Decision]) -> List<Entry> {
       offer: offered,
       status: :decided(answer),
       is_listed: sheets.offers.has(offered),
+      moved_to,
     })
   }
 
@@ -242,12 +244,10 @@ fn Entry.received_load(self, area: Area, today: Day) -> Lot? {
   receipt.load(@offer)
 }
 
-// A load that's overdue is expected today, until it's marked as received.
 fn Entry.planned_load(self, area: Area, today: Day) -> Lot? {
   :decided(:promised(pallets)) = @status else return @received_load(area, today)
   if @offer.area != area.name { return none }
-  load = @offer.load(pallets)
-  Lot { ..load, arrives: max(load.arrives, today) }
+  Lot { ..@offer.load(pallets), arrives: @expected_day(today) }
 }
 
 fn make_queue(sheets: Sheets, decided: [Entry], outlooks: [Outlook]) -> List<Entry> {
@@ -285,7 +285,7 @@ fn make_queue(sheets: Sheets, decided: [Entry], outlooks: [Outlook]) -> List<Ent
   }
 
   // The order doesn't depend on the status, so an offer keeps its place when it's decided.
-  queue.sort_by(entry => (entry.offer.arrives, sheets.offers.find(entry.offer) else -1))
+  queue.sort_by(entry => (entry.due(), sheets.offers.find(entry.offer) else -1))
   queue
 }
 
@@ -379,7 +379,7 @@ fn Desk.plan_to_try(self, offered: Offer) -> read Plan {
   claim every decision in @decisions {
     if decision.offer.area == offered.area and decision.answer is :promised(pallets) {
       any outcome in result.outcomes {
-        outcome.lot == expected_load(decision.offer, pallets, @sheets.today)
+        outcome.lot == expected_load(decision.offer, decision.moved_to, pallets, @sheets.today)
       }
     }
   }
@@ -458,20 +458,27 @@ pub fn Desk.lookalikes(self, offered: Offer) -> List<Entry> {
 pub type Action =
   | accept(pallets: Pallets)
   | refer(to: Text)
+  | move(to: Date)
   | receive          // in an undated area
   | record(Receipt)  // in a dated one
   | undo
 
-// Says why the action can't be taken, or returns none. Only `after` can tell if a receipt fits.
+// Says why the action can't be taken, or returns none. Only `after` can tell if a receipt or
+// a move fits.
 pub fn Desk.objection(self, entry: Entry, action: Action) -> Text? {
   // In an undated area, stock.csv is this morning's count, and all of it may go out today.
-  was_due_before_today = entry.offer.arrives.day_number() < @sheets.today
+  was_due_before_today = entry.due().day_number() < @sheets.today
   match (action, entry.status) {
     (:accept(pallets), :open) => @objection_to_load(entry.offer, pallets)
     (:accept(_), :blocked) => @what_to_settle(entry.offer)
     (:accept(_), :missed) => "Its arrival day has passed. Give it a new one in offers.csv."
     (:refer(_), :open | :blocked | :missed) => none
     (:accept(_) | :refer(_), _) => "This offer is decided. Press u to undo that first."
+    (:move(_), _) if entry.promised_pallets() is none =>
+      "Only a load that's promised, and not yet received, can be moved."
+    (:move(day), _) if day.day_number() < @sheets.today => "The new day can't be before today."
+    (:move(day), _) if day > entry.offer.use_by => "The new day can't be after its use-by date, {days.full_name(entry.offer.use_by.day_number())}."
+    (:move(_), _) => none
     (:receive | :record(_), _) if entry.promised_pallets() is none =>
       "Only an accepted load can be marked as received."
     (:record(_), _) if not @sheets.is_dated(entry.offer.area) =>
@@ -582,6 +589,7 @@ pub fn Desk.after(self, entry: Entry, action: Action) -> Desk {
   answer: Answer = match action {
     :accept(pallets) => :promised(pallets)
     :refer(to) => :referred(to)
+    :move(_) => :promised(entry.promised_pallets() else panic("only a promise can be moved"))
     :receive => :received(entry.promised_pallets() else panic("only a promise can be received"))
     :record(receipt) =>
       :came(entry.promised_pallets() else panic("only a promise can be received"), receipt)
@@ -589,12 +597,17 @@ pub fn Desk.after(self, entry: Entry, action: Action) -> Desk {
     :undo => return Desk.new(@sheets, @decisions.filter(decision => decision.offer != entry.offer))
   }
 
-  // A receipt takes its promise's place, so that undoing it gives the load its turn back.
+  moved_to: Date? = match action {
+    :move(day) => if day == entry.offer.arrives { none } else { day }
+    else => entry.moved_to
+  }
+
+  // A move or a receipt takes its promise's place, so that the load keeps its turn.
   var next = copy @decisions
   if next.find_where(decision => decision.offer == entry.offer) is some(at) {
-    next[at] = Decision { offer: entry.offer, answer }
+    next[at] = Decision { offer: entry.offer, answer, moved_to }
   } else {
-    next.push(Decision { offer: entry.offer, answer })
+    next.push(Decision { offer: entry.offer, answer, moved_to })
   }
 
   changed = Desk.new(@sheets, next)
@@ -604,8 +617,31 @@ pub fn Desk.after(self, entry: Entry, action: Action) -> Desk {
     fail Problem { message: "That won't fit: {over.area.name} would have {over.figures()}." }
   }
 
+  if action is :move(_) { @refuse_lost_room(changed, entry.offer) }
   changed
 }
+
+// A load's new day is the newest promise of all, so it can't take another's room.
+fn Desk.refuse_lost_room(self, later: Desk, moved: Offer) {
+  for entry in later.decided {
+    :no_room(_, overflow) = entry.status else continue
+    if entry.offer == moved {
+      fail Problem { message: "That won't fit: {later.describe_overflow(moved, overflow)}." }
+    }
+
+    if @decided.any(had => had.offer == entry.offer and had.status is :decided(:promised(_))) {
+      fail Problem {
+        message: "That won't fit: {entry.offer.food} from {entry.offer.donor} would lose its room, since {later.describe_overflow(entry.offer, overflow)}.",
+      }
+    }
+  }
+}
+
+// The latest day that was agreed with the donor, or else the day offered.
+pub fn Entry.due(self) -> Date { @moved_to else @offer.arrives }
+
+// A load that's overdue is expected today, until it's moved or marked as received.
+pub fn Entry.expected_day(self, today: Day) -> Day { max(@due().day_number(), today) }
 
 pub fn Entry.is_received(self) -> Bool { @status is :decided(:received(_) | :came(_, _)) }
 

@@ -157,3 +157,49 @@ test "the plan after each acceptance is the trial that was shown" (
     }
   }
 }
+
+fn move_by(days_from_monday: Int) -> Action {
+  :move(Date.from_day_number(sample.today + days_from_monday))
+}
+
+test "a load can be moved from today up to its use-by date, and only its day changes" {
+  taken = sample_desk().act(yogurt, :accept(2))
+  day = each(0..=8)
+  expect taken.act(yogurt, move_by(day)).planned("Yogurt")
+    == [Lot { ..taken.planned("Yogurt")[0], arrives: sample.today + day }]
+  expect taken.act(yogurt, move_by(each(-1, 9))) fails Problem { .. }
+}
+
+test "a moved load keeps its turn among lots with the same date" {
+  twin = sample.with_row(:offers, "Other Dairy,Kefir,Cooler,10,80,2027-01-12,2027-01-19")
+  moved = Desk.new(twin, []).act(yogurt, :accept(1)).act(1, :accept(1)).act(yogurt, move_by(3))
+  expect moved.plans()[0].lots().map(lot => lot.food)[2..4] == ["Yogurt", "Kefir"]
+}
+
+// The freezer has room for 4 pallets on Wednesday, when the peas come, and for 5 on Friday.
+const fish = 2
+
+fn desk_with_fish() -> Desk {
+  Desk.new(sample.with_row(:offers, "Harbor,Fish,Freezer,1,60,2027-01-15,2027-08-31"), [])
+}
+
+test "a load can't be moved to a day with no room for it" {
+  both = desk_with_fish().act(peas, :accept(4)).act(fish, :accept(1))
+  expect both.act(fish, move_by(2)) fails Problem {
+    message: "That won't fit: Freezer would need 13 of 12 spaces on Wed 13 Jan.",
+  }
+}
+
+test "a move can't take the room of another promise, even a later one" {
+  both = desk_with_fish().act(fish, :accept(1)).act(peas, :accept(4))
+  expect both.act(fish, move_by(2)) fails Problem {
+    message: "That won't fit: Frozen peas from Polar Foods would lose its room, since Freezer would need 13 of 12 spaces on Wed 13 Jan.",
+  }
+}
+
+test "a promise with no room can be moved to a day that has some" {
+  made = sample_desk().act(yogurt, :accept(4)).decisions
+  stuck = Desk.new(sample.with_row(:stock, "Ham,Cooler,5,1,2027-06-01"), made)
+  expect stuck.act(yogurt, move_by(0)) fails Problem { .. }
+  expect stuck.act(yogurt, move_by(2)).queue[yogurt].status == :decided(:promised(4))
+}

@@ -15,7 +15,7 @@ import ./sheets { Problem, Sheets, Stock }
 import ./space { Overflow }
 
 // `turn` says when the offer was accepted or referred. Nothing later changes it.
-data Record { offer: Offer, answer: Answer, turn: Int }
+data Record { offer: Offer, answer: Answer, turn: Int, due: Date }
 
 data Bank { sheets: Sheets, records: List<Record> = [] }
 
@@ -37,12 +37,16 @@ fn Bank.overflow_of(self, area: Area, lots: [Lot]) -> Overflow? {
   none
 }
 
+fn Bank.due(self, offered: Offer) -> Date {
+  @records.first_where(record => record.offer == offered)?.due else offered.arrives
+}
+
 fn Bank.load(self, offered: Offer, pallets: Pallets) -> Lot {
   Lot {
     food: offered.food,
     cases: pallets * offered.cases_per_pallet,
     cases_per_pallet: offered.cases_per_pallet,
-    arrives: max(offered.arrives.day_number(), @sheets.today),
+    arrives: max(@due(offered).day_number(), @sheets.today),
     is_on_hand: false,
     use_by: offered.use_by.day_number(),
   }
@@ -123,11 +127,22 @@ fn Bank.status(self, offered: Offer) -> Status {
 
 // Returns false if the action is refused.
 fn Bank.act(edit self, offered: Offer, action: Action, turn: Int) -> Bool {
-  (arrives, today) = (offered.arrives.day_number(), @sheets.today)
+  (arrives, today) = (@due(offered).day_number(), @sheets.today)
   if @records.find_where(record => record.offer == offered) is some(at) {
     area = @area_for(offered)
     (is_dated, was_overfull) = (area.counted is not none, @is_overfull(area))
     match (action, copy @records[at].answer) {
+      (:move(day), :promised(_)) if today <= day.day_number() and day <= offered.use_by => {
+        var moved = copy self
+        moved.records[at].due = day
+        needs_room = @floor(area).with_room + [offered]
+        if not was_overfull
+            and not Set.of(moved.floor(area).with_room).has_all(Set.of(needs_room)) {
+          return false
+        }
+
+        @records[at].due = day
+      }
       (:receive, :promised(pallets)) if not is_dated and arrives < today =>
         @records[at].answer = :received(pallets)
       (:record(receipt), :promised(pallets)) if is_dated and receipt.day.day_number() <= today => {
@@ -151,7 +166,7 @@ fn Bank.act(edit self, offered: Offer, action: Action, turn: Int) -> Bool {
     else => return false
   }
 
-  @records.push(Record { offer: offered, answer, turn })
+  @records.push(Record { offer: offered, answer, turn, due: offered.arrives })
   true
 }
 
@@ -170,11 +185,12 @@ fn Bank.expect_queue(self, shown: Desk) {
       and not @sheets.offers.has(record.offer)
   )
   expected = (unlisted.map(record => record.offer) + @sheets.offers)
-    .sorted_by(offered => offered.arrives)
+    .sorted_by(offered => @due(offered))
     .map(offered => Entry {
       offer: offered,
       status: @status(offered),
       is_listed: @sheets.offers.has(offered),
+      moved_to: if @due(offered) == offered.arrives { none } else { @due(offered) },
     })
 
   expect shown.queue == expected
@@ -261,7 +277,8 @@ fn Bank.waste_in(self, area: Area) -> List<((Size, Offer?), Lot, Int)> {
   })
 }
 
-// `self` is the bank after the receipt was recorded or undone, and `shown` is the desk from before.
+// `self` is the bank after the load was moved, or its receipt recorded or undone. `shown` is the
+// desk from before.
 fn Bank.expect_fallout(self, before: Bank, shown: Desk, receipt: Entry, action: Action) {
   area = @area_for(receipt.offer)
   harm = fallout.if_planned(shown, receipt, action)
@@ -393,7 +410,21 @@ test "it agrees when counts are dated, and loads come early, late, short or shor
   compare_with_model(seed, has_dates: true)
 }
 
-fn compare_with_model(seed: u64, has_dates: Bool) {
+test "it agrees when loads are moved, and moved again" (seed: u64, has_dates: Bool) {
+  compare_with_model(seed, has_dates, has_moves: true)
+}
+
+// Most days are soon, so that loads compete for room. Some are past, or on or after the use-by
+// date.
+fn any_move(edit rng: Rng, offered: Offer, today: Day) -> Action {
+  :move(match rng.below(6) {
+    0 => offered.arrives
+    1 => Date.from_day_number(offered.use_by.day_number() + rng.below(2))
+    else => Date.from_day_number(today - 1 + rng.below(5))
+  })
+}
+
+fn compare_with_model(seed: u64, has_dates: Bool, has_moves: Bool = false) {
   var rng = random.new(seed)
   counted: Day? = if has_dates { monday } else { none }
   var bank = Bank {
@@ -424,6 +455,10 @@ fn compare_with_model(seed: u64, has_dates: Bool) {
         action = :record(any_receipt(edit rng, entry.offer, bank.sheets.today))
       }
 
+      if has_moves and rng.below(if entry.promised_pallets() is none { 10 } else { 2 }) == 0 {
+        action = any_move(edit rng, entry.offer, bank.sheets.today)
+      }
+
       before = copy bank
       if not bank.act(entry.offer, action, turn) {
         expect shown.after(entry, action) fails Problem { .. }
@@ -436,7 +471,7 @@ fn compare_with_model(seed: u64, has_dates: Bool) {
       }
 
       is_undoing_receipt = action is :undo and entry.status is :decided(:received(_) | :came(_, _))
-      if is_undoing_receipt or action is :record(_) {
+      if is_undoing_receipt or action is :move(_) | :record(_) {
         bank.expect_fallout(before, shown, entry, action)
       }
 

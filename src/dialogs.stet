@@ -20,7 +20,7 @@ pub fn show(edit state: App) {
         state.desk.lookalikes(entry.offer),
       )
       :refer(_) => ui.text("Who should {entry.offer.donor} try instead? This may be left empty.")
-      :record(_) => panic("it has a question of its own")
+      :move(_) | :record(_) => panic("it has a question of its own")
       :receive => ui.text(
         "Add it to stock.csv first. From now on it's planned only from there. If it came today, wait until tomorrow, or it may be planned for deliveries that have already left."
       )
@@ -121,6 +121,7 @@ fn title(entry: Entry, action: Action) -> Text {
   match action {
     :accept(pallets) => "Take {pallets} of {look.pallets(entry.offer.pallets)} of {subject}?"
     :refer(_) => "Refer {subject}?"
+    :move(_) => "Move {subject} to another day?"
     :receive | :record(_) => "Mark {subject} as received?"
     :undo => "Undo the decision on {subject}?"
   }

@@ -277,3 +277,45 @@ test "of several people who receive a load at once, just one is saved" {
   expect results.count(is_saved => is_saved) == 1
   expect load("bank", today + 1).yogurt() == [amounts[winner]]
 }
+
+fn move_to(day: Day) -> Action { :move(Date.from_day_number(day)) }
+
+test "a move is there when the folder is next loaded, however its area is then spelled" {
+  moved = save_first(save_first(load("bank", today), :accept(2)), move_to(today + 3))
+  spell_cooler(:storage, each(spellings))
+  expect load("bank", today).queue.map(entry => (entry.offer.food, entry.due(), entry.status))
+    == moved.queue.map(entry => (entry.offer.food, entry.due(), entry.status))
+}
+
+test "a promise from before loads could be moved is due on the day offered" {
+  Fs.files["bank/decisions.json"] = copy `{"decisions": [{"offer": {"donor": "Meadow Dairy", "food": "Yogurt", "area": "Cooler", "pallets": 10, "cases_per_pallet": 80, "arrives": "2027-01-12", "use_by": "2027-01-19"}, "answer": {"promised": 2}}]}`.bytes
+  entry = copy open("bank", today).queue[0]
+  expect entry.status == :decided(:promised(2)) and "{entry.due()}" == "2027-01-12"
+}
+
+test "of several people who move a load at once, just one is saved" {
+  shown = promise_yogurt()
+  new_days: List<Day> = [today + 2, today + 3, today + 4]
+  results = simulate(only: [], () => {
+    tasks.map(new_days, day => {
+      _ = save_first(shown, move_to(day), day: today + 1) catch _ { return false }
+      true
+    })
+  })
+
+  winner = results.find(true) else panic("nobody's move was saved")
+  expect results.count(is_saved => is_saved) == 1
+  expect load("bank", today + 1)
+      .plans()[0]
+      .lots()
+      .filter(lot => lot.food == "Yogurt")
+      .map(lot => lot.arrives)
+    == [new_days[winner]]
+}
+
+test "a load that someone else has moved isn't received on its old day" {
+  shown = save_first(load("bank", today), :accept(2))
+  moved = save_first(shown, move_to(today + 3))
+  expect save_first(shown, :receive, day: today + 2) fails Problem { .. }
+  expect load("bank", today).decisions == moved.decisions
+}

@@ -5,7 +5,9 @@ part of desk
 // There's an entry for each decision. It has that answer, or says why the promise isn't planned.
 spec fn stands_for(decided: [Entry], made: [Decision]) -> Bool {
   decided.size == made.size and every i in 0..made.size {
-    decided[i].offer == made[i].offer and tells_of(decided[i].status, made[i].answer)
+    decided[i].offer == made[i].offer
+      and decided[i].moved_to == made[i].moved_to
+      and tells_of(decided[i].status, made[i].answer)
   }
 }
 
@@ -49,8 +51,9 @@ spec fn added_load(entry: Entry, area: Area, today: Day) -> Lot? {
   receipt.load(entry.offer)
 }
 
-spec fn expected_load(offered: Offer, pallets: Pallets, today: Day) -> Lot {
-  Lot { ..offered.load(pallets), arrives: max(offered.arrives.day_number(), today) }
+// Nothing but its day depends on a move.
+spec fn expected_load(offered: Offer, moved_to: Date?, pallets: Pallets, today: Day) -> Lot {
+  Lot { ..offered.load(pallets), arrives: max((moved_to else offered.arrives).day_number(), today) }
 }
 
 spec fn stock_in(sheets: Sheets, area: Area) -> [Lot] {
@@ -63,7 +66,7 @@ spec fn food_for(sheets: Sheets, area: Area, decided: [Entry]) -> [Lot] {
   newest = decided.last() else return stock_in(sheets, area)
   older = food_for(sheets, area, decided[..decided.size - 1])
   if newest.offer.area == area.name and newest.status is :decided(:promised(pallets)) {
-    return older + [expected_load(newest.offer, pallets, sheets.today)]
+    return older + [expected_load(newest.offer, newest.moved_to, pallets, sheets.today)]
   }
 
   if added_load(newest, area, sheets.today) is some(load) { older + [load] } else { older }
@@ -78,7 +81,7 @@ spec fn food_that_has_come(sheets: Sheets, area: Area, decided: [Entry]) -> [Lot
 spec fn is_treated_fairly(decided: [Entry], at: Int, sheets: Sheets, area: Area) -> Bool {
   entry = decided.get(at) else return true
   if entry.offer.area == area.name and entry.status is :no_room(pallets, overflow) {
-    load = expected_load(entry.offer, pallets, sheets.today)
+    load = expected_load(entry.offer, entry.moved_to, pallets, sheets.today)
     (older, newer) =
       (food_for(sheets, area, decided[..at]), received_in(decided[at + 1..], area, sheets.today))
     return plan.would_overfill(area, sheets.today, older + [load] + newer, overflow)
@@ -116,6 +119,7 @@ spec fn is_outlook_for(outlook: Outlook, area: Area, sheets: Sheets, decided: [E
 
 spec fn is_undecided(entry: Entry, decided: [Entry]) -> Bool {
   entry.status is :open | :blocked | :missed
+    and entry.moved_to is none
     and every other in decided { other.offer != entry.offer }
 }
 
@@ -142,6 +146,7 @@ spec fn only_flags_promises(before: [Entry], after: [Entry]) -> Bool {
   after.size == before.size and every i in 0..before.size {
     after[i].offer == before[i].offer
       and after[i].is_listed == before[i].is_listed
+      and after[i].moved_to == before[i].moved_to
       and (after[i].status == before[i].status
         or (after[i].status is :no_room(pallets, _) | :area_overfull(pallets)
           and before[i].status == :decided(:promised(pallets))))
@@ -151,6 +156,7 @@ spec fn only_flags_promises(before: [Entry], after: [Entry]) -> Bool {
 spec fn agree_on(area: Area, before: [Entry], after: [Entry]) -> Bool {
   before.size == after.size and every i in 0..before.size {
     before[i].offer == after[i].offer
+      and before[i].moved_to == after[i].moved_to
       and (before[i].offer.area != area.name or before[i].status == after[i].status)
   }
 }
@@ -158,7 +164,8 @@ spec fn agree_on(area: Area, before: [Entry], after: [Entry]) -> Bool {
 proof fn food_has_every_promise(sheets: Sheets, area: Area, decided: [Entry]) {
   claim every entry in decided {
     if entry.offer.area == area.name and entry.status is :decided(:promised(pallets)) {
-      food_for(sheets, area, decided).has(expected_load(entry.offer, pallets, sheets.today))
+      food_for(sheets, area, decided)
+        .has(expected_load(entry.offer, entry.moved_to, pallets, sheets.today))
     }
   }
 
