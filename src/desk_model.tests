@@ -201,14 +201,24 @@ fn Bank.expect_queue(self, shown: Desk) {
   trucks = paperwork.calendar(shown)
   expect trucks.map(truck => truck.offer) == promised.map(entry => entry.offer)
   for i, truck in trucks {
+    expect truck.due == @due(truck.offer)
+    expect (truck.warning == "overdue")
+      == (promised[i].status is :decided(_) and truck.due.day_number() < @sheets.today)
     expect (truck.warning == "NO ROOM") == (promised[i].status is :no_room(_, _))
     expect (truck.warning == "area overfull") == (promised[i].status is :area_overfull(_))
     expect truck.space.is_empty() == (promised[i].status is not :decided(_))
   }
 
   answered = expected.filter(entry => entry.status is :decided(:promised(_) | :referred(_)))
-  expect paperwork.replies(shown).map(reply => reply.donor)
-    == answered.map(entry => entry.offer.donor)
+  replies = paperwork.replies(shown)
+  expect replies.map(reply => reply.donor) == answered.map(entry => entry.offer.donor)
+  for i, entry in answered {
+    if entry.status is not :decided(:promised(_)) { continue }
+    (due, first) = (@due(entry.offer), entry.offer.arrives)
+    expect replies[i].body.contains(") on {days.full_name(due.day_number())}.")
+    expect replies[i].body.ends_with("This replaces {days.full_name(first.day_number())}.")
+      == (due != first)
+  }
 }
 
 fn Bank.expect_plans(self, shown: Desk) {

@@ -9,7 +9,7 @@ import ./offer { Offer }
 import ./space
 
 // A truck to expect. `space` is how full its area will be that day, as in "18 of 24".
-pub data Arrival { offer: Offer, pallets: Pallets, space: Text, warning: Text }
+pub data Arrival { offer: Offer, due: Date, pallets: Pallets, space: Text, warning: Text }
 
 // Every load that's promised and not yet received, in order of arrival.
 pub fn calendar(desk: Desk) -> List<Arrival> {
@@ -52,8 +52,9 @@ pub fn calendar(desk: Desk) -> List<Arrival> {
     pallets = entry.promised_pallets() else continue
     trucks.push(Arrival {
       offer: entry.offer,
+      due: entry.due(),
       pallets,
-      space: if entry.status is :decided(_) { space_on_arrival(desk, entry.offer) } else { "" },
+      space: if entry.status is :decided(_) { space_on_arrival(desk, entry) } else { "" },
       warning: warning_for(entry, desk.sheets.today),
     })
   }
@@ -61,16 +62,16 @@ pub fn calendar(desk: Desk) -> List<Arrival> {
   trucks
 }
 
-fn space_on_arrival(desk: Desk, offered: Offer) -> Text {
-  plan = desk.plan_for(offered)
-  day = max(offered.arrives.day_number(), desk.sheets.today)
+fn space_on_arrival(desk: Desk, entry: Entry) -> Text {
+  plan = desk.plan_for(entry.offer)
+  day = entry.expected_day(desk.sheets.today)
   "{space.pallets_on(plan.outcomes, day)} of {plan.area.pallets}"
 }
 
 fn warning_for(entry: Entry, today: days.Day) -> Str {
   if entry.status is :area_overfull(_) { return "area overfull" }
   if entry.status is :no_room(_, _) { return "NO ROOM" }
-  if entry.offer.arrives.day_number() < today { return "overdue" }
+  if entry.due().day_number() < today { return "overdue" }
   if entry.is_listed { "" } else { "unlisted" }
 }
 
@@ -79,10 +80,10 @@ pub fn calendar_csv(desk: Desk) -> Text {
   writer.write_row([
     "arrives", "donor", "food", "area", "pallets", "cases", "use_by", "spaces_used", "warning",
   ])
-  for Arrival { offer: offered, pallets, space: used, warning } in calendar(desk) {
+  for Arrival { offer: offered, due, pallets, space: used, warning } in calendar(desk) {
     cases = offered.load(pallets).cases
     writer.write_row([
-      "{offered.arrives}",
+      "{due}",
       offered.donor,
       offered.food,
       offered.area,
@@ -122,7 +123,7 @@ pub fn replies(desk: Desk) -> List<Reply> {
   desk.queue.filter_map(entry => {
     offered = entry.offer
     answer = match entry.status {
-      :decided(:promised(pallets)) => acceptance(offered, pallets)
+      :decided(:promised(pallets)) => acceptance(offered, pallets, entry.due()) + replacement(entry)
       :decided(:referred(to)) => referral(to)
       else => return none
     }
@@ -133,11 +134,16 @@ pub fn replies(desk: Desk) -> List<Reply> {
   })
 }
 
-fn acceptance(offered: Offer, pallets: Pallets) -> Text {
+fn acceptance(offered: Offer, pallets: Pallets, due: Date) -> Text {
   cases = offered.load(pallets).cases.with_noun("case", "cases")
-  day = days.full_name(offered.arrives.day_number())
+  day = days.full_name(due.day_number())
   if pallets == offered.pallets { return "We can take all of it ({cases}) on {day}." }
   "We can take {pallets} of them ({cases}) on {day}. Please offer the other {offered.pallets - pallets} elsewhere."
+}
+
+fn replacement(entry: Entry) -> Text {
+  if entry.moved_to is none { return "" }
+  " This replaces {days.full_name(entry.offer.arrives.day_number())}."
 }
 
 fn referral(partner: Str) -> Text {

@@ -53,6 +53,22 @@ test "a load stays on the calendar with a warning if it's late, unlisted or has 
   expect calendar(crowded)[0].warning == "NO ROOM" and replies(crowded) == []
 }
 
+test "a moved load is on the calendar once, on its new day, which its reply gives" {
+  friday = Date.from_day_number(sample.today + 4)
+  moved = decided(sample.parsed(), [
+    (0, :accept(2)),
+    (3, :accept(6)),
+    (3, :move(friday)),
+    (0, :move(friday)),
+  ])
+  expect calendar_csv(moved).lines()[1..] == [
+    "2027-01-15,Meadow Dairy,Yogurt,Cooler,2,160,2027-01-19,12 of 24,",
+    "2027-01-15,Valley Mills,Pasta,Dry,6,420,2028-06-30,22 of 30,",
+  ]
+  expect replies(moved)[1].body
+    == "Thank you for offering 6 pallets of Pasta. We can take all of it (420 cases) on Fri 15 Jan 2027. This replaces Mon 18 Jan 2027."
+}
+
 test "a donor's name can't run as a formula" {
   listed = sample.with_row(:offers, "=1+1,Oats,Dry,1,10,2027-01-11,2028-01-01")
   expect calendar_csv(decided(listed, [(0, :accept(1))])).contains("'=1+1")

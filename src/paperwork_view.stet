@@ -10,8 +10,8 @@ pub fn show_calendar(desk: Desk) {
   ui.panel("Receiving calendar", () => {
     if arrivals.is_empty() { ui.text("No loads are expected.") }
     ui.scroll_list("calendar", arrivals.size, i => {
-      date = arrivals[i].offer.arrives
-      if i == 0 or arrivals[i - 1].offer.arrives != date {
+      date = arrivals[i].due
+      if i == 0 or arrivals[i - 1].due != date {
         ui.label(days.full_name(date.day_number()), style: look.strong)
       }
 
