@@ -2,12 +2,13 @@
 import ./days { Day, Today }
 import ./decisions
 import ./desk { Action, Desk, Entry }
-import ./fallout { Fallout }
+import ./fallout { Fallout, Review }
 import ./folder
 import ./food { Pallets }
 import ./look
+import ./move_form
 import ./plan { Trial }
-import ./receipt_form { Form, Review }
+import ./receipt_form { Form }
 import ./sheets { Problem }
 import ./suggestion { Suggestion }
 
@@ -16,6 +17,9 @@ pub data Preview { pallets: Pallets, trial: Frozen<Trial>, suggestion: Suggestio
 
 // The question before the selected offer is received in a dated area.
 pub data Receiving { form: Form, review: Review }
+
+// The question before it's moved, with the new day as typed so far.
+pub data Moving { day: Text, review: Review }
 
 pub table Screen | key: Char | title: Str {
   offers         | '1'       | "Offers"
@@ -39,6 +43,7 @@ pub type App {
   pub readonly fallout: Fallout? = none,  // if that's to undo a receipt, in an area with a plan
   pub partner: Text = "",                 // who a proposed referral is to, as typed so far
   pub readonly receiving: Receiving? = none,
+  pub readonly moving: Moving? = none,
   pub screen: Screen = :offers,
   pub readonly viewed_day: Day,  // on the Stock and Deliveries screens
   pub plan_row: Size = 0,        // the row that's selected there
@@ -96,6 +101,7 @@ pub fn App.propose(edit self, action: Action) {
     return @fill_in(Form.new(entry.offer, pallets, @desk.sheets.today))
   }
 
+  if action is :move(day) and entry.promised_pallets() is not none { return @fill_in_day("{day}") }
   if @desk.objection(entry, action) is some(message) { return @refuse(message) }
   if action is :accept(pallets) { @try_pallets(pallets) }
   @fallout = none
@@ -116,13 +122,19 @@ pub fn App.fill_in(edit self, form: Form) {
   @receiving = Receiving { form, review: form.review(@desk.value, entry) }
 }
 
-pub fn App.cancel(edit self) { (@proposed, @receiving) = (none, none) }
+pub fn App.fill_in_day(edit self, day: Str) {
+  if @moving?.day == day { return }
+  entry = @entry() else panic("the form is for the selected offer")
+  @moving = Moving { day, review: move_form.review(day, @desk.value, entry) }
+}
 
-// If the receipt is refused, its question stays open and says why.
-pub fn App.confirm_receipt(edit self) {
-  some(:allowed(receipt, _)) = copy @receiving?.review else return
-  @receiving = none
-  @save(:record(receipt))
+pub fn App.cancel(edit self) { (@proposed, @receiving, @moving) = (none, none, none) }
+
+// If the receipt or the move is refused, its question stays open and says why.
+pub fn App.confirm_form(edit self) {
+  some(:allowed(action, _)) = copy (@receiving?.review else @moving?.review) else return
+  @cancel()
+  @save(action)
 }
 
 pub fn App.confirm(edit self) {

@@ -1,9 +1,9 @@
 // The questions that come before a decision is saved.
 import extra/term_ui as ui
-import ./app { App, Receiving }
+import ./app { App, Moving, Receiving }
 import ./days
 import ./desk { Action, Entry }
-import ./fallout { Fallout }
+import ./fallout { Fallout, Review }
 import ./look
 import ./offers_view
 import ./plan { Loss, Trial }
@@ -11,6 +11,7 @@ import ./receipt_form
 
 pub fn show(edit state: App) {
   if state.receiving is some(receiving) { return show_receiving(edit state, copy receiving) }
+  if state.moving is some(moving) { return show_moving(edit state, copy moving) }
   action = state.proposed else return
   entry = copy (state.entry() else panic("an action is proposed for the selected offer"))
   ui.dialog("decide", title(entry, action), width: :fixed(70), children: () => {
@@ -68,40 +69,58 @@ fn show_receiving(edit state: App, receiving: Receiving) {
     state.fill_in(form)
 
     ui.label("")
-    match receiving.review {
-      :refused(message) => ui.text(message, style: look.bad)
-      :allowed(receipt, harm) => {
-        if not state.desk.sheets.awaits_count(entry.offer.area, receipt.day) {
-          ui.text(
-            "It came before {entry.offer.area} was counted, so that count has taken it in, and it isn't added.",
-            style: look.caution,
-          )
-        }
-
-        if harm is some(known) {
-          if known.load is some(load) { offers_view.show_load(load) }
-          show_fallout(known)
-        } else {
-          show_no_plan(entry.offer.area)
-        }
-      }
+    if receiving.review is :allowed(:record(receipt), _)
+        and not state.desk.sheets.awaits_count(entry.offer.area, receipt.day) {
+      ui.text(
+        "It came before {entry.offer.area} was counted, so that count has taken it in, and it isn't added.",
+        style: look.caution,
+      )
     }
 
-    // The fields would take these letters, and have no use for them.
-    ui.intercept_keys(event => {
-      match event {
-        :key(:char('y'), :plain) => state.confirm_receipt()
-        :key(:char('n') | :escape, :plain) => state.cancel()
-        else => return false
-      }
+    show_review(entry.offer.area, receiving.review)
+    handle_form_keys(edit state, receiving.review, help: "Esc cancel  ↑↓ choose a field")
+  })
+}
 
-      true
-    })
+fn show_moving(edit state: App, moving: Moving) {
+  entry = copy (state.entry() else panic("the form is for the selected offer"))
+  ui.dialog("move", title(entry, :move(entry.due())), width: :fixed(70), children: () => {
+    var day = copy moving.day
+    show_field("New day", edit day, date_name(day), next: "New day")
+    state.fill_in_day(day)
 
     ui.label("")
-    yes = if receiving.review is :allowed(_, _) { "y yes  " } else { "" }
-    ui.label("{yes}Esc cancel  ↑↓ choose a field", style: look.quiet)
+    show_review(entry.offer.area, moving.review)
+    handle_form_keys(edit state, moving.review, help: "Esc cancel")
   })
+}
+
+fn show_review(area: Str, review: Review) {
+  match review {
+    :refused(message) => ui.text(message, style: look.bad)
+    :allowed(_, none) => show_no_plan(area)
+    :allowed(_, some(harm)) => {
+      if harm.load is some(load) { offers_view.show_load(load) }
+      show_fallout(harm)
+    }
+  }
+}
+
+fn handle_form_keys(edit state: App, review: Review, help: Str) {
+  // The fields would take these letters, and have no use for them.
+  ui.intercept_keys(event => {
+    match event {
+      :key(:char('y'), :plain) => state.confirm_form()
+      :key(:char('n') | :escape, :plain) => state.cancel()
+      else => return false
+    }
+
+    true
+  })
+
+  ui.label("")
+  yes = if review is :allowed(_, _) { "y yes  " } else { "" }
+  ui.label("{yes}{help}", style: look.quiet)
 }
 
 fn show_field(name: Str, edit typed: Text, note: Str, next: Str) {

@@ -1,5 +1,6 @@
-// What recording or undoing a receipt would do to the rest of its area. Unlike a newly accepted
-// load, either can push promises out of the plan, and that can let others in.
+// What moving a load, or recording or undoing a receipt, would do to the rest of its area. Unlike a
+// newly accepted load, these can let promises back into the plan, and the last two can push some
+// out.
 import ./desk { Action, Desk, Entry }
 import ./food { Cases, Lot }
 import ./offer { Offer }
@@ -10,6 +11,14 @@ import ./sheets { Problem }
 // `displaced` has the promises that would lose their room. The last two are about the load itself,
 // which isn't in the plan if it has no room, or if a count has taken it in.
 pub data Fallout { losses: List<Loss>, displaced: List<Entry>, has_room: Bool, load: Outcome? }
+
+// What a question says of the action that has been typed into it.
+pub type Review = refused(Text) | allowed(Action, Fallout?)
+
+pub fn review(before: Desk, subject: Entry, action: Action) -> Review {
+  harm = if_planned(before, subject, action) catch problem { return :refused(problem.message) }
+  :allowed(action, harm)
+}
 
 // Returns none for an overfull area, which has no plan to compare with. Fails if the action is
 // refused.

@@ -1,4 +1,5 @@
 // The offer queue, and the projection for the selected offer.
+import time { Date }
 import extra/term_ui as ui
 import extra/tui { Style }
 import ./app { App, Preview }
@@ -54,13 +55,15 @@ fn handle_keys(edit state: App) {
     ('a', "take all", :accept(entry.offer.pallets)),
     ('p', "take this part", :accept(pallets)),
     ('r', "refer", :refer("")),
+    ('d', "move day", :move(Date.from_day_number(entry.expected_day(state.desk.sheets.today)))),
     ('m', "mark received", :receive),
     ('u', "undo", :undo),
   ]
   for (key, help, action) in keys {
     applies = if action is :accept(_) {
       entry.status is :open
-    } else if action is :receive and state.desk.sheets.is_dated(entry.offer.area) {
+    } else if action is :move(_)
+        or (action is :receive and state.desk.sheets.is_dated(entry.offer.area)) {
       entry.promised_pallets() is not none
     } else {
       state.desk.objection(entry, action) is none
@@ -75,7 +78,7 @@ fn show_cell(edit state: App, row: Size, column: Size) {
   (text, style) = match column {
     0 => (entry.offer.donor, look.plain)
     1 => (entry.offer.food, look.plain)
-    2 => (state.day_name(entry.offer.arrives.day_number()), look.plain)
+    2 => (state.day_name(entry.due().day_number()), look.plain)
     3 => (state.day_name(entry.offer.use_by.day_number()), look.plain)
     else => status_cell(edit state, row)
   }
@@ -117,8 +120,16 @@ fn show_offer(state: App, entry: Entry, rows: Size) {
         look.strong
       },
     )
+    if entry.moved_to is not none {
+      ui.text("Moved from {state.day_name(entry.offer.arrives.day_number())}.")
+    }
+
     if entry.status is :decided(:came(pallets, receipt)) {
-      show_truck(state, "Promised", entry.offer.load(pallets))
+      show_truck(state, "Promised", Lot {
+        ..entry.offer.load(pallets),
+        arrives: entry.due().day_number(),
+      })
+
       show_truck(state, "Came", receipt.load(entry.offer))
     }
 

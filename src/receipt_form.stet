@@ -3,7 +3,7 @@ import time { Date }
 import ./days { Day }
 import ./decisions { Receipt }
 import ./desk { Desk, Entry }
-import ./fallout { Fallout }
+import ./fallout { Review }
 import ./food { Cases, Pallets }
 import ./offer { Offer }
 import ./sheets { Problem }
@@ -36,15 +36,7 @@ fn read_cases(typed: Str) -> Cases? {
   if cases >= 1 { Cases.of(cases) } else { none }
 }
 
-pub type Review =
-  | refused(Text)
-  | allowed(Receipt, Fallout?)  // an overfull area has no plan to compare with
-
 pub fn Form.review(self, shown: Desk, promise: Entry) -> Review {
-  {
-    receipt = @receipt()
-    :allowed(receipt, fallout.if_planned(shown, promise, :record(receipt)))
-  } catch problem {
-    :refused(problem.message)
-  }
+  receipt = @receipt() catch problem { return :refused(problem.message) }
+  fallout.review(shown, promise, :record(receipt))
 }
