@@ -502,6 +502,16 @@ fn opened_on(today: Day, shown: Desk) -> Desk {
 test "if each planned load comes as promised, a later morning's stock is what the plan gave" (
   seed: u64,
 ) {
+  expect_mornings_as_planned(seed, has_delays: false)
+}
+
+test "that holds for moved loads, and for overdue ones that come when the plan had them" (
+  seed: u64,
+) {
+  expect_mornings_as_planned(seed, has_delays: true)
+}
+
+fn expect_mornings_as_planned(seed: u64, has_delays: Bool) {
   var rng = random.new(seed)
   var sheets = Sheets {
     today: monday + rng.below(3),
@@ -527,6 +537,22 @@ test "if each planned load comes as promised, a later morning's stock is what th
     }
   }
 
+  if has_delays {
+    sheets.today += rng.below(3)
+    earlier = opened_on(sheets.today, earlier)
+    for _ in 0..8 {
+      entry = copy earlier.queue[rng.below(8)]
+      earlier = earlier.after(entry, any_move(edit rng, entry.offer, sheets.today)) catch _ {
+        continue
+      }
+    }
+
+    // An overdue load can cost another its room, and she doesn't receive a load that isn't planned.
+    for entry in earlier.queue.filter(each => each.status is :no_room(_, _)) {
+      earlier = earlier.after(entry, :undo)
+    }
+  }
+
   // She skips some days, and marks the loads that have come in any order.
   var later = copy earlier
   for today in sheets.today..monday + 12 {
@@ -537,7 +563,8 @@ test "if each planned load comes as promised, a later morning's stock is what th
     for row in rows {
       entry = copy later.queue[row]
       pallets = entry.promised_pallets() else continue
-      Offer { arrives, cases_per_pallet, use_by, .. } = copy entry.offer
+      Offer { cases_per_pallet, use_by, .. } = copy entry.offer
+      arrives = Date.from_day_number(max(entry.due().day_number(), sheets.today))
       if arrives.day_number() > today { continue }
       later = later.after(entry, :record(Receipt {
         day: arrives,

@@ -1281,3 +1281,29 @@ test "a move isn't saved, or shown as made, if the sheets have changed" {
   resize_cooler(12)
   expect run.press(move_to("2027-01-14")).contains(each("Not saved.", "Yogurt Tue 12 Jan"))
 }
+
+test "a load that's moved far down a long queue is still selected, and in view" {
+  for load in 0..40 {
+    Fs.files["bank/offers.csv"].extend("Mill,Oats {load},Dry,1,1,2027-01-13,2028-01-01\n")
+  }
+
+  expect screen_after("py" + move_to("2027-01-14"))
+    .contains(each("Yogurt Thu 14 Jan Tue 19 Jan taking 2 of 10", "Moved from Tue 12 Jan"))
+}
+
+test "with a move being typed, after any keys, the queue is the one that's saved" (
+  columns: u8,
+  rows: u8,
+  cooler_spaces: model.UpTo3,
+  choices: List<u8>,
+) {
+  run_as_written()
+  _ = screen_after("py" + down + "py" + end + "py")
+  resize_cooler([24, 20, 19, 18][cooler_spaces])
+
+  var run = start((Int(columns) % 120, Int(rows) % 40))
+  _ = run.press("d" + new_day("2027-01-11"))
+  run.press_any(choices)
+  _ = run.press("y")
+  expect run.state.desk.queue == start().state.desk.queue
+}

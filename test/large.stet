@@ -38,6 +38,10 @@ fn main() {
     ("4", "At risk"),
     ("5", "Deliveries on"),
     ("w", "Wrote"),
+    ("1d", "New day"),
+    ("\x15{in_days(4)}y", "Moved from"),
+    ("3", "This replaces"),
+    ("1d\x15{in_days(3)}y", "Saved."),
   ])
 
   // The load has been received, and the dry store has shrunk.
