@@ -35,6 +35,8 @@ pub fn Receipt.load(self, offered: Offer) -> Lot {
 pub data Decision { offer: Offer, answer: Answer, moved_to: Date? = none }
   where @answer.is_within(@offer), "must take from one pallet to all that were offered"
 
+pub spec fn Decision.due(self) -> Date { @moved_to else @offer.arrives }
+
 fn Answer.is_within(self, offered: Offer) -> Bool {
   match self {
     :promised(pallets) | :received(pallets) | :came(pallets, _) => 1 <= pallets <= offered.pallets

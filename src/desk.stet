@@ -51,7 +51,11 @@ pub type Desk {
       @queue.has(entry)
     }
   }
-  // So is every received load, until a count takes it in.
+  // It's there just once, wherever it has been moved to.
+  claim every offered: Offer {
+    promises_for(offered, @queue) == promises_made(offered, @decisions)
+  }
+  // Every received load is there too, until a count takes it in.
   claim every entry in @decided {
     every area in @sheets.areas {
       if added_load(entry, area, @sheets.today) is not none { @queue.has(entry) }
@@ -84,6 +88,12 @@ pub fn Desk.new(sheets: Sheets, decisions: List<Decision>) -> Desk {
 
   var decided = decided_entries(sheets, decisions)
   outlooks = plan_areas(sheets, edit decided)
+  prove every offered: Offer {
+    promises_for(offered, decided) == promises_made(offered, decisions)
+  } by {
+    has_each_promise_once(offered, decided, decisions)
+  }
+
   Desk { sheets, decisions, outlooks, queue: make_queue(sheets, decided, outlooks), decided }
 }
 
@@ -262,6 +272,10 @@ fn make_queue(sheets: Sheets, decided: [Entry], outlooks: [Outlook]) -> List<Ent
     if entry.awaits_count(sheets) { result.has(entry) }
   }
 
+  claim every offered: Offer {
+    promises_for(offered, result) == promises_for(offered, decided)
+  }
+
   claim every entry in result { decided.has(entry) or is_undecided(entry, decided) }
   claim every offered in sheets.offers {
     any entry in result { entry.offer == offered }
@@ -386,6 +400,17 @@ fn Desk.plan_to_try(self, offered: Offer) -> read Plan {
 
   area_plan = @plan_for(offered)
   proof food_has_every_promise(@sheets, area_plan.area, @decided)
+  prove every lot in food_for(@sheets, area_plan.area, @decided) {
+    any outcome in area_plan.outcomes { outcome.lot == lot }
+  }
+
+  prove every decision in @decisions {
+    if decision.offer.area == offered.area and decision.answer is :promised(pallets) {
+      food_for(@sheets, area_plan.area, @decided)
+        .has(expected_load(decision.offer, decision.moved_to, pallets, @sheets.today))
+    }
+  }
+
   area_plan
 }
 
@@ -539,28 +564,56 @@ pub fn Desk.after(self, entry: Entry, action: Action) -> Desk {
     result.decisions == @decisions + [Decision { offer: entry.offer, answer: :referred(to) }]
   }
 
-  // A load keeps its pallets and its turn when it's received, and when that's undone.
+  // A move changes only the day. The offer, which has the use-by date, is as it was.
+  claim if succeeds and action is :move(day) {
+    entry.status is :decided(:promised(pallets)) | :no_room(pallets, _) | :area_overfull(pallets)
+      and is_changed_in_place(@decisions, result.decisions, Decision {
+        offer: entry.offer,
+        answer: :promised(pallets),
+        moved_to: if day == entry.offer.arrives { none } else { day },
+      })
+      and @sheets.today <= day.day_number()
+      and day <= entry.offer.use_by
+  }
+
+  // No truck is moved to a day when it can't unload, and none loses its room to a move.
+  claim if succeeds and action is :move(_) {
+    every left_out in result.queue {
+      if left_out.status is :no_room(_, _) {
+        left_out.offer != entry.offer and every had in @queue {
+          had.offer != left_out.offer or had.status is not :decided(:promised(_))
+        }
+      }
+    }
+  }
+
+  // A load keeps its pallets, its day and its turn when it's received, and when that's undone.
   claim if succeeds and action is :receive {
     entry.status is :decided(:promised(pallets)) | :no_room(pallets, _) | :area_overfull(pallets)
-      and is_changed_in_place(@decisions, result.decisions, entry.offer, :received(pallets))
+      and is_changed_in_place(@decisions, result.decisions, answered(entry, :received(pallets)))
   }
 
   claim if succeeds and action is :record(receipt) {
     entry.status is :decided(:promised(pallets)) | :no_room(pallets, _) | :area_overfull(pallets)
-      and is_changed_in_place(@decisions, result.decisions, entry.offer, :came(pallets, receipt))
+      and is_changed_in_place(
+        @decisions,
+        result.decisions,
+        answered(entry, :came(pallets, receipt)),
+      )
   }
 
   claim if succeeds
       and action is :undo
       and entry.status is :decided(:received(pallets) | :came(pallets, _)) {
-    is_changed_in_place(@decisions, result.decisions, entry.offer, :promised(pallets))
+    is_changed_in_place(@decisions, result.decisions, answered(entry, :promised(pallets)))
   }
 
   // Stock may go out today, so no load is handed over to the stock before it may go out itself.
   claim if succeeds {
     every decision in result.decisions {
       if decision.answer is :received(pallets) and not @decisions.has(decision) {
-        decision.offer.load(pallets).first_day_out() <= @sheets.today
+        Lot { ..decision.offer.load(pallets), arrives: decision.due().day_number() }.first_day_out()
+          <= @sheets.today
       }
     }
   }

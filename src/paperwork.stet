@@ -2,7 +2,7 @@
 import csv
 import time { Date }
 import ./days
-import ./desk { Desk, Entry }
+import ./desk { Desk, Entry, promises_for, promises_made }
 import ./food { Pallets }
 import ./morning
 import ./offer { Offer }
@@ -16,14 +16,23 @@ pub fn calendar(desk: Desk) -> List<Arrival> {
   // No promised truck comes as a surprise, and nobody waits for one that wasn't promised.
   claim every decision in desk.decisions {
     if decision.answer is :promised(pallets) {
-      any truck in result { truck.offer == decision.offer and truck.pallets == pallets }
+      any truck in result {
+        truck.offer == decision.offer and truck.pallets == pallets and truck.due == decision.due()
+      }
     }
   }
 
   claim every truck in result {
     any decision in desk.decisions {
-      decision.offer == truck.offer and decision.answer == :promised(truck.pallets)
+      decision.offer == truck.offer
+        and decision.answer == :promised(truck.pallets)
+        and decision.due() == truck.due
     }
+  }
+
+  // However often a load has been moved, its truck is expected once.
+  claim every offered: Offer {
+    result.count(truck => truck.offer == offered) == promises_made(offered, desk.decisions)
   }
 
   // One that's left out of the plan has a warning.
@@ -45,8 +54,14 @@ pub fn calendar(desk: Desk) -> List<Arrival> {
   for at, entry in desk.queue {
     invariant every done in desk.queue[..at] {
       if done.promised_pallets() is some(promised) {
-        any truck in trucks { truck.offer == done.offer and truck.pallets == promised }
+        any truck in trucks {
+          truck.offer == done.offer and truck.pallets == promised and truck.due == done.due()
+        }
       }
+    }
+
+    invariant every offered: Offer {
+      trucks.count(truck => truck.offer == offered) == promises_for(offered, desk.queue[..at])
     }
 
     pallets = entry.promised_pallets() else continue

@@ -127,14 +127,21 @@ spec fn apart_from(made: [Decision], offered: Offer) -> [Decision] {
   made.filter(decision => decision.offer != offered)
 }
 
-spec fn is_changed_in_place(
-  before: [Decision],
-  after: [Decision],
-  offered: Offer,
-  answer: Answer,
-) -> Bool {
-  at = before.find_where(decision => decision.offer == offered) else return true
-  after.size == before.size and after[at].offer == offered and after[at].answer == answer
+spec fn is_changed_in_place(before: [Decision], after: [Decision], changed: Decision) -> Bool {
+  at = before.find_where(decision => decision.offer == changed.offer) else return true
+  after.size == before.size and after[at] == changed
+}
+
+spec fn answered(entry: Entry, answer: Answer) -> Decision {
+  Decision { offer: entry.offer, answer, moved_to: entry.moved_to }
+}
+
+pub spec fn promises_for(offered: Offer, entries: [Entry]) -> Int {
+  entries.count(entry => entry.offer == offered and entry.promised_pallets() is not none)
+}
+
+pub spec fn promises_made(offered: Offer, made: [Decision]) -> Int {
+  made.count(decision => decision.offer == offered and decision.answer is :promised(_))
 }
 
 spec fn has_no_flags(area_name: Str, decided: [Entry]) -> Bool {
@@ -158,6 +165,15 @@ spec fn agree_on(area: Area, before: [Entry], after: [Entry]) -> Bool {
     before[i].offer == after[i].offer
       and before[i].moved_to == after[i].moved_to
       and (before[i].offer.area != area.name or before[i].status == after[i].status)
+  }
+}
+
+proof fn has_each_promise_once(offered: Offer, decided: [Entry], made: [Decision]) {
+  require stands_for(decided, made)
+  claim promises_for(offered, decided) == promises_made(offered, made)
+
+  if made.size > 0 {
+    has_each_promise_once(offered, decided[..decided.size - 1], made[..made.size - 1])
   }
 }
 
