@@ -233,6 +233,7 @@ fn with_loads(take lots: List<Lot>, sheets: Sheets, area: Area, decided: [Entry]
   claim result == food_for(sheets, area, decided)
 
   for at, entry in decided {
+    // Each decision adds just the load that the spec gives it, on its latest day.
     invariant lots == food_for(sheets, area, decided[..at])
 
     if entry.planned_load(area, sheets.today) is some(load) { lots.push(load) }

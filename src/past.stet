@@ -93,8 +93,6 @@ proof fn gets_no_less(
   claim delivery.day >= day or share(x.shipments, delivery) >= share(y.shipments, delivery)
 
   if delivery.day < day and share(x.shipments, delivery) < share(y.shipments, delivery) {
-    prove any each in y.shipments { each.delivery == delivery }
-
     // The prover can do without this, but it's the reason: x had room there, so it left nothing.
     prove not projection.leaves_behind(routes, delivery, x)
 
