@@ -1,8 +1,7 @@
 # Notes
 
 ## Open questions about the spec
-- May a move take the room of a load that was accepted after it? The ticket keeps a moved load's turn among lots with the same date, and says nothing of room. Its new day is the newer promise, so by rule 7 the move is refused. To make it anyway, first move or undo the other load.
-- Should a load be moved in an overfull area, where its waste and room can't be worked out? The ticket says "any promised load", so it may be, and the question says what can't be shown. Once the area is put right, promises get their room in the order that they were accepted, moved or not.
+None.
 
 ## Rules that must always hold
 1. No food is sent after its use-by date, or before it has arrived.
@@ -30,7 +29,8 @@
 - Each suggestion allows for the stock and the accepted loads, but not for other undecided offers.
 - An undecided offer is "blocked" if its area is overfull, or a promise there has no room. It has no suggestion or projection, says what to settle first, and can be referred but not taken. One whose arrival day has passed still shows as "missed".
 - An undecided offer whose arrival day has passed can be referred, but not taken.
-- A move that wastes food may be made once its own waste and the extra waste in other food have been shown, counted as for a receipt. Unless the area is overfull, it's refused if the load would have no room on the new day, even if it has none now, or if any other promise would lose its room.
+- A move that wastes food may be made once its own waste and the extra waste in other food have been shown, counted as for a receipt. Unless the area is overfull, it's refused if the load would have no room on the new day, even if it has none now, or if any other promise would lose its room, even one that was accepted after it.
+- Promises get their room in the order that they were accepted, moved or not.
 - A moved load keeps its turn. Its panel says "Moved from" the day first offered, even once it's received, and its reply ends "This replaces" that day. Moved back to that day, it's as if never moved. Undoing its receipt keeps the move, and undoing the promise forgets it.
 - An accepted load stays in the plan until it's marked as received or undone. In an undated area, it can be marked only from the day after it's due, since stock may go out at once. That holds for a truck that comes early too, and only the question on the screen stops a late one from being marked on the day that it comes. If it's overdue, it's planned as arriving today. Undoing a receipt makes it expected again, with the turn that it had when it was accepted.
 - A dated area is worked forward from its count, with the loads that came on or after the count's day. Promises play no part in past days, and past days' space isn't checked.
