@@ -1307,3 +1307,26 @@ test "with a move being typed, after any keys, the queue is the one that's saved
   _ = run.press("y")
   expect run.state.desk.queue == start().state.desk.queue
 }
+
+test "a new day in words is refused, and a date replaces the one that's filled in" {
+  var run = start()
+  _ = run.press("py")
+  before = copy Fs.files
+  for words in ["14 January", "next Thursday"] {
+    expect run.press("d{words}\r").contains("Write the new day as a date") and Fs.files == before
+    expect not run.press("\x1b").contains("New day") and Fs.files == before
+  }
+
+  expect run.press("d2027-01-14\r").contains("Yogurt Thu 14 Jan Tue 19 Jan taking 2 of 10")
+  expect run.press("d\x7f5\r").contains("Yogurt Fri 15 Jan Tue 19 Jan taking 2 of 10")
+}
+
+test "a receipt's day in words is refused, and what's typed replaces what's filled in" {
+  var run = take_yogurt_and_open_on(wednesday)
+  before = copy Fs.files
+  expect run.press("m").contains("Day it came 2027-01-13")
+  expect run.press("yesterday\r").contains("Write the day it came as a date") and Fs.files == before
+  _ = run.press("\x1b")
+  expect run.press("m2027-01-12{down}150\r")
+    .contains("Came: 150 cases on Tue 12 Jan, use by Tue 19 Jan")
+}
