@@ -1330,3 +1330,52 @@ test "a receipt's day in words is refused, and what's typed replaces what's fill
   expect run.press("m2027-01-12{down}150\r")
     .contains("Came: 150 cases on Tue 12 Jan, use by Tue 19 Jan")
 }
+
+// Every field on any screen, with the keys that reach it and the words just before it.
+table Place | keys: Str       | label: Str {
+  partner   | "\x1b[Fr"       | "may be left empty."
+  new_day   | "d"             | "New day"
+  came_on   | "m"             | "Day it came"
+  cases     | "m\t"           | "Cases"
+  use_by    | "m\x1b[B\x1b[B" | "Use by"
+}
+
+const characters = (
+  "!\"#$%&'()*+,-./0123456789:;<=>?@ABCDEFGHIJKLMNOPQRSTUVWXYZ[\\]^_`"
+    + "abcdefghijklmnopqrstuvwxyz\{|}~é豆"
+).char_list()
+
+test "in any field, any characters are only text, and replace what was filled in" (
+  place: Place,
+  choices: List<u8>,
+  is_pasted: Bool,
+) {
+  run_as_written()
+  var run = take_yogurt_and_open_on(wednesday)
+  before = copy Fs.files
+  _ = run.press(place.keys)
+
+  var typed = ""
+  for choice in choices.first_items(7) {
+    char = "{characters[choice % characters.size]}"
+    typed += char
+    question = run.question_after(if is_pasted { pasted(char) } else { char })
+    expect question.contains("{place.label} {typed} ")
+    expect Fs.files == before and not run.session.has_quit()
+  }
+
+  expect run.question_after("\x1b").is_empty() and Fs.files == before
+}
+
+test "no character closes a question that has a field, even when what's typed could be saved" {
+  run_as_written()
+  var run = take_yogurt_and_open_on(wednesday)
+  before = copy Fs.files
+  place = each(Place.all)
+  for char in characters + [' '] {
+    expect run.question_after("{place.keys}{char}").contains(place.label)
+    _ = run.press("\x1b")
+    expect Fs.files == before and not run.session.has_quit()
+    _ = run.press(home)
+  }
+}
