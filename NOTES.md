@@ -19,6 +19,7 @@ None.
 13. The program never changes my sheets.
 14. A moved load is expected exactly once, on its latest day, on every screen, in every file written afterward, and after a restart.
 15. A move never changes the load's pallets or use-by date.
+16. Nothing that I type in a field saves, undoes or closes anything before Enter or Esc.
 
 ## Other rules
 - "Food already promised" is the stock on hand and every accepted load. An offer crowds it out if more of it would be wasted, or if an accepted load would have no room. Going out later, but still in date, isn't crowding out.
@@ -45,6 +46,7 @@ None.
 - If the sheets change so that accepted loads no longer all fit, older promises keep their room. The others are left out of the plan, counted on every screen, named there as far as three lines allow, and given no reply. Their area's offers are blocked until they're undone, received or fit again.
 - An area is overfull if this morning's stock and the loads that came today take more spaces than it has. It has no plan, so its lots aren't on the stock and deliveries screens, though its totals since the count are. Every screen counts such areas, and gives each one's name, pallets and spaces as far as six lines allow.
 - An overfull area's promises stay in the queue and on the calendar, with no spaces figure and no reply. Their warning is "area overfull", in place of any other. They can be moved, received or undone, its receipts can be undone, and its offers can be referred, but no offer can be taken there. The question before a move, a dated receipt or undoing a receipt says that waste can't be shown.
+- Moving the cursor in a field counts as beginning to edit it, and moving between fields doesn't. Enter confirms from any field, and leaves the question open if it's refused. Ctrl-C still quits, and saves nothing.
 - In a referral, even one that's already saved, each control character becomes a space, as does a line separator or a mark that changes the text's direction. Spaces at either end are then dropped.
 - A decision is refused if the date, the sheets or the decisions have changed since they were loaded. Marking a load as received in an undated area takes the new date and sheets instead, unless they give the area a date.
 - If loading the folder again finds that a promise has gone from decisions.json, as when it's undone on another terminal or the file is lost, the loads are counted, and named as far as the screen allows. That includes a received load that no count has taken in. If `w` found that, it writes nothing until it's pressed again.

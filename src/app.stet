@@ -3,6 +3,7 @@ import ./days { Day, Today }
 import ./decisions
 import ./desk { Action, Desk, Entry }
 import ./fallout { Fallout, Review }
+import ./field { Field }
 import ./folder
 import ./food { Pallets }
 import ./look
@@ -19,7 +20,7 @@ pub data Preview { pallets: Pallets, trial: Frozen<Trial>, suggestion: Suggestio
 pub data Receiving { form: Form, review: Review }
 
 // The question before it's moved, with the new day as typed so far.
-pub data Moving { day: Text, review: Review }
+pub data Moving { day: Field, review: Review }
 
 pub table Screen | key: Char | title: Str {
   offers         | '1'       | "Offers"
@@ -101,7 +102,10 @@ pub fn App.propose(edit self, action: Action) {
     return @fill_in(Form.new(entry.offer, pallets, @desk.sheets.today))
   }
 
-  if action is :move(day) and entry.promised_pallets() is not none { return @fill_in_day("{day}") }
+  if action is :move(day) and entry.promised_pallets() is not none {
+    return @fill_in_day(Field { text: "{day}" })
+  }
+
   if @desk.objection(entry, action) is some(message) { return @refuse(message) }
   if action is :accept(pallets) { @try_pallets(pallets) }
   @fallout = none
@@ -122,10 +126,10 @@ pub fn App.fill_in(edit self, form: Form) {
   @receiving = Receiving { form, review: form.review(@desk.value, entry) }
 }
 
-pub fn App.fill_in_day(edit self, day: Str) {
+pub fn App.fill_in_day(edit self, day: Field) {
   if @moving?.day == day { return }
   entry = @entry() else panic("the form is for the selected offer")
-  @moving = Moving { day, review: move_form.review(day, @desk.value, entry) }
+  @moving = Moving { day, review: move_form.review(day.text, @desk.value, entry) }
 }
 
 pub fn App.cancel(edit self) { (@proposed, @receiving, @moving) = (none, none, none) }

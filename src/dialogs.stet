@@ -4,6 +4,7 @@ import ./app { App, Moving, Receiving }
 import ./days
 import ./desk { Action, Entry }
 import ./fallout { Fallout, Review }
+import ./field { Field }
 import ./look
 import ./offers_view
 import ./plan { Loss, Trial }
@@ -37,8 +38,9 @@ pub fn show(edit state: App) {
     if action is :refer(_) {
       if ui.text_input("partner", edit state.partner) { state.confirm() }
       ui.label("Press Enter to refer it.", style: look.quiet)
-    } else if ui.is_pressed(:char('y'), help: "yes") {
-      state.confirm()
+    } else {
+      if ui.is_pressed(:char('y'), help: "yes") { state.confirm() }
+      if ui.is_pressed(:char('n')) { state.cancel() }
     }
 
     // The question before undoing a receipt may tell her to press l, so that key has to work there.
@@ -49,7 +51,7 @@ pub fn show(edit state: App) {
       state.reload()
     }
 
-    if ui.is_pressed(:escape, help: "cancel") or ui.is_pressed(:char('n')) { state.cancel() }
+    if ui.is_pressed(:escape, help: "cancel") { state.cancel() }
     ui.key_help()
   })
 }
@@ -58,14 +60,9 @@ fn show_receiving(edit state: App, receiving: Receiving) {
   entry = copy (state.entry() else panic("the form is for the selected offer"))
   ui.dialog("receive", title(entry, :receive), width: :fixed(70), children: () => {
     var form = copy receiving.form
-    show_field("Day it came", edit form.day, date_name(form.day), next: "Cases")
-    show_field(
-      "Cases",
-      edit form.cases,
-      "{entry.offer.cases_per_pallet.with_commas()} to a pallet",
-      next: "Use by",
-    )
-    show_field("Use by", edit form.use_by, date_name(form.use_by), next: "Day it came")
+    show_field("Day it came", edit form.day, date_name(form.day))
+    show_field("Cases", edit form.cases, "{entry.offer.cases_per_pallet.with_commas()} to a pallet")
+    show_field("Use by", edit form.use_by, date_name(form.use_by))
     state.fill_in(form)
 
     ui.label("")
@@ -86,7 +83,7 @@ fn show_moving(edit state: App, moving: Moving) {
   entry = copy (state.entry() else panic("the form is for the selected offer"))
   ui.dialog("move", title(entry, :move(entry.due())), width: :fixed(70), children: () => {
     var day = copy moving.day
-    show_field("New day", edit day, date_name(day), next: "New day")
+    show_field("New day", edit day, date_name(day))
     state.fill_in_day(day)
 
     ui.label("")
@@ -107,11 +104,11 @@ fn show_review(area: Str, review: Review) {
 }
 
 fn handle_form_keys(edit state: App, review: Review, help: Str) {
-  // The fields would take these letters, and have no use for them.
+  // Every character is text for the fields, so no letter may be a command here.
   ui.intercept_keys(event => {
     match event {
-      :key(:char('y'), :plain) => state.confirm_form()
-      :key(:char('n') | :escape, :plain) => state.cancel()
+      :key(:enter, :plain) => state.confirm_form()
+      :key(:escape, :plain) => state.cancel()
       else => return false
     }
 
@@ -119,20 +116,20 @@ fn handle_form_keys(edit state: App, review: Review, help: Str) {
   })
 
   ui.label("")
-  yes = if review is :allowed(_, _) { "y yes  " } else { "" }
-  ui.label("{yes}{help}", style: look.quiet)
+  enter = if review is :allowed(_, _) { "Enter confirm" } else { "Correct it, then Enter" }
+  ui.label("{enter}  {help}", style: look.quiet)
 }
 
-fn show_field(name: Str, edit typed: Text, note: Str, next: Str) {
+fn show_field(name: Str, edit typed: Field, note: Str) {
   ui.row(gap: 2, () => {
     ui.label(name, style: look.strong, width: :fixed(look.day_width))
-    if ui.text_input(name, edit typed, width: :fixed(15)) { ui.focus(next) }
+    typed.show(name)
     ui.label(note, style: look.quiet)
   })
 }
 
-fn date_name(typed: Str) -> Text {
-  days.full_name((receipt_form.read_date(typed) else return "").day_number())
+fn date_name(typed: Field) -> Text {
+  days.full_name((receipt_form.read_date(typed.text) else return "").day_number())
 }
 
 fn title(entry: Entry, action: Action) -> Text {

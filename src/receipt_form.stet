@@ -4,29 +4,30 @@ import ./days { Day }
 import ./decisions { Receipt }
 import ./desk { Desk, Entry }
 import ./fallout { Review }
+import ./field { Field }
 import ./food { Cases, Pallets }
 import ./offer { Offer }
 import ./sheets { Problem }
 
-pub data Form { day: Text, cases: Text, use_by: Text }
+pub data Form { day: Field, cases: Field, use_by: Field }
 
 // The load as it was promised, but coming today.
 pub fn Form.new(offered: Offer, pallets: Pallets, today: Day) -> Form {
   Form {
-    day: "{Date.from_day_number(today)}",
-    cases: "{offered.load(pallets).cases}",
-    use_by: "{offered.use_by}",
+    day: Field { text: "{Date.from_day_number(today)}" },
+    cases: Field { text: "{offered.load(pallets).cases}" },
+    use_by: Field { text: "{offered.use_by}" },
   }
 }
 
 pub fn read_date(typed: Str) -> Date? { Date.read(typed.trim()) }
 
 fn Form.receipt(self) -> Receipt {
-  day = read_date(@day)
+  day = read_date(@day.text)
     else fail Problem { message: "Write the day it came as a date, like 2027-01-11." }
-  cases = read_cases(@cases)
+  cases = read_cases(@cases.text)
     else fail Problem { message: "The cases must be a whole number, from 1 to a trillion." }
-  use_by = read_date(@use_by)
+  use_by = read_date(@use_by.text)
     else fail Problem { message: "Write the use-by date as a date, like 2027-01-11." }
   Receipt { day, cases, use_by }
 }

@@ -878,7 +878,7 @@ test "a load is received on the day it comes, and stays when its row goes" {
       "This wastes no other food.",
     )
   )
-  expect run.press("y").contains("received 160 cases")
+  expect run.press("\r").contains("received 160 cases")
   expect run.state.desk.plans()[0]
       .picks_on(tuesday)
       .map(pick => (pick.pantry, pick.food, pick.cases))
@@ -896,7 +896,7 @@ test "a load is received on the day it comes, and stays when its row goes" {
 test "a load that's marked late is added from the day it came, until that's undone" {
   var run = take_yogurt_and_open_on(friday)
   expect run.question_after("m").contains("Day it came 2027-01-15")
-  deliveries = run.press(came_on("2027-01-12") + "y5")
+  deliveries = run.press(came_on("2027-01-12") + "\r5")
   expect deliveries.contains("Hope Kitchen Yogurt Tue 19 Jan 60")
   expect deliveries.contains("St. Brigid's Yogurt Tue 19 Jan 40")
   expect cooler_on(friday) == fridays_cooler
@@ -921,9 +921,9 @@ test "the waste from what's typed is shown before anything is saved" {
     (with_cases("640"), 100, "an extra 360 cases of other food: • 360 cases of Cottage cheese"),
   )
   shown = run.press("m" + keys).replace("\n", " ")
-  expect shown.contains("in time, {own} wasted.") and shown.contains("y yes")
+  expect shown.contains("in time, {own} wasted.") and shown.contains("Enter confirm")
   expect run.question_after("").contains(others)
-  expect not run.press(each("n", "\x1b")).contains("Day it came") and Fs.files == before
+  expect not run.press("\x1b").contains("Day it came") and Fs.files == before
 }
 
 test "a receipt that makes no sense, or overfills its area, is refused" {
@@ -937,13 +937,13 @@ test "a receipt that makes no sense, or overfills its area, is refused" {
     (came_on(each("", "2027-02-30")), "Write the day it came as a date"),
     (use_by("19/1/27"), "Write the use-by date as a date"),
   )
-  shown = run.press("m" + keys + "y")
-  expect shown.contains(reason) and not shown.contains("y yes") and Fs.files == before
+  shown = run.press("m" + keys + "\r")
+  expect shown.contains(reason) and not shown.contains("Enter confirm") and Fs.files == before
 }
 
-test "Enter and the arrows move between the fields, and save nothing" {
+test "Tab and the arrows move between the fields, and save nothing" {
   var run = take_yogurt_and_open_on(tuesday)
-  expect run.question_after("m" + each("\r", down) + "\x7f").contains("Cases 16 80 to a pallet")
+  expect run.question_after("m" + each("\t", down) + "\x7f").contains("Cases 16 80 to a pallet")
 }
 
 test "waste that a late receipt caused in past days is shown too" {
@@ -959,7 +959,7 @@ fn count_as_estimated(date: Str) {
 
 test "a new count takes in just the loads that came before its day" {
   var run = take_yogurt_and_open_on(tuesday)
-  _ = run.press("myw")
+  _ = run.press("m\rw")
   expect not Fs.files["bank/estimate.csv"].contains("Yogurt")
   count_as_estimated("2027-01-12")
   expect cooler_on(friday) == fridays_cooler
@@ -977,7 +977,7 @@ test "m says when the count has taken a load in, and doesn't add it" {
   question = run.question_after(came_on("2027-01-10") + with_cases("9999"))
   expect question.contains("that count has taken it in, and it isn't added.")
   expect not question.contains("delivered in time")
-  expect run.press("y4").contains("Cooler Mon 11 Jan 1,160 0")
+  expect run.press("\r4").contains("Cooler Mon 11 Jan 1,160 0")
   expect not run.press("").contains("Yogurt")
 }
 
@@ -993,7 +993,7 @@ test "a load that comes early takes its room ahead of an older promise" {
   var run = start()
   expect run.question_after("ay" + down + "aym")
     .contains("2 pallets of Milk from Meadow would lose their room")
-  expect run.press("y").contains("Milk Tue 12 Jan Thu 21 Jan NO ROOM for 2")
+  expect run.press("\r").contains("Milk Tue 12 Jan Thu 21 Jan NO ROOM for 2")
   expect run.press("5" + right.repeat(2)).contains("Eastside Kefir Thu 21 Jan 20")
 
   expect run.press("1uy").count("taking 2 of 2") == 2
@@ -1005,10 +1005,10 @@ test "a load that comes early takes its room ahead of an older promise" {
 test "in an overfull area a load can still be received, but its waste can't be shown" {
   var run = take_yogurt_and_open_on(friday)
   date_counts("2027-01-11", cooler_spaces: 9)
-  expect run.press("lm" + came_on("2027-01-16") + "y").contains("can't be after today")
+  expect run.press("lm" + came_on("2027-01-16") + "\r").contains("can't be after today")
   expect run.question_after(came_on("2027-01-12"))
     .contains("Cooler is already overfull, so waste can't be shown.")
-  expect run.press("y").contains(each("received 160 cases", "with 12 pallets in 9 spaces"))
+  expect run.press("\r").contains(each("received 160 cases", "with 12 pallets in 9 spaces"))
   expect cooler_on(friday) == fridays_cooler
   expect run.question_after("u").contains("Cooler is already overfull, so waste can't be shown.")
 }
@@ -1018,7 +1018,7 @@ test "a mistyped receipt can be undone in an overfull area" {
   date_counts("2027-01-11", cooler_spaces: 15)
   var run = start(today: tuesday)
   expect run.press("").contains("Cooler is overfull, with 16 pallets")
-  expect run.press("m" + with_cases("1602") + "y").contains(each("with 37 pallets", "u undo"))
+  expect run.press("m" + with_cases("1602") + "\r").contains(each("with 37 pallets", "u undo"))
   question = run.question_after("u")
   expect question.contains("waste can't be shown") and not question.contains("wastes no")
   expect run.press("y").contains(each("with 16 pallets", "2, area overfull"))
@@ -1026,7 +1026,7 @@ test "a mistyped receipt can be undone in an overfull area" {
 
 test "undoing the receipt that overfills an area gives it a plan again" {
   var run = take_yogurt_and_open_on(tuesday)
-  _ = run.press("m" + with_cases("640") + "y")
+  _ = run.press("m" + with_cases("640") + "\r")
   date_counts("2027-01-11", cooler_spaces: 18)
   expect run.question_after("lu").contains("waste can't be shown")
   shown = run.press("y")
@@ -1047,7 +1047,7 @@ test "a receipt's totals are in view even if its lots don't fit on the screen" {
 
 test "a received load's panel has what came beside what was promised" {
   var run = take_yogurt_and_open_on(friday)
-  _ = run.press("m" + came_on("2027-01-13") + with_cases("130") + use_by("2027-01-18") + "y")
+  _ = run.press("m" + came_on("2027-01-13") + with_cases("130") + use_by("2027-01-18") + "\r")
   (date, spaces, days_later, words) = each(
     ("2027-01-11", 24, 0, "Fri 15 Jan 70 · · 90"),
     ("2027-01-11", 24, 400, "Of its 130 cases: 130 delivered in time, 0 wasted."),
@@ -1068,7 +1068,7 @@ test "a received load's panel has what came beside what was promised" {
 
 test "a received load whose row is edited isn't taken for an unlisted promise" {
   var run = take_yogurt_and_open_on(tuesday)
-  _ = run.press("my")
+  _ = run.press("m\r")
   Fs.files["bank/offers.csv"] = copy sample.text_of(:offers).replace("10,80", "2,80").bytes
   expect run.press("l").contains("received 160 cases")
   shown = run.press(down)
@@ -1084,13 +1084,13 @@ test "in dated areas, after any keys, on a screen of any size, the queue is the 
   run_as_written()
   date_counts("2027-01-11")
   _ = screen_after("py" + down + "py" + end + "py")
-  _ = screen_on(tuesday, down + "my")
+  _ = screen_on(tuesday, down + "m\r")
   date_counts("2027-01-11", [24, 13, 10, 9][cooler_spaces])
 
   var run = start((Int(columns) % 120, Int(rows) % 40), today: friday)
   _ = run.press("m")
   run.press_any(choices)
-  _ = run.press("y")
+  _ = run.press("\r")
   expect run.state.desk.queue == start(today: friday).state.desk.queue
 }
 
@@ -1098,7 +1098,7 @@ const wednesday = sample.today + 2
 const thursday = sample.today + 3
 
 fn new_day(date: Str) -> Text { "\x15{date}" }
-fn move_to(date: Str) -> Text { "d{new_day(date)}y" }
+fn move_to(date: Str) -> Text { "d{new_day(date)}\r" }
 
 // The yogurt's deliveries, as the day, the pantry and the cases.
 fn Run.yogurt_picks(self) -> List<(days.Day, Text, Int)> {
@@ -1116,7 +1116,7 @@ test "d moves a load, which stays selected, and is on its new day after a restar
   var run = start()
   expect run.press("py").contains("d move day")
   expect run.question_after("d").contains("New day 2027-01-12 Tue 12 Jan 2027")
-  _ = run.press(new_day("2027-01-14") + "y")
+  _ = run.press(new_day("2027-01-14") + "\r")
   if each(false, true) {
     run = start()
     _ = run.press(down)
@@ -1154,7 +1154,7 @@ test "a load can be moved again, or back, and undoing its promise forgets the mo
   (screens, files) = (run.every_screen(), copy Fs.files)
 
   expect run.question_after(move_to("2027-01-14") + "d").contains("New day 2027-01-14")
-  expect run.press(new_day("2027-01-15") + "yw").contains("Moved from Tue 12 Jan")
+  expect run.press(new_day("2027-01-15") + "\rw").contains("Moved from Tue 12 Jan")
   expect Fs.files["bank/replies.txt"].contains(
     each("on Fri 15 Jan", "This replaces Tue 12 Jan 2027.\n")
   )
@@ -1178,24 +1178,25 @@ test "a move that's refused or canceled changes nothing" {
     ("2027-01-20", "can't be after its use-by date, Tue 19 Jan 2027"),
     ("2027-01-32", "Write the new day as a date"),
   ] {
-    shown = run.press(new_day(date) + "y")
-    expect shown.contains(reason) and not shown.contains("y yes")
+    shown = run.press(new_day(date) + "\r")
+    expect shown.contains(reason) and not shown.contains("Enter confirm")
   }
 
-  expect run.press(new_day("2027-01-14") + "\r").contains("y yes")
-  expect not run.press(each("n", "\x1b")).contains("New day")
+  expect run.press(new_day("2027-01-14")).contains("Enter confirm Esc cancel")
+  expect not run.press("\x1b").contains("New day")
   expect run.press(down + "d").contains("Only a load that's promised")
-  expect run.press("y").contains("Yogurt Tue 12 Jan") and Fs.files == before
+  expect run.press("y\r").contains("Yogurt Tue 12 Jan") and Fs.files == before
 }
 
 test "d changes nothing on a referred or received offer" {
-  if each(false, true) { date_counts("2027-01-11") }
+  is_dated = each(false, true)
+  if is_dated { date_counts("2027-01-11") }
   _ = screen_after(each("py", "r\r"))
   var run = start(today: wednesday)
-  expect not run.press("my").contains("d move")
+  expect not run.press(if is_dated { "m\r" } else { "my" }).contains("d move")
   before = copy Fs.files
   expect run.press("d").contains("Only a load that's promised")
-  _ = run.press("y")
+  _ = run.press("y\r")
   expect Fs.files == before
 }
 
@@ -1205,7 +1206,8 @@ test "a load that's overdue and unlisted can be moved, and is there once when it
   var run = start(today: wednesday)
   expect run.press("2").contains("Meadow Dairy overdue")
   expect run.question_after("1d").contains("New day 2027-01-13 Wed 13 Jan 2027")
-  expect run.press(new_day("2027-01-14") + "y").contains("Thu 14 Jan Tue 19 Jan taking 2, unlisted")
+  expect run.press(new_day("2027-01-14") + "\r")
+    .contains("Thu 14 Jan Tue 19 Jan taking 2, unlisted")
   expect run.press("2").contains("Meadow Dairy unlisted")
 
   Fs.files["bank/offers.csv"] = copy sample.text_of(:offers).bytes
@@ -1226,7 +1228,7 @@ test "a moved load is received as promised for its new day, and expected then if
   var run = take_yogurt_and_open_on(sample.today)
   _ = run.press(move_to("2027-01-14"))
   run = start(today: thursday)
-  expect run.press(down + "my").contains(
+  expect run.press(down + "m\r").contains(
     "Promised: 160 cases on Thu 14 Jan, use by Tue 19 Jan\nCame: 160 cases on Thu 14 Jan, use by Tue 19 Jan"
   )
   expect run.press("uy")
@@ -1248,7 +1250,7 @@ test "the waste from a move is shown before it's made, and then it's what the pl
       "This wastes an extra 10 cases of other food: • 10 cases of Kefir",
     )
   )
-  _ = run.press("y")
+  _ = run.press("\r")
   expect run.state.desk.plans()[0].outcomes.map(outcome => outcome.wasted) == [10, 10]
 }
 
@@ -1266,13 +1268,13 @@ test "in an overfull area a load can still be moved, but its waste can't be show
   var run = start()
   expect run.press(move_to("2027-01-20")).contains("can't be after its use-by date")
   expect run.question_after(new_day("2027-01-14")).contains("waste can't be shown")
-  expect run.press("y")
+  expect run.press("\r")
     .contains(each("Thu 14 Jan Tue 19 Jan 2, area overfull", "Moved from Tue 12 Jan"))
 }
 
 test "a load that's past its use-by date can't be moved" {
   _ = screen_after("py")
-  expect screen_on(sample.today + 9, "dy").contains("can't be after its use-by date")
+  expect screen_on(sample.today + 9, "d\r").contains("can't be after its use-by date")
 }
 
 test "a move isn't saved, or shown as made, if the sheets have changed" {
@@ -1304,7 +1306,7 @@ test "with a move being typed, after any keys, the queue is the one that's saved
   var run = start((Int(columns) % 120, Int(rows) % 40))
   _ = run.press("d" + new_day("2027-01-11"))
   run.press_any(choices)
-  _ = run.press("y")
+  _ = run.press("\r")
   expect run.state.desk.queue == start().state.desk.queue
 }
 
@@ -1378,4 +1380,26 @@ test "no character closes a question that has a field, even when what's typed co
     expect Fs.files == before and not run.session.has_quit()
     _ = run.press(home)
   }
+}
+
+test "once a field has been edited, what's typed or pasted goes in at the cursor" {
+  var run = take_yogurt_and_open_on(wednesday)
+  (keys, cases) = each(
+    ("\x7f", "165"),
+    (left, "1650"),
+    (home, "5160"),
+    (end, "1605"),
+    ("\x01", "5160"),
+    ("160", "1605"),
+    ("1\t\t\t", "15"),
+  )
+  expect run.question_after("m\t" + keys + each("5", pasted("5"))).contains("Cases {cases} ")
+}
+
+test "looking around a question, or editing another field, doesn't count as editing a field" {
+  var run = take_yogurt_and_open_on(wednesday)
+  keys = each("\t\t\t\t", page_down + down, "\x7f\r\t")
+  expect run.question_after("m" + keys + "5").contains("Cases 5 ")
+  _ = run.press("\x1b")
+  expect run.question_after("m\t7").contains("Cases 7 ")
 }

@@ -39,9 +39,9 @@ fn main() {
     ("5", "Deliveries on"),
     ("w", "Wrote"),
     ("1d", "New day"),
-    ("\x15{in_days(4)}y", "Moved from"),
+    ("{in_days(4)}\r", "Moved from"),
     ("3", "This replaces"),
-    ("1d\x15{in_days(3)}y", "Saved."),
+    ("1d{in_days(3)}\r", "Saved."),
   ])
 
   // The load has been received, and the dry store has shrunk.
@@ -55,8 +55,8 @@ fn main() {
   driver.play([
     ("", "3 counts are more than 7 days old"),
     ("m", "Of its 2,080 cases"),
-    ("\x15{in_days(-21)}\t0", "Of its 20,800 cases"),
-    ("y", "Saved."),
+    ("{in_days(-21)}\t20800", "Of its 20,800 cases"),
+    ("\r", "Saved."),
     ("4", "20,800"),
     ("w", "estimate.csv"),
     ("1u", "What came will be removed"),
