@@ -1403,3 +1403,30 @@ test "looking around a question, or editing another field, doesn't count as edit
   _ = run.press("\x1b")
   expect run.question_after("m\t7").contains("Cases 7 ")
 }
+
+test "an overdue load says so on its row and in its panel" {
+  var run = take_yogurt_and_open_on(wednesday)
+  shown = run.press("")
+  expect shown.lines()[2] == "Meadow Dairy Yogurt Tue 12 Jan Tue 19 Jan taking 2, overdue"
+  expect shown.contains("It's overdue") and not shown.contains("may already be")
+}
+
+test "a load that was counted before it's marked isn't counted twice" {
+  date_counts("2027-01-11")
+  Fs.files["bank/offers.csv"] =
+    copy sample.text_of(:offers).replace("2027-01-18", "2027-01-12").bytes
+  _ = screen_after(down + "ay")
+  var run = start(today: sample.today + 7)
+  _ = run.press("w" + down)
+  count_as_estimated("2027-01-18")
+  Fs.files["bank/stock.csv"].extend("Pasta,Dry,420,70,2028-06-30\n")
+  warning = "It may already be in the count of Mon 18 Jan"
+  expect run.press("l").contains(each("taking 6, overdue", warning))
+
+  before = copy Fs.files
+  expect run.question_after("m").contains(each(warning, "Day it came Cases 420"))
+  expect run.press("\r").contains("Write the day it came") and Fs.files == before
+  expect run.press("2027-01-12\r").contains("received 420 cases")
+  expect estimate_on(sample.today + 8).filter(row => row.contains("Pasta"))
+    == ["Pasta,Dry,420,70,2028-06-30"]
+}
