@@ -1430,3 +1430,48 @@ test "a load that was counted before it's marked isn't counted twice" {
   expect estimate_on(sample.today + 8).filter(row => row.contains("Pasta"))
     == ["Pasta,Dry,420,70,2028-06-30"]
 }
+
+table Trouble | row: Str {
+  nothing     | "taking 2 of 10"
+  unlisted    | "taking 2, unlisted"
+  no_room     | "NO ROOM for 2"
+  overfull    | "2, area overfull"
+}
+
+test "whenever a load is due and its area is counted, it's never added twice without a warning" (
+  moved_by: model.UpTo3,
+  counted_after: model.UpTo3,
+  opened_after: model.UpTo3,
+  trouble: Trouble,
+) {
+  run_as_written()
+  (due, counted) = (12 + moved_by, 12 + counted_after)
+  opened = counted + opened_after
+  write_rows(:offers, sample.text_of(:offers).lines()[1])
+  _ = screen_after("py" + move_to("2027-01-{due}"))
+  write_rows(:stock, if trouble is :overfull { "Ham,Cooler,9000,10,2028-01-01" } else { "" })
+  date_counts("2027-01-{counted}", cooler_spaces: if trouble is :no_room { 1 } else { 24 })
+  if trouble is :unlisted { write_rows(:offers, "") }
+
+  var run = start(today: sample.today + opened - 11)
+  shown = run.press("").lines().map(line => "{line}")
+  row = shown.find_where(line => line.starts_with("Meadow Dairy")) else panic("it's in the queue")
+  is_plainly_overdue = due < opened and trouble is :nothing
+  expect shown[row].ends_with(if is_plainly_overdue { "taking 2, overdue" } else { trouble.row })
+
+  panel = shown[row + 1..].join(" ")
+  question = run.question_after("m")
+  expect panel.contains("overdue") == (due < opened)
+  for words in [panel, question] {
+    expect words.contains("may already be in the count") == (due < counted)
+  }
+
+  // If its truck came on time, this count has it. Then just confirming mustn't add it again.
+  before = copy Fs.files
+  _ = run.press("\r")
+  if due < counted {
+    expect question.contains("Day it came Cases") and Fs.files == before
+  } else {
+    expect question.contains("Day it came 2027-01-{opened}")
+  }
+}
