@@ -1,7 +1,7 @@
 # Notes
 
 ## Open questions about the spec
-None.
+- Should an overdue load in an undated area say that it may already be in the count? It says only "overdue". The ticket's warning is about "Day it came", which such an area doesn't ask for, and marking a load there never adds it to the stock.
 
 ## Rules that must always hold
 1. No food is sent after its use-by date, or before it has arrived.
@@ -34,9 +34,10 @@ None.
 - Promises get their room in the order that they were accepted, moved or not.
 - A moved load keeps its turn. Its panel says "Moved from" the day first offered, even once it's received, and its reply ends "This replaces" that day. Moved back to that day, it's as if never moved. Undoing its receipt keeps the move, and undoing the promise forgets it.
 - An accepted load stays in the plan until it's marked as received or undone. In an undated area, it can be marked only from the day after it's due, since stock may go out at once. That holds for a truck that comes early too, and only the question on the screen stops a late one from being marked on the day that it comes. If it's overdue, it's planned as arriving today. Undoing a receipt makes it expected again, with the turn that it had when it was accepted.
+- An overdue load's row says "unlisted", "NO ROOM" or "area overfull" in place of "overdue", if one of those applies. Its panel says both.
 - A dated area is worked forward from its count, with the loads that came on or after the count's day. Promises play no part in past days, and past days' space isn't checked.
 - A load that came before the count's day isn't added, nor is one that was received in an undated area or by an earlier version. Only for these does undoing the receipt say to take the load out of stock.csv. If an area's date is blanked, a load that came today is still added.
-- In a dated area, the day that a load came is filled in as today, whenever it was due. A receipt that would make the area overfull is refused. The promise as it stands is what its waste is compared with.
+- In a dated area, the day that a load came is filled in as today, unless its latest day is before the count's. A receipt that would make the area overfull is refused. The promise as it stands is what its waste is compared with.
 - "This morning" is before any truck. So a load that came today is in the plan, but isn't yet in estimate.csv or in the stock screen's cases received. The stock screen gives each lot's cases from this morning on, and leaves out lots that had gone by then.
 - Every screen counts the areas whose counts are more than seven days old, and names them as far as two lines allow.
 - estimate.csv leaves out lots with no cases. A name that a spreadsheet would take for a formula or a number is written there with a ' before it, which is dropped when stock.csv is read.

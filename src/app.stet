@@ -99,7 +99,7 @@ pub fn App.propose(edit self, action: Action) {
   if action is :receive
       and @desk.sheets.is_dated(entry.offer.area)
       and entry.promised_pallets() is some(pallets) {
-    return @fill_in(Form.new(entry.offer, pallets, @desk.sheets.today))
+    return @fill_in(Form.new(entry, pallets, @desk.sheets))
   }
 
   if action is :move(day) and entry.promised_pallets() is not none {

@@ -697,6 +697,16 @@ pub fn Entry.due(self) -> Date { @moved_to else @offer.arrives }
 // A load that's overdue is expected today, until it's moved or marked as received.
 pub fn Entry.expected_day(self, today: Day) -> Day { max(@due().day_number(), today) }
 
+pub fn Entry.is_overdue(self, today: Day) -> Bool {
+  @promised_pallets() is not none and @due().day_number() < today
+}
+
+// The day of a dated count that has this promised load in it already, if its truck came on time.
+pub fn Entry.possible_count(self, sheets: Sheets) -> Day? {
+  counted = try sheets.areas.first_where(area => area.name == @offer.area)?.counted
+  if @is_overdue(counted) { counted } else { none }
+}
+
 pub fn Entry.is_received(self) -> Bool { @status is :decided(:received(_) | :came(_, _)) }
 
 // Whether it's a received load that's added to its area's count.

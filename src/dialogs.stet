@@ -66,6 +66,7 @@ fn show_receiving(edit state: App, receiving: Receiving) {
     state.fill_in(form)
 
     ui.label("")
+    offers_view.warn_of_count(state, entry)
     if receiving.review is :allowed(:record(receipt), _)
         and not state.desk.sheets.awaits_count(entry.offer.area, receipt.day) {
       ui.text(

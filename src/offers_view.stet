@@ -97,6 +97,8 @@ fn status_cell(edit state: App, row: Size) -> (Text, Style) {
     :no_room(pallets, _) => ("NO ROOM for {pallets}", look.bad)
     :decided(:promised(pallets)) if not entry.is_listed =>
       ("taking {pallets}, unlisted", look.caution)
+    :decided(:promised(pallets)) if entry.is_overdue(state.desk.sheets.today) =>
+      ("taking {pallets}, overdue", look.caution)
     :decided(:promised(pallets)) => ("taking {pallets} of {offered}", look.good)
     :decided(:received(pallets)) => ("received {pallets}", look.quiet)
     :decided(:came(_, receipt)) => ("received {look.cases(receipt.cases)}", look.quiet)
@@ -120,6 +122,11 @@ fn show_offer(state: App, entry: Entry, rows: Size) {
         look.strong
       },
     )
+    if entry.is_overdue(today) {
+      ui.text("It's overdue. Press m if it has come, or d to move it.", style: look.caution)
+    }
+
+    warn_of_count(state, entry)
     if entry.moved_to is not none {
       ui.text("Moved from {state.day_name(entry.offer.arrives.day_number())}.")
     }
@@ -167,6 +174,14 @@ fn show_offer(state: App, entry: Entry, rows: Size) {
       }.show()
     }
   })
+}
+
+pub fn warn_of_count(state: App, entry: Entry) {
+  counted = entry.possible_count(state.desk.sheets) else return
+  ui.text(
+    "It may already be in the count of {state.day_name(counted)}. Mark it with the day that it really came, or it could be counted twice.",
+    style: look.caution,
+  )
 }
 
 fn show_truck(state: App, title: Str, load: Lot) {

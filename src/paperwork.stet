@@ -86,7 +86,7 @@ fn space_on_arrival(desk: Desk, entry: Entry) -> Text {
 fn warning_for(entry: Entry, today: days.Day) -> Str {
   if entry.status is :area_overfull(_) { return "area overfull" }
   if entry.status is :no_room(_, _) { return "NO ROOM" }
-  if entry.due().day_number() < today { return "overdue" }
+  if entry.is_overdue(today) { return "overdue" }
   if entry.is_listed { "" } else { "unlisted" }
 }
 

@@ -1,20 +1,26 @@
 // What she has typed about a load that has come to a dated area, and what recording it would do.
 import time { Date }
-import ./days { Day }
 import ./decisions { Receipt }
 import ./desk { Desk, Entry }
 import ./fallout { Review }
 import ./field { Field }
 import ./food { Cases, Pallets }
-import ./offer { Offer }
-import ./sheets { Problem }
+import ./sheets { Problem, Sheets }
 
 pub data Form { day: Field, cases: Field, use_by: Field }
 
-// The load as it was promised, but coming today.
-pub fn Form.new(offered: Offer, pallets: Pallets, today: Day) -> Form {
+// The load as it was promised, but coming today. If it may be in its area's count, that day could
+// add it twice, so she has to give one.
+pub fn Form.new(promise: Entry, pallets: Pallets, current: Sheets) -> Form {
+  offered = promise.offer
+  day: Text = if promise.possible_count(current) is none {
+    "{Date.from_day_number(current.today)}"
+  } else {
+    ""
+  }
+
   Form {
-    day: Field { text: "{Date.from_day_number(today)}" },
+    day: Field { text: day },
     cases: Field { text: "{offered.load(pallets).cases}" },
     use_by: Field { text: "{offered.use_by}" },
   }

@@ -246,8 +246,9 @@ test "a promise that would lose its room is named before a receipt is undone" {
   var run = receive_milk_on_tuesday(spaces: 2)
   expect run.question_after(down + "ay" + home + "u")
     .contains("2 pallets of Kefir from Hill would lose their room")
-  expect run.press("y")
-    .contains(each("Mon 11 Jan Thu 14 Jan taking 2 of 2", "Tue 12 Jan Thu 14 Jan NO ROOM for 2"))
+  expect run.press("y").contains(
+    each("Mon 11 Jan Thu 14 Jan taking 2, overdue", "Tue 12 Jan Thu 14 Jan NO ROOM for 2")
+  )
 }
 
 test "undoing a receipt does no harm to an offer that's undecided" {
@@ -263,7 +264,7 @@ test "the undo goes by the sheets as loaded, and l loads them from its question"
   write_rows(:stock, "")
   expect run.press("ly").contains("received 2")
   expect not run.question_after("u").contains("no room")
-  expect run.press("y").contains("taking 2 of 2")
+  expect run.press("y").contains("taking 2, overdue")
 }
 
 // No two lots have the same food, so that a lot can be followed from one plan to the next.
