@@ -1,5 +1,7 @@
 // These tests press keys on the sample, with no terminal.
 import csv
+import file_details
+import io
 import random
 import ./decisions
 import ./model
@@ -1474,5 +1476,39 @@ test "whenever a load is due and its area is counted, it's never added twice wit
     expect question.contains("Day it came Cases") and Fs.files == before
   } else {
     expect question.contains("Day it came 2027-01-{opened}")
+  }
+}
+
+fn estimate() -> Text { Fs.files["bank/estimate.csv"].utf8_lossy() }
+
+test "w keeps a correction in estimate.csv, until it's in stock.csv" {
+  date_counts("2027-01-11")
+  var run = start(today: wednesday)
+  _ = run.press("w")
+  corrected = estimate().replace("Milk,Cooler,200", "Milk,Cooler,170")
+  Fs.files["bank/estimate.csv"] = copy corrected.bytes
+
+  for shown in [run.press(down + "pyw"), screen_on(wednesday, "w")] {
+    expect estimate() == corrected and corrected.contains("Milk,Cooler,170")
+    expect shown.replace("\n", " ")
+      .contains(each("estimate.csv was kept", "isn't up to date", "Move it away"))
+    expect Fs.files[each("bank/receiving.csv", "bank/replies.txt")].contains("Frozen peas")
+  }
+
+  count_as_estimated("2027-01-13")
+  expect estimate_on(thursday).has("Milk,Cooler,30,60,2027-01-16")
+  expect not estimate_on(friday).any(row => row.contains("Milk"))
+}
+
+test "w writes nothing if stock.csv is a link to estimate.csv" {
+  date_counts("2027-01-11")
+  io.rename("bank/stock.csv", "bank/estimate.csv")
+  file_details.make_symlink("estimate.csv", "bank/stock.csv")
+  var run = start(today: wednesday)
+  for _ in 0..2 {
+    shown = run.press("w")
+    expect io.read_text("bank/stock.csv").contains("Milk,Cooler,300")
+    expect shown.contains("Not written. stock.csv and estimate.csv are the same file")
+    expect not Fs.files.has("bank/receiving.csv")
   }
 }
