@@ -5,6 +5,7 @@ import io
 import random
 import ./decisions
 import ./model
+import ./paperwork
 import ./sample
 import ./sheets { Sheet }
 
@@ -1511,4 +1512,78 @@ test "w writes nothing if stock.csv is a link to estimate.csv" {
     expect shown.contains("Not written. stock.csv and estimate.csv are the same file")
     expect not Fs.files.has("bank/receiving.csv")
   }
+}
+
+type Counting = write | correct | put_back_older | save_as_stock | move_away | next_day | restart
+
+test "however she works on estimate.csv, w replaces it just when that loses nothing" (seed: u64) {
+  run_as_written()
+  var rng = random.new(seed)
+  date_counts("2027-01-11")
+  var today = sample.today
+  var run = start()
+  var last_written: List<u8>? = none
+  var versions: List<List<u8>> = []
+  for _ in 0..30 {
+    had = copy Fs.files.get("bank/estimate.csv")
+    if had is some(text) { versions.push(text) }
+    match Counting.all[max(rng.below(Counting.all.size + 3) - 3, 0)] {
+      :write => {
+        stock = copy Fs.files["bank/stock.csv"]
+        shown = run.press("w")
+        fresh = paperwork.estimate_csv(run.state.desk.value).into_bytes()
+        is_safe = had is none or had == last_written or had == fresh or had == stock
+        if is_safe { last_written = fresh }
+        expect Fs.files.get("bank/estimate.csv") == if is_safe { last_written } else { had }
+        expect shown.contains("was kept") != is_safe and shown.contains("Wrote")
+        expect Fs.files["bank/stock.csv"] == stock
+      }
+      :correct => if had is some(text) {
+        Fs.files["bank/estimate.csv"] = concat([text, "Oats,Dry,{rng.below(2)},50,2028-01-01\r\n"])
+      }
+      :put_back_older => if rng.choice(versions) is some(older) {
+        Fs.files["bank/estimate.csv"] = copy older
+      }
+      :save_as_stock => if had is some(text) { Fs.files["bank/stock.csv"] = text }
+      :move_away => _ = Fs.files.swap_remove("bank/estimate.csv")
+      :next_day => {
+        today += 1
+        run = start(today: today)
+      }
+      :restart => run = start(today: today)
+    }
+  }
+}
+
+type Link = from_hers | to_hers | hard
+
+fn read_folder() -> List<(Text, List<u8>)> {
+  io.list_names("bank").map(name => (copy name, io.read("bank/{name}")))
+}
+
+test "if any of her files is linked with any other that w writes, nothing is written" {
+  run_as_written()
+  date_counts("2027-01-11")
+  _ = screen_after("py")
+  inputs = io.list_names("bank")
+  _ = screen_after("w")
+  Fs.files["bank/estimate.csv"].extend("Oats,Dry,1,50,2028-01-01\r\n")
+
+  hers = each(inputs + ["estimate.csv"])
+  output = each(io.list_names("bank").filter(name => not inputs.has(name) and name != hers))
+  io.remove("bank/{output}")
+  bank = io.Folder.open_to_edit("bank")
+  match each(Link.all) {
+    :from_hers => {
+      io.rename("bank/{hers}", "bank/{output}")
+      file_details.make_symlink_below(bank, hers, output)
+    }
+    :to_hers => file_details.make_symlink_below(bank, output, hers)
+    :hard => file_details.make_hard_link("bank/{hers}", "bank/{output}")
+  }
+
+  before = read_folder()
+  shown = screen_on(wednesday, "w").replace("\n", " ")
+  expect read_folder() == before
+  expect shown.contains("Not written. {hers} and {output} are the same file")
 }
