@@ -16,7 +16,7 @@
 10. Every case counted, or received since the count, is sent, wasted or on hand, exactly once.
 11. If nothing is edited or newly decided, and each planned load is received as promised, a later morning's stock in a dated area is just what the earlier plan gave. For an overdue load, "as promised" means on the day that the earlier plan had it arriving.
 12. Before I receive a load in a dated area that isn't overfull, I see its own waste, all the extra waste in other food from the count's day on, and every promise that would lose its room.
-13. The program never changes my sheets.
+13. The program never changes my sheets, or a correction that's only in estimate.csv.
 14. A moved load is expected exactly once, on its latest day, on every screen, in every file written afterward, and after a restart.
 15. A move never changes the load's pallets or use-by date.
 16. Nothing that I type in a field saves, undoes or closes anything before Enter or Esc.
@@ -41,6 +41,8 @@
 - "This morning" is before any truck. So a load that came today is in the plan, but isn't yet in estimate.csv or in the stock screen's cases received. The stock screen gives each lot's cases from this morning on, and leaves out lots that had gone by then.
 - Every screen counts the areas whose counts are more than seven days old, and names them as far as two lines allow.
 - estimate.csv leaves out lots with no cases. A name that a spreadsheet would take for a formula or a number is written there with a ' before it, which is dropped when stock.csv is read.
+- estimate.csv is compared byte for byte, so one that a spreadsheet has saved again may be kept though no figure changed. So may one whose `w` was cut short by a crash or a full disk.
+- `w` writes nothing if a sheet, decisions.json or estimate.csv is the same file as another that `w` writes, whichever is the link, and even by a hard link.
 - The question before undoing a receipt goes by the sheets as loaded, and `l` there cancels it and loads them. It also says if the load itself would have no room. A promise that would lose its room is named, and its cases aren't counted as waste. If that lets another promise back into the plan, all of that one's waste counts as extra. The question before a receipt counts waste in the same way.
 - An offer is known by its whole row, though its area may be written in any capitals, in any sheet. If the row changes, it's a new offer, and a promise made for the old one stays, marked "unlisted". A received load that's added to its area's count stays in the queue too, until a count takes it in. Other received offers, and referred ones, leave the queue with their rows, so such a receipt can't be undone until its row is put back.
 - If an open or blocked offer has the same donor or the same food as an unlisted promise, in any capitals and any area, its panel warns of that, and so does the question before it's taken. They count such promises, and name them as far as the screen allows. The offer may still be taken.

@@ -165,16 +165,20 @@ pub fn App.reload(edit self) {
 
 // It loads the folder first, so that the calendar has loads that someone else has accepted.
 pub fn App.write_paperwork(edit self) {
-  {
+  estimate = {
     @load_folder()
     folder.write_paperwork(@path, @desk.value)
   } catch problem {
     return @refuse("Not written. {problem.message}")
   }
 
-  @notice = :done(
-    "Wrote {folder.calendar_file} and {folder.replies_file}. This morning's stock is in {folder.estimate_file}."
-  )
+  wrote = "Wrote {folder.calendar_file} and {folder.replies_file}."
+  @notice = match estimate {
+    :written => :done("{wrote} This morning's stock is in {folder.estimate_file}.")
+    :kept => :refused(
+      "{wrote} {folder.estimate_file} was kept, since it may have your corrections, and isn't up to date. Move it away to get a new one."
+    )
+  }
 }
 
 // If the folder has lost a promise, this loads it and then fails. So she's told before anything

@@ -1,5 +1,6 @@
 // The food bank's folder, which has its sheets, its decisions and its paperwork.
 import csv
+import file_changes
 import io
 import json
 import ./days { Day }
@@ -9,12 +10,15 @@ import ./food { Pallets }
 import ./look
 import ./offer { Offer }
 import ./paperwork
-import ./sheets { Problem, Sheets }
+import ./sheets { Problem, Sheet, Sheets }
 
 pub const decisions_file = "decisions.json"
 pub const calendar_file = "receiving.csv"
 pub const replies_file = "replies.txt"
 pub const estimate_file = "estimate.csv"
+
+// A copy of what was last written to estimate.csv, by which any run can tell if she has changed it.
+const last_estimate_file = ".last-estimate"
 
 // Loads the folder at the start of a run. With no decisions it's a new food bank, unless the
 // calendar says otherwise.
@@ -151,12 +155,56 @@ pub fn save(folder: Path, today: Day, shown: Desk, entry: Entry, action: Action)
   })
 }
 
-pub fn write_paperwork(folder: Path, shown: Desk) {
+pub type Estimate = written | kept
+
+pub fn write_paperwork(folder: Path, shown: Desk) -> Estimate {
   with_problems(() => {
+    // Runs take turns, so that the copy is of the estimate that was written last.
+    _lock = io.lock("{folder}/", wait: 2s)
+    refuse_links(folder)
     io.save("{folder}/{calendar_file}", paperwork.calendar_csv(shown))
     io.save("{folder}/{replies_file}", paperwork.replies_text(shown))
-    io.save("{folder}/{estimate_file}", paperwork.estimate_csv(shown))
+    write_estimate(folder, paperwork.estimate_csv(shown))
   })
+}
+
+// Through a link, in either direction, writing one file could replace another that holds her work.
+fn refuse_links(folder: Path) {
+  for hers in Sheet.all.map(sheet => sheet.file) + [decisions_file, estimate_file] {
+    for output in [calendar_file, replies_file, estimate_file, last_estimate_file] {
+      if hers != output and io.is_same_file("{folder}/{hers}", "{folder}/{output}") {
+        fail Problem {
+          message: "{hers} and {output} are the same file, so writing would change {hers}. Replace the link with a copy.",
+        }
+      }
+    }
+  }
+}
+
+// She corrects her count in estimate.csv, so it's kept if it has anything that's nowhere else.
+fn write_estimate(folder: Path, fresh: Str) -> Estimate {
+  found = file_changes.snapshot("{folder}/{estimate_file}")
+  if found.bytes is some(text)
+      and text != fresh
+      and not holds(folder, last_estimate_file, text)
+      and not holds(folder, Sheet.stock.file, text) {
+    return :kept
+  }
+
+  found.replace_if_unchanged(
+    "{folder}/{estimate_file}",
+    fresh,
+  ) catch io.Error { reason: :changed, .. } {
+    return :kept
+  }
+
+  io.save("{folder}/{last_estimate_file}", fresh)
+  :written
+}
+
+fn holds(folder: Path, file: Str, text: [u8]) -> Bool {
+  saved = io.read("{folder}/{file}") catch io.Error { reason: :missing, .. } { return false }
+  saved == text
 }
 
 // Puts each way that the work can fail into words.

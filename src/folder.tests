@@ -319,3 +319,33 @@ test "a load that someone else has moved isn't received on its old day" {
   expect save_first(shown, :receive, day: today + 2) fails Problem { .. }
   expect load("bank", today).decisions == moved.decisions
 }
+
+test "after several people write the files at once, the estimate is still known as the program's" {
+  write_storage(counted_on_monday)
+  desks = [0, 1, 2].map(later => load("bank", today + later))
+  results = simulate(only: [], () => tasks.map(desks, shown => write_paperwork("bank", shown)))
+  expect results.all(result => result is :written)
+  expect write_paperwork("bank", load("bank", today + 4)) == :written
+}
+
+test "whatever fails while the files are written, a correction in estimate.csv is kept" {
+  write_storage(counted_on_monday)
+  _ = write_paperwork("bank", load("bank", today))
+  corrected = concat([Fs.files["bank/estimate.csv"], "Oats,Dry,1,50,2028-01-01\r\n"])
+  io.save("bank/estimate.csv", corrected)
+  shown = load("bank", today + 2)
+  simulate(() => sim.with_crashes(() => {
+    _ = write_paperwork("bank", shown) catch _ { return }
+  }))
+
+  Disk.restart(Sim.below(9))
+  expect Fs.files["bank/estimate.csv"] == corrected
+}
+
+test "an estimate from a version that kept no copy is replaced only if it's up to date" {
+  write_storage(counted_on_monday)
+  Fs.files["bank/estimate.csv"] = paperwork.estimate_csv(load("bank", today + 1)).into_bytes()
+  expect write_paperwork("bank", load("bank", today + 2)) == :kept
+  expect write_paperwork("bank", load("bank", today + 1)) == :written
+  expect write_paperwork("bank", load("bank", today + 2)) == :written
+}
