@@ -1587,3 +1587,35 @@ test "if any of her files is linked with any other that w writes, nothing is wri
   expect read_folder() == before
   expect shown.contains("Not written. {hers} and {output} are the same file")
 }
+
+test "an older decisions.json doesn't silently lose a receipt" {
+  _ = take_yogurt_and_open_on(tuesday)
+  older = copy Fs.files["bank/decisions.json"]
+  _ = screen_on(tuesday, "m\t400\r")
+  var run = start(today: wednesday)
+  _ = run.press("w")
+  Fs.files["bank/decisions.json"] = older
+
+  shown = run.press("w").replace("\n", " ")
+  expect estimate().contains("Yogurt,Cooler,400")
+  expect shown.contains("Not written. 1 load has changed in decisions.json.")
+  expect shown.contains(
+    "2 pallets of Yogurt from Meadow Dairy (had come on Tue 12 Jan, 400 cases, use by Tue 19 Jan)."
+  )
+  expect run.press("w").contains("Wrote") and not estimate().contains("Yogurt")
+  expect Fs.files["bank/receiving.csv"].ends_with("overdue\r\n")
+}
+
+test "an older decisions.json doesn't silently lose a move" {
+  var run = start()
+  _ = run.press("py")
+  older = copy Fs.files["bank/decisions.json"]
+  _ = run.press(move_to("2027-01-14") + "w")
+  Fs.files["bank/decisions.json"] = older
+
+  shown = run.press("w").replace("\n", " ")
+  expect Fs.files["bank/receiving.csv"].contains("2027-01-14,Meadow")
+  expect shown.contains("2 pallets of Yogurt from Meadow Dairy (was due Thu 14 Jan).")
+  expect run.press("w").contains("Wrote")
+  expect Fs.files["bank/receiving.csv"].contains("2027-01-12,Meadow")
+}
