@@ -457,6 +457,13 @@ pub fn Desk.position_in_plan(self, offered: Offer) -> Size? {
 // The loads promised here that a later desk neither expects nor has received, with their pallets.
 // One that has come counts until a count takes it in, since its cases are recorded nowhere else.
 pub fn Desk.promises_missing_from(self, later: Desk) -> List<(Offer, Pallets)> {
+  // No promise, move or receipt is lost unless it's listed.
+  claim every decision in @decisions {
+    decision.answer is :referred(_)
+      or result.any(lost => lost.0 == decision.offer)
+      or any kept in later.decisions { carries_on(decision, kept, later.sheets) }
+  }
+
   @decisions.filter_map(decision => {
     offered = later.sheets.respell(decision.offer)
     pallets = match decision.answer {

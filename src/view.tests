@@ -1619,3 +1619,54 @@ test "an older decisions.json doesn't silently lose a move" {
   expect run.press("w").contains("Wrote")
   expect Fs.files["bank/receiving.csv"].contains("2027-01-12,Meadow")
 }
+
+// Each way that the Yogurt can stand. The keys are pressed on Monday, and then on Friday.
+table Standing   | monday: Str       | friday: Str                   | is_dated: Bool {
+  undecided      | ""                | ""                            | true
+  referred       | "r\r"             | ""                            | true
+  promised       | "py"              | ""                            | true
+  more_pallets   | "\x1b[Cpy"        | ""                            | true
+  moved          | "pyd2027-01-13\r" | ""                            | true
+  handed_over    | "py"              | "my"                          | false
+  came           | "py"              | "m2027-01-12\r"               | true
+  came_later     | "py"              | "m2027-01-13\r"               | true
+  came_short     | "py"              | "m2027-01-12\t99\r"           | true
+  came_older     | "py"              | "m2027-01-12\t\t2027-01-18\r" | true
+  moved_and_came | "pyd2027-01-13\r" | "m2027-01-12\r"               | true
+}
+
+fn decisions_for(standing: Standing) -> List<u8> {
+  Fs.files["bank/decisions.json"] = decisions.to_json([]).into_bytes()
+  date_counts(if standing.is_dated { "2027-01-11" } else { "" })
+  _ = screen_after(standing.monday)
+  _ = screen_on(friday, standing.friday)
+  copy Fs.files["bank/decisions.json"]
+}
+
+fn needs_no_warning(before: Standing, after: Standing) -> Bool {
+  before == after or match before {
+    :undecided | :referred => true
+    :promised => after is :handed_over | :came | :came_later | :came_short | :came_older
+    :moved => after is :moved_and_came
+    else => false
+  }
+}
+
+test "whichever copy of decisions.json replaces another, she's told just if something is lost" {
+  run_as_written()
+  copies = Standing.all.map(standing => decisions_for(standing))
+  date_counts(each("", "2027-01-11", "2027-01-15"))
+  for before in Standing.all {
+    for after in Standing.all {
+      Fs.files["bank/decisions.json"] = copy copies[Int(before)]
+      var run = start(today: friday)
+      Fs.files["bank/decisions.json"] = copy copies[Int(after)]
+      files = copy Fs.files
+      is_named = run.press("w").replace("\n", " ").contains("pallets of Yogurt from Meadow Dairy")
+      is_lost = not needs_no_warning(before, after)
+      expect (before, after, is_named) == (before, after, is_lost)
+      if is_lost { expect Fs.files == files }
+      expect run.press("w").contains("Wrote")
+    }
+  }
+}
