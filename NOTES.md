@@ -2,6 +2,7 @@
 
 ## Open questions about the spec
 - Should an overdue load in an undated area say that it may already be in the count? It says only "overdue". The ticket's warning is about "Day it came", which such an area doesn't ask for, and marking a load there never adds it to the stock.
+- Should I be told when a receipt that stock.csv already accounts for goes from decisions.json altogether? No stock is lost then, but rule 17 makes no exception, so I am. Such loads are named last.
 
 ## Rules that must always hold
 1. No food is sent after its use-by date, or before it has arrived.
@@ -20,6 +21,7 @@
 14. A moved load is expected exactly once, on its latest day, on every screen, in every file written afterward, and after a restart.
 15. A move never changes the load's pallets or use-by date.
 16. Nothing that I type in a field saves, undoes or closes anything before Enter or Esc.
+17. While the program is running, no receipt or move is lost without my being told.
 
 ## Other rules
 - "Food already promised" is the stock on hand and every accepted load. An offer crowds it out if more of it would be wasted, or if an accepted load would have no room. Going out later, but still in date, isn't crowding out.
@@ -52,7 +54,7 @@
 - Moving the cursor in a field counts as beginning to edit it, and moving between fields doesn't. Enter confirms from any field, and leaves the question open if it's refused. Ctrl-C still quits, and saves nothing.
 - In a referral, even one that's already saved, each control character becomes a space, as does a line separator or a mark that changes the text's direction. Spaces at either end are then dropped.
 - A decision is refused if the date, the sheets or the decisions have changed since they were loaded. Marking a load as received in an undated area takes the new date and sheets instead, unless they give the area a date.
-- If loading the folder again finds that a promise has gone from decisions.json, as when it's undone on another terminal or the file is lost, the loads are counted, and named as far as the screen allows. That includes a received load that no count has taken in. If `w` found that, it writes nothing until it's pressed again.
+- When loading again finds that decisions.json has lost something, the loads are counted, and named as far as the screen allows. One that has changed is named with its old day or receipt. The program can't tell an older copy from another terminal's work, so a move or an undo there is reported too, and so is a load that was both moved and received there.
 - If decisions.json is missing at the start, a receiving.csv that can't be read stops the program, as one that lists a load does.
 - The folder isn't loaded if a sheet lacks a column, if an area with a promised load is missing, if an area, an offer or a pantry's delivery is listed twice, or if decisions.json decides an offer twice.
 - Nor is it loaded if a received load's area is missing, until every area has been counted since the day that load came. The area may only have been renamed.

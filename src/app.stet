@@ -1,7 +1,7 @@
 // The state of the interface, and what the coordinator can do to it.
 import ./days { Day, Today }
-import ./decisions
-import ./desk { Action, Desk, Entry }
+import ./decisions { Decision }
+import ./desk { Action, Desk, Entry, Lapse }
 import ./fallout { Fallout, Review }
 import ./field { Field }
 import ./folder
@@ -181,18 +181,51 @@ pub fn App.write_paperwork(edit self) {
   }
 }
 
-// If the folder has lost a promise, this loads it and then fails. So she's told before anything
-// replaces the paperwork, which may be the last record of that load.
+// If the folder has lost a promise, a move or a receipt, this loads it and then fails. So she's
+// told before anything replaces the paperwork, which may be the last record of that load.
 fn App.load_folder(edit self) {
   loaded = folder.load(@path, @today.day())
-  lost = @desk.promises_missing_from(loaded)
+  lapses = @desk.lapses_in(loaded)
   @replace_desk(loaded)
-  if lost.is_empty() { return }
+  if not lapses.is_empty() { fail Problem { message: @describe_lapses(lapses) } }
+}
 
-  loads = lost.map(((offered, pallets)) => look.load(pallets, offered.food, offered.donor))
-  fail Problem {
-    message: "{lost.size.with_noun("promise has", "promises have")} gone from {folder.decisions_file}. Unless someone meant that, restore the file or decide again: {loads.join(", ")}.",
+// A long list is cut short, so the counts come first, and loads that are in stock.csv come last.
+fn App.describe_lapses(self, lapses: [Lapse]) -> Text {
+  var counts = ""
+  gone = lapses.count(lapse => lapse.is_gone)
+  changed = lapses.size - gone
+  if gone > 0 {
+    counts += "{gone.with_noun("promise has", "promises have")} gone from {folder.decisions_file}. "
   }
+
+  if changed > 0 {
+    counts += "{changed.with_noun("load has", "loads have")} changed in {folder.decisions_file}. "
+  }
+
+  loads = lapses
+    .sorted_by(lapse => lapse.is_gone and @is_in_stock(lapse.had))
+    .map(lapse => @name_lapse(lapse))
+  "{counts}Unless someone meant that, restore the file or decide again: {loads.join(", ")}."
+}
+
+fn App.is_in_stock(self, load: Decision) -> Bool {
+  :came(_, receipt) = load.answer else return load.answer is :received(_)
+  not @desk.sheets.awaits_count(load.offer.area, receipt.day)
+}
+
+fn App.name_lapse(self, lapse: Lapse) -> Text {
+  Decision { offer: offered, answer, moved_to } = lapse.had
+  load =
+    look.load(answer.pallets() else panic("only a load can lapse"), offered.food, offered.donor)
+  if lapse.is_gone { return load }
+  was = match answer {
+    :came(_, receipt) => "had come on {@day_name(receipt.day.day_number())}, {look.cases(receipt.cases)}, use by {@day_name(receipt.use_by.day_number())}"
+    :received(_) => "had been received"
+    else => "was due {@day_name((moved_to else offered.arrives).day_number())}"
+  }
+
+  "{load} ({was})"
 }
 
 fn App.replace_desk(edit self, take next: Desk) {

@@ -454,28 +454,35 @@ pub fn Desk.position_in_plan(self, offered: Offer) -> Size? {
   @offers_in(@plan_for(offered)).find_where(each => each == offered)
 }
 
-// The loads promised here that a later desk neither expects nor has received, with their pallets.
-// One that has come counts until a count takes it in, since its cases are recorded nowhere else.
-pub fn Desk.promises_missing_from(self, later: Desk) -> List<(Offer, Pallets)> {
+// A load's decision that a later desk doesn't have. If it isn't gone, the same pallets are there,
+// with another day or without this receipt.
+pub data Lapse { had: Decision, is_gone: Bool }
+
+// The promises, moves and receipts here that a later desk has lost.
+pub fn Desk.lapses_in(self, later: Desk) -> List<Lapse> {
   // No promise, move or receipt is lost unless it's listed.
   claim every decision in @decisions {
     decision.answer is :referred(_)
-      or result.any(lost => lost.0 == decision.offer)
+      or result.any(lapse => lapse.had == decision)
       or any kept in later.decisions { carries_on(decision, kept, later.sheets) }
   }
 
-  @decisions.filter_map(decision => {
-    offered = later.sheets.respell(decision.offer)
-    pallets = match decision.answer {
-      :promised(promised) => promised
-      :came(promised, receipt) if later.sheets.awaits_count(offered.area, receipt.day) => promised
-      else => return none
-    }
+  unchanged = Set.of(later.decisions)
+  @decisions.filter_map(had => if unchanged.has(had) { none } else { later.lapse_of(had) })
+}
 
-    kept = later.decisions.first_where(each => each.offer == offered)?.answer
-    if kept is some(answer) and answer.pallets() == pallets { return none }
-    some((copy decision.offer, pallets))
-  })
+fn Desk.lapse_of(self, had: Decision) -> Lapse? {
+  pallets = try had.answer.pallets()
+  offered = @sheets.respell(had.offer)
+  kept = @decisions.first_where(each => each.offer == offered and each.answer.pallets() == pallets)
+    else return Lapse { had, is_gone: true }
+
+  // A promise loses nothing by being received.
+  if kept.moved_to == had.moved_to and (had.answer is :promised(_) or kept.answer == had.answer) {
+    return none
+  }
+
+  Lapse { had, is_gone: false }
 }
 
 // The unlisted promises that this offer may be a correction of. Their areas may have changed too.

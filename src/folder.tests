@@ -251,16 +251,23 @@ test "a received load's area can't be renamed until the areas have been counted 
   expect load("bank", today + 4).yogurt() == []
 }
 
-test "a received load that goes from decisions.json is missed, unless a count has taken it in" {
+test "a receipt that goes from decisions.json is missed, even once a count has taken it in" {
   promised = promise_yogurt()
   received = save_first(promised, yogurt_on_tuesday(130), day: today + 1)
-  expect promised.promises_missing_from(received) == []
-    and received.promises_missing_from(promised) == []
+  had = received.decisions[0]
+  expect promised.lapses_in(received) == []
+  expect received.lapses_in(promised) == [desk.Lapse { had, is_gone: false }]
 
   _ = Fs.files.swap_remove("bank/decisions.json")
-  expect received.promises_missing_from(load("bank", today + 2)) == [(received.queue[0].offer, 2)]
-  write_storage(counted_on_monday.replace("01-11", "01-13"))
-  expect received.promises_missing_from(load("bank", today + 2)) == []
+  write_storage(counted_on_monday.replace("01-11", each("01-11", "01-13")))
+  expect received.lapses_in(load("bank", today + 2)) == [desk.Lapse { had, is_gone: true }]
+}
+
+test "an offer that was decided under two spellings isn't missed at every load" {
+  promise = save_first(load("bank", today), :accept(2)).decisions[0]
+  receipt = Decision { offer: Offer { ..promise.offer, area: "COOLER" }, answer: :received(1) }
+  Fs.files["bank/decisions.json"] = decisions.to_json([receipt, promise]).into_bytes()
+  expect load("bank", today).lapses_in(load("bank", today)) == []
 }
 
 test "of several people who receive a load at once, just one is saved" {

@@ -5,6 +5,7 @@ import io
 import random
 import ./decisions
 import ./model
+import ./offer
 import ./paperwork
 import ./sample
 import ./sheets { Sheet }
@@ -1669,4 +1670,28 @@ test "whichever copy of decisions.json replaces another, she's told just if some
       expect run.press("w").contains("Wrote")
     }
   }
+}
+
+test "lost loads that are too many to name are counted, and old receipts are named last" {
+  _ = screen_after("py" + down + "py")
+  var made = decisions.from_json(Fs.files["bank/decisions.json"])
+  older = decisions.to_json([decisions.Decision { ..made[0], moved_to: made[1].offer.arrives }])
+  for load in 0..200 {
+    made.insert(0, decisions.Decision {
+      offer: offer.Offer { ..made[0].offer, food: "Oats {load}" },
+      answer: :received(1),
+    })
+  }
+
+  Fs.files["bank/decisions.json"] = decisions.to_json(made).into_bytes()
+  var run = start()
+  Fs.files["bank/decisions.json"] = older.into_bytes()
+  expect run.press("w")
+    .replace("\n", " ")
+    .contains(
+      each(
+        "201 promises have gone from decisions.json. 1 load has changed",
+        "again: 2 pallets of Yogurt from Meadow Dairy (was due Tue 12 Jan), 4 pallets of Frozen peas",
+      )
+    )
 }
