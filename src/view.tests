@@ -1695,3 +1695,23 @@ test "lost loads that are too many to name are counted, and old receipts are nam
       )
     )
 }
+
+fn rename_cooler(name: Str) {
+  for sheet in Sheet.all {
+    edit text = Fs.files.get("bank/{sheet.file}") else panic("the folder has every sheet")
+    text = text.replace("Cooler", "\"{name}\"")
+  }
+}
+
+test "a long area name leaves the calendar readable, and is whole in receiving.csv" {
+  name = "Walk-in cooler 1, walk-in cooler 2 and reefer trailer"
+  rename_cooler(name)
+  _ = screen_after("py")
+  expect screen_on(wednesday, "w2").lines()[2..6] == [
+    "Tue 12 Jan 2027",
+    "2 pallets of Yogurt from Meadow Dairy",
+    "overdue Walk-in cooler 1, walk-in cooler 2 and reefer tra…: 21 of 24 full",
+    "",
+  ]
+  expect Fs.files["bank/receiving.csv"].contains(name)
+}
