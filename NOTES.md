@@ -41,6 +41,7 @@
 - A load that came before the count's day isn't added, nor is one that was received in an undated area or by an earlier version. Only for these does undoing the receipt say to take the load out of stock.csv. If an area's date is blanked, a load that came today is still added.
 - In a dated area, the day that a load came is filled in as today, unless its latest day is before the count's. A receipt that would make the area overfull is refused. The promise as it stands is what its waste is compared with.
 - "This morning" is before any truck. So a load that came today is in the plan, but isn't yet in estimate.csv or in the stock screen's cases received. The stock screen gives each lot's cases from this morning on, and leaves out lots that had gone by then.
+- On the calendar, a load's warning, area and spaces go on a row below it if they'd crowd it, and the area's name is cut short to fit.
 - Every screen counts the areas whose counts are more than seven days old, and names them as far as two lines allow.
 - estimate.csv leaves out lots with no cases. A name that a spreadsheet would take for a formula or a number is written there with a ' before it, which is dropped when stock.csv is read.
 - estimate.csv is compared byte for byte, so one that a spreadsheet has saved again may be kept though no figure changed. So may one whose `w` was cut short by a crash or a full disk.

@@ -1,5 +1,6 @@
 // The screens for the receiving calendar and the replies to donors.
 import extra/term_ui as ui
+import extra/tui
 import ./days
 import ./desk { Desk }
 import ./look
@@ -9,25 +10,42 @@ pub fn show_calendar(desk: Desk) {
   arrivals = paperwork.calendar(desk)
   ui.panel("Receiving calendar", () => {
     if arrivals.is_empty() { ui.text("No loads are expected.") }
-    ui.scroll_list("calendar", arrivals.size, i => {
+    ui.with_size((columns, _) => ui.scroll_list("calendar", arrivals.size, i => {
       date = arrivals[i].due
       if i == 0 or arrivals[i - 1].due != date {
         ui.label(days.full_name(date.day_number()), style: look.strong)
       }
 
-      show_arrival(arrivals[i])
-    })
+      show_arrival(arrivals[i], columns)
+    }))
   })
 }
 
-fn show_arrival(arrival: Arrival) {
+// The load's padding, the gaps after it and its warning, and the list's scroll bar.
+const margins = 8
+
+// The warning and the area go beside the load if that leaves it enough room, and otherwise below
+// it. Only the area's name is ever cut short.
+fn show_arrival(arrival: Arrival, columns: Size) {
   offer = arrival.offer
-  ui.row(gap: 1, padding: (2, 0), () => {
-    ui.text(look.load(arrival.pallets, offer.food, offer.donor), width: :fill)
-    ui.label(arrival.warning, style: look.bad)
-    ui.label(
-      if arrival.space.is_empty() { offer.area } else { "{offer.area}: {arrival.space} full" }
-    )
+  load = look.load(arrival.pallets, offer.food, offer.donor)
+  spaces: Text = if arrival.space.is_empty() { "" } else { ": {arrival.space} full" }
+  room = columns - margins - tui.display_width("{arrival.warning}{offer.area}{spaces}")
+  if room >= min(tui.display_width(load), columns / 2) {
+    return ui.row(gap: 1, padding: (2, 0), () => {
+      ui.text(load, width: :fill)
+      ui.label(arrival.warning, style: look.bad)
+      ui.label("{offer.area}{spaces}")
+    })
+  }
+
+  ui.column(padding: (2, 0), children: () => {
+    ui.text(load)
+    ui.row(() => {
+      ui.label("{arrival.warning} ", style: look.bad)
+      ui.label(offer.area, align: :right, width: :fill)
+      ui.label(spaces)
+    })
   })
 }
 
