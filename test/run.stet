@@ -1,4 +1,5 @@
 // Works through one offer in the built program, by the real clock.
+import file_details
 import io
 import ./driver { in_days }
 
@@ -21,4 +22,12 @@ fn main() {
   if not io.read_text("replies.txt").contains("We can take 3 of them") {
     panic("the reply is wrong")
   }
+
+  // She adds a lot to the estimate, and then makes stock.csv a link to it.
+  io.append_lines("estimate.csv", "Ham,Cooler,1,1,{in_days(5)}\r\n")
+  driver.play([("w", "estimate.csv was kept")])
+  io.remove("stock.csv")
+  file_details.make_symlink("estimate.csv", "stock.csv")
+  driver.play([("w", "stock.csv and estimate.csv are the same file")])
+  if not io.read_text("stock.csv").contains("Ham") { panic("her count was written over") }
 }
