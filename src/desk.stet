@@ -467,15 +467,32 @@ pub fn Desk.lapses_in(self, later: Desk) -> List<Lapse> {
       or any kept in later.decisions { carries_on(decision, kept, later.sheets) }
   }
 
-  unchanged = Set.of(later.decisions)
-  @decisions.filter_map(had => if unchanged.has(had) { none } else { later.lapse_of(had) })
+  by_offer = index_by_offer(later.decisions)
+  var lapses = List<Lapse>()
+  for had in @decisions {
+    // If an offer was decided under two spellings, one decision keeps its old one.
+    if by_offer.get(had.offer) == had { continue }
+    found = by_offer.get(later.sheets.respell(had.offer))
+    if lapse_of(had, found) is some(lapse) { lapses.push(lapse) }
+  }
+
+  lapses
 }
 
-fn Desk.lapse_of(self, had: Decision) -> Lapse? {
+fn index_by_offer(made: [Decision]) -> Map<Offer, Decision> {
+  claim every offered: Offer {
+    if result.get(offered) is some(found) { found.offer == offered and made.has(found) }
+  }
+
+  var by_offer = Map<Offer, Decision>()
+  for decision in made { by_offer[decision.offer] = decision }
+  by_offer
+}
+
+fn lapse_of(had: Decision, found: read Decision?) -> Lapse? {
   pallets = try had.answer.pallets()
-  offered = @sheets.respell(had.offer)
-  kept = @decisions.first_where(each => each.offer == offered and each.answer.pallets() == pallets)
-    else return Lapse { had, is_gone: true }
+  kept = found else return Lapse { had, is_gone: true }
+  if kept.answer.pallets() != pallets { return Lapse { had, is_gone: true } }
 
   // A promise loses nothing by being received.
   if kept.moved_to == had.moved_to and (had.answer is :promised(_) or kept.answer == had.answer) {
