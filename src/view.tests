@@ -580,7 +580,7 @@ type Step =
   | write
   | restart
 
-test "whatever happens to decisions.json, she's told of just the promises that she didn't end" (
+test "whatever happens to decisions.json, she's told of just the promises and receipts that it lost" (
   seed: u64,
 ) {
   run_as_written()
@@ -647,9 +647,14 @@ fn Run.expect_to_be_told(edit self, key: Str) {
   screen = @press(key).replace("\n", " ")
   var has_lost_any = false
   for position, entry in before {
-    pallets = entry.promised_pallets() else continue
     now = @state.desk.queue[position]
-    is_lost = now.promised_pallets() != pallets and now.status != :decided(:received(pallets))
+    (pallets, is_lost) = if entry.status is :decided(:received(received)) {
+      (received, now.status != entry.status)
+    } else {
+      promised = entry.promised_pallets() else continue
+      (promised, now.promised_pallets() != promised and now.status != :decided(:received(promised)))
+    }
+
     expect screen.contains("{look.pallets(pallets)} of {entry.offer.food} from") == is_lost
     if is_lost { has_lost_any = true }
   }
