@@ -1,5 +1,6 @@
 // Runs a small food bank for some days, with every kind of decision and of change to its sheets,
-// and compares the desk with a model after each step. The model is written from NOTES.md.
+// and compares the desk with a model after each step. The model is written from NOTES.md and
+// README.md.
 import random { Rng }
 import time { Date }
 import ./days { Day, Weekday }
