@@ -4,6 +4,7 @@ import tasks
 import time { Date }
 import ./decisions { Receipt }
 import ./desk { Status }
+import ./helpers { add_row, all_on, on_monday, refusal_to_start, rename_cooler, write_storage }
 import ./sample { today }
 import ./sheets { Sheet }
 
@@ -21,7 +22,7 @@ test "a decision is there when the folder is next loaded" {
 test "an offer isn't accepted on a projection that's out of date" {
   shown = load("bank", today)
   expect save_first(shown, :accept(2), day: today + 1) fails Problem { .. }
-  Fs.files["bank/stock.csv"].extend("Ham,Cooler,40,40,2027-01-20\n")
+  add_row(:stock, "Ham,Cooler,40,40,2027-01-20")
   expect save_first(shown, :accept(2)) fails Problem { .. }
   expect load("bank", today).decisions == []
 }
@@ -35,14 +36,14 @@ test "a promise that someone else has changed isn't overwritten" {
 
 test "receiving a load picks up its new row in the stock" {
   shown = save_first(load("bank", today), :accept(2))
-  Fs.files["bank/stock.csv"].extend("Yogurt,Cooler,155,80,2027-01-19\n")
+  add_row(:stock, "Yogurt,Cooler,155,80,2027-01-19")
   lots = save_first(shown, :receive, day: today + 2).plans()[0].lots()
   expect lots.filter(lot => lot.food == "Yogurt").map(lot => lot.cases) == [155]
 }
 
 test "decisions still stand when storage.csv writes their area in capitals" {
   decided = save_first(load("bank", today), each(:refer("County"), :accept(2)))
-  spell_cooler(:storage, "COOLER")
+  rename_cooler("COOLER", [:storage])
   expect load("bank", today).statuses() == decided.statuses()
 }
 
@@ -50,17 +51,13 @@ test "an offer that was decided under two spellings is planned once" {
   promise = save_first(load("bank", today), :accept(2)).decisions[0]
   referral = Decision { offer: Offer { ..promise.offer, area: "COOLER" }, answer: :referred("") }
   Fs.files["bank/decisions.json"] = decisions.to_json([referral, promise]).into_bytes()
-  spell_cooler(:storage, each("Cooler", "cooler"))
+  rename_cooler(each("Cooler", "cooler"), [:storage])
   shown = load("bank", today)
   expect shown.statuses() == [:decided(:promised(2)), :open, :open, :open, :open]
 }
 
 // The sample's cooler, in each way that the sheets take to be the same name.
 const spellings: [Str; 3] = ["Cooler", "COOLER", " cooler"]
-
-fn spell_cooler(sheet: Sheet, spelling: Str) {
-  Fs.files["bank/{sheet.file}"] = copy sample.text_of(sheet).replace("Cooler", spelling).bytes
-}
 
 fn Desk.statuses(self) -> List<Status> { @queue.map(entry => entry.status) }
 
@@ -80,7 +77,8 @@ test "however the sheets come to spell an area, each decision has the same effec
     shown = load("bank", later)
     expect shown.statuses() == unchanged.statuses()
 
-    spell_cooler(Sheet.all[rng.below(Sheet.all.size)], spellings[rng.below(spellings.size)])
+    sheet = Sheet.all[rng.below(Sheet.all.size)]
+    rename_cooler(spellings[rng.below(spellings.size)], [sheet])
     position = rng.below(shown.queue.size)
     action: Action = if rng.below(3) == 0 { :undo } else { :receive }
     unchanged = unchanged.after(unchanged.queue[position], action) catch _ { continue }
@@ -112,26 +110,24 @@ test "an offer that's decided twice is refused, so its load isn't counted twice"
   }
 }
 
-fn refusal_with_calendar(calendar: [u8]) -> Text {
-  Fs.files["bank/receiving.csv"] = copy calendar
-  _ = open("bank", today) catch problem { return problem.message }
-  "It started."
-}
-
 test "with no decisions, a calendar's loads are named even if a spreadsheet has saved it again" {
-  calendar = concat(["Donor;Food;Pallets\r\nCaf", [0xe9], ";Rolls;1\r\n;;\r\n'=A;Oats;2\r\n"])
-  expect refusal_with_calendar(calendar)
+  Fs.files["bank/receiving.csv"] =
+    concat(["Donor;Food;Pallets\r\nCaf", [0xe9], ";Rolls;1\r\n;;\r\n'=A;Oats;2\r\n"])
+  expect refusal_to_start()
     .contains("lists 1 pallet of Rolls from Caf\u{fffd}, 2 pallets of Oats from =A. Restore")
 }
 
 test "with no decisions, a calendar that can't be read isn't taken to be empty" {
-  expect refusal_with_calendar(each("Meadow,Yogurt,2", "donor,food,pallets\nMeadow,Yog"))
+  calendar = each("Meadow,Yogurt,2", "donor,food,pallets\nMeadow,Yog")
+  Fs.files["bank/receiving.csv"] = copy calendar.bytes
+  expect refusal_to_start()
     .contains(each("receiving.csv may list loads", "move receiving.csv away"))
 }
 
 test "a calendar is no obstacle while there's a decisions file, even one with no decisions" {
   _ = save_first(save_first(load("bank", today), :accept(2)), :undo)
-  expect refusal_with_calendar("donor,food,pallets\nMeadow,Yogurt,2") == "It started."
+  Fs.files["bank/receiving.csv"] = copy "donor,food,pallets\nMeadow,Yogurt,2".bytes
+  expect refusal_to_start() == "It started."
 }
 
 test "a sheet that isn't UTF-8 is named, with how to save it" {
@@ -180,12 +176,6 @@ test "whatever fails, a decision that was reported as saved is kept" {
   expect kept == both or (not is_saved and kept == shown.decisions)
 }
 
-fn write_storage(rows: Str) {
-  Fs.files["bank/storage.csv"] = copy "area,pallets,counted\n{rows}".bytes
-}
-
-const counted_on_monday = "Cooler,24,2027-01-11\nFreezer,12,2027-01-11\nDry,30,2027-01-11"
-
 fn yogurt_on_tuesday(cases: food.Cases = 160) -> Action {
   :record(Receipt {
     day: Date.from_day_number(today + 1),
@@ -199,20 +189,20 @@ fn Desk.yogurt(self) -> List<food.Cases> {
 }
 
 fn promise_yogurt() -> Desk {
-  write_storage(counted_on_monday)
+  write_storage(counted: on_monday)
   _ = save_first(load("bank", today), :accept(2))
   load("bank", today + 1)
 }
 
 test "what came is there when the folder is next loaded, however its area is then spelled" {
   _ = save_first(promise_yogurt(), yogurt_on_tuesday(130), day: today + 1)
-  write_storage(counted_on_monday.replace("Cooler", each(spellings)))
+  rename_cooler(each(spellings), [:storage])
   expect load("bank", today + 4).yogurt() == [130]
 }
 
 test "a receipt from before counts had dates isn't added to one" {
   Fs.files["bank/decisions.json"] = copy `{"decisions": [{"offer": {"donor": "Meadow Dairy", "food": "Yogurt", "area": "Cooler", "pallets": 10, "cases_per_pallet": 80, "arrives": "2027-01-12", "use_by": "2027-01-19"}, "answer": {"received": 2}}]}`.bytes
-  write_storage(counted_on_monday)
+  write_storage(counted: on_monday)
   shown = load("bank", today + 2)
   expect shown.queue[0].status == :decided(:received(2)) and shown.yogurt() == []
 }
@@ -220,14 +210,14 @@ test "a receipt from before counts had dates isn't added to one" {
 test "what came isn't saved on a projection that's out of date" {
   shown = promise_yogurt()
   expect save_first(shown, yogurt_on_tuesday(), day: today + 2) fails Problem { .. }
-  Fs.files["bank/stock.csv"].extend("Ham,Cooler,40,40,2027-01-20\n")
+  add_row(:stock, "Ham,Cooler,40,40,2027-01-20")
   expect save_first(shown, yogurt_on_tuesday(), day: today + 1) fails Problem { .. }
   expect load("bank", today + 1).decisions == shown.decisions
 }
 
 test "a load isn't handed over to stock.csv if its area has been given a date meanwhile" {
   shown = save_first(load("bank", today), :accept(2))
-  write_storage(counted_on_monday)
+  write_storage(counted: on_monday)
   expect save_first(shown, :receive, day: today + 2) fails Problem {
     message: "Cooler now has a date in storage.csv. Press l, and then m to say what came.",
   }
@@ -235,19 +225,20 @@ test "a load isn't handed over to stock.csv if its area has been given a date me
 
 test "a load that came today outlasts its area's date, until the next morning" {
   _ = save_first(promise_yogurt(), yogurt_on_tuesday(), day: today + 1)
-  write_storage("Cooler,24,\nFreezer,12,\nDry,30,")
+  write_storage(counted: all_on(""))
   expect load("bank", today + 1).yogurt() == [160] and load("bank", today + 2).yogurt() == []
 }
 
 test "a received load's area can't be renamed until the areas have been counted since" {
   _ = save_first(promise_yogurt(), yogurt_on_tuesday(), day: today + 1)
-  for sheet in Sheet.all { spell_cooler(sheet, "Fridge") }
-  write_storage("Fridge,24,2027-01-12\nFreezer,12,\nDry,30,2027-01-13")
+  write_storage(counted: ["2027-01-12", "", "2027-01-13"])
+  rename_cooler("Fridge")
   expect load("bank", today + 4) fails Problem {
     message: "storage.csv must list Cooler, where Yogurt from Meadow Dairy was received on 2027-01-12, until every area has been counted since",
   }
 
-  write_storage("Fridge,24,2027-01-13\nFreezer,12,\nDry,30,2027-01-13")
+  write_storage(counted: ["2027-01-13", "", "2027-01-13"])
+  rename_cooler("Fridge")
   expect load("bank", today + 4).yogurt() == []
 }
 
@@ -259,7 +250,7 @@ test "a receipt that goes from decisions.json is missed, even once a count has t
   expect received.lapses_in(promised) == [desk.Lapse { had, is_gone: false }]
 
   _ = Fs.files.swap_remove("bank/decisions.json")
-  write_storage(counted_on_monday.replace("01-11", each("01-11", "01-13")))
+  write_storage(counted: all_on(each("2027-01-11", "2027-01-13")))
   expect received.lapses_in(load("bank", today + 2)) == [desk.Lapse { had, is_gone: true }]
 }
 
@@ -289,7 +280,7 @@ fn move_to(day: Day) -> Action { :move(Date.from_day_number(day)) }
 
 test "a move is there when the folder is next loaded, however its area is then spelled" {
   moved = save_first(save_first(load("bank", today), :accept(2)), move_to(today + 3))
-  spell_cooler(:storage, each(spellings))
+  rename_cooler(each(spellings), [:storage])
   expect load("bank", today).queue.map(entry => (entry.offer.food, entry.due(), entry.status))
     == moved.queue.map(entry => (entry.offer.food, entry.due(), entry.status))
 }
@@ -328,7 +319,7 @@ test "a load that someone else has moved isn't received on its old day" {
 }
 
 test "after several people write the files at once, the estimate is still known as the program's" {
-  write_storage(counted_on_monday)
+  write_storage(counted: on_monday)
   desks = [0, 1, 2].map(later => load("bank", today + later))
   results = simulate(only: [], () => tasks.map(desks, shown => write_paperwork("bank", shown)))
   expect results.all(result => result is :written)
@@ -336,7 +327,7 @@ test "after several people write the files at once, the estimate is still known 
 }
 
 test "whatever fails while the files are written, a correction in estimate.csv is kept" {
-  write_storage(counted_on_monday)
+  write_storage(counted: on_monday)
   _ = write_paperwork("bank", load("bank", today))
   corrected = concat([Fs.files["bank/estimate.csv"], "Oats,Dry,1,50,2028-01-01\r\n"])
   io.save("bank/estimate.csv", corrected)
@@ -350,7 +341,7 @@ test "whatever fails while the files are written, a correction in estimate.csv i
 }
 
 test "an estimate from a version that kept no copy is replaced only if it's up to date" {
-  write_storage(counted_on_monday)
+  write_storage(counted: on_monday)
   Fs.files["bank/estimate.csv"] = paperwork.estimate_csv(load("bank", today + 1)).into_bytes()
   expect write_paperwork("bank", load("bank", today + 2)) == :kept
   expect write_paperwork("bank", load("bank", today + 1)) == :written

@@ -4,6 +4,10 @@ import file_details
 import io
 import random
 import ./decisions
+import ./helpers {
+  add_row, all_on, on_monday, refusal_to_start, rename_cooler, write_only_a_cooler, write_rows,
+  write_storage,
+}
 import ./model
 import ./offer
 import ./paperwork
@@ -32,13 +36,9 @@ fn Run.press(edit self, keys: Str) -> Text {
   frame.text().replace("│", " ").lines().map(line => line.words().list().join(" ")).join("\n")
 }
 
-fn screen_after(keys: Str) -> Text {
-  var run = start()
+fn screen_after(keys: Str, today: days.Day = sample.today) -> Text {
+  var run = start(today: today)
   run.press(keys)
-}
-
-fn write_rows(sheet: Sheet, rows: Str) {
-  Fs.files["bank/{sheet.file}"] = copy "{sample.text_of(sheet).lines()[0]}\n{rows}".bytes
 }
 
 test "the first offer is shown at its suggestion, day by day" {
@@ -78,9 +78,9 @@ test "the days go on until the area's last case has gone" {
 
 test "l loads changed sheets, and keeps the old ones if there's a mistake" {
   var run = start()
-  Fs.files["bank/stock.csv"].extend("Ham,Cooler,40,40,2027-01-20\n")
+  add_row(:stock, "Ham,Cooler,40,40,2027-01-20")
   expect run.press("l").contains("suggest 1 of 10")
-  Fs.files["bank/stock.csv"].extend("Ham,Attic,40,40,2027-01-20\n")
+  add_row(:stock, "Ham,Attic,40,40,2027-01-20")
   expect run.press("l").contains(each("suggest 1 of 10", "no area called Attic"))
   expect not run.press(down).contains("Attic")
 }
@@ -98,13 +98,13 @@ test "the extra waste is shown before an offer is taken, and then it's what the 
 }
 
 test "every lot that would lose cases is named before an offer is taken" {
-  Fs.files["bank/stock.csv"].extend("Ham,Cooler,40,40,2027-01-20\n")
+  add_row(:stock, "Ham,Cooler,40,40,2027-01-20")
   expect screen_after(right.repeat(2) + "p")
     .contains(each("an extra 100 cases", "• 60 cases of Cottage cheese", "• 40 cases of Ham"))
 }
 
 test "taking one offer lowers the suggestion for another" {
-  Fs.files["bank/offers.csv"].extend("Other Dairy,Kefir,Cooler,9,80,2027-01-12,2027-01-19\n")
+  add_row(:offers, "Other Dairy,Kefir,Cooler,9,80,2027-01-12,2027-01-19")
   var run = start()
   expect run.press("").contains("suggest 2 of 9")
   expect run.press("py").contains("suggest 0 of 9")
@@ -117,10 +117,8 @@ test "taking all shows the waste from all, whatever part was being tried" {
 }
 
 test "the total extra waste is in view even if the lots don't fit on the screen" {
-  Fs.files["bank/storage.csv"] = copy sample.text_of(:storage).replace("24", "99").bytes
-  for lot in 0..50 {
-    Fs.files["bank/stock.csv"].extend("Ham {lot},Cooler,1,1,2027-01-20\n")
-  }
+  write_storage(cooler: 99)
+  for lot in 0..50 { add_row(:stock, "Ham {lot},Cooler,1,1,2027-01-20") }
 
   var run = start((50, 8))
   expect run.press("a").contains("This wastes an extra 410 cases")
@@ -200,7 +198,7 @@ test "a load that comes today isn't sent out today, which would hide an offer's 
 
 // Pantries take 20 cases in time, and there are 20 each of Milk and Kefir. She takes the Milk.
 fn take_milk_on_monday(spaces: Int) -> Run {
-  write_rows(:storage, "Cooler,{spaces}")
+  write_only_a_cooler(spaces)
   write_rows(:pantries, "Eastside,Wed,Cooler,20,0")
   write_rows(:stock, "")
   write_rows(
@@ -273,7 +271,7 @@ test "the undo goes by the sheets as loaded, and l loads them from its question"
 
 // No two lots have the same food, so that a lot can be followed from one plan to the next.
 fn write_crowded_cooler(edit rng: random.Rng) {
-  write_rows(:storage, "Cooler,8")  // The stock and Monday's two loads always fit.
+  write_only_a_cooler(8)  // The stock and Monday's two loads always fit.
   write_rows(:pantries, "Eastside,Wed Thu Fri,Cooler,{5 + rng.below(15)},0")
   write_rows(:stock, "Ham,Cooler,10,10,2027-01-14\nEggs,Cooler,10,10,2027-01-15")
   offers = List.filled_by(
@@ -290,10 +288,10 @@ test "the question before undoing a receipt gives just the harm that the undo th
   var rng = random.new(seed)
   write_crowded_cooler(edit rng)
   _ = screen_after("py" + down + "py")
-  write_rows(:storage, "Cooler,{4 + rng.below(5)}")
+  write_only_a_cooler(4 + rng.below(5))
   var run = start(today: sample.today + 1)
   _ = run.press("my" + down + "my" + (down + "ay").repeat(4))
-  write_rows(:storage, "Cooler,{2 + rng.below(7)}")
+  write_only_a_cooler(2 + rng.below(7))
   _ = run.press("l")
 
   for position in 0..2 {
@@ -330,7 +328,7 @@ test "the question before undoing a receipt gives just the harm that the undo th
 
 test "where a promise has no room, other offers are blocked until it's settled" {
   var run = take_milk_on_monday(spaces: 4)
-  write_rows(:storage, "Cooler,1")
+  write_only_a_cooler(1)
   shown = run.press("l" + down + right)
   expect shown.contains("NO ROOM for 2") and shown.contains("Kefir Tue 12 Jan Thu 14 Jan blocked")
   expect shown.contains("First settle Milk from Meadow")
@@ -342,7 +340,7 @@ test "a promise that has lost its room or its row is pointed out" {
   _ = screen_after(down + "py")
   Fs.files["bank/offers.csv"] = copy sample.text_of(:offers).lines()[0].bytes
   expect screen_after("").contains("taking 4, unlisted")
-  Fs.files["bank/stock.csv"].extend("Fish,Freezer,40,40,2028-01-01\n")
+  add_row(:stock, "Fish,Freezer,40,40,2028-01-01")
   expect screen_after("").contains(each("NO ROOM for 4", "This was promised, but Freezer"))
   expect screen_after("{each(Screen.all).key}").contains("for lack of room: Frozen peas")
 }
@@ -385,8 +383,8 @@ test "however a promised row is edited, it's warned of just if it keeps its dono
   edited = "{donors[donor]},{foods[food]},{area},1,20,2027-01-13,2027-06-01\n"
   write_rows(:offers, if is_still_listed { row + edited } else { edited })
   write_rows(:stock, "Ham,Cooler,1000,1000,2028-01-01")
-  if move is :from_full_area { resize_cooler(1) }
-  if move is :from_overfull_area { resize_cooler(0) }
+  if move is :from_full_area { write_storage(cooler: 1) }
+  if move is :from_overfull_area { write_storage(cooler: 0) }
 
   var run = start()
   is_linked = not is_still_listed and (donor < 2 or food < 2)
@@ -400,10 +398,10 @@ test "however a promised row is edited, it's warned of just if it keeps its dono
 
 test "lookalikes that are too many to name are counted, and don't hide the extra waste" {
   for load in 0..40 {
-    Fs.files["bank/offers.csv"].extend("Meadow Dairy,Oats {load},Dry,1,1,2027-03-01,2028-01-01\n")
+    add_row(:offers, "Meadow Dairy,Oats {load},Dry,1,1,2027-03-01,2028-01-01")
   }
 
-  write_rows(:storage, "Cooler,24\nFreezer,12\nDry,99")
+  write_storage(dry: 99)
   _ = screen_after(down.repeat(5) + ("ay" + down).repeat(40))
   Fs.files["bank/offers.csv"] = copy sample.text_of(:offers).bytes
   var run = start()
@@ -418,7 +416,7 @@ test "lookalikes that are too many to name are counted, and don't hide the extra
 test "every screen names all the promises that have lost their room" {
   _ = screen_after("py" + down + "py" + down.repeat(2) + "py" + down + "py")
   Fs.files["bank/stock.csv"] = copy sample.text_of(:stock).lines()[0].bytes
-  Fs.files["bank/storage.csv"] = copy "area,pallets\nCooler,0\nFreezer,0\nDry,0".bytes
+  write_storage(cooler: 0, freezer: 0, dry: 0)
   expect screen_after("{each(Screen.all).key}")
     .replace("\n", " ")
     .contains("for lack of room: Yogurt, Frozen peas, Pasta, Orange juice")
@@ -426,22 +424,20 @@ test "every screen names all the promises that have lost their room" {
 
 test "promises that are too many to name are counted, and can still be settled" {
   for load in 0..30 {
-    Fs.files["bank/offers.csv"].extend("Mill,Oats {load},Dry,1,1,2027-01-11,2028-01-01\n")
+    add_row(:offers, "Mill,Oats {load},Dry,1,1,2027-01-11,2028-01-01")
   }
 
   Fs.files["bank/stock.csv"] = copy sample.text_of(:stock).lines()[0].bytes
   _ = screen_after(("py" + down).repeat(30))
-  Fs.files["bank/storage.csv"] = copy sample.text_of(:storage).replace("30", "0").bytes
+  write_storage(dry: 0)
   expect screen_after("")
     .contains(each("30 loads promised, but left out", "NO ROOM for 1", "u undo"))
   expect screen_after("uy").contains("29 loads promised, but left out")
 }
 
-fn resize_cooler(spaces: Int) { write_rows(:storage, "Cooler,{spaces}\nFreezer,12\nDry,30") }
-
 test "with one area overfull, the others can still be worked on" {
   _ = screen_after("py")
-  resize_cooler(18)
+  write_storage(cooler: 18)
   var run = start()
   expect run.press("{each(Screen.all).key}")
     .contains("Cooler is overfull, with 19 pallets in 18 spaces.")
@@ -468,7 +464,7 @@ test "with one area overfull, the others can still be worked on" {
   expect Fs.files["bank/replies.txt"].utf8_lossy().lines().filter(line => line.starts_with("To "))
     == ["To Polar Foods:"]
 
-  resize_cooler(24)
+  write_storage(cooler: 24)
   mended = run.press("l")
   expect not mended.contains("overfull")
   expect mended.contains("taking 2 of 10") and mended.contains("suggest 8 of 12")
@@ -476,14 +472,14 @@ test "with one area overfull, the others can still be worked on" {
 
 test "an overfull area's food is left out of the stock and deliveries screens" {
   _ = screen_after("py")
-  resize_cooler(18)
+  write_storage(cooler: 18)
   shown = screen_after(each("4", "5", "5" + right.repeat(3)))
   expect not shown.contains(each("Milk", "Yogurt")) and shown.contains("Chicken thighs")
 }
 
 test "in an overfull area she can refer, receive and undo, but not take" {
   _ = screen_after("py" + end + "py")
-  resize_cooler(18)
+  write_storage(cooler: 18)
   var run = start(today: sample.today + 2)
   expect run.press("my").contains("received 2")
   expect run.question_after("u").contains(each("waste can't be shown", "press l first"))
@@ -498,7 +494,7 @@ test "in an overfull area she can refer, receive and undo, but not take" {
 }
 
 test "every overfull area is named, or if there are too many, counted" {
-  write_rows(:storage, "Cooler,18\nFreezer,1\nDry,0")
+  write_storage(cooler: 18, freezer: 1, dry: 0)
   expect screen_after("")
     .replace("\n", " ")
     .contains(
@@ -509,10 +505,10 @@ test "every overfull area is named, or if there are too many, counted" {
       )
     )
 
-  resize_cooler(24)
+  write_storage(cooler: 24)
   for shed in 0..40 {
-    Fs.files["bank/storage.csv"].extend("\nShed {shed},0")
-    Fs.files["bank/stock.csv"].extend("Oats,Shed {shed},1,1,2028-01-01\n")
+    add_row(:storage, "Shed {shed},0")
+    add_row(:stock, "Oats,Shed {shed},1,1,2028-01-01")
   }
 
   expect screen_after("").contains(each("40 areas aren't planned.", "Suggest 2 pallets."))
@@ -564,7 +560,7 @@ test "with decisions.json lost, she starts afresh once receiving.csv lists no lo
 test "a respelled area isn't taken for a lost promise" {
   var run = start()
   _ = run.press("py")
-  write_rows(:storage, "COOLER,24\nFreezer,12\nDry,30")
+  rename_cooler("COOLER", [:storage])
   expect run.press("w").contains(each("Wrote", "taking 2 of 10"))
 }
 
@@ -637,11 +633,6 @@ fn start_again(today: days.Day) -> Run {
   start(today: today)
 }
 
-fn refusal_to_start() -> Text {
-  _ = start() catch problem { return problem.message }
-  "It started."
-}
-
 fn Run.expect_to_be_told(edit self, key: Str) {
   before = copy @state.desk.queue
   screen = @press(key).replace("\n", " ")
@@ -698,7 +689,7 @@ test "with a promise left out of the plan, after any keys, the queue is the one 
   expect later.press(down + "my").contains("received 4")
   Fs.files["bank/offers.csv"] = copy sample.text_of(:offers).replace("Meadow", "Hill").bytes
   (cooler, others) = [(20, 30), (18, 30), (20, 0), (0, 0)][storage]
-  write_rows(:storage, "Cooler,{cooler}\nFreezer,{others}\nDry,{others}")
+  write_storage(cooler, freezer: others, dry: others)
 
   var run = start()
   _ = run.press("")
@@ -730,19 +721,9 @@ test "after any keys, on a screen of any size, the queue is the one that's saved
 const tuesday = sample.today + 1
 const friday = sample.today + 4
 
-fn date_counts(date: Str, cooler_spaces: Int = 24) {
-  rows = "area,pallets,counted\nCooler,{cooler_spaces},{date}\nFreezer,12,{date}\nDry,30,{date}\n"
-  Fs.files["bank/storage.csv"] = copy rows.bytes
-}
-
-fn screen_on(today: days.Day, keys: Str) -> Text {
-  var run = start(today: today)
-  run.press(keys)
-}
-
 test "a dated count is carried forward to this morning" {
-  date_counts("2027-01-11")
-  expect screen_on(friday, "4").lines()[3..9] == [
+  write_storage(counted: on_monday)
+  expect screen_after("4", today: friday).lines()[3..9] == [
     "Cottage cheese Cooler Wed 20 Jan 360 160 200 · ·",
     "Eggs Cooler Fri 5 Feb 240 · 240 · ·",
     "Chicken thighs Freezer Sun 30 May 250 · 250 · ·",
@@ -753,45 +734,41 @@ test "a dated count is carried forward to this morning" {
 }
 
 test "an area is overfull by this morning's stock, and not by its count" {
-  date_counts("2027-01-11", cooler_spaces: 10)
-  expect not screen_on(friday, "").contains("overfull")
-  date_counts("2027-01-11", cooler_spaces: 9)
-  expect screen_on(friday, "").contains("Cooler is overfull, with 10 pallets in 9 spaces.")
+  write_storage(cooler: 10, counted: on_monday)
+  expect not screen_after("", today: friday).contains("overfull")
+  write_storage(cooler: 9, counted: on_monday)
+  expect screen_after("", today: friday)
+    .contains("Cooler is overfull, with 10 pallets in 9 spaces.")
 }
 
 test "a load that's only promised plays no part in past days" {
-  date_counts("2027-01-11")
+  write_storage(counted: on_monday)
   _ = screen_after("py")
-  expect screen_on(friday, "2").contains("2 pallets of Yogurt from Meadow Dairy overdue")
-  expect screen_on(friday, "4").contains("Cottage cheese Cooler Wed 20 Jan 360")
-  expect not screen_on(friday, "5").contains("Yogurt")
-  expect screen_on(friday, "5" + right).contains("Mobile Market Yogurt")
-}
-
-fn blank_the_coolers_date() {
-  Fs.files["bank/storage.csv"] =
-    copy "area,pallets,counted\nCooler,24,\nFreezer,12,2027-01-11\nDry,30,2027-01-11".bytes
+  expect screen_after("2", today: friday).contains("2 pallets of Yogurt from Meadow Dairy overdue")
+  expect screen_after("4", today: friday).contains("Cottage cheese Cooler Wed 20 Jan 360")
+  expect not screen_after("5", today: friday).contains("Yogurt")
+  expect screen_after("5" + right, today: friday).contains("Mobile Market Yogurt")
 }
 
 test "an area with no date is counted this morning, beside others that have one" {
-  date_counts("2027-01-11")
+  write_storage(counted: on_monday)
   _ = screen_after("py")
-  blank_the_coolers_date()
-  expect screen_on(tuesday, "4")
+  write_storage(counted: ["", "2027-01-11", "2027-01-11"])
+  expect screen_after("4", today: tuesday)
     .contains(each("Bagged salad Cooler Tue 12 Jan 200", "Chicken thighs Freezer Sun 30 May 320"))
-  expect screen_on(tuesday, "m").contains("Wait until the morning after")
+  expect screen_after("m", today: tuesday).contains("Wait until the morning after")
 }
 
 test "the folder is refused on a day before its count" {
-  date_counts("2027-01-11")
+  write_storage(counted: on_monday)
   expect start(today: sample.today - 1) fails sheets.Problem {
     message: "storage.csv: line 2: counted: 2027-01-11 is after today",
   }
 }
 
 test "the stock screen accounts for each dated area since its count, even if it's overfull" {
-  date_counts("2027-01-11", cooler_spaces: each(24, 9))
-  expect screen_on(friday, each("4", "4" + right)).contains(
+  write_storage(cooler: each(24, 9), counted: on_monday)
+  expect screen_after(each("4", "4" + right), today: friday).contains(
     each(
       "Area Counted on Counted Received Sent Wasted Left",
       "Cooler Mon 11 Jan 1,160 0 540 20 600",
@@ -803,16 +780,14 @@ test "the stock screen accounts for each dated area since its count, even if it'
 
 test "an undated area has no account" {
   expect not screen_after("4").contains("Counted")
-  blank_the_coolers_date()
+  write_storage(counted: ["", "2027-01-11", "2027-01-11"])
   shown = screen_after("4")
   expect shown.contains("Freezer Mon 11 Jan 360 0 0 0 360") and not shown.contains("Cooler Mon 11")
 }
 
 test "every dated area's account can be reached, however many there are" {
-  date_counts("2027-01-11")
-  for shed in 0..40 {
-    Fs.files["bank/storage.csv"].extend("Shed {shed},0,2027-01-01\n")
-  }
+  write_storage(counted: on_monday)
+  for shed in 0..40 { add_row(:storage, "Shed {shed},0,2027-01-01") }
 
   var run = start()
   expect run.press("4").contains(each("40 counts are more than", "all 43 areas", "Bagged salad"))
@@ -823,10 +798,10 @@ test "every dated area's account can be reached, however many there are" {
 }
 
 test "every screen warns of a count that's more than seven days old" {
-  date_counts("2027-01-11")
+  write_storage(counted: on_monday)
   key = "{each(Screen.all).key}"
-  expect not screen_on(sample.today + 7, key).contains("days old")
-  expect screen_on(sample.today + 8, key)
+  expect not screen_after(key, today: sample.today + 7).contains("days old")
+  expect screen_after(key, today: sample.today + 8)
     .replace("\n", " ")
     .contains(
       "3 counts are more than 7 days old: Cooler (Mon 11 Jan), Freezer (Mon 11 Jan), Dry (Mon 11 Jan)"
@@ -834,12 +809,12 @@ test "every screen warns of a count that's more than seven days old" {
 }
 
 fn estimate_on(today: days.Day) -> List<Text> {
-  expect screen_on(today, "w").contains("This morning's stock is in estimate.csv.")
+  expect screen_after("w", today: today).contains("This morning's stock is in estimate.csv.")
   Fs.files["bank/estimate.csv"].utf8_lossy().lines()[1..].map(line => "{line}")
 }
 
 test "w writes this morning's stock, even for an overfull area, and changes no sheet" {
-  date_counts("2027-01-11", cooler_spaces: each(24, 10, 9))
+  write_storage(cooler: each(24, 10, 9), counted: on_monday)
   before = copy Fs.files
   expect estimate_on(friday) == [
     "Cottage cheese,Cooler,360,70,2027-01-20",
@@ -863,7 +838,7 @@ fn with_cases(cases: Str) -> Text { typing(1, cases) }
 fn use_by(date: Str) -> Text { typing(2, date) }
 
 fn take_yogurt_and_open_on(today: days.Day) -> Run {
-  date_counts("2027-01-11")
+  write_storage(counted: on_monday)
   _ = screen_after("py")
   start(today: today)
 }
@@ -964,7 +939,7 @@ test "waste that a late receipt caused in past days is shown too" {
 
 fn count_as_estimated(date: Str) {
   Fs.files["bank/stock.csv"] = copy Fs.files["bank/estimate.csv"]
-  date_counts(date)
+  write_storage(counted: all_on(date))
 }
 
 test "a new count takes in just the loads that came before its day" {
@@ -992,7 +967,7 @@ test "m says when the count has taken a load in, and doesn't add it" {
 }
 
 test "a load that comes early takes its room ahead of an older promise" {
-  Fs.files["bank/storage.csv"] = copy "area,pallets,counted\nCooler,2,2027-01-11".bytes
+  write_only_a_cooler(2, counted: ["2027-01-11"])
   write_rows(:pantries, "Eastside,Wed,Cooler,20,0")
   write_rows(:stock, "")
   write_rows(
@@ -1014,7 +989,7 @@ test "a load that comes early takes its room ahead of an older promise" {
 
 test "in an overfull area a load can still be received, but its waste can't be shown" {
   var run = take_yogurt_and_open_on(friday)
-  date_counts("2027-01-11", cooler_spaces: 9)
+  write_storage(cooler: 9, counted: on_monday)
   expect run.press("lm" + came_on("2027-01-16") + "\r").contains("can't be after today")
   expect run.question_after(came_on("2027-01-12"))
     .contains("Cooler is already overfull, so waste can't be shown.")
@@ -1025,7 +1000,7 @@ test "in an overfull area a load can still be received, but its waste can't be s
 
 test "a mistyped receipt can be undone in an overfull area" {
   _ = take_yogurt_and_open_on(tuesday)
-  date_counts("2027-01-11", cooler_spaces: 15)
+  write_storage(cooler: 15, counted: on_monday)
   var run = start(today: tuesday)
   expect run.press("").contains("Cooler is overfull, with 16 pallets")
   expect run.press("m" + with_cases("1602") + "\r").contains(each("with 37 pallets", "u undo"))
@@ -1037,7 +1012,7 @@ test "a mistyped receipt can be undone in an overfull area" {
 test "undoing the receipt that overfills an area gives it a plan again" {
   var run = take_yogurt_and_open_on(tuesday)
   _ = run.press("m" + with_cases("640") + "\r")
-  date_counts("2027-01-11", cooler_spaces: 18)
+  write_storage(cooler: 18, counted: on_monday)
   expect run.question_after("lu").contains("waste can't be shown")
   shown = run.press("y")
   expect shown.contains("taking 2 of 10") and not shown.contains("overfull")
@@ -1045,10 +1020,8 @@ test "undoing the receipt that overfills an area gives it a plan again" {
 
 test "a receipt's totals are in view even if its lots don't fit on the screen" {
   _ = take_yogurt_and_open_on(tuesday)
-  date_counts("2027-01-11", cooler_spaces: 99)
-  for lot in 0..50 {
-    Fs.files["bank/stock.csv"].extend("Ham {lot},Cooler,1,1,2027-01-20\n")
-  }
+  write_storage(cooler: 99, counted: on_monday)
+  for lot in 0..50 { add_row(:stock, "Ham {lot},Cooler,1,1,2027-01-20") }
 
   var run = start(today: tuesday)
   expect run.press("m" + with_cases("640")).contains(each("100 wasted", "an extra 380 cases"))
@@ -1064,8 +1037,8 @@ test "a received load's panel has what came beside what was promised" {
     ("2027-01-11", 1, 0, "until a count takes it in"),
     ("2027-01-14", 24, 0, "A count has taken it in"),
   )
-  date_counts(date, spaces)
-  shown = screen_on(friday + days_later, "")
+  write_storage(cooler: spaces, counted: all_on(date))
+  shown = screen_after("", today: friday + days_later)
   expect shown.contains(words)
   expect shown.contains(
     if days_later == 0 {
@@ -1092,10 +1065,10 @@ test "in dated areas, after any keys, on a screen of any size, the queue is the 
   choices: List<u8>,
 ) {
   run_as_written()
-  date_counts("2027-01-11")
+  write_storage(counted: on_monday)
   _ = screen_after("py" + down + "py" + end + "py")
-  _ = screen_on(tuesday, down + "m\r")
-  date_counts("2027-01-11", [24, 13, 10, 9][cooler_spaces])
+  _ = screen_after(down + "m\r", today: tuesday)
+  write_storage(cooler: [24, 13, 10, 9][cooler_spaces], counted: on_monday)
 
   var run = start((Int(columns) % 120, Int(rows) % 40), today: friday)
   _ = run.press("m")
@@ -1200,7 +1173,7 @@ test "a move that's refused or canceled changes nothing" {
 
 test "d changes nothing on a referred or received offer" {
   is_dated = each(false, true)
-  if is_dated { date_counts("2027-01-11") }
+  if is_dated { write_storage(counted: on_monday) }
   _ = screen_after(each("py", "r\r"))
   var run = start(today: wednesday)
   expect not run.press(if is_dated { "m\r" } else { "my" }).contains("d move")
@@ -1229,9 +1202,9 @@ test "a load that's overdue and unlisted can be moved, and is there once when it
 test "in an undated area, a moved load is received from the morning after its new day" {
   _ = screen_after("py" + move_to("2027-01-14"))
   waiting = each(wednesday, thursday)
-  expect not screen_on(waiting, "2").contains("overdue")
-  expect screen_on(waiting, down + "m").contains("Wait until the morning after")
-  expect screen_on(friday, down + "my").contains("Thu 14 Jan Tue 19 Jan received 2")
+  expect not screen_after("2", today: waiting).contains("overdue")
+  expect screen_after(down + "m", today: waiting).contains("Wait until the morning after")
+  expect screen_after(down + "my", today: friday).contains("Thu 14 Jan Tue 19 Jan received 2")
 }
 
 test "a moved load is received as promised for its new day, and expected then if that's undone" {
@@ -1274,7 +1247,7 @@ test "a move to a day with no room is refused" {
 
 test "in an overfull area a load can still be moved, but its waste can't be shown" {
   _ = screen_after("py")
-  resize_cooler(18)
+  write_storage(cooler: 18)
   var run = start()
   expect run.press(move_to("2027-01-20")).contains("can't be after its use-by date")
   expect run.question_after(new_day("2027-01-14")).contains("waste can't be shown")
@@ -1284,19 +1257,19 @@ test "in an overfull area a load can still be moved, but its waste can't be show
 
 test "a load that's past its use-by date can't be moved" {
   _ = screen_after("py")
-  expect screen_on(sample.today + 9, "d\r").contains("can't be after its use-by date")
+  expect screen_after("d\r", today: sample.today + 9).contains("can't be after its use-by date")
 }
 
 test "a move isn't saved, or shown as made, if the sheets have changed" {
   var run = start()
   _ = run.press("py")
-  resize_cooler(12)
+  write_storage(cooler: 12)
   expect run.press(move_to("2027-01-14")).contains(each("Not saved.", "Yogurt Tue 12 Jan"))
 }
 
 test "a load that's moved far down a long queue is still selected, and in view" {
   for load in 0..40 {
-    Fs.files["bank/offers.csv"].extend("Mill,Oats {load},Dry,1,1,2027-01-13,2028-01-01\n")
+    add_row(:offers, "Mill,Oats {load},Dry,1,1,2027-01-13,2028-01-01")
   }
 
   expect screen_after("py" + move_to("2027-01-14"))
@@ -1311,7 +1284,7 @@ test "with a move being typed, after any keys, the queue is the one that's saved
 ) {
   run_as_written()
   _ = screen_after("py" + down + "py" + end + "py")
-  resize_cooler([24, 20, 19, 18][cooler_spaces])
+  write_storage(cooler: [24, 20, 19, 18][cooler_spaces])
 
   var run = start((Int(columns) % 120, Int(rows) % 40))
   _ = run.press("d" + new_day("2027-01-11"))
@@ -1422,14 +1395,14 @@ test "an overdue load says so on its row and in its panel" {
 }
 
 test "a load that was counted before it's marked isn't counted twice" {
-  date_counts("2027-01-11")
+  write_storage(counted: on_monday)
   Fs.files["bank/offers.csv"] =
     copy sample.text_of(:offers).replace("2027-01-18", "2027-01-12").bytes
   _ = screen_after(down + "ay")
   var run = start(today: sample.today + 7)
   _ = run.press("w" + down)
   count_as_estimated("2027-01-18")
-  Fs.files["bank/stock.csv"].extend("Pasta,Dry,420,70,2028-06-30\n")
+  add_row(:stock, "Pasta,Dry,420,70,2028-06-30")
   warning = "It may already be in the count of Mon 18 Jan"
   expect run.press("l").contains(each("taking 6, overdue", warning))
 
@@ -1460,7 +1433,10 @@ test "whenever a load is due and its area is counted, it's never added twice wit
   write_rows(:offers, sample.text_of(:offers).lines()[1])
   _ = screen_after("py" + move_to("2027-01-{due}"))
   write_rows(:stock, if trouble is :overfull { "Ham,Cooler,9000,10,2028-01-01" } else { "" })
-  date_counts("2027-01-{counted}", cooler_spaces: if trouble is :no_room { 1 } else { 24 })
+  write_storage(
+    cooler: if trouble is :no_room { 1 } else { 24 },
+    counted: all_on("2027-01-{counted}"),
+  )
   if trouble is :unlisted { write_rows(:offers, "") }
 
   var run = start(today: sample.today + opened - 11)
@@ -1489,13 +1465,13 @@ test "whenever a load is due and its area is counted, it's never added twice wit
 fn estimate() -> Text { Fs.files["bank/estimate.csv"].utf8_lossy() }
 
 test "w keeps a correction in estimate.csv, until it's in stock.csv" {
-  date_counts("2027-01-11")
+  write_storage(counted: on_monday)
   var run = start(today: wednesday)
   _ = run.press("w")
   corrected = estimate().replace("Milk,Cooler,200", "Milk,Cooler,170")
   Fs.files["bank/estimate.csv"] = copy corrected.bytes
 
-  for shown in [run.press(down + "pyw"), screen_on(wednesday, "w")] {
+  for shown in [run.press(down + "pyw"), screen_after("w", today: wednesday)] {
     expect estimate() == corrected and corrected.contains("Milk,Cooler,170")
     expect shown.replace("\n", " ")
       .contains(each("estimate.csv was kept", "isn't up to date", "Move it away"))
@@ -1508,7 +1484,7 @@ test "w keeps a correction in estimate.csv, until it's in stock.csv" {
 }
 
 test "w writes nothing if stock.csv is a link to estimate.csv" {
-  date_counts("2027-01-11")
+  write_storage(counted: on_monday)
   io.rename("bank/stock.csv", "bank/estimate.csv")
   file_details.make_symlink("estimate.csv", "bank/stock.csv")
   var run = start(today: wednesday)
@@ -1525,7 +1501,7 @@ type Counting = write | correct | put_back_older | save_as_stock | move_away | n
 test "however she works on estimate.csv, w replaces it just when that loses nothing" (seed: u64) {
   run_as_written()
   var rng = random.new(seed)
-  date_counts("2027-01-11")
+  write_storage(counted: on_monday)
   var today = sample.today
   var run = start()
   var last_written: List<u8>? = none
@@ -1569,7 +1545,7 @@ fn read_folder() -> List<(Text, List<u8>)> {
 
 test "if any of her files is linked with any other that w writes, nothing is written" {
   run_as_written()
-  date_counts("2027-01-11")
+  write_storage(counted: on_monday)
   _ = screen_after("py")
   inputs = io.list_names("bank")
   _ = screen_after("w")
@@ -1589,7 +1565,7 @@ test "if any of her files is linked with any other that w writes, nothing is wri
   }
 
   before = read_folder()
-  shown = screen_on(wednesday, "w").replace("\n", " ")
+  shown = screen_after("w", today: wednesday).replace("\n", " ")
   expect read_folder() == before
   expect shown.contains("Not written. {hers} and {output} are the same file")
 }
@@ -1597,7 +1573,7 @@ test "if any of her files is linked with any other that w writes, nothing is wri
 test "an older decisions.json doesn't silently lose a receipt" {
   _ = take_yogurt_and_open_on(tuesday)
   older = copy Fs.files["bank/decisions.json"]
-  _ = screen_on(tuesday, "m\t400\r")
+  _ = screen_after("m\t400\r", today: tuesday)
   var run = start(today: wednesday)
   _ = run.press("w")
   Fs.files["bank/decisions.json"] = older
@@ -1643,9 +1619,9 @@ table Standing   | monday: Str       | friday: Str                   | is_dated:
 
 fn decisions_for(standing: Standing) -> List<u8> {
   Fs.files["bank/decisions.json"] = decisions.to_json([]).into_bytes()
-  date_counts(if standing.is_dated { "2027-01-11" } else { "" })
+  write_storage(counted: all_on(if standing.is_dated { "2027-01-11" } else { "" }))
   _ = screen_after(standing.monday)
-  _ = screen_on(friday, standing.friday)
+  _ = screen_after(standing.friday, today: friday)
   copy Fs.files["bank/decisions.json"]
 }
 
@@ -1661,7 +1637,7 @@ fn needs_no_warning(before: Standing, after: Standing) -> Bool {
 test "whichever copy of decisions.json replaces another, she's told just if something is lost" {
   run_as_written()
   copies = Standing.all.map(standing => decisions_for(standing))
-  date_counts(each("", "2027-01-11", "2027-01-15"))
+  write_storage(counted: all_on(each("", "2027-01-11", "2027-01-15")))
   for before in Standing.all {
     for after in Standing.all {
       Fs.files["bank/decisions.json"] = copy copies[Int(before)]
@@ -1701,18 +1677,11 @@ test "lost loads that are too many to name are counted, and old receipts are nam
     )
 }
 
-fn rename_cooler(name: Str) {
-  for sheet in Sheet.all {
-    edit text = Fs.files.get("bank/{sheet.file}") else panic("the folder has every sheet")
-    text = text.replace("Cooler", "\"{name}\"")
-  }
-}
-
 test "a long area name leaves the calendar readable, and is whole in receiving.csv" {
   name = "Walk-in cooler 1, walk-in cooler 2 and reefer trailer"
   rename_cooler(name)
   _ = screen_after("py")
-  expect screen_on(wednesday, "w2").lines()[2..6] == [
+  expect screen_after("w2", today: wednesday).lines()[2..6] == [
     "Tue 12 Jan 2027",
     "2 pallets of Yogurt from Meadow Dairy",
     "overdue Walk-in cooler 1, walk-in cooler 2 and reefer tra…: 21 of 24 full",
@@ -1736,8 +1705,9 @@ test "whatever an area is called, a truck's load, warning and spaces are all on 
   rename_cooler(name)
   _ = screen_after("py")
   if trouble is :unlisted { write_rows(:offers, "") }
-  if trouble is :no_room { write_rows(:storage, "{name},19\nFreezer,12\nDry,30") }
-  if trouble is :overfull { write_rows(:storage, "{name},18\nFreezer,12\nDry,30") }
+  if trouble is :no_room { write_storage(cooler: 19) }
+  if trouble is :overfull { write_storage(cooler: 18) }
+  rename_cooler(name, [:storage])
 
   var run = start((80 + 4 * extra_columns, 24), if is_overdue { wednesday } else { tuesday })
   truck = copy paperwork.calendar(run.state.desk.value)[0]
