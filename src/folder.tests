@@ -147,19 +147,46 @@ test "a missing sheet is named" {
   }
 }
 
-test "of several people who decide at once, one is saved and the others are refused" {
-  shown = load("bank", today)
+// Each person tries an action, on the offer at a position in the queue. Just one must be saved, and
+// this says whose.
+fn winner_of(attempts: [(Size, Action)], shown: Desk) -> Size {
   results = simulate(only: [], () => {
-    tasks.map([0, 1, 3], position => {
-      _ = save("bank", today, shown, shown.queue[position], :accept(1)) catch _ { return false }
+    tasks.map(attempts, ((position, action)) => {
+      _ = save("bank", shown.sheets.today, shown, shown.queue[position], action) catch _ {
+        return false
+      }
+
       true
     })
   })
 
-  winner = results.find(true) else panic("nobody's decision was saved")
   expect results.count(is_saved => is_saved) == 1
+  results.find(true) else panic("one was saved")
+}
+
+test "of several people who decide at once, one is saved and the others are refused" {
+  shown = load("bank", today)
+  positions: List<Size> = [0, 1, 3]
+  winner = winner_of(positions.map(position => (position, Action.accept(1))), shown)
   expect load("bank", today).decisions.map(each => each.offer)
-    == [shown.queue[[0, 1, 3][winner]].offer]
+    == [shown.queue[positions[winner]].offer]
+}
+
+test "of several people who receive a load at once, just one is saved" {
+  amounts: List<food.Cases> = [130, 160, 240]
+  winner = winner_of(amounts.map(cases => (0, yogurt_on_tuesday(cases))), promise_yogurt())
+  expect load("bank", today + 1).yogurt() == [amounts[winner]]
+}
+
+test "of several people who move a load at once, just one is saved" {
+  new_days: List<Day> = [today + 2, today + 3, today + 4]
+  winner = winner_of(new_days.map(day => (0, move_to(day))), promise_yogurt())
+  expect load("bank", today + 1)
+      .plans()[0]
+      .lots()
+      .filter(lot => lot.food == "Yogurt")
+      .map(lot => lot.arrives)
+    == [new_days[winner]]
 }
 
 test "whatever fails, a decision that was reported as saved is kept" {
@@ -261,21 +288,6 @@ test "an offer that was decided under two spellings isn't missed at every load" 
   expect load("bank", today).lapses_in(load("bank", today)) == []
 }
 
-test "of several people who receive a load at once, just one is saved" {
-  shown = promise_yogurt()
-  amounts: List<food.Cases> = [130, 160, 240]
-  results = simulate(only: [], () => {
-    tasks.map(amounts, cases => {
-      _ = save_first(shown, yogurt_on_tuesday(cases), day: today + 1) catch _ { return false }
-      true
-    })
-  })
-
-  winner = results.find(true) else panic("nobody's receipt was saved")
-  expect results.count(is_saved => is_saved) == 1
-  expect load("bank", today + 1).yogurt() == [amounts[winner]]
-}
-
 fn move_to(day: Day) -> Action { :move(Date.from_day_number(day)) }
 
 test "a move is there when the folder is next loaded, however its area is then spelled" {
@@ -289,26 +301,6 @@ test "a promise from before loads could be moved is due on the day offered" {
   Fs.files["bank/decisions.json"] = copy `{"decisions": [{"offer": {"donor": "Meadow Dairy", "food": "Yogurt", "area": "Cooler", "pallets": 10, "cases_per_pallet": 80, "arrives": "2027-01-12", "use_by": "2027-01-19"}, "answer": {"promised": 2}}]}`.bytes
   entry = copy open("bank", today).queue[0]
   expect entry.status == :decided(:promised(2)) and "{entry.due()}" == "2027-01-12"
-}
-
-test "of several people who move a load at once, just one is saved" {
-  shown = promise_yogurt()
-  new_days: List<Day> = [today + 2, today + 3, today + 4]
-  results = simulate(only: [], () => {
-    tasks.map(new_days, day => {
-      _ = save_first(shown, move_to(day), day: today + 1) catch _ { return false }
-      true
-    })
-  })
-
-  winner = results.find(true) else panic("nobody's move was saved")
-  expect results.count(is_saved => is_saved) == 1
-  expect load("bank", today + 1)
-      .plans()[0]
-      .lots()
-      .filter(lot => lot.food == "Yogurt")
-      .map(lot => lot.arrives)
-    == [new_days[winner]]
 }
 
 test "a load that someone else has moved isn't received on its old day" {

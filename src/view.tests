@@ -691,19 +691,25 @@ test "with a promise left out of the plan, after any keys, the queue is the one 
   (cooler, others) = [(20, 30), (18, 30), (20, 0), (0, 0)][storage]
   write_storage(cooler, freezer: others, dry: others)
 
-  var run = start()
-  _ = run.press("")
-  run.press_any(choices)
-  expect run.state.desk.queue == start().state.desk.queue
+  expect_queue_is_saved(start(), choices)
 }
 
-fn Run.press_any(edit self, choices: [u8]) {
+// Each choice picks one of the keys that do something just then. They come after the keys `first`,
+// and before the keys `last`.
+fn expect_queue_is_saved(take run: Run, choices: [u8], first: Str = "", last: Str = "") {
+  today = run.state.today.day()
+  _ = run.press(first)
   for choice in choices.first_items(30) {
-    events = @session.active_events()
-    @session.send_event(events[choice % events.size])
-    _ = @press("")
+    events = run.session.active_events()
+    run.session.send_event(events[choice % events.size])
+    _ = run.press("")
   }
+
+  _ = run.press(last)
+  expect run.state.desk.queue == start(today: today).state.desk.queue
 }
+
+fn any_size(columns: u8, rows: u8) -> (Int, Int) { (Int(columns) % 120, Int(rows) % 40) }
 
 test "after any keys, on a screen of any size, the queue is the one that's saved" (
   columns: u8,
@@ -711,10 +717,7 @@ test "after any keys, on a screen of any size, the queue is the one that's saved
   choices: List<u8>,
 ) {
   run_as_written()
-  var run = start((Int(columns) % 120, Int(rows) % 40))
-  _ = run.press("")
-  run.press_any(choices)
-  expect run.state.desk.queue == start().state.desk.queue
+  expect_queue_is_saved(start(any_size(columns, rows)), choices)
 }
 
 // The sample's week, in January 2027.
@@ -1069,12 +1072,7 @@ test "in dated areas, after any keys, on a screen of any size, the queue is the 
   _ = screen_after("py" + down + "py" + end + "py")
   _ = screen_after(down + "m\r", today: tuesday)
   write_storage(cooler: [24, 13, 10, 9][cooler_spaces], counted: on_monday)
-
-  var run = start((Int(columns) % 120, Int(rows) % 40), today: friday)
-  _ = run.press("m")
-  run.press_any(choices)
-  _ = run.press("\r")
-  expect run.state.desk.queue == start(today: friday).state.desk.queue
+  expect_queue_is_saved(start(any_size(columns, rows), friday), choices, first: "m", last: "\r")
 }
 
 const wednesday = sample.today + 2
@@ -1285,12 +1283,8 @@ test "with a move being typed, after any keys, the queue is the one that's saved
   run_as_written()
   _ = screen_after("py" + down + "py" + end + "py")
   write_storage(cooler: [24, 20, 19, 18][cooler_spaces])
-
-  var run = start((Int(columns) % 120, Int(rows) % 40))
-  _ = run.press("d" + new_day("2027-01-11"))
-  run.press_any(choices)
-  _ = run.press("\r")
-  expect run.state.desk.queue == start().state.desk.queue
+  typed = "d" + new_day("2027-01-11")
+  expect_queue_is_saved(start(any_size(columns, rows)), choices, first: typed, last: "\r")
 }
 
 test "a new day in words is refused, and a date replaces the one that's filled in" {
