@@ -5,8 +5,11 @@ import io
 import random
 import ./decisions
 import ./helpers {
-  add_row, all_on, on_monday, refusal_to_start, rename_cooler, write_only_a_cooler, write_rows,
-  write_storage,
+  Run, Trouble, add_row, all_on, came_on, cooler_on, count_as_estimated, down, end, estimate,
+  estimate_on, friday, fridays_cooler, home, left, move_to, new_day, on_monday, page_down, pasted,
+  refusal_to_start, rename_cooler, right, screen_after, start, take_milk_on_monday,
+  take_yogurt_and_open_on, thursday, tuesday, use_by, wednesday, with_cases, write_only_a_cooler,
+  write_rows, write_storage,
 }
 import ./model
 import ./offer
@@ -15,31 +18,6 @@ import ./sample
 import ./sheets { Sheet }
 
 with Fs, Disk, FileInfo, FileControl = sample.disk()
-
-const down = "\x1b[B"
-const right = "\x1b[C"
-const left = "\x1b[D"
-const page_down = "\x1b[6~"
-const home = "\x1b[H"
-const end = "\x1b[F"
-
-type Run { state: App, session: ui.Session }
-
-fn start(size: (Int, Int) = (80, 24), today: days.Day = sample.today) -> Run {
-  Run { state: App.open("bank", :fixed(today)), session: ui.Session.new(size) }
-}
-
-// Returns the screen after the keys, with each run of spaces and side borders as one space.
-fn Run.press(edit self, keys: Str) -> Text {
-  @session.send_keys(keys)
-  frame = @session.render((edit provider) => with ui.View = edit provider { show(edit @state) })
-  frame.text().replace("│", " ").lines().map(line => line.words().list().join(" ")).join("\n")
-}
-
-fn screen_after(keys: Str, today: days.Day = sample.today) -> Text {
-  var run = start(today: today)
-  run.press(keys)
-}
 
 test "the first offer is shown at its suggestion, day by day" {
   expect screen_after("").contains(
@@ -144,8 +122,6 @@ test "an offer is referred to whoever is typed, and that can be undone" {
   expect screen_after("uy").contains("suggest 2 of 10")
 }
 
-fn pasted(text: Str) -> Text { "\x1b[200~{text}\x1b[201~" }
-
 test "a tab that's pasted into a referral becomes a space" {
   _ = screen_after("r" + pasted("North\tBank") + "\rw")
   expect Fs.files["bank/replies.txt"].ends_with("Please try North Bank.\n")
@@ -196,36 +172,11 @@ test "a load that comes today isn't sent out today, which would hide an offer's 
   expect run.press("1" + down + "a").contains("This wastes an extra 80 cases")
 }
 
-// Pantries take 20 cases in time, and there are 20 each of Milk and Kefir. She takes the Milk.
-fn take_milk_on_monday(spaces: Int) -> Run {
-  write_only_a_cooler(spaces)
-  write_rows(:pantries, "Eastside,Wed,Cooler,20,0")
-  write_rows(:stock, "")
-  write_rows(
-    :offers,
-    "Meadow,Milk,Cooler,2,10,2027-01-11,2027-01-14\nHill,Kefir,Cooler,2,10,2027-01-12,2027-01-14",
-  )
-
-  var run = start()
-  expect run.press("ay").contains("taking 2 of 2")
-  run
-}
-
 fn receive_milk_on_tuesday(spaces: Int) -> Run {
   _ = take_milk_on_monday(spaces)
   var run = start(today: sample.today + 1)
   expect run.press("my").contains("received 2")
   run
-}
-
-// Returns just the open question's words, on one line. It's drawn in a session of its own, which
-// leaves the run's focus alone.
-fn Run.question_after(edit self, keys: Str) -> Text {
-  _ = @press(keys)
-  var alone = ui.Session.new((80, 40))
-  frame =
-    alone.render((edit provider) => with ui.View = edit provider { dialogs.show(edit @state) })
-  frame.text().replace("│", " ").words().list().join(" ")
 }
 
 test "the extra waste is shown before a receipt is undone, and then it's what the plan wastes" {
@@ -720,10 +671,6 @@ test "after any keys, on a screen of any size, the queue is the one that's saved
   expect_queue_is_saved(start(any_size(columns, rows)), choices)
 }
 
-// The sample's week, in January 2027.
-const tuesday = sample.today + 1
-const friday = sample.today + 4
-
 test "a dated count is carried forward to this morning" {
   write_storage(counted: on_monday)
   expect screen_after("4", today: friday).lines()[3..9] == [
@@ -811,11 +758,6 @@ test "every screen warns of a count that's more than seven days old" {
     )
 }
 
-fn estimate_on(today: days.Day) -> List<Text> {
-  expect screen_after("w", today: today).contains("This morning's stock is in estimate.csv.")
-  Fs.files["bank/estimate.csv"].utf8_lossy().lines()[1..].map(line => "{line}")
-}
-
 test "w writes this morning's stock, even for an overfull area, and changes no sheet" {
   write_storage(cooler: each(24, 10, 9), counted: on_monday)
   before = copy Fs.files
@@ -830,31 +772,6 @@ test "w writes this morning's stock, even for an overfull area, and changes no s
     expect Fs.files["bank/{sheet.file}"] == before["bank/{sheet.file}"]
   }
 }
-
-// Empties one of the form's fields and types in it, and leaves the focus on the first again.
-fn typing(field: Size, text: Str) -> Text {
-  "\t".repeat(field) + "\x15{text}" + "\t".repeat(3 - field)
-}
-
-fn came_on(date: Str) -> Text { typing(0, date) }
-fn with_cases(cases: Str) -> Text { typing(1, cases) }
-fn use_by(date: Str) -> Text { typing(2, date) }
-
-fn take_yogurt_and_open_on(today: days.Day) -> Run {
-  write_storage(counted: on_monday)
-  _ = screen_after("py")
-  start(today: today)
-}
-
-fn cooler_on(today: days.Day) -> List<Text> {
-  estimate_on(today).filter(row => row.contains("Cooler"))
-}
-
-const fridays_cooler: List<Text> = [
-  "Yogurt,Cooler,100,80,2027-01-19",
-  "Cottage cheese,Cooler,420,70,2027-01-20",
-  "Eggs,Cooler,240,60,2027-02-05",
-]
 
 test "a load is received on the day it comes, and stays when its row goes" {
   var run = take_yogurt_and_open_on(tuesday)
@@ -938,11 +855,6 @@ test "waste that a late receipt caused in past days is shown too" {
   var run = take_yogurt_and_open_on(sample.today + 14)
   expect run.question_after("m" + came_on("2027-01-12") + with_cases("240"))
     .contains("• 60 cases of Cottage cheese, use by Wed 20 Jan 2027")
-}
-
-fn count_as_estimated(date: Str) {
-  Fs.files["bank/stock.csv"] = copy Fs.files["bank/estimate.csv"]
-  write_storage(counted: all_on(date))
 }
 
 test "a new count takes in just the loads that came before its day" {
@@ -1074,12 +986,6 @@ test "in dated areas, after any keys, on a screen of any size, the queue is the 
   write_storage(cooler: [24, 13, 10, 9][cooler_spaces], counted: on_monday)
   expect_queue_is_saved(start(any_size(columns, rows), friday), choices, first: "m", last: "\r")
 }
-
-const wednesday = sample.today + 2
-const thursday = sample.today + 3
-
-fn new_day(date: Str) -> Text { "\x15{date}" }
-fn move_to(date: Str) -> Text { "d{new_day(date)}\r" }
 
 // The yogurt's deliveries, as the day, the pantry and the cases.
 fn Run.yogurt_picks(self) -> List<(days.Day, Text, Int)> {
@@ -1408,13 +1314,6 @@ test "a load that was counted before it's marked isn't counted twice" {
     == ["Pasta,Dry,420,70,2028-06-30"]
 }
 
-table Trouble | row: Str {
-  nothing     | "taking 2 of 10"
-  unlisted    | "taking 2, unlisted"
-  no_room     | "NO ROOM for 2"
-  overfull    | "2, area overfull"
-}
-
 test "whenever a load is due and its area is counted, it's never added twice without a warning" (
   moved_by: model.UpTo3,
   counted_after: model.UpTo3,
@@ -1455,8 +1354,6 @@ test "whenever a load is due and its area is counted, it's never added twice wit
     expect question.contains("Day it came 2027-01-{opened}")
   }
 }
-
-fn estimate() -> Text { Fs.files["bank/estimate.csv"].utf8_lossy() }
 
 test "w keeps a correction in estimate.csv, until it's in stock.csv" {
   write_storage(counted: on_monday)
