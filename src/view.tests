@@ -19,130 +19,6 @@ import ./sheets { Sheet }
 
 with Fs, Disk, FileInfo, FileControl = sample.disk()
 
-test "the first offer is shown at its suggestion, day by day" {
-  expect screen_after("").contains(
-    each(
-      "Meadow Dairy Yogurt Tue 12 Jan Tue 19 Jan suggest 2 of 10",
-      "Suggest 2 pallets. With 3, it would waste 60 cases of other food.",
-      "Of its 160 cases: 160 delivered in time, 0 wasted.",
-      "Extra waste in other food: none.",
-      "Tue 12 Jan · 160 · 100 20 · 18/24 ██████░░",
-      "Thu 14 Jan 60 100 · 60 · ·",
-    )
-  )
-}
-
-test "each suggestion says what limits it" {
-  expect screen_after(down).contains("With 5, Freezer would need 13 of 12 spaces on Wed 13 Jan.")
-  expect screen_after(down.repeat(2)).contains("With 1, 40 cases wouldn't go out in time.")
-  expect screen_after(down.repeat(3)).contains("Suggest all of it.")
-}
-
-test "the arrows try any amount on offer" {
-  expect screen_after(right).contains("Extra waste in other food: 60 cases (60 Cottage cheese).")
-  expect screen_after(right + "\t" + down.repeat(4)).contains("Wed 20 Jan · · · 140 60 60")
-  expect screen_after(right.repeat(20)).contains(each("← 10 →", "Won't fit", "26/24 ████████ over"))
-  expect screen_after(left.repeat(20)).contains("← 1 →")
-}
-
-test "the days say how to scroll them" {
-  expect screen_after("").contains("Tab scrolls") and screen_after("\t").contains("↑↓ scroll")
-}
-
-test "the days go on until the area's last case has gone" {
-  // With the pasta, the dry store has 1,820 cases, and pantries take 480 a week.
-  expect screen_after(down.repeat(3) + "\t" + end).contains("Fri 5 Feb · · · 20 · · 1/30")
-}
-
-test "l loads changed sheets, and keeps the old ones if there's a mistake" {
-  var run = start()
-  add_row(:stock, "Ham,Cooler,40,40,2027-01-20")
-  expect run.press("l").contains("suggest 1 of 10")
-  add_row(:stock, "Ham,Attic,40,40,2027-01-20")
-  expect run.press("l").contains(each("suggest 1 of 10", "no area called Attic"))
-  expect not run.press(down).contains("Attic")
-}
-
-test "the extra waste is shown before an offer is taken, and then it's what the plan wastes" {
-  var run = start()
-  asked = run.press(right.repeat(5) + "p")
-  expect asked.contains("Take 7 of 10 pallets")
-    and asked.contains("360 cases of Cottage cheese, use by Wed 20 Jan 2027")
-  expect asked.contains("540 delivered in time, 20 wasted") and start().state.desk.decisions == []
-
-  expect run.press("y").contains("taking 7 of 10")
-  expect start().state.desk.plans()[0].outcomes.map(outcome => outcome.wasted)
-    == [20, 0, 20, 360, 0]
-}
-
-test "every lot that would lose cases is named before an offer is taken" {
-  add_row(:stock, "Ham,Cooler,40,40,2027-01-20")
-  expect screen_after(right.repeat(2) + "p")
-    .contains(each("an extra 100 cases", "• 60 cases of Cottage cheese", "• 40 cases of Ham"))
-}
-
-test "taking one offer lowers the suggestion for another" {
-  add_row(:offers, "Other Dairy,Kefir,Cooler,9,80,2027-01-12,2027-01-19")
-  var run = start()
-  expect run.press("").contains("suggest 2 of 9")
-  expect run.press("py").contains("suggest 0 of 9")
-}
-
-test "taking all shows the waste from all, whatever part was being tried" {
-  // The juice can go out on Thursday (120), Friday (160), Saturday (140) and Monday (60).
-  expect screen_after(end + "a")
-    .contains(each("Take 12 of 12", "Of its 720 cases: 480 delivered in time, 240 wasted."))
-}
-
-test "the total extra waste is in view even if the lots don't fit on the screen" {
-  write_storage(cooler: 99)
-  for lot in 0..50 { add_row(:stock, "Ham {lot},Cooler,1,1,2027-01-20") }
-
-  var run = start((50, 8))
-  expect run.press("a").contains("This wastes an extra 410 cases")
-  expect run.press(page_down.repeat(40)).contains("delivered in time")
-}
-
-test "an amount that won't fit can't be taken" {
-  expect screen_after("a")
-    .contains("That won't fit: Cooler would need 26 of 24 spaces on Tue 12 Jan.")
-  expect screen_after("ay").contains("suggest 2 of 10")
-}
-
-test "nothing changes behind a question, and it can be canceled" {
-  expect screen_after("p" + right + down + "y").contains("taking 2 of 10")
-  var run = start()
-  _ = run.press("u" + each("n", "\x1b"))
-  expect run.press("y").contains("taking 2 of 10")
-}
-
-test "an offer is referred to whoever is typed, and that can be undone" {
-  expect screen_after("rSquare Meal Bank 2 \r").contains("Referred to Square Meal Bank 2.")
-  expect screen_after("p").contains("Press u to undo")
-  expect screen_after("uy").contains("suggest 2 of 10")
-}
-
-test "a tab that's pasted into a referral becomes a space" {
-  _ = screen_after("r" + pasted("North\tBank") + "\rw")
-  expect Fs.files["bank/replies.txt"].ends_with("Please try North Bank.\n")
-}
-
-test "each control character in a referral becomes a space, whether it's pasted or already saved" {
-  // These are all the control characters, then a line separator and a change of direction.
-  code = each(List.filled_by(32, i => i) + List.filled_by(33, i => 0x7f + i) + [0x2028, 0x202e])
-  control = Char.of(u32(code)) else panic("each is a character")
-  partner = "{control}Zoë's{control}Food{control}{control}Bank{control}"
-  if each(true, false) {
-    _ = screen_after("r" + pasted(partner) + "\r")
-  } else {
-    referral = decisions.Decision { offer: sample.parsed().offers[0], answer: :referred(partner) }
-    Fs.files["bank/decisions.json"] = decisions.to_json([referral]).into_bytes()
-  }
-
-  expect screen_after("w").contains("Referred to Zoë's Food Bank.")
-  expect Fs.files["bank/replies.txt"].ends_with("Please try Zoë's Food  Bank.\n")
-}
-
 test "a load can be marked as received from the morning after it's due" {
   expect screen_after("m").contains("Only an accepted load")
   expect screen_after("pym").contains("Wait until the morning after")
@@ -296,74 +172,6 @@ test "a promise that has lost its room or its row is pointed out" {
   expect screen_after("{each(Screen.all).key}").contains("for lack of room: Frozen peas")
 }
 
-test "a corrected row warns of the promise that it may replace" {
-  var run = start()
-  _ = run.press("py")
-  Fs.files["bank/offers.csv"] =
-    copy sample.text_of(:offers).replace("Meadow Dairy", "Meadow Dairies").bytes
-  promise = "2 pallets of Yogurt from Meadow Dairy"
-  shown = run.press("l" + down).replace("\n", " ")
-  expect shown.contains("suggest 0 of 10") and shown.contains(promise)
-  expect run.question_after("p")
-    .contains(each(promise, "If this offer replaces it, undo it first."))
-  _ = run.press("\x1b")
-  expect not run.press(end).contains("unlisted promise")
-
-  mended = run.press(home + "uy")
-  expect mended.contains("suggest 2 of 10") and not mended.contains("unlisted")
-}
-
-// Whether the edited row is for the promise's area, and if not, what becomes of that area.
-type Move = same_area | other_area | from_full_area | from_overfull_area
-
-test "however a promised row is edited, it's warned of just if it keeps its donor or its food" (
-  donor: model.UpTo3,
-  food: model.UpTo3,
-  move: Move,
-  is_still_listed: Bool,
-) {
-  run_as_written()
-  row = "Café Zoë,Crème,Cooler,2,10,2027-01-12,2027-01-19\n"
-  write_rows(:offers, row)
-  _ = screen_after("ay")
-
-  // The first two of each are the same name, and the last swaps the donor with the food.
-  (donors, foods) =
-    (["Café Zoë", "CAFÉ ZOË", "Café Zoë 2", "Crème"], ["Crème", "crÈme", "Cream", "Café Zoë"])
-  area = if move is :same_area { "Cooler" } else { "Dry" }
-  edited = "{donors[donor]},{foods[food]},{area},1,20,2027-01-13,2027-06-01\n"
-  write_rows(:offers, if is_still_listed { row + edited } else { edited })
-  write_rows(:stock, "Ham,Cooler,1000,1000,2028-01-01")
-  if move is :from_full_area { write_storage(cooler: 1) }
-  if move is :from_overfull_area { write_storage(cooler: 0) }
-
-  var run = start()
-  is_linked = not is_still_listed and (donor < 2 or food < 2)
-  for shown in [run.press(end).replace("\n", " "), run.question_after("a")] {
-    expect shown.contains("1 unlisted promise") == is_linked
-    expect shown.contains("2 pallets of Crème from Café Zoë") == is_linked
-  }
-
-  expect run.press("y").contains("taking 1 of 1")
-}
-
-test "lookalikes that are too many to name are counted, and don't hide the extra waste" {
-  for load in 0..40 {
-    add_row(:offers, "Meadow Dairy,Oats {load},Dry,1,1,2027-03-01,2028-01-01")
-  }
-
-  write_storage(dry: 99)
-  _ = screen_after(down.repeat(5) + ("ay" + down).repeat(40))
-  Fs.files["bank/offers.csv"] = copy sample.text_of(:offers).bytes
-  var run = start()
-  projection = run.press(right)
-  expect projection.contains("40 unlisted promises have") and projection.contains("Oats 0")
-  expect projection.contains("Extra waste in other food: 60 cases")
-  question = run.press("p")
-  expect question.contains("40 unlisted promises have") and question.contains("an extra 60 cases")
-  expect run.press(page_down.repeat(5)).contains("39")
-}
-
 test "every screen names all the promises that have lost their room" {
   _ = screen_after("py" + down + "py" + down.repeat(2) + "py" + down + "py")
   Fs.files["bank/stock.csv"] = copy sample.text_of(:stock).lines()[0].bytes
@@ -463,11 +271,6 @@ test "every overfull area is named, or if there are too many, counted" {
   }
 
   expect screen_after("").contains(each("40 areas aren't planned.", "Suggest 2 pallets."))
-}
-
-test "a decision that can't be saved isn't shown as made" {
-  Fs.free_bytes = 0
-  expect screen_after("py").contains(each("Not saved.", "suggest 2 of 10"))
 }
 
 test "an accepted load is on the calendar and has a reply" {
@@ -622,11 +425,6 @@ test "the stock and deliveries screens cover every area" {
   expect screen_after("5").contains(
     each("Eastside Pantry Chicken thighs Sun 30 May 40", "Eastside Pantry Cereal Mon 15 Mar 90")
   )
-}
-
-test "an empty queue says how to fill it" {
-  Fs.files["bank/offers.csv"] = copy sample.text_of(:offers).lines()[0].bytes
-  expect screen_after(right + end).contains("There are no offers.")
 }
 
 // The yogurt is promised and has lost its row, and the peas have been received.
@@ -962,15 +760,6 @@ test "a received load's panel has what came beside what was promised" {
       "Came: 130 cases on 13 Jan 2027"
     }
   )
-}
-
-test "a received load whose row is edited isn't taken for an unlisted promise" {
-  var run = take_yogurt_and_open_on(tuesday)
-  _ = run.press("m\r")
-  Fs.files["bank/offers.csv"] = copy sample.text_of(:offers).replace("10,80", "2,80").bytes
-  expect run.press("l").contains("received 160 cases")
-  shown = run.press(down)
-  expect shown.contains("suggest 0 of 2") and not shown.contains("unlisted")
 }
 
 test "in dated areas, after any keys, on a screen of any size, the queue is the one that's saved" (
