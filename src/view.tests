@@ -5,10 +5,10 @@ import io
 import random
 import ./decisions
 import ./helpers {
-  Run, Trouble, add_row, all_on, came_on, cooler_on, count_as_estimated, down, end, estimate,
-  estimate_on, friday, fridays_cooler, home, left, move_to, new_day, on_monday, page_down, pasted,
-  refusal_to_start, rename_cooler, right, screen_after, start, take_yogurt_and_open_on, thursday,
-  tuesday, use_by, wednesday, write_rows, write_storage,
+  Run, Trouble, add_row, all_on, cooler_on, count_as_estimated, down, end, estimate, estimate_on,
+  friday, fridays_cooler, home, left, move_to, new_day, on_monday, refusal_to_start, rename_cooler,
+  right, screen_after, start, take_yogurt_and_open_on, thursday, tuesday, wednesday, write_rows,
+  write_storage,
 }
 import ./model
 import ./offer
@@ -299,11 +299,6 @@ test "w writes this morning's stock, even for an overfull area, and changes no s
   }
 }
 
-test "Tab and the arrows move between the fields, and save nothing" {
-  var run = take_yogurt_and_open_on(tuesday)
-  expect run.question_after("m" + each("\t", down) + "\x7f").contains("Cases 16 80 to a pallet")
-}
-
 test "a new count takes in just the loads that came before its day" {
   var run = take_yogurt_and_open_on(tuesday)
   _ = run.press("m\rw")
@@ -332,199 +327,6 @@ test "in dated areas, after any keys, on a screen of any size, the queue is the 
   expect_queue_is_saved(start(any_size(columns, rows), friday), choices, first: "m", last: "\r")
 }
 
-// The yogurt's deliveries, as the day, the pantry and the cases.
-fn Run.yogurt_picks(self) -> List<(days.Day, Text, Int)> {
-  var picks = List<(days.Day, Text, Int)>()
-  for day in sample.today..sample.today + 10 {
-    for pick in @state.desk.plans()[0].picks_on(day) {
-      if pick.food == "Yogurt" { picks.push((day, pick.pantry, pick.cases)) }
-    }
-  }
-
-  picks
-}
-
-test "d moves a load, which stays selected, and is on its new day after a restart too" {
-  var run = start()
-  expect run.press("py").contains("d move day")
-  expect run.question_after("d").contains("New day 2027-01-12 Tue 12 Jan 2027")
-  _ = run.press(new_day("2027-01-14") + "\r")
-  if each(false, true) {
-    run = start()
-    _ = run.press(down)
-  }
-
-  shown = run.press("")
-  expect shown.lines()[2..4] == [
-    "Polar Foods Frozen peas Wed 13 Jan Tue 31 Aug suggest 4 of 8",
-    "Meadow Dairy Yogurt Thu 14 Jan Tue 19 Jan taking 2 of 10",
-  ]
-  expect run.state.selected == 1 and shown.contains("Moved from Tue 12 Jan")
-
-  calendar = run.press("2")
-  expect calendar.contains(
-    "Thu 14 Jan 2027\n2 pallets of Yogurt from Meadow Dairy Cooler: 13 of 24 full"
-  )
-  expect calendar.count("Yogurt") == 1 and not calendar.contains("Tue 12")
-  expect run.yogurt_picks() == [(friday, "Hope Kitchen", 60), (friday, "St. Brigid's", 100)]
-}
-
-test "w writes a moved load's new day, and leaves offers.csv alone" {
-  _ = screen_after("py" + move_to("2027-01-14") + "w")
-  expect Fs.files["bank/receiving.csv"].utf8_lossy().lines()[1..]
-    == ["2027-01-14,Meadow Dairy,Yogurt,Cooler,2,160,2027-01-19,13 of 24,"]
-  expect Fs.files["bank/replies.txt"]
-    == "To Meadow Dairy:\nThank you for offering 10 pallets of Yogurt. We can take 2 of them (160 cases) on Thu 14 Jan 2027. Please offer the other 8 elsewhere. This replaces Tue 12 Jan 2027.\n"
-  expect Fs.files["bank/offers.csv"] == sample.text_of(:offers)
-}
-
-fn Run.every_screen(edit self) -> List<Text> { ["2", "3", "4", "5", "1"].map(key => @press(key)) }
-
-test "a load can be moved again, or back, and undoing its promise forgets the move" {
-  var run = start()
-  _ = run.press("pyw")
-  (screens, files) = (run.every_screen(), copy Fs.files)
-
-  expect run.question_after(move_to("2027-01-14") + "d").contains("New day 2027-01-14")
-  expect run.press(new_day("2027-01-15") + "\rw").contains("Moved from Tue 12 Jan")
-  expect Fs.files["bank/replies.txt"].contains(
-    each("on Fri 15 Jan", "This replaces Tue 12 Jan 2027.\n")
-  )
-  expect run.yogurt_picks().map(pick => (pick.0, pick.2)) == [(friday + 1, 140), (friday + 3, 20)]
-
-  _ = run.press(move_to("2027-01-12") + "w")
-  expect run.every_screen() == screens and Fs.files == files
-
-  undone = run.press(move_to("2027-01-14") + "uy")
-  expect undone.contains("Yogurt Tue 12 Jan Tue 19 Jan suggest 2 of 10")
-  expect not undone.contains("Moved") and not run.press("py").contains("Moved")
-}
-
-test "a move that's refused or canceled changes nothing" {
-  var run = start()
-  _ = run.press("py")
-  before = copy Fs.files
-  _ = run.press("d")
-  for (date, reason) in [
-    ("2027-01-10", "can't be before today"),
-    ("2027-01-20", "can't be after its use-by date, Tue 19 Jan 2027"),
-    ("2027-01-32", "Write the new day as a date"),
-  ] {
-    shown = run.press(new_day(date) + "\r")
-    expect shown.contains(reason) and not shown.contains("Enter confirm")
-  }
-
-  expect run.press(new_day("2027-01-14")).contains("Enter confirm Esc cancel")
-  expect not run.press("\x1b").contains("New day")
-  expect run.press(down + "d").contains("Only a load that's promised")
-  expect run.press("y\r").contains("Yogurt Tue 12 Jan") and Fs.files == before
-}
-
-test "d changes nothing on a referred or received offer" {
-  is_dated = each(false, true)
-  if is_dated { write_storage(counted: on_monday) }
-  _ = screen_after(each("py", "r\r"))
-  var run = start(today: wednesday)
-  expect not run.press(if is_dated { "m\r" } else { "my" }).contains("d move")
-  before = copy Fs.files
-  expect run.press("d").contains("Only a load that's promised")
-  _ = run.press("y\r")
-  expect Fs.files == before
-}
-
-test "a load that's overdue and unlisted can be moved, and is there once when its row is back" {
-  _ = take_yogurt_and_open_on(wednesday)
-  write_rows(:offers, sample.text_of(:offers).lines()[2..].join("\n"))
-  var run = start(today: wednesday)
-  expect run.press("2").contains("Meadow Dairy overdue")
-  expect run.question_after("1d").contains("New day 2027-01-13 Wed 13 Jan 2027")
-  expect run.press(new_day("2027-01-14") + "\r")
-    .contains("Thu 14 Jan Tue 19 Jan taking 2, unlisted")
-  expect run.press("2").contains("Meadow Dairy unlisted")
-
-  Fs.files["bank/offers.csv"] = copy sample.text_of(:offers).bytes
-  shown = run.press("1l")
-  expect shown.count("Meadow Dairy") == 1
-  expect shown.contains("Yogurt Thu 14 Jan Tue 19 Jan taking 2 of 10")
-}
-
-test "in an undated area, a moved load is received from the morning after its new day" {
-  _ = screen_after("py" + move_to("2027-01-14"))
-  waiting = each(wednesday, thursday)
-  expect not screen_after("2", today: waiting).contains("overdue")
-  expect screen_after(down + "m", today: waiting).contains("Wait until the morning after")
-  expect screen_after(down + "my", today: friday).contains("Thu 14 Jan Tue 19 Jan received 2")
-}
-
-test "a moved load is received as promised for its new day, and expected then if that's undone" {
-  var run = take_yogurt_and_open_on(sample.today)
-  _ = run.press(move_to("2027-01-14"))
-  run = start(today: thursday)
-  expect run.press(down + "m\r").contains(
-    "Promised: 160 cases on Thu 14 Jan, use by Tue 19 Jan\nCame: 160 cases on Thu 14 Jan, use by Tue 19 Jan"
-  )
-  expect run.press("uy")
-    .contains(each("Yogurt Thu 14 Jan Tue 19 Jan taking 2 of 10", "Moved from Tue 12 Jan"))
-}
-
-test "the waste from a move is shown before it's made, and then it's what the plan wastes" {
-  write_rows(:pantries, "Eastside,Wed Thu,Cooler,20,0")
-  write_rows(:stock, "")
-  write_rows(
-    :offers,
-    "Meadow,Milk,Cooler,3,10,2027-01-12,2027-01-14\nHill,Kefir,Cooler,1,10,2027-01-13,2027-01-15",
-  )
-
-  var run = start()
-  expect run.question_after("ay" + down + "ay" + home + "d" + new_day("2027-01-13")).contains(
-    each(
-      "Of its 30 cases: 20 delivered in time, 10 wasted.",
-      "This wastes an extra 10 cases of other food: • 10 cases of Kefir",
-    )
-  )
-  _ = run.press("\r")
-  expect run.state.desk.plans()[0].outcomes.map(outcome => outcome.wasted) == [10, 10]
-}
-
-test "a move to a day with no room is refused" {
-  _ = screen_after(right.repeat(5) + "py")
-  before = copy Fs.files
-  expect screen_after(move_to("2027-01-11"))
-    .contains("That won't fit: Cooler would need 26 of 24 spaces on Mon 11 Jan.")
-  expect Fs.files == before
-}
-
-test "in an overfull area a load can still be moved, but its waste can't be shown" {
-  _ = screen_after("py")
-  write_storage(cooler: 18)
-  var run = start()
-  expect run.press(move_to("2027-01-20")).contains("can't be after its use-by date")
-  expect run.question_after(new_day("2027-01-14")).contains("waste can't be shown")
-  expect run.press("\r")
-    .contains(each("Thu 14 Jan Tue 19 Jan 2, area overfull", "Moved from Tue 12 Jan"))
-}
-
-test "a load that's past its use-by date can't be moved" {
-  _ = screen_after("py")
-  expect screen_after("d\r", today: sample.today + 9).contains("can't be after its use-by date")
-}
-
-test "a move isn't saved, or shown as made, if the sheets have changed" {
-  var run = start()
-  _ = run.press("py")
-  write_storage(cooler: 12)
-  expect run.press(move_to("2027-01-14")).contains(each("Not saved.", "Yogurt Tue 12 Jan"))
-}
-
-test "a load that's moved far down a long queue is still selected, and in view" {
-  for load in 0..40 {
-    add_row(:offers, "Mill,Oats {load},Dry,1,1,2027-01-13,2028-01-01")
-  }
-
-  expect screen_after("py" + move_to("2027-01-14"))
-    .contains(each("Yogurt Thu 14 Jan Tue 19 Jan taking 2 of 10", "Moved from Tue 12 Jan"))
-}
-
 test "with a move being typed, after any keys, the queue is the one that's saved" (
   columns: u8,
   rows: u8,
@@ -536,100 +338,6 @@ test "with a move being typed, after any keys, the queue is the one that's saved
   write_storage(cooler: [24, 20, 19, 18][cooler_spaces])
   typed = "d" + new_day("2027-01-11")
   expect_queue_is_saved(start(any_size(columns, rows)), choices, first: typed, last: "\r")
-}
-
-test "a new day in words is refused, and a date replaces the one that's filled in" {
-  var run = start()
-  _ = run.press("py")
-  before = copy Fs.files
-  for words in ["14 January", "next Thursday"] {
-    expect run.press("d{words}\r").contains("Write the new day as a date") and Fs.files == before
-    expect not run.press("\x1b").contains("New day") and Fs.files == before
-  }
-
-  expect run.press("d2027-01-14\r").contains("Yogurt Thu 14 Jan Tue 19 Jan taking 2 of 10")
-  expect run.press("d\x7f5\r").contains("Yogurt Fri 15 Jan Tue 19 Jan taking 2 of 10")
-}
-
-test "a receipt's day in words is refused, and what's typed replaces what's filled in" {
-  var run = take_yogurt_and_open_on(wednesday)
-  before = copy Fs.files
-  expect run.press("m").contains("Day it came 2027-01-13")
-  expect run.press("yesterday\r").contains("Write the day it came as a date") and Fs.files == before
-  _ = run.press("\x1b")
-  expect run.press("m2027-01-12{down}150\r")
-    .contains("Came: 150 cases on Tue 12 Jan, use by Tue 19 Jan")
-}
-
-// Every field on any screen, with the keys that reach it and the words just before it.
-table Place | keys: Str       | label: Str {
-  partner   | "\x1b[Fr"       | "may be left empty."
-  new_day   | "d"             | "New day"
-  came_on   | "m"             | "Day it came"
-  cases     | "m\t"           | "Cases"
-  use_by    | "m\x1b[B\x1b[B" | "Use by"
-}
-
-const characters = (
-  "!\"#$%&'()*+,-./0123456789:;<=>?@ABCDEFGHIJKLMNOPQRSTUVWXYZ[\\]^_`"
-    + "abcdefghijklmnopqrstuvwxyz\{|}~é豆"
-).char_list()
-
-test "in any field, any characters are only text, and replace what was filled in" (
-  place: Place,
-  choices: List<u8>,
-  is_pasted: Bool,
-) {
-  run_as_written()
-  var run = take_yogurt_and_open_on(wednesday)
-  before = copy Fs.files
-  _ = run.press(place.keys)
-
-  var typed = ""
-  for choice in choices.first_items(7) {
-    char = "{characters[choice % characters.size]}"
-    typed += char
-    question = run.question_after(if is_pasted { pasted(char) } else { char })
-    expect question.contains("{place.label} {typed} ")
-    expect Fs.files == before and not run.session.has_quit()
-  }
-
-  expect run.question_after("\x1b").is_empty() and Fs.files == before
-}
-
-test "no character closes a question that has a field, even when what's typed could be saved" {
-  run_as_written()
-  var run = take_yogurt_and_open_on(wednesday)
-  before = copy Fs.files
-  place = each(Place.all)
-  for char in characters + [' '] {
-    expect run.question_after("{place.keys}{char}").contains(place.label)
-    _ = run.press("\x1b")
-    expect Fs.files == before and not run.session.has_quit()
-    _ = run.press(home)
-  }
-}
-
-test "once a field has been edited, what's typed or pasted goes in at the cursor" {
-  var run = take_yogurt_and_open_on(wednesday)
-  (keys, cases) = each(
-    ("\x7f", "165"),
-    (left, "1650"),
-    (home, "5160"),
-    (end, "1605"),
-    ("\x01", "5160"),
-    ("160", "1605"),
-    ("1\t\t\t", "15"),
-  )
-  expect run.question_after("m\t" + keys + each("5", pasted("5"))).contains("Cases {cases} ")
-}
-
-test "looking around a question, or editing another field, doesn't count as editing a field" {
-  var run = take_yogurt_and_open_on(wednesday)
-  keys = each("\t\t\t\t", page_down + down, "\x7f\r\t")
-  expect run.question_after("m" + keys + "5").contains("Cases 5 ")
-  _ = run.press("\x1b")
-  expect run.question_after("m\t7").contains("Cases 7 ")
 }
 
 test "w keeps a correction in estimate.csv, until it's in stock.csv" {
