@@ -119,6 +119,8 @@ pub fn Run.question_after(edit self, keys: Str) -> Text {
   frame.text().replace("│", " ").words().list().join(" ")
 }
 
+pub fn help_line(screen: Str) -> Text { screen.lines().last() else panic("the screen has rows") }
+
 pub fn refusal_to_start() -> Text {
   _ = App.open("bank", :fixed(sample.today)) catch problem { return problem.message }
   "It started."

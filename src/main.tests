@@ -26,6 +26,18 @@ test "Ctrl-C isn't a success" {
   expect main() == 130
 }
 
+test "Ctrl-C saves nothing from an open question, even after a pasted line break" {
+  run_as_written()
+  Stdin.after(1s, "pyq")
+  expect main() == 0
+
+  before = copy Fs.files
+  Stdin.after(1s, "d\x1b[200~2027-01-14\n\x1b[201~")
+  Stdin.after(2s, "\x03")
+  expect main() == 130 and Fs.files == before
+  expect Stdout.out.contains("Thu 14 Jan 2027")
+}
+
 test "the terminal is put back after SIGTERM" {
   run_as_written()  // If the signal were lost, the program would rightly keep running.
   Signals.after(1s, :term)

@@ -105,3 +105,24 @@ test "looking around a question, or editing another field, doesn't count as edit
   _ = run.press("\x1b")
   expect run.question_after("m\t7").contains("Cases 7 ")
 }
+
+test "a canceled question leaves nothing behind" {
+  var run = start()
+  _ = run.press(down + "rNorth\x1b")
+  expect run.press("r\r").contains("Referred elsewhere.")
+
+  _ = run.press(home + "pyd2027-01-14\x1b")
+  question = run.question_after("u")
+  expect question.contains("Undo the decision on Yogurt from Meadow Dairy?")
+  expect not question.contains("New day") and not question.contains("2027")
+  expect run.question_after("nd").contains("New day 2027-01-12")
+}
+
+test "a line break that's pasted with a date doesn't confirm it" {
+  var run = start()
+  _ = run.press("py")
+  before = copy Fs.files
+  expect run.question_after("d" + pasted("2027-01-14\n"))
+    .contains(each("New day", "Thu 14 Jan 2027"))
+  expect Fs.files == before
+}

@@ -61,6 +61,21 @@ test "an older decisions.json doesn't silently lose a receipt" {
   expect Fs.files["bank/receiving.csv"].ends_with("overdue\r\n")
 }
 
+test "an older decisions.json doesn't silently lose a receipt in an undated area" {
+  _ = screen_after("py")
+  older = copy Fs.files["bank/decisions.json"]
+  var run = start(today: wednesday)
+  overdue = run.press("")
+  expect overdue.contains("It's overdue") and not overdue.contains("count")
+  _ = run.press("my")
+  Fs.files["bank/decisions.json"] = older
+
+  shown = run.press("l").replace("\n", " ")
+  expect shown.contains("1 load has changed in decisions.json.")
+  expect shown.contains("2 pallets of Yogurt from Meadow Dairy (had been received)")
+  expect run.press("w").contains("Wrote") and Fs.files["bank/receiving.csv"].contains("Yogurt")
+}
+
 test "an older decisions.json doesn't silently lose a move" {
   var run = start()
   _ = run.press("py")

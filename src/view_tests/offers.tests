@@ -1,7 +1,8 @@
 // Trying, taking and referring an offer.
 import ../decisions
 import ../helpers {
-  add_row, down, end, left, page_down, pasted, right, screen_after, start, write_storage,
+  add_row, down, end, help_line, left, page_down, pasted, right, screen_after, start, wednesday,
+  write_storage,
 }
 import ../sample
 
@@ -118,6 +119,19 @@ test "an offer is referred to whoever is typed, and that can be undone" {
   expect screen_after("rSquare Meal Bank 2 \r").contains("Referred to Square Meal Bank 2.")
   expect screen_after("p").contains("Press u to undo")
   expect screen_after("uy").contains("suggest 2 of 10")
+}
+
+test "a missed offer can only be referred, and is missed again if that's undone" {
+  var run = start(today: wednesday)
+  shown = run.press("")
+  row = "Yogurt Tue 12 Jan Tue 19 Jan missed"
+  expect shown.contains(row)
+  expect shown.contains("Its arrival day has passed. Give it a new one in offers.csv, or refer it.")
+  expect help_line(shown) == "r refer w write files l load q quit"
+  expect run.press("a").contains("Its arrival day has passed. Give it a new one in offers.csv.")
+  expect run.press("u").contains("There's no decision to undo.")
+  expect run.press("r\r").contains("Yogurt Tue 12 Jan Tue 19 Jan referred")
+  expect run.press("uy").contains(row)
 }
 
 test "a tab that's pasted into a referral becomes a space" {

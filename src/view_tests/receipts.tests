@@ -1,8 +1,8 @@
 // Marking a load as received: in an undated area, and then in a dated one.
 import ../helpers {
-  add_row, all_on, came_on, cooler_on, down, friday, fridays_cooler, on_monday, page_down, right,
-  screen_after, start, take_yogurt_and_open_on, tuesday, use_by, with_cases, write_only_a_cooler,
-  write_rows, write_storage,
+  add_row, all_on, came_on, cooler_on, down, friday, fridays_cooler, help_line, on_monday,
+  page_down, right, screen_after, start, take_yogurt_and_open_on, tuesday, use_by, wednesday,
+  with_cases, write_only_a_cooler, write_rows, write_storage,
 }
 import ../sample
 
@@ -16,6 +16,19 @@ test "a load can be marked as received from the morning after it's due" {
   var next_day = start(today: sample.today + 2)
   expect next_day.press("m").contains("If it came today")
   expect next_day.press("my").contains("received 2")
+}
+
+test "the help offers m from the morning after a load is due, or at any time in a dated area" {
+  is_dated = each(false, true)
+  if is_dated { write_storage(counted: on_monday) }
+  _ = screen_after("py")
+  today = each(sample.today, tuesday, wednesday)
+  expect help_line(screen_after("", today: today))
+    == if is_dated or today == wednesday {
+      "d move day m mark received u undo w write files l load q quit"
+    } else {
+      "d move day u undo w write files l load q quit"
+    }
 }
 
 test "a load that comes today isn't sent out today, which would hide an offer's waste" {

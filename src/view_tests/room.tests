@@ -128,6 +128,17 @@ test "every overfull area is named, or if there are too many, counted" {
   expect screen_after("").contains(each("40 areas aren't planned.", "Suggest 2 pallets."))
 }
 
+test "every screen warns of overfull areas, then of lost room, and then of old counts" {
+  var run = start()
+  _ = run.press("py" + down + "py")
+  write_storage(cooler: 18, freezer: 11, counted: ["", "", "2027-01-03"])
+  expect run.press("l{each(Screen.all).key}").lines()[1..4] == [
+    "1 area isn't planned. Cooler is overfull, with 19 pallets in 18 spaces.",
+    "1 load promised, but left out of the plan for lack of room: Frozen peas",
+    "1 count is more than 7 days old: Dry (Sun 3 Jan)",
+  ]
+}
+
 test "an area is overfull by this morning's stock, and not by its count" {
   write_storage(cooler: 10, counted: on_monday)
   expect not screen_after("", today: friday).contains("overfull")

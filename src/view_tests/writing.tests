@@ -3,8 +3,8 @@ import file_details
 import io
 import random
 import ../helpers {
-  count_as_estimated, down, estimate, estimate_on, friday, on_monday, screen_after, start, thursday,
-  wednesday, write_storage,
+  add_row, count_as_estimated, down, estimate, estimate_on, friday, on_monday, screen_after, start,
+  thursday, wednesday, write_storage,
 }
 import ../paperwork
 import ../sample
@@ -19,6 +19,21 @@ test "w writes the paperwork, with what was decided on another terminal" {
   expect Fs.files[each("bank/receiving.csv", "bank/replies.txt")].contains("Meadow Dairy")
   Fs.free_bytes = 0
   expect run.press("w").contains("Not written.")
+}
+
+test "one pallet or case is singular, and only a reply has commas in its numbers" {
+  add_row(:offers, "Mill,Salt,Dry,1,1,2027-01-11,2028-12-31")
+  add_row(:offers, "Mill,Tea,Dry,1,1200,2027-01-11,2028-12-31")
+  _ = screen_after("ay" + down + "ayw")
+  expect Fs.files["bank/replies.txt"].utf8_lossy().lines() == [
+    "To Mill:",
+    "Thank you for offering 1 pallet of Salt. We can take all of it (1 case) on Mon 11 Jan 2027.",
+    "",
+    "To Mill:",
+    "Thank you for offering 1 pallet of Tea. We can take all of it (1,200 cases) on Mon 11 Jan 2027.",
+  ]
+  expect Fs.files["bank/receiving.csv"].utf8_lossy().lines()[2]
+    == "2027-01-11,Mill,Tea,Dry,1,1200,2028-12-31,26 of 30,"
 }
 
 test "w writes this morning's stock, even for an overfull area, and changes no sheet" {
