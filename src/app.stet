@@ -2,25 +2,17 @@
 import ./days { Day, Today }
 import ./decisions { Decision }
 import ./desk { Action, Desk, Entry, Lapse }
-import ./fallout { Fallout, Review }
-import ./field { Field }
 import ./folder
 import ./food { Pallets }
+import ./form { Form }
 import ./look
-import ./move_form
 import ./plan { Trial }
-import ./receipt_form { Form }
+import ./question { Command, Question }
 import ./sheets { Problem }
 import ./suggestion { Suggestion }
 
 // The part of an open offer that's being tried.
 pub data Preview { pallets: Pallets, trial: Frozen<Trial>, suggestion: Suggestion }
-
-// The question before the selected offer is received in a dated area.
-pub data Receiving { form: Form, review: Review }
-
-// The question before it's moved, with the new day as typed so far.
-pub data Moving { day: Field, review: Review }
 
 pub table Screen | key: Char | title: Str {
   offers         | '1'       | "Offers"
@@ -40,11 +32,7 @@ pub type App {
   suggestions: Map<Size, Suggestion> = Map(),  // by position in the desk's queue
   pub readonly selected: Size = 0,
   pub readonly preview: Preview? = none,
-  pub readonly proposed: Action? = none,  // for the selected offer, and waiting to be confirmed
-  pub readonly fallout: Fallout? = none,  // if that's to undo a receipt, in an area with a plan
-  pub partner: Text = "",                 // who a proposed referral is to, as typed so far
-  pub readonly receiving: Receiving? = none,
-  pub readonly moving: Moving? = none,
+  pub readonly question: Question? = none,  // about the selected offer
   pub screen: Screen = :offers,
   pub readonly viewed_day: Day,  // on the Stock and Deliveries screens
   pub plan_row: Size = 0,        // the row that's selected there
@@ -94,63 +82,42 @@ pub fn App.view_day(edit self, number: Int) {
   if Day.of(number) is some(day) and day >= @desk.sheets.today { @viewed_day = day }
 }
 
-pub fn App.propose(edit self, action: Action) {
-  entry = copy (@entry() else return)
-  if action is :receive
-      and @desk.sheets.is_dated(entry.offer.area)
-      and entry.promised_pallets() is some(pallets) {
-    return @fill_in(Form.new(entry, pallets, @desk.sheets))
+pub fn App.ask(edit self, command: Command) {
+  entry = @entry() else return
+  part = @preview?.pallets else entry.offer.pallets
+  asked = Question.new(command, @desk.value, entry, part) catch problem {
+    return @refuse(problem.message)
   }
 
-  if action is :move(day) and entry.promised_pallets() is not none {
-    return @fill_in_day(Field { text: "{day}" })
-  }
-
-  if @desk.objection(entry, action) is some(message) { return @refuse(message) }
-  if action is :accept(pallets) { @try_pallets(pallets) }
-  @fallout = none
-  if action is :undo and entry.is_received() {
-    @fallout = fallout.if_planned(@desk.value, entry, action) catch problem {
-      return @refuse(problem.message)
-    }
-  }
-
-  @partner.clear()
-  @proposed = action
+  if asked is :accept(pallets) { @try_pallets(pallets) }
+  @question = asked
 }
 
-// The form changes only here, so its review is always of what's on the screen.
-pub fn App.fill_in(edit self, form: Form) {
-  if @receiving?.form == form { return }
-  entry = @entry() else panic("the form is for the selected offer")
-  @receiving = Receiving { form, review: form.review(@desk.value, entry) }
+// The offer that the open question is about.
+pub fn App.subject(self) -> read Entry {
+  @entry() else panic("a question is about the selected offer")
 }
 
-pub fn App.fill_in_day(edit self, day: Field) {
-  if @moving?.day == day { return }
-  entry = @entry() else panic("the form is for the selected offer")
-  @moving = Moving { day, review: move_form.review(day.text, @desk.value, entry) }
+pub fn App.name_partner(edit self, partner: Str) { @question = :refer(partner) }
+
+// A review takes several projections, so it's kept until the form changes.
+pub fn App.fill_in(edit self, typed: Form) {
+  if @question is some(:form(had, _)) and had == typed { return }
+  @question = question.with_form(typed, @desk.value, @subject())
 }
 
-pub fn App.cancel(edit self) { (@proposed, @receiving, @moving) = (none, none, none) }
+pub fn App.cancel(edit self) { @question = none }
 
-// If the receipt or the move is refused, its question stays open and says why.
-pub fn App.confirm_form(edit self) {
-  some(:allowed(action, _)) = copy (@receiving?.review else @moving?.review) else return
-  @cancel()
-  @save(action)
-}
-
+// If what she has typed is refused, the question stays open and says why.
 pub fn App.confirm(edit self) {
-  var action = @proposed.take() else return
-  if action is :refer(_) { action = :refer(decisions.tidy_partner(@partner)) }
+  action = @question?.action() else return
+  @question = none
   @save(action)
 }
 
 // The screen changes only once the decision is saved.
 fn App.save(edit self, action: Action) {
-  entry = @entry() else panic("an action is proposed for the selected offer")
-  saved = folder.save(@path, @today.day(), @desk.value, entry, action) catch problem {
+  saved = folder.save(@path, @today.day(), @desk.value, @subject(), action) catch problem {
     return @refuse("Not saved. {problem.message}")
   }
 

@@ -1,96 +1,100 @@
 // The questions that come before a decision is saved.
 import extra/term_ui as ui
-import ./app { App, Moving, Receiving }
+import ./app { App }
 import ./days
-import ./desk { Action, Entry }
+import ./desk { Entry }
 import ./fallout { Fallout, Review }
 import ./field { Field }
+import ./form { Form }
 import ./look
 import ./offers_view
 import ./plan { Loss, Trial }
-import ./receipt_form
+import ./question { Question }
 
 pub fn show(edit state: App) {
-  if state.receiving is some(receiving) { return show_receiving(edit state, copy receiving) }
-  if state.moving is some(moving) { return show_moving(edit state, copy moving) }
-  action = state.proposed else return
-  entry = copy (state.entry() else panic("an action is proposed for the selected offer"))
-  ui.dialog("decide", title(entry, action), width: :fixed(70), children: () => {
-    match action {
-      :accept(_) => show_consequences(
-        (state.preview else panic("an open offer has a preview")).trial.value,
-        state.desk.lookalikes(entry.offer),
-      )
-      :refer(_) => ui.text("Who should {entry.offer.donor} try instead? This may be left empty.")
-      :move(_) | :record(_) => panic("it has a question of its own")
-      :receive => ui.text(
-        "Add it to stock.csv first. From now on it's planned only from there. If it came today, wait until tomorrow, or it may be planned for deliveries that have already left."
-      )
-      :undo if entry.is_received() => show_undoing(
-        entry.offer.area,
-        state.fallout,
-        is_in_stock: not entry.awaits_count(state.desk.sheets),
-      )
-      :undo =>
+  asked = copy (state.question else return)
+  entry = copy state.subject()
+  ui.dialog("question", title(asked, entry), width: :fixed(70), children: () => {
+    match asked {
+      :accept(_) => {
+        preview = state.preview else panic("an open offer has a preview")
+        show_consequences(preview.trial.value, state.desk.lookalikes(entry.offer))
+        handle_yes_or_no(edit state)
+      }
+      :refer(partner) => show_referral(edit state, entry, partner)
+      :receive_undated => {
+        ui.text(
+          "Add it to stock.csv first. From now on it's planned only from there. If it came today, wait until tomorrow, or it may be planned for deliveries that have already left."
+        )
+        handle_yes_or_no(edit state)
+      }
+      :undo => {
         ui.text("If you've already replied to {entry.offer.donor}, you'll need to tell them.")
-    }
+        handle_yes_or_no(edit state)
+      }
+      :undo_receipt(harm) => {
+        show_undoing(entry.offer.area, harm, is_in_stock: not entry.awaits_count(state.desk.sheets))
 
-    if action is :refer(_) {
-      if ui.text_input("partner", edit state.partner) { state.confirm() }
-      ui.label("Press Enter to refer it.", style: look.quiet)
-    } else {
-      if ui.is_pressed(:char('y'), help: "yes") { state.confirm() }
-      if ui.is_pressed(:char('n')) { state.cancel() }
+        // It may tell her to press l, so that key has to work here.
+        handle_yes_or_no(edit state, can_load: true)
+      }
+      :form(typed, review) => show_form(edit state, entry, typed, review)
     }
-
-    // The question before undoing a receipt may tell her to press l, so that key has to work there.
-    if action is :undo
-        and entry.is_received()
-        and ui.is_pressed(:char('l'), help: "cancel and load") {
-      state.cancel()
-      state.reload()
-    }
-
-    if ui.is_pressed(:escape, help: "cancel") { state.cancel() }
-    ui.key_help()
   })
 }
 
-fn show_receiving(edit state: App, receiving: Receiving) {
-  entry = copy (state.entry() else panic("the form is for the selected offer"))
-  ui.dialog("receive", title(entry, :receive), width: :fixed(70), children: () => {
-    var form = copy receiving.form
-    show_field("Day it came", edit form.day, date_name(form.day))
-    show_field("Cases", edit form.cases, "{entry.offer.cases_per_pallet.with_commas()} to a pallet")
-    show_field("Use by", edit form.use_by, date_name(form.use_by))
-    state.fill_in(form)
+fn handle_yes_or_no(edit state: App, can_load: Bool = false) {
+  if ui.is_pressed(:char('y'), help: "yes") { state.confirm() }
+  if ui.is_pressed(:char('n')) { state.cancel() }
+  if can_load and ui.is_pressed(:char('l'), help: "cancel and load") {
+    state.cancel()
+    state.reload()
+  }
 
-    ui.label("")
-    offers_view.warn_of_count(state, entry)
-    if receiving.review is :allowed(:record(receipt), _)
-        and not state.desk.sheets.awaits_count(entry.offer.area, receipt.day) {
-      ui.text(
-        "It came before {entry.offer.area} was counted, so that count has taken it in, and it isn't added.",
-        style: look.caution,
-      )
-    }
-
-    show_review(entry.offer.area, receiving.review)
-    handle_form_keys(edit state, receiving.review, help: "Esc cancel  ↑↓ choose a field")
-  })
+  handle_escape(edit state)
 }
 
-fn show_moving(edit state: App, moving: Moving) {
-  entry = copy (state.entry() else panic("the form is for the selected offer"))
-  ui.dialog("move", title(entry, :move(entry.due())), width: :fixed(70), children: () => {
-    var day = copy moving.day
-    show_field("New day", edit day, date_name(day))
-    state.fill_in_day(day)
+// It comes last, since it also shows the help for the keys before it.
+fn handle_escape(edit state: App) {
+  if ui.is_pressed(:escape, help: "cancel") { state.cancel() }
+  ui.key_help()
+}
 
-    ui.label("")
-    show_review(entry.offer.area, moving.review)
-    handle_form_keys(edit state, moving.review, help: "Esc cancel")
-  })
+fn show_referral(edit state: App, entry: Entry, take partner: Text) {
+  ui.text("Who should {entry.offer.donor} try instead? This may be left empty.")
+  is_entered = ui.text_input("partner", edit partner)
+  state.name_partner(partner)
+  if is_entered { state.confirm() }
+  ui.label("Press Enter to refer it.", style: look.quiet)
+  handle_escape(edit state)
+}
+
+fn show_form(edit state: App, entry: Entry, take typed: Form, review: Review) {
+  match edit typed {
+    :move(day) => show_field("New day", edit day, date_name(day))
+    :receipt(day, cases, use_by) => {
+      show_field("Day it came", edit day, date_name(day))
+      show_field("Cases", edit cases, "{entry.offer.cases_per_pallet.with_commas()} to a pallet")
+      show_field("Use by", edit use_by, date_name(use_by))
+    }
+  }
+
+  state.fill_in(typed)
+
+  ui.label("")
+  is_receipt = typed is :receipt(_, _, _)
+  if is_receipt { offers_view.warn_of_count(state, entry) }
+  if review is :allowed(:record(receipt), _)
+      and not state.desk.sheets.awaits_count(entry.offer.area, receipt.day) {
+    ui.text(
+      "It came before {entry.offer.area} was counted, so that count has taken it in, and it isn't added.",
+      style: look.caution,
+    )
+  }
+
+  show_review(entry.offer.area, review)
+  help = if is_receipt { "Esc cancel  ↑↓ choose a field" } else { "Esc cancel" }
+  handle_form_keys(edit state, review, help)
 }
 
 fn show_review(area: Str, review: Review) {
@@ -108,7 +112,7 @@ fn handle_form_keys(edit state: App, review: Review, help: Str) {
   // Every character is text for the fields, so no letter may be a command here.
   ui.intercept_keys(event => {
     match event {
-      :key(:enter, :plain) => state.confirm_form()
+      :key(:enter, :plain) => state.confirm()
       :key(:escape, :plain) => state.cancel()
       else => return false
     }
@@ -129,18 +133,16 @@ fn show_field(name: Str, edit typed: Field, note: Str) {
   })
 }
 
-fn date_name(typed: Field) -> Text {
-  days.full_name((receipt_form.read_date(typed.text) else return "").day_number())
-}
+fn date_name(typed: Field) -> Text { days.full_name((typed.date() else return "").day_number()) }
 
-fn title(entry: Entry, action: Action) -> Text {
+fn title(asked: Question, entry: Entry) -> Text {
   subject = "{entry.offer.food} from {entry.offer.donor}"
-  match action {
+  match asked {
     :accept(pallets) => "Take {pallets} of {look.pallets(entry.offer.pallets)} of {subject}?"
     :refer(_) => "Refer {subject}?"
-    :move(_) => "Move {subject} to another day?"
-    :receive | :record(_) => "Mark {subject} as received?"
-    :undo => "Undo the decision on {subject}?"
+    :form(:move(_), _) => "Move {subject} to another day?"
+    :receive_undated | :form(:receipt(_, _, _), _) => "Mark {subject} as received?"
+    :undo | :undo_receipt(_) => "Undo the decision on {subject}?"
   }
 }
 

@@ -1,9 +1,12 @@
 // A field in a question, which comes filled in with the likeliest answer.
+import time { Date }
 import extra/term_ui as ui
 import extra/tui
 
 // Until it's edited, the next thing that's typed or pasted replaces its text.
 pub data Field { text: Text, is_edited: Bool = false }
+
+pub fn Field.date(self) -> Date? { Date.read(@text.trim()) }
 
 pub fn Field.show(edit self, name: Str) {
   if ui.has_focus(name) and not @is_edited {

@@ -1,14 +1,14 @@
 // The offer queue, and the projection for the selected offer.
-import time { Date }
 import extra/term_ui as ui
 import extra/tui { Style }
 import ./app { App, Preview }
 import ./day_table { DayTable }
-import ./desk { Action, Entry }
+import ./desk { Entry }
 import ./food { Lot }
 import ./look
 import ./plan { Trial }
 import ./projection { Outcome }
+import ./question { Command }
 
 const columns = [
   ui.TableColumn { title: "Donor" },
@@ -51,25 +51,9 @@ fn handle_keys(edit state: App) {
   if ui.is_pressed(:left) { state.try_pallets(pallets - 1) }
   if ui.is_pressed(:right) { state.try_pallets(pallets + 1) }
 
-  keys: List<(Char, Str, Action)> = [
-    ('a', "take all", :accept(entry.offer.pallets)),
-    ('p', "take this part", :accept(pallets)),
-    ('r', "refer", :refer("")),
-    ('d', "move day", :move(Date.from_day_number(entry.expected_day(state.desk.sheets.today)))),
-    ('m', "mark received", :receive),
-    ('u', "undo", :undo),
-  ]
-  for (key, help, action) in keys {
-    applies = if action is :accept(_) {
-      entry.status is :open
-    } else if action is :move(_)
-        or (action is :receive and state.desk.sheets.is_dated(entry.offer.area)) {
-      entry.promised_pallets() is not none
-    } else {
-      state.desk.objection(entry, action) is none
-    }
-
-    if ui.is_pressed(:char(key), help: if applies { help } else { "" }) { state.propose(action) }
+  for command in Command.all {
+    help = if command.objection(state.desk.value, entry) is none { command.help } else { "" }
+    if ui.is_pressed(:char(command.key), help: help) { state.ask(command) }
   }
 }
 
