@@ -1,7 +1,8 @@
 // The state of the interface, and what the coordinator can do to it.
 import ./days { Day, Today }
 import ./decisions { Decision }
-import ./desk { Action, Desk, Entry, Lapse }
+import ./desk { Action, Desk, Lapse }
+import ./entry { Entry }
 import ./folder
 import ./food { Pallets }
 import ./form { Form }

@@ -5,6 +5,7 @@ part promises
 import time { Date }
 import ./days { Day }
 import ./decisions { Answer, Decision, Receipt }
+import ./entry { Entry, Status }
 import ./food { Area, Lot, Pallets }
 import ./offer { Offer }
 import ./plan { Plan, Trial }
@@ -13,22 +14,11 @@ import ./sheets { Problem, Sheets }
 import ./space { Overflow }
 import ./suggestion { Suggestion }
 
-pub type Status =
-  | open
-  | blocked  // it's undecided, and can't be tried or taken until its area is put right
-  | missed   // its arrival day went by with no decision
-  | decided(Answer)
-  | no_room(promised: Pallets, Overflow)  // it no longer fits, and is left out of the plan
-  | area_overfull(promised: Pallets)
-
 // An area whose stock and received loads take up more spaces than it has, so that no plan could
 // fit. Its `outcomes` only serve to say what has become of its food up to this morning.
 pub data Overfull { area: Area, overflow: Overflow, outcomes: List<Outcome> }
 
 type Outlook = planned(Plan) | overfull(Overfull)
-
-// `is_listed` is false for a load whose row has gone from offers.csv.
-pub data Entry { offer: Offer, status: Status, is_listed: Bool, moved_to: Date? = none }
 
 pub type Desk {
   pub readonly sheets: Sheets,
@@ -248,19 +238,6 @@ fn received_loads(decided: [Entry], area: Area, today: Day) -> List<Lot> {
   decided.filter_map(entry => entry.received_load(area, today))
 }
 
-// A load that came before the count's day is part of the stock, so it isn't added again.
-fn Entry.received_load(self, area: Area, today: Day) -> Lot? {
-  :decided(:came(_, receipt)) = @status else return none
-  if @offer.area != area.name or receipt.day.day_number() < area.count_day(today) { return none }
-  receipt.load(@offer)
-}
-
-fn Entry.planned_load(self, area: Area, today: Day) -> Lot? {
-  :decided(:promised(pallets)) = @status else return @received_load(area, today)
-  if @offer.area != area.name { return none }
-  Lot { ..@offer.load(pallets), arrives: @expected_day(today) }
-}
-
 fn make_queue(sheets: Sheets, decided: [Entry], outlooks: [Outlook]) -> List<Entry> {
   proved require every entry in decided { entry.is_listed == sheets.offers.has(entry.offer) }
   claim every entry in decided {
@@ -302,10 +279,6 @@ fn make_queue(sheets: Sheets, decided: [Entry], outlooks: [Outlook]) -> List<Ent
   // The order doesn't depend on the status, so an offer keeps its place when it's decided.
   queue.sort_by(entry => (entry.due(), sheets.offers.find(entry.offer) else -1))
   queue
-}
-
-fn Entry.is_left_out_of(self, area_name: Str) -> Bool {
-  @offer.area == area_name and @status is :no_room(_, _) | :area_overfull(_)
 }
 
 fn overfull_area_for(offered: Offer, outlooks: [Outlook]) -> read Overfull? {
@@ -719,36 +692,5 @@ fn Desk.refuse_lost_room(self, later: Desk, moved: Offer) {
         message: "That won't fit: {entry.offer.food} from {entry.offer.donor} would lose its room, since {later.describe_overflow(entry.offer, overflow)}.",
       }
     }
-  }
-}
-
-// The latest day that was agreed with the donor, or else the day offered.
-pub fn Entry.due(self) -> Date { @moved_to else @offer.arrives }
-
-// A load that's overdue is expected today, until it's moved or marked as received.
-pub fn Entry.expected_day(self, today: Day) -> Day { max(@due().day_number(), today) }
-
-pub fn Entry.is_overdue(self, today: Day) -> Bool {
-  @promised_pallets() is not none and @due().day_number() < today
-}
-
-// The day of a dated count that has this promised load in it already, if its truck came on time.
-pub fn Entry.possible_count(self, sheets: Sheets) -> Day? {
-  counted = try sheets.areas.first_where(area => area.name == @offer.area)?.counted
-  if @is_overdue(counted) { counted } else { none }
-}
-
-pub fn Entry.is_received(self) -> Bool { @status is :decided(:received(_) | :came(_, _)) }
-
-// Whether it's a received load that's added to its area's count.
-pub fn Entry.awaits_count(self, sheets: Sheets) -> Bool {
-  @status is :decided(:came(_, receipt)) and sheets.awaits_count(@offer.area, receipt.day)
-}
-
-// The pallets that the donor expects to deliver, whether or not there's still room for them.
-pub fn Entry.promised_pallets(self) -> Pallets? {
-  match @status {
-    :decided(:promised(pallets)) | :no_room(pallets, _) | :area_overfull(pallets) => pallets
-    else => none
   }
 }

@@ -5,7 +5,8 @@ import random { Rng }
 import time { Date }
 import ./days { Day, Weekday }
 import ./decisions { Answer, Receipt }
-import ./desk { Action, Desk, Entry, Status }
+import ./desk { Action, Desk }
+import ./entry { Entry, Status }
 import ./fallout
 import ./food { Area, Lot, Pallets, Route }
 import ./model { LotDay, end_day, monday }

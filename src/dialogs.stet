@@ -2,7 +2,7 @@
 import extra/term_ui as ui
 import ./app { App }
 import ./days
-import ./desk { Entry }
+import ./entry { Entry }
 import ./fallout { Fallout, Review }
 import ./field { Field }
 import ./form { Form }

@@ -1,7 +1,8 @@
 // What moving a load, or recording or undoing a receipt, would do to the rest of its area. Unlike a
 // newly accepted load, these can let promises back into the plan, and the last two can push some
 // out.
-import ./desk { Action, Desk, Entry }
+import ./desk { Action, Desk }
+import ./entry { Entry }
 import ./food { Cases, Lot }
 import ./offer { Offer }
 import ./plan { Loss }

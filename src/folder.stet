@@ -5,7 +5,8 @@ import io
 import json
 import ./days { Day }
 import ./decisions { Decision }
-import ./desk { Action, Desk, Entry }
+import ./desk { Action, Desk }
+import ./entry { Entry }
 import ./food { Pallets }
 import ./look
 import ./offer { Offer }

@@ -3,7 +3,7 @@ import sim
 import tasks
 import time { Date }
 import ./decisions { Receipt }
-import ./desk { Status }
+import ./entry { Status }
 import ./helpers { add_row, all_on, on_monday, refusal_to_start, rename_cooler, write_storage }
 import ./sample { today }
 import ./sheets { Sheet }

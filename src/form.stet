@@ -1,7 +1,8 @@
 // What she has typed about a promised load, and what saving it would do.
 import time { Date }
 import ./decisions { Receipt }
-import ./desk { Action, Desk, Entry }
+import ./desk { Action, Desk }
+import ./entry { Entry }
 import ./fallout { Review }
 import ./field { Field }
 import ./food { Cases }

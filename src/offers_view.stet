@@ -3,7 +3,7 @@ import extra/term_ui as ui
 import extra/tui { Style }
 import ./app { App, Preview }
 import ./day_table { DayTable }
-import ./desk { Entry }
+import ./entry { Entry }
 import ./food { Lot }
 import ./look
 import ./plan { Trial }

@@ -2,7 +2,8 @@
 import csv
 import time { Date }
 import ./days
-import ./desk { Desk, Entry, promises_for, promises_made }
+import ./desk { Desk, promises_for, promises_made }
+import ./entry { Entry }
 import ./food { Pallets }
 import ./morning
 import ./offer { Offer }

@@ -1,6 +1,7 @@
 // What she can ask to do with an offer, and the question that comes before it's saved.
 import ./decisions
-import ./desk { Action, Desk, Entry }
+import ./desk { Action, Desk }
+import ./entry { Entry }
 import ./fallout { Fallout, Review }
 import ./food { Pallets }
 import ./form { Form }
