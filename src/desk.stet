@@ -1,6 +1,6 @@
 // The offer queue, with a plan for each storage area that isn't overfull. It's all worked out
 // afresh from the sheets and the decisions whenever either changes.
-part promises
+part planning, queue, promises
 
 import time { Date }
 import ./days { Day }
@@ -85,200 +85,6 @@ pub fn Desk.new(sheets: Sheets, decisions: List<Decision>) -> Desk {
   }
 
   Desk { sheets, decisions, outlooks, queue: make_queue(sheets, decided, outlooks), decided }
-}
-
-fn decided_entries(sheets: Sheets, made: [Decision]) -> List<Entry> {
-  claim succeeds == has_known_areas(sheets, made)
-  claim if succeeds {
-    stands_for(result, made) and every entry in result {
-      entry.status is :decided(_) and entry.is_listed == sheets.offers.has(entry.offer)
-    }
-  }
-
-  var entries = List<Entry>()
-  for Decision { offer: offered, answer, moved_to } in made {
-    if answer is :promised(_) and not sheets.has_area(offered.area) {
-      fail Problem {
-        message: "storage.csv must list {offered.area}, where {offered.food} from {offered.donor} is promised a place",
-      }
-    }
-
-    if answer is :came(_, receipt)
-        and not sheets.has_area(offered.area)
-        and sheets.awaits_count(offered.area, receipt.day) {
-      fail Problem {
-        message: "storage.csv must list {offered.area}, where {offered.food} from {offered.donor} was received on {receipt.day}, until every area has been counted since",
-      }
-    }
-
-    entries.push(Entry {
-      offer: offered,
-      status: :decided(answer),
-      is_listed: sheets.offers.has(offered),
-      moved_to,
-    })
-  }
-
-  entries
-}
-
-fn plan_areas(sheets: Sheets, edit decided: List<Entry>) -> List<Outlook> {
-  // Reading storage.csv refuses a name that's listed twice.
-  require every j in 0..sheets.areas.size {
-    every i in 0..j { sheets.areas[i].name != sheets.areas[j].name }
-  }
-
-  proved require every entry in decided { entry.status is :decided(_) }
-  claim only_flags_promises(old decided, decided)
-  claim result.size == sheets.areas.size
-    and every i in 0..result.size { is_outlook_for(result[i], sheets.areas[i], sheets, decided) }
-
-  var outlooks = List<Outlook>()
-  for at, area in sheets.areas {
-    invariant outlooks.size == at and only_flags_promises(old decided, decided)
-    invariant every i in 0..at {
-      is_outlook_for(outlooks[i], sheets.areas[i], sheets, decided)
-    }
-
-    invariant every i in at..sheets.areas.size { has_no_flags(sheets.areas[i].name, decided) }
-
-    spec before = decided
-    outlook = plan_area(sheets, area, edit decided)
-    prove every i in 0..at {
-      is_outlook_for(outlooks[i], sheets.areas[i], sheets, decided)
-    } by {
-      outlook_ignores_other_areas(outlooks[i], sheets.areas[i], sheets, before, decided)
-    }
-
-    outlooks.push(outlook)
-  }
-
-  outlooks
-}
-
-// Plans the area's stock and loads. If they no longer all fit, food that has come keeps its room,
-// and then older promises come first.
-fn plan_area(sheets: Sheets, area: Area, edit decided: List<Entry>) -> Outlook {
-  proved require has_no_flags(area.name, decided)
-  claim only_flags_promises(old decided, decided)
-  claim every i in 0..decided.size {
-    decided[i].offer.area == area.name or decided[i] == (old decided)[i]
-  }
-
-  claim is_outlook_for(result, area, sheets, decided)
-
-  var lots = sheets.stock.filter(stock => stock.area == area.name).map(stock => stock.lot)
-  {
-    return :planned(Plan.new(area, sheets.today, with_loads(lots, sheets, area, decided)))
-  } catch Overflow(_) {}
-
-  outcomes = plan.project_in_turn(lots + received_loads(decided, area, sheets.today), area.routes)
-  if space.first_overflow(outcomes, area.pallets, sheets.today) is some(overflow) {
-    flag_as_overfull(area, edit decided)
-    return :overfull(Overfull { area, overflow, outcomes })
-  }
-
-  var fitting = Plan.of(area, sheets.today, outcomes)
-  for at in 0..decided.size {
-    invariant only_flags_promises(old decided, decided)
-    invariant every i in 0..decided.size {
-      (i < at and decided[i].offer.area == area.name) or decided[i] == (old decided)[i]
-    }
-
-    invariant lots == food_for(sheets, area, decided[..at])
-    invariant fitting.area == area and fitting.today == sheets.today
-    invariant plan.is_in_turn(
-      fitting.outcomes,
-      lots + received_in(decided[at..], area, sheets.today),
-    )
-    invariant every i in 0..at { is_treated_fairly(decided, i, sheets, area) }
-
-    load = decided[at].planned_load(area, sheets.today) else continue
-    if decided[at].status is :decided(:promised(pallets)) {
-      newer = received_loads(decided[at + 1..], area, sheets.today)
-      fitting = Plan.new(area, sheets.today, copy lots + [load] + newer) catch overflow {
-        spec unflagged = decided
-        decided[at].status = :no_room(pallets, overflow)
-        proof flag_is_fair(unflagged, decided, at, sheets, area)
-        continue
-      }
-    }
-
-    lots.push(load)
-  }
-
-  :planned(fitting)
-}
-
-fn flag_as_overfull(area: Area, edit decided: List<Entry>) {
-  for edit entry in decided {
-    if entry.offer.area == area.name and entry.status is :decided(:promised(pallets)) {
-      entry.status = :area_overfull(pallets)
-    }
-  }
-}
-
-fn with_loads(take lots: List<Lot>, sheets: Sheets, area: Area, decided: [Entry]) -> List<Lot> {
-  proved require lots == stock_in(sheets, area)
-  claim result == food_for(sheets, area, decided)
-
-  for at, entry in decided {
-    // Each decision adds just the load that the spec gives it, on its latest day.
-    invariant lots == food_for(sheets, area, decided[..at])
-
-    if entry.planned_load(area, sheets.today) is some(load) { lots.push(load) }
-  }
-
-  lots
-}
-
-fn received_loads(decided: [Entry], area: Area, today: Day) -> List<Lot> {
-  claim result == received_in(decided, area, today)
-
-  decided.filter_map(entry => entry.received_load(area, today))
-}
-
-fn make_queue(sheets: Sheets, decided: [Entry], outlooks: [Outlook]) -> List<Entry> {
-  proved require every entry in decided { entry.is_listed == sheets.offers.has(entry.offer) }
-  claim every entry in decided {
-    if entry.status is :decided(:promised(_)) | :no_room(_, _) | :area_overfull(_) {
-      result.has(entry)
-    }
-  }
-
-  claim every entry in decided {
-    if entry.awaits_count(sheets) { result.has(entry) }
-  }
-
-  claim every offered: Offer {
-    promises_for(offered, result) == promises_for(offered, decided)
-  }
-
-  claim every entry in result { decided.has(entry) or is_undecided(entry, decided) }
-  claim every offered in sheets.offers {
-    any entry in result { entry.offer == offered }
-  }
-
-  var queue = decided.filter(
-    entry => entry.is_listed or entry.promised_pallets() is not none or entry.awaits_count(sheets)
-  )
-  for offered in sheets.offers {
-    if decided.any(entry => entry.offer == offered) { continue }
-    status: Status = if offered.arrives.day_number() < sheets.today {
-      :missed
-    } else if overfull_area_for(offered, outlooks) is not none
-        or decided.any(entry => entry.is_left_out_of(offered.area)) {
-      :blocked
-    } else {
-      :open
-    }
-
-    queue.push(Entry { offer: offered, status, is_listed: true })
-  }
-
-  // The order doesn't depend on the status, so an offer keeps its place when it's decided.
-  queue.sort_by(entry => (entry.due(), sheets.offers.find(entry.offer) else -1))
-  queue
 }
 
 fn overfull_area_for(offered: Offer, outlooks: [Outlook]) -> read Overfull? {
@@ -473,16 +279,6 @@ fn lapse_of(had: Decision, found: read Decision?) -> Lapse? {
   }
 
   Lapse { had, is_gone: false }
-}
-
-// The unlisted promises that this offer may be a correction of. Their areas may have changed too.
-pub fn Desk.lookalikes(self, offered: Offer) -> List<Entry> {
-  @queue.filter(
-    entry => not entry.is_listed
-      and entry.promised_pallets() is not none
-      and (sheets.is_same_name(entry.offer.donor, offered.donor)
-        or sheets.is_same_name(entry.offer.food, offered.food))
-  )
 }
 
 pub type Action =
