@@ -276,14 +276,3 @@ proof fn outlook_ignores_other_areas(
     }
   }
 }
-
-// Nothing that was recorded of a load has been lost: it's due on the same day, and either it's just
-// as it was, or it was promised and the same pallets have since come.
-spec fn carries_on(had: Decision, kept: Decision, sheets: Sheets) -> Bool {
-  (kept.offer == had.offer or kept.offer == sheets.respell(had.offer))
-    and kept.due() == had.due()
-    and match (had.answer, kept.answer) {
-      (:promised(promised), :received(pallets) | :came(pallets, _)) => pallets == promised
-      else => kept.answer == had.answer
-    }
-}
