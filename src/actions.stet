@@ -195,7 +195,8 @@ pub fn Desk.after(self, entry: Entry, action: Action) -> Desk {
   changed
 }
 
-// A load's new day is the newest promise of all, so it can't take another's room.
+// A moved load keeps its turn, so planning alone would give it the room of a promise that was
+// accepted after it. This refuses a move that takes any promise's room, or has none itself.
 fn Desk.refuse_lost_room(self, later: Desk, moved: Offer) {
   for entry in later.decided {
     :no_room(_, overflow) = entry.status else continue

@@ -35,8 +35,8 @@ fn plan_areas(sheets: Sheets, edit decided: List<Entry>) -> List<Outlook> {
   outlooks
 }
 
-// Plans the area's stock and loads. If they no longer all fit, food that has come keeps its room,
-// and then older promises come first.
+// Usually the area's stock and loads all fit, and one projection is enough. If they don't, the
+// overflow doesn't say what to leave out, and finding that takes a projection for each promise.
 fn plan_area(sheets: Sheets, area: Area, edit decided: List<Entry>) -> Outlook {
   proved require has_no_flags(area.name, decided)
   claim only_flags_promises(old decided, decided)
@@ -46,10 +46,29 @@ fn plan_area(sheets: Sheets, area: Area, edit decided: List<Entry>) -> Outlook {
 
   claim is_outlook_for(result, area, sheets, decided)
 
-  var lots = sheets.stock.filter(stock => stock.area == area.name).map(stock => stock.lot)
-  {
-    return :planned(Plan.new(area, sheets.today, with_loads(lots, sheets, area, decided)))
-  } catch Overflow(_) {}
+  stock = sheets.stock.filter(each => each.area == area.name).map(each => each.lot)
+  whole = Plan.new(area, sheets.today, with_loads(stock, sheets, area, decided)) catch Overflow(_) {
+    return plan_what_fits(stock, sheets, area, edit decided)
+  }
+
+  :planned(whole)
+}
+
+// `lots` starts as the area's stock. Food that has come keeps its room, and then older promises
+// come first.
+fn plan_what_fits(
+  take lots: List<Lot>,
+  sheets: Sheets,
+  area: Area,
+  edit decided: List<Entry>,
+) -> Outlook {
+  proved require lots == stock_in(sheets, area) and has_no_flags(area.name, decided)
+  claim only_flags_promises(old decided, decided)
+  claim every i in 0..decided.size {
+    decided[i].offer.area == area.name or decided[i] == (old decided)[i]
+  }
+
+  claim is_outlook_for(result, area, sheets, decided)
 
   outcomes = plan.project_in_turn(lots + received_loads(decided, area, sheets.today), area.routes)
   if space.first_overflow(outcomes, area.pallets, sheets.today) is some(overflow) {
