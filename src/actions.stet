@@ -5,8 +5,8 @@ pub type Action =
   | accept(pallets: Pallets)
   | refer(to: Text)
   | move(to: Date)
-  | receive          // in an undated area
-  | record(Receipt)  // in a dated one
+  | receive_undated
+  | receive_dated(Receipt)
   | undo
 
 // Says why the action can't be taken, or returns none. Only `after` can tell if a receipt or
@@ -25,17 +25,17 @@ pub fn Desk.objection(self, entry: Entry, action: Action) -> Text? {
     (:move(day), _) if day.day_number() < @sheets.today => "The new day can't be before today."
     (:move(day), _) if day > entry.offer.use_by => "The new day can't be after its use-by date, {days.full_name(entry.offer.use_by.day_number())}."
     (:move(_), _) => none
-    (:receive | :record(_), _) if entry.promised_pallets() is none =>
+    (:receive_undated | :receive_dated(_), _) if entry.promised_pallets() is none =>
       "Only an accepted load can be marked as received."
-    (:record(_), _) if not @sheets.is_dated(entry.offer.area) =>
+    (:receive_dated(_), _) if not @sheets.is_dated(entry.offer.area) =>
       "Give {entry.offer.area} a date in storage.csv first."
-    (:record(receipt), _) if receipt.day.day_number() > @sheets.today =>
+    (:receive_dated(receipt), _) if receipt.day.day_number() > @sheets.today =>
       "The day it came can't be after today."
-    (:record(_), _) => none
-    (:receive, _) if @sheets.is_dated(entry.offer.area) =>
+    (:receive_dated(_), _) => none
+    (:receive_undated, _) if @sheets.is_dated(entry.offer.area) =>
       "{entry.offer.area} now has a date in storage.csv. Press l, and then m to say what came."
-    (:receive, _) if was_due_before_today => none
-    (:receive, _) =>
+    (:receive_undated, _) if was_due_before_today => none
+    (:receive_undated, _) =>
       "Wait until the morning after it comes. Then add it to stock.csv, and press l and m."
     (:undo, :open | :blocked | :missed) => "There's no decision to undo."
     (:undo, _) => none
@@ -109,30 +109,34 @@ pub fn Desk.after(self, entry: Entry, action: Action) -> Desk {
   }
 
   // A load keeps its pallets, its day and its turn when it's received, and when that's undone.
-  claim if succeeds and action is :receive {
-    entry.status is :decided(:promised(pallets)) | :no_room(pallets, _) | :area_overfull(pallets)
-      and is_changed_in_place(@decisions, result.decisions, answered(entry, :received(pallets)))
-  }
-
-  claim if succeeds and action is :record(receipt) {
+  claim if succeeds and action is :receive_undated {
     entry.status is :decided(:promised(pallets)) | :no_room(pallets, _) | :area_overfull(pallets)
       and is_changed_in_place(
         @decisions,
         result.decisions,
-        answered(entry, :came(pallets, receipt)),
+        answered(entry, :received_undated(pallets)),
+      )
+  }
+
+  claim if succeeds and action is :receive_dated(receipt) {
+    entry.status is :decided(:promised(pallets)) | :no_room(pallets, _) | :area_overfull(pallets)
+      and is_changed_in_place(
+        @decisions,
+        result.decisions,
+        answered(entry, :received_dated(pallets, receipt)),
       )
   }
 
   claim if succeeds
       and action is :undo
-      and entry.status is :decided(:received(pallets) | :came(pallets, _)) {
+      and entry.status is :decided(:received_undated(pallets) | :received_dated(pallets, _)) {
     is_changed_in_place(@decisions, result.decisions, answered(entry, :promised(pallets)))
   }
 
   // Stock may go out today, so no load is handed over to the stock before it may go out itself.
   claim if succeeds {
     every decision in result.decisions {
-      if decision.answer is :received(pallets) and not @decisions.has(decision) {
+      if decision.answer is :received_undated(pallets) and not @decisions.has(decision) {
         Lot { ..decision.offer.load(pallets), arrives: decision.due().day_number() }.first_day_out()
           <= @sheets.today
       }
@@ -141,20 +145,23 @@ pub fn Desk.after(self, entry: Entry, action: Action) -> Desk {
 
   // Nothing is recorded as having come after today. In a dated area, where she doesn't add loads to
   // stock.csv, no load is received without saying what came.
-  claim if succeeds and action is :record(receipt) { receipt.day.day_number() <= @sheets.today }
-  claim if succeeds and action is :receive {
+  claim if succeeds and action is :receive_dated(receipt) {
+    receipt.day.day_number() <= @sheets.today
+  }
+
+  claim if succeeds and action is :receive_undated {
     every area in @sheets.areas { area.name != entry.offer.area or area.counted is none }
   }
 
   // No receipt makes its area overfull.
-  claim if succeeds and action is :record(_) and result.is_overfull(entry.offer) {
+  claim if succeeds and action is :receive_dated(_) and result.is_overfull(entry.offer) {
     @is_overfull(entry.offer)
   }
 
   // Only an undo removes a decision.
   claim if succeeds
       and action is :undo
-      and entry.status is not :decided(:received(_) | :came(_, _)) {
+      and entry.status is not :decided(:received_undated(_) | :received_dated(_, _)) {
     result.decisions == apart_from(@decisions, entry.offer)
   }
 
@@ -164,10 +171,14 @@ pub fn Desk.after(self, entry: Entry, action: Action) -> Desk {
     :accept(pallets) => :promised(pallets)
     :refer(to) => :referred(to)
     :move(_) => :promised(entry.promised_pallets() else panic("only a promise can be moved"))
-    :receive => :received(entry.promised_pallets() else panic("only a promise can be received"))
-    :record(receipt) =>
-      :came(entry.promised_pallets() else panic("only a promise can be received"), receipt)
-    :undo if entry.status is :decided(:received(pallets) | :came(pallets, _)) => :promised(pallets)
+    :receive_undated =>
+      :received_undated(entry.promised_pallets() else panic("only a promise can be received"))
+    :receive_dated(receipt) => :received_dated(
+      entry.promised_pallets() else panic("only a promise can be received"),
+      receipt,
+    )
+    :undo if entry.status is :decided(:received_undated(pallets) | :received_dated(pallets, _)) =>
+      :promised(pallets)
     :undo => return Desk.new(@sheets, @decisions.filter(decision => decision.offer != entry.offer))
   }
 
@@ -185,7 +196,7 @@ pub fn Desk.after(self, entry: Entry, action: Action) -> Desk {
   }
 
   changed = Desk.new(@sheets, next)
-  if action is :record(_)
+  if action is :receive_dated(_)
       and not @is_overfull(entry.offer)
       and overfull_area_for(entry.offer, changed.outlooks) is some(over) {
     fail Problem { message: "That won't fit: {over.area.name} would have {over.figures()}." }

@@ -178,7 +178,7 @@ fn App.describe_lapses(self, lapses: [Lapse]) -> Text {
 }
 
 fn App.is_in_stock(self, load: Decision) -> Bool {
-  :came(_, receipt) = load.answer else return load.answer is :received(_)
+  :received_dated(_, receipt) = load.answer else return load.answer is :received_undated(_)
   not @desk.sheets.awaits_count(load.offer.area, receipt.day)
 }
 
@@ -188,8 +188,8 @@ fn App.name_lapse(self, lapse: Lapse) -> Text {
     look.load(answer.pallets() else panic("only a load can lapse"), offered.food, offered.donor)
   if lapse.is_gone { return load }
   was = match answer {
-    :came(_, receipt) => "had come on {@day_name(receipt.day.day_number())}, {look.cases(receipt.cases)}, use by {@day_name(receipt.use_by.day_number())}"
-    :received(_) => "had been received"
+    :received_dated(_, receipt) => "had come on {@day_name(receipt.day.day_number())}, {look.cases(receipt.cases)}, use by {@day_name(receipt.use_by.day_number())}"
+    :received_undated(_) => "had been received"
     else => "was due {@day_name((moved_to else offered.arrives).day_number())}"
   }
 

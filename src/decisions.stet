@@ -4,11 +4,19 @@ import time { Date }
 import ./food { Cases, Lot, Pallets }
 import ./offer { Offer }
 
+// A received load keeps the pallets that were promised. In an undated area she adds the load to
+// stock.csv herself, and in a dated one its receipt is added to the count.
 pub type Answer =
   | promised(pallets: Pallets)
-  | received(pallets: Pallets)                // it has arrived, and stock.csv now accounts for it
-  | referred(to: Text)                        // empty if she named nobody
-  | came(pallets: Pallets, receipt: Receipt)  // received in a dated area, with the pallets promised
+  | received_undated(pallets: Pallets)
+  | referred(to: Text)  // empty if she named nobody
+  | received_dated(pallets: Pallets, receipt: Receipt)
+
+// These are the names that decisions.json has always had.
+pub Answer is Json {
+  received_undated as "received"
+  received_dated as "came"
+}
 
 // What really came, and when.
 pub data Receipt { day: Date, cases: Cases, use_by: Date }
@@ -39,7 +47,8 @@ pub spec fn Decision.due(self) -> Date { @moved_to else @offer.arrives }
 
 fn Answer.is_within(self, offered: Offer) -> Bool {
   match self {
-    :promised(pallets) | :received(pallets) | :came(pallets, _) => 1 <= pallets <= offered.pallets
+    :promised(pallets) | :received_undated(pallets) | :received_dated(pallets, _) =>
+      1 <= pallets <= offered.pallets
     :referred(_) => true
   }
 }
@@ -47,7 +56,7 @@ fn Answer.is_within(self, offered: Offer) -> Bool {
 // The pallets that were promised, unless the offer was referred.
 pub fn Answer.pallets(self) -> Pallets? {
   match self {
-    :promised(pallets) | :received(pallets) | :came(pallets, _) => pallets
+    :promised(pallets) | :received_undated(pallets) | :received_dated(pallets, _) => pallets
     :referred(_) => none
   }
 }

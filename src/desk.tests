@@ -59,13 +59,13 @@ test "a promise outlives its row in offers.csv" {
 
 test "an overdue load stays in the plan until it's received, and an undecided one is missed" {
   decided = sample_desk().act(yogurt, :accept(2))
-  expect decided.act(yogurt, :receive) fails Problem { .. }
+  expect decided.act(yogurt, :receive_undated) fails Problem { .. }
 
   later =
     Desk.new(Sheets { ..sample.parsed(), today: sample.today + 3, stock: [] }, decided.decisions)
   expect later.planned("Yogurt")[0].arrives == sample.today + 3
-  expect later.act(yogurt, :receive).planned("Yogurt") == []
-  expect later.act(yogurt, :receive).act(yogurt, :undo).queue == later.queue
+  expect later.act(yogurt, :receive_undated).planned("Yogurt") == []
+  expect later.act(yogurt, :receive_undated).act(yogurt, :undo).queue == later.queue
   expect later.queue[peas].status is :missed
   expect later.act(peas, :accept(1)) fails Problem { .. }
 }
@@ -76,7 +76,7 @@ test "a promise keeps its turn and its room when its receipt is undone" {
   accepted =
     Desk.new(Sheets { ..due, today: sample.today }, []).act(yogurt, :accept(4)).act(1, :accept(4))
   both = Desk.new(due, accepted.decisions)
-  restored = both.act(yogurt, :receive).act(yogurt, :undo)
+  restored = both.act(yogurt, :receive_undated).act(yogurt, :undo)
   expect restored.plans()[0].lots().map(lot => lot.food) == ["Yogurt", "Kefir"]
 
   due.areas[0].pallets = 4

@@ -60,7 +60,7 @@ fn Bank.stock_in(self, area: Area) -> List<Lot> {
 
 // What came, unless a count has taken it in.
 fn Bank.added(self, record: Record) -> Lot? {
-  :came(_, receipt) = record.answer else return none
+  :received_dated(_, receipt) = record.answer else return none
   if receipt.day.day_number() < (@area_for(record.offer).counted else @sheets.today) { return none }
   Lot {
     ..@load(record.offer, 0),
@@ -145,16 +145,18 @@ fn Bank.act(edit self, offered: Offer, action: Action, turn: Int) -> Bool {
 
         @records[at].due = day
       }
-      (:receive, :promised(pallets)) if not is_dated and arrives < today =>
-        @records[at].answer = :received(pallets)
-      (:record(receipt), :promised(pallets)) if is_dated and receipt.day.day_number() <= today => {
-        @records[at].answer = :came(pallets, receipt)
+      (:receive_undated, :promised(pallets)) if not is_dated and arrives < today =>
+        @records[at].answer = :received_undated(pallets)
+      (:receive_dated(receipt), :promised(pallets))
+          if is_dated and receipt.day.day_number() <= today => {
+        @records[at].answer = :received_dated(pallets, receipt)
         if @is_overfull(area) and not was_overfull {
           @records[at].answer = :promised(pallets)
           return false
         }
       }
-      (:undo, :received(pallets) | :came(pallets, _)) => @records[at].answer = :promised(pallets)
+      (:undo, :received_undated(pallets) | :received_dated(pallets, _)) =>
+        @records[at].answer = :promised(pallets)
       (:undo, _) => _ = @records.remove(at)
       else => return false
     }
@@ -310,7 +312,7 @@ fn Bank.expect_fallout(self, before: Bank, shown: Desk, receipt: Entry, action: 
   expect told.losses.map(loss => (loss.lot, Int(loss.cases)))
     == losses.sorted_by(loss => loss.0.use_by)
   expect Set.of(told.displaced.map(entry => entry.offer)) == Set.of(displaced)
-  expect told.has_room == (action is :record(_) or with_room.has(receipt.offer))
+  expect told.has_room == (action is :receive_dated(_) or with_room.has(receipt.offer))
   expect told.load.map(load => (copy load.lot, Int(load.wasted)))
     == @waste_in(area)
       .first_where(each => each.0.1 == receipt.offer)
@@ -349,7 +351,7 @@ fn any_action(edit rng: Rng) -> Action {
     0..=3 => :accept(1 + rng.below(2))
     4 => :accept(rng.below(5))
     5 => :refer("")
-    6 | 7 => :receive
+    6 | 7 => :receive_undated
     else => :undo
   }
 }
@@ -463,8 +465,8 @@ fn compare_with_model(seed: u64, has_dates: Bool, has_moves: Bool = false) {
     } else {
       entry = shown.queue[rng.below(shown.queue.size)]
       var action = any_action(edit rng)
-      if has_dates and action is :receive | :refer(_) and rng.below(4) > 0 {
-        action = :record(any_receipt(edit rng, entry.offer, bank.sheets.today))
+      if has_dates and action is :receive_undated | :refer(_) and rng.below(4) > 0 {
+        action = :receive_dated(any_receipt(edit rng, entry.offer, bank.sheets.today))
       }
 
       if has_moves and rng.below(if entry.promised_pallets() is none { 10 } else { 2 }) == 0 {
@@ -482,8 +484,9 @@ fn compare_with_model(seed: u64, has_dates: Bool, has_moves: Bool = false) {
         expect next.plan_for(entry.offer).outcomes == shown.trial(entry.offer, pallets).outcomes
       }
 
-      is_undoing_receipt = action is :undo and entry.status is :decided(:received(_) | :came(_, _))
-      if is_undoing_receipt or action is :move(_) | :record(_) {
+      is_undoing_receipt =
+        action is :undo and entry.status is :decided(:received_undated(_) | :received_dated(_, _))
+      if is_undoing_receipt or action is :move(_) | :receive_dated(_) {
         bank.expect_fallout(before, shown, entry, action)
       }
 
@@ -568,7 +571,7 @@ fn expect_mornings_as_planned(seed: u64, has_delays: Bool) {
       Offer { cases_per_pallet, use_by, .. } = copy entry.offer
       arrives = Date.from_day_number(max(entry.due().day_number(), sheets.today))
       if arrives.day_number() > today { continue }
-      later = later.after(entry, :record(Receipt {
+      later = later.after(entry, :receive_dated(Receipt {
         day: arrives,
         cases: pallets * cases_per_pallet,
         use_by,

@@ -84,7 +84,7 @@ fn show_form(edit state: App, entry: Entry, take typed: Form, review: Review) {
   ui.label("")
   is_receipt = typed is :receipt(_, _, _)
   if is_receipt { offers_view.warn_of_count(state, entry) }
-  if review is :allowed(:record(receipt), _)
+  if review is :allowed(:receive_dated(receipt), _)
       and not state.desk.sheets.awaits_count(entry.offer.area, receipt.day) {
     ui.text(
       "It came before {entry.offer.area} was counted, so that count has taken it in, and it isn't added.",

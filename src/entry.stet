@@ -26,7 +26,9 @@ pub fn Entry.promised_pallets(self) -> Pallets? {
   }
 }
 
-pub fn Entry.is_received(self) -> Bool { @status is :decided(:received(_) | :came(_, _)) }
+pub fn Entry.is_received(self) -> Bool {
+  @status is :decided(:received_undated(_) | :received_dated(_, _))
+}
 
 pub fn Entry.is_left_out_of(self, area_name: Str) -> Bool {
   @offer.area == area_name and @status is :no_room(_, _) | :area_overfull(_)
@@ -50,12 +52,12 @@ pub fn Entry.possible_count(self, sheets: Sheets) -> Day? {
 
 // Whether it's a received load that's added to its area's count.
 pub fn Entry.awaits_count(self, sheets: Sheets) -> Bool {
-  @status is :decided(:came(_, receipt)) and sheets.awaits_count(@offer.area, receipt.day)
+  @status is :decided(:received_dated(_, receipt)) and sheets.awaits_count(@offer.area, receipt.day)
 }
 
 // A load that came before the count's day is part of the stock, so it isn't added again.
 pub fn Entry.received_load(self, area: Area, today: Day) -> Lot? {
-  :decided(:came(_, receipt)) = @status else return none
+  :decided(:received_dated(_, receipt)) = @status else return none
   if @offer.area != area.name or receipt.day.day_number() < area.count_day(today) { return none }
   receipt.load(@offer)
 }

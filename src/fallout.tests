@@ -10,7 +10,7 @@ fn undo_first(spaces: Pallets, loads: [(Str, Pallets)]) -> Fallout {
   offers = loads.map(((donor, pallets)) => Offer { ..model.offer_of(milk, pallets), donor })
   made = List.filled_by(offers.size, i => {
     answer: Answer = if i == 0 {
-      :received(offers[i].pallets)
+      :received_undated(offers[i].pallets)
     } else {
       :promised(offers[i].pallets)
     }
@@ -51,13 +51,13 @@ test "a received load isn't mistaken for an equal promise that loses its room" {
   made: List<Decision> = [
     Decision { offer: offers[0], answer: :promised(1) },
     Decision { offer: offers[1], answer: :promised(1) },
-    Decision { offer: offers[2], answer: :came(1, came) },
+    Decision { offer: offers[2], answer: :received_dated(1, came) },
   ]
 
   // A has come a day early, and B can't fit beside it and C. C is wasted either way.
   areas = [Area { name: "Cooler", pallets: 3, routes: [daily(10)], counted: monday }]
   before = Desk.new(Sheets { today: monday, areas: copy areas, stock: [], offers }, made)
-  harm = of(before, before.queue[2], :record(Receipt { ..came, cases: 20 }))
+  harm = of(before, before.queue[2], :receive_dated(Receipt { ..came, cases: 20 }))
   expect harm.displaced.map(entry => entry.offer.donor) == ["B"]
   expect harm.losses == [] and harm.load?.wasted == 10
 }

@@ -139,7 +139,7 @@ pub fn save(folder: Path, today: Day, shown: Desk, entry: Entry, action: Action)
     // Receiving a load comes just after adding it to stock.csv, and doesn't depend on a projection.
     next = if current == shown.sheets {
       shown.after(entry, action)
-    } else if action is :receive {
+    } else if action is :receive_undated {
       Desk.new(current, respelled(shown.decisions, current))
         .after(Entry { ..entry, offer: current.respell(entry.offer) }, action)
     } else {

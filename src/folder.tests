@@ -37,7 +37,7 @@ test "a promise that someone else has changed isn't overwritten" {
 test "receiving a load picks up its new row in the stock" {
   shown = save_first(load("bank", today), :accept(2))
   add_row(:stock, "Yogurt,Cooler,155,80,2027-01-19")
-  lots = save_first(shown, :receive, day: today + 2).plans()[0].lots()
+  lots = save_first(shown, :receive_undated, day: today + 2).plans()[0].lots()
   expect lots.filter(lot => lot.food == "Yogurt").map(lot => lot.cases) == [155]
 }
 
@@ -80,7 +80,7 @@ test "however the sheets come to spell an area, each decision has the same effec
     sheet = Sheet.all[rng.below(Sheet.all.size)]
     rename_cooler(spellings[rng.below(spellings.size)], [sheet])
     position = rng.below(shown.queue.size)
-    action: Action = if rng.below(3) == 0 { :undo } else { :receive }
+    action: Action = if rng.below(3) == 0 { :undo } else { :receive_undated }
     unchanged = unchanged.after(unchanged.queue[position], action) catch _ { continue }
 
     // Only a receipt may be saved without loading changed sheets first.
@@ -204,7 +204,7 @@ test "whatever fails, a decision that was reported as saved is kept" {
 }
 
 fn yogurt_on_tuesday(cases: food.Cases = 160) -> Action {
-  :record(Receipt {
+  :receive_dated(Receipt {
     day: Date.from_day_number(today + 1),
     cases,
     use_by: Date.from_day_number(today + 8),
@@ -231,7 +231,7 @@ test "a receipt from before counts had dates isn't added to one" {
   Fs.files["bank/decisions.json"] = copy `{"decisions": [{"offer": {"donor": "Meadow Dairy", "food": "Yogurt", "area": "Cooler", "pallets": 10, "cases_per_pallet": 80, "arrives": "2027-01-12", "use_by": "2027-01-19"}, "answer": {"received": 2}}]}`.bytes
   write_storage(counted: on_monday)
   shown = load("bank", today + 2)
-  expect shown.queue[0].status == :decided(:received(2)) and shown.yogurt() == []
+  expect shown.queue[0].status == :decided(:received_undated(2)) and shown.yogurt() == []
 }
 
 test "what came isn't saved on a projection that's out of date" {
@@ -245,7 +245,7 @@ test "what came isn't saved on a projection that's out of date" {
 test "a load isn't handed over to stock.csv if its area has been given a date meanwhile" {
   shown = save_first(load("bank", today), :accept(2))
   write_storage(counted: on_monday)
-  expect save_first(shown, :receive, day: today + 2) fails Problem {
+  expect save_first(shown, :receive_undated, day: today + 2) fails Problem {
     message: "Cooler now has a date in storage.csv. Press l, and then m to say what came.",
   }
 }
@@ -283,7 +283,11 @@ test "a receipt that goes from decisions.json is missed, even once a count has t
 
 test "an offer that was decided under two spellings isn't missed at every load" {
   promise = save_first(load("bank", today), :accept(2)).decisions[0]
-  receipt = Decision { offer: Offer { ..promise.offer, area: "COOLER" }, answer: :received(1) }
+  receipt = Decision {
+    offer: Offer { ..promise.offer, area: "COOLER" },
+    answer: :received_undated(1),
+  }
+
   Fs.files["bank/decisions.json"] = decisions.to_json([receipt, promise]).into_bytes()
   expect load("bank", today).lapses_in(load("bank", today)) == []
 }
@@ -306,7 +310,7 @@ test "a promise from before loads could be moved is due on the day offered" {
 test "a load that someone else has moved isn't received on its old day" {
   shown = save_first(load("bank", today), :accept(2))
   moved = save_first(shown, move_to(today + 3))
-  expect save_first(shown, :receive, day: today + 2) fails Problem { .. }
+  expect save_first(shown, :receive_undated, day: today + 2) fails Problem { .. }
   expect load("bank", today).decisions == moved.decisions
 }
 

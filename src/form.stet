@@ -44,7 +44,7 @@ fn Form.action(self) -> Action {
     :move(day) => :move(day.date() else fail Problem {
       message: "Write the new day as a date on the calendar, like 2027-01-11.",
     })
-    :receipt(day, cases, use_by) => :record(Receipt {
+    :receipt(day, cases, use_by) => :receive_dated(Receipt {
       day: day.date()
         else fail Problem { message: "Write the day it came as a date, like 2027-01-11." },
       cases: read_cases(cases.text)

@@ -32,7 +32,8 @@ spec fn carries_on(had: Decision, kept: Decision, sheets: Sheets) -> Bool {
   (kept.offer == had.offer or kept.offer == sheets.respell(had.offer))
     and kept.due() == had.due()
     and match (had.answer, kept.answer) {
-      (:promised(promised), :received(pallets) | :came(pallets, _)) => pallets == promised
+      (:promised(promised), :received_undated(pallets) | :received_dated(pallets, _)) =>
+        pallets == promised
       else => kept.answer == had.answer
     }
 }

@@ -84,8 +84,8 @@ fn status_cell(edit state: App, row: Size) -> (Text, Style) {
     :decided(:promised(pallets)) if entry.is_overdue(state.desk.sheets.today) =>
       ("taking {pallets}, overdue", look.caution)
     :decided(:promised(pallets)) => ("taking {pallets} of {offered}", look.good)
-    :decided(:received(pallets)) => ("received {pallets}", look.quiet)
-    :decided(:came(_, receipt)) => ("received {look.cases(receipt.cases)}", look.quiet)
+    :decided(:received_undated(pallets)) => ("received {pallets}", look.quiet)
+    :decided(:received_dated(_, receipt)) => ("received {look.cases(receipt.cases)}", look.quiet)
     :decided(:referred(_)) => ("referred", look.quiet)
   }
 }
@@ -115,7 +115,7 @@ fn show_offer(state: App, entry: Entry, rows: Size) {
       ui.text("Moved from {state.day_name(entry.offer.arrives.day_number())}.")
     }
 
-    if entry.status is :decided(:came(pallets, receipt)) {
+    if entry.status is :decided(:received_dated(pallets, receipt)) {
       show_truck(state, "Promised", Lot {
         ..entry.offer.load(pallets),
         arrives: entry.due().day_number(),
@@ -188,10 +188,10 @@ fn explanation(state: App, entry: Entry) -> Text {
       + "Undo it and decide again, or mark it as received if {if state.desk.sheets.is_dated(entry.offer.area) { "it has come" } else { "it's already in stock.csv" }}."
     :decided(:promised(_)) if not entry.is_listed => "Still expected, but its row in offers.csv has changed or gone. Undo it if it's no longer coming as agreed."
     :decided(:promised(pallets)) => "Taking {look.pallets(pallets)}."
-    :decided(:received(_)) => "Received. It's now planned from stock.csv."
-    :decided(:came(_, _)) if entry.awaits_count(state.desk.sheets) =>
+    :decided(:received_undated(_)) => "Received. It's now planned from stock.csv."
+    :decided(:received_dated(_, _)) if entry.awaits_count(state.desk.sheets) =>
       "Received. It's added to the stock until a count takes it in."
-    :decided(:came(_, _)) =>
+    :decided(:received_dated(_, _)) =>
       "Received. A count has taken it in, so it's now planned from stock.csv."
     :decided(:referred(to)) => if to.is_empty() {
       "Referred elsewhere."

@@ -30,8 +30,10 @@ spec fn has_known_areas(sheets: Sheets, made: [Decision]) -> Bool {
 spec fn needs_its_area(answer: Answer, sheets: Sheets) -> Bool {
   match answer {
     :promised(_) => true
-    :came(_, receipt) => any area in sheets.areas { not is_taken_in(receipt, area, sheets.today) }
-    :received(_) | :referred(_) => false
+    :received_dated(_, receipt) => any area in sheets.areas {
+      not is_taken_in(receipt, area, sheets.today)
+    }
+    :received_undated(_) | :referred(_) => false
   }
 }
 
@@ -46,7 +48,7 @@ spec fn received_in(decided: [Entry], area: Area, today: Day) -> [Lot] {
 }
 
 spec fn added_load(entry: Entry, area: Area, today: Day) -> Lot? {
-  :decided(:came(_, receipt)) = entry.status else return none
+  :decided(:received_dated(_, receipt)) = entry.status else return none
   if entry.offer.area != area.name or is_taken_in(receipt, area, today) { return none }
   receipt.load(entry.offer)
 }

@@ -27,7 +27,7 @@ pub fn Command.objection(self, shown: Desk, entry: Entry) -> Text? {
     :move if is_promised => none
     :move => shown.objection(entry, :move(entry.due()))
     :receive if is_promised and shown.sheets.is_dated(entry.offer.area) => none
-    :receive => shown.objection(entry, :receive)
+    :receive => shown.objection(entry, :receive_undated)
     :undo => shown.objection(entry, :undo)
   }
 }
@@ -71,7 +71,7 @@ pub fn Question.action(self) -> Action? {
   match self {
     :accept(pallets) => :accept(pallets)
     :refer(partner) => :refer(decisions.tidy_partner(partner))
-    :receive_undated => :receive
+    :receive_undated => :receive_undated
     :undo | :undo_receipt(_) => :undo
     :form(_, :allowed(action, _)) => action
     :form(_, :refused(_)) => none

@@ -17,7 +17,7 @@ fn decided_entries(sheets: Sheets, made: [Decision]) -> List<Entry> {
       }
     }
 
-    if answer is :came(_, receipt)
+    if answer is :received_dated(_, receipt)
         and not sheets.has_area(offered.area)
         and sheets.awaits_count(offered.area, receipt.day) {
       fail Problem {

@@ -97,7 +97,7 @@ test "lost loads that are too many to name are counted, and old receipts are nam
   for load in 0..200 {
     made.insert(0, decisions.Decision {
       offer: offer.Offer { ..made[0].offer, food: "Oats {load}" },
-      answer: :received(1),
+      answer: :received_undated(1),
     })
   }
 
@@ -240,11 +240,14 @@ fn Run.expect_to_be_told(edit self, key: Str) {
   var has_lost_any = false
   for position, entry in before {
     now = @state.desk.queue[position]
-    (pallets, is_lost) = if entry.status is :decided(:received(received)) {
+    (pallets, is_lost) = if entry.status is :decided(:received_undated(received)) {
       (received, now.status != entry.status)
     } else {
       promised = entry.promised_pallets() else continue
-      (promised, now.promised_pallets() != promised and now.status != :decided(:received(promised)))
+      (
+        promised,
+        now.promised_pallets() != promised and now.status != :decided(:received_undated(promised)),
+      )
     }
 
     expect screen.contains("{look.pallets(pallets)} of {entry.offer.food} from") == is_lost
