@@ -172,14 +172,11 @@ fn App.describe_lapses(self, lapses: [Lapse]) -> Text {
   }
 
   loads = lapses
-    .sorted_by(lapse => lapse.is_gone and @is_in_stock(lapse.had))
+    .sorted_by(
+      lapse => lapse.is_gone and lapse.had.answer.is_in_stock(lapse.had.offer.area, @desk.sheets)
+    )
     .map(lapse => @name_lapse(lapse))
   "{counts}Unless someone meant that, restore the file or decide again: {loads.join(", ")}."
-}
-
-fn App.is_in_stock(self, load: Decision) -> Bool {
-  :received_dated(_, receipt) = load.answer else return load.answer is :received_undated(_)
-  not @desk.sheets.awaits_count(load.offer.area, receipt.day)
 }
 
 fn App.name_lapse(self, lapse: Lapse) -> Text {
@@ -190,7 +187,7 @@ fn App.name_lapse(self, lapse: Lapse) -> Text {
   was = match answer {
     :received_dated(_, receipt) => "had come on {@day_name(receipt.day.day_number())}, {look.cases(receipt.cases)}, use by {@day_name(receipt.use_by.day_number())}"
     :received_undated(_) => "had been received"
-    else => "was due {@day_name((moved_to else offered.arrives).day_number())}"
+    else => "was due {@day_name(offered.due(moved_to).day_number())}"
   }
 
   "{load} ({was})"

@@ -3,6 +3,7 @@ import json { Json }
 import time { Date }
 import ./food { Cases, Lot, Pallets }
 import ./offer { Offer }
+import ./sheets { Sheets }
 
 // A received load keeps the pallets that were promised. In an undated area she adds the load to
 // stock.csv herself, and in a dated one its receipt is added to the count.
@@ -43,14 +44,12 @@ pub fn Receipt.load(self, offered: Offer) -> Lot {
 pub data Decision { offer: Offer, answer: Answer, moved_to: Date? = none }
   where @answer.is_within(@offer), "must take from one pallet to all that were offered"
 
+// The claims check the code's due days against this, so it doesn't call Offer.due.
 pub spec fn Decision.due(self) -> Date { @moved_to else @offer.arrives }
 
 fn Answer.is_within(self, offered: Offer) -> Bool {
-  match self {
-    :promised(pallets) | :received_undated(pallets) | :received_dated(pallets, _) =>
-      1 <= pallets <= offered.pallets
-    :referred(_) => true
-  }
+  pallets = @pallets() else return true
+  1 <= pallets <= offered.pallets
 }
 
 // The pallets that were promised, unless the offer was referred.
@@ -58,6 +57,15 @@ pub fn Answer.pallets(self) -> Pallets? {
   match self {
     :promised(pallets) | :received_undated(pallets) | :received_dated(pallets, _) => pallets
     :referred(_) => none
+  }
+}
+
+// Whether the load has been received and stock.csv accounts for it, so that it isn't added again.
+pub fn Answer.is_in_stock(self, area_name: Str, current: Sheets) -> Bool {
+  match self {
+    :received_undated(_) => true
+    :received_dated(_, receipt) => not current.awaits_count(area_name, receipt.day)
+    :promised(_) | :referred(_) => false
   }
 }
 

@@ -33,7 +33,7 @@ pub fn show(edit state: App) {
         handle_yes_or_no(edit state)
       }
       :undo_receipt(harm) => {
-        show_undoing(entry.offer.area, harm, is_in_stock: not entry.awaits_count(state.desk.sheets))
+        show_undoing(entry.offer.area, harm, entry.is_in_stock(state.desk.sheets))
 
         // It may tell her to press l, so that key has to work here.
         handle_yes_or_no(edit state, can_load: true)

@@ -34,8 +34,7 @@ pub fn Entry.is_left_out_of(self, area_name: Str) -> Bool {
   @offer.area == area_name and @status is :no_room(_, _) | :area_overfull(_)
 }
 
-// The latest day that was agreed with the donor, or else the day offered.
-pub fn Entry.due(self) -> Date { @moved_to else @offer.arrives }
+pub fn Entry.due(self) -> Date { @offer.due(@moved_to) }
 
 // A load that's overdue is expected today, until it's moved or marked as received.
 pub fn Entry.expected_day(self, today: Day) -> Day { max(@due().day_number(), today) }
@@ -50,9 +49,13 @@ pub fn Entry.possible_count(self, sheets: Sheets) -> Day? {
   if @is_overdue(counted) { counted } else { none }
 }
 
+pub fn Entry.is_in_stock(self, sheets: Sheets) -> Bool {
+  @status is :decided(answer) and answer.is_in_stock(@offer.area, sheets)
+}
+
 // Whether it's a received load that's added to its area's count.
 pub fn Entry.awaits_count(self, sheets: Sheets) -> Bool {
-  @status is :decided(:received_dated(_, receipt)) and sheets.awaits_count(@offer.area, receipt.day)
+  @is_received() and not @is_in_stock(sheets)
 }
 
 // A load that came before the count's day is part of the stock, so it isn't added again.

@@ -12,6 +12,9 @@ pub data Offer {
   use_by: Date,
 }
 
+// The latest day that was agreed with the donor, or else the day offered.
+pub fn Offer.due(self, moved_to: Date?) -> Date { moved_to else @arrives }
+
 // The load that would arrive if this many pallets were taken.
 pub fn Offer.load(self, pallets: Pallets) -> Lot {
   // The claims about suggestions and promises call this, so it has its own. The load is just that

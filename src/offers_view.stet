@@ -70,6 +70,8 @@ fn show_cell(edit state: App, row: Size, column: Size) {
   ui.label(text, style: style)
 }
 
+// "Unlisted" comes before "overdue", since the panel says that a load is overdue anyway. The
+// calendar's warning_for is meant to have them the other way round.
 fn status_cell(edit state: App, row: Size) -> (Text, Style) {
   entry = state.desk.queue[row]
   offered = entry.offer.pallets

@@ -84,6 +84,8 @@ fn space_on_arrival(desk: Desk, entry: Entry) -> Text {
   "{space.pallets_on(plan.outcomes, day)} of {plan.area.pallets}"
 }
 
+// At the dock it matters more that a truck is late than that its row has gone, so "overdue" comes
+// before "unlisted". The queue's status_cell is meant to have them the other way round.
 fn warning_for(entry: Entry, today: days.Day) -> Str {
   if entry.status is :area_overfull(_) { return "area overfull" }
   if entry.status is :no_room(_, _) { return "NO ROOM" }
