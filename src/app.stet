@@ -6,11 +6,11 @@ import ./entry { Entry }
 import ./folder
 import ./food { Pallets }
 import ./form { Form }
-import ./look
 import ./plan { Trial }
 import ./question { Command, Question }
 import ./sheets { Problem }
 import ./suggestion { Suggestion }
+import ./words
 
 // The part of an open offer that's being tried.
 pub data Preview { pallets: Pallets, trial: Frozen<Trial>, suggestion: Suggestion }
@@ -182,10 +182,10 @@ fn App.describe_lapses(self, lapses: [Lapse]) -> Text {
 fn App.name_lapse(self, lapse: Lapse) -> Text {
   Decision { offer: offered, answer, moved_to } = lapse.had
   load =
-    look.load(answer.pallets() else panic("only a load can lapse"), offered.food, offered.donor)
+    words.load(answer.pallets() else panic("only a load can lapse"), offered.food, offered.donor)
   if lapse.is_gone { return load }
   was = match answer {
-    :received_dated(_, receipt) => "had come on {@day_name(receipt.day.day_number())}, {look.cases(receipt.cases)}, use by {@day_name(receipt.use_by.day_number())}"
+    :received_dated(_, receipt) => "had come on {@day_name(receipt.day.day_number())}, {words.cases(receipt.cases)}, use by {@day_name(receipt.use_by.day_number())}"
     :received_undated(_) => "had been received"
     else => "was due {@day_name(offered.due(moved_to).day_number())}"
   }

@@ -13,6 +13,7 @@ import ./projection { Outcome }
 import ./sheets { Problem, Sheets }
 import ./space { Overflow }
 import ./suggestion { Suggestion }
+import ./words
 
 // An area whose stock and received loads take up more spaces than it has, so that no plan could
 // fit. Its `outcomes` only serve to say what has become of its food up to this morning.
@@ -145,7 +146,7 @@ pub fn Desk.outcomes_at(self, position: Size) -> [Outcome] {
 pub fn Overfull.describe(self) -> Text { "{@area.name} is overfull, with {@figures()}." }
 
 fn Overfull.figures(self) -> Text {
-  "{@overflow.pallets.with_noun("pallet", "pallets")} in {@area.pallets.with_noun("space", "spaces")}"
+  "{words.pallets(@overflow.pallets)} in {@area.pallets.with_noun("space", "spaces")}"
 }
 
 pub fn Desk.is_overfull(self, offered: Offer) -> Bool {

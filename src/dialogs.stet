@@ -10,6 +10,7 @@ import ./look
 import ./offers_view
 import ./plan { Loss, Trial }
 import ./question { Question }
+import ./words
 
 pub fn show(edit state: App) {
   asked = copy (state.question else return)
@@ -138,7 +139,7 @@ fn date_name(typed: Field) -> Text { days.full_name((typed.date() else return ""
 fn title(asked: Question, entry: Entry) -> Text {
   subject = "{entry.offer.food} from {entry.offer.donor}"
   match asked {
-    :accept(pallets) => "Take {pallets} of {look.pallets(entry.offer.pallets)} of {subject}?"
+    :accept(pallets) => "Take {pallets} of {words.pallets(entry.offer.pallets)} of {subject}?"
     :refer(_) => "Refer {subject}?"
     :form(:move(_), _) => "Move {subject} to another day?"
     :receive_undated | :form(:receipt(_, _, _), _) => "Mark {subject} as received?"
@@ -149,14 +150,14 @@ fn title(asked: Question, entry: Entry) -> Text {
 // The lookalikes are named last, so that however many there are, the extra waste is in view.
 fn show_consequences(trial: Trial, lookalikes: [Entry]) {
   if not lookalikes.is_empty() {
-    ui.text(offers_view.lookalike_warning(lookalikes.size), style: look.caution)
+    ui.text(words.lookalike_warning(lookalikes.size), style: look.caution)
   }
 
   show_losses(trial.losses)
   ui.label("")
   offers_view.show_load(trial.load())
   if not lookalikes.is_empty() {
-    ui.text(offers_view.lookalike_names(lookalikes), style: look.caution)
+    ui.text(words.lookalike_names(lookalikes), style: look.caution)
   }
 
   ui.label("")
@@ -200,7 +201,7 @@ fn show_fallout(harm: Fallout) {
   show_losses(harm.losses)
   for entry in harm.displaced {
     ui.text(
-      "• {offers_view.promise_name(entry)} would lose {if entry.promised_pallets() == 1 { "its" } else { "their" }} room"
+      "• {words.promise_name(entry)} would lose {if entry.promised_pallets() == 1 { "its" } else { "their" }} room"
     )
   }
 }
@@ -211,12 +212,12 @@ fn show_losses(losses: [Loss]) {
     ui.text("This wastes no other food.", style: look.good)
   } else {
     total = losses.sum(loss => loss.cases)
-    ui.text("This wastes an extra {look.cases(total)} of other food:", style: look.bad)
+    ui.text("This wastes an extra {words.cases(total)} of other food:", style: look.bad)
   }
 
   for loss in losses {
     ui.text(
-      "• {look.cases(loss.cases)} of {loss.lot.food}, use by {days.full_name(loss.lot.use_by)}"
+      "• {words.cases(loss.cases)} of {loss.lot.food}, use by {days.full_name(loss.lot.use_by)}"
     )
   }
 }

@@ -8,10 +8,10 @@ import ./decisions { Decision }
 import ./desk { Action, Desk }
 import ./entry { Entry }
 import ./food { Pallets }
-import ./look
 import ./offer { Offer }
 import ./paperwork
 import ./sheets { Problem, Sheet, Sheets }
+import ./words
 
 pub const decisions_file = "decisions.json"
 pub const calendar_file = "receiving.csv"
@@ -83,7 +83,7 @@ fn loads_on_calendar(folder: Path) -> List<Text> {
   var loads = List<Text>()
   sheets.each_row<CalendarRow>(calendar_file, text, row => {
     loads.push(
-      look.load(row.pallets, csv.unescape_formula(row.food), csv.unescape_formula(row.donor))
+      words.load(row.pallets, csv.unescape_formula(row.food), csv.unescape_formula(row.donor))
     )
   })
 

@@ -1,4 +1,4 @@
-// Styles, columns and wording that the screens share.
+// Styles and columns that the screens share.
 import extra/term_ui as ui
 import extra/tui { Style }
 
@@ -9,11 +9,6 @@ pub const quiet = Style { dim: true }
 pub const good = Style { color: :green }
 pub const caution = Style { color: :yellow }
 pub const bad = Style { color: :red, bold: true }
-
-pub fn cases(count: Int) -> Text { count.with_noun("case", "cases") }
-pub fn pallets(count: Int) -> Text { count.with_noun("pallet", "pallets") }
-
-pub fn load(count: Int, food: Str, donor: Str) -> Text { "{pallets(count)} of {food} from {donor}" }
 
 pub const day_width = 11
 

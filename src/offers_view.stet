@@ -9,6 +9,7 @@ import ./look
 import ./plan { Trial }
 import ./projection { Outcome }
 import ./question { Command }
+import ./words
 
 const columns = [
   ui.TableColumn { title: "Donor" },
@@ -87,7 +88,7 @@ fn status_cell(edit state: App, row: Size) -> (Text, Style) {
       ("taking {pallets}, overdue", look.caution)
     :decided(:promised(pallets)) => ("taking {pallets} of {offered}", look.good)
     :decided(:received_undated(pallets)) => ("received {pallets}", look.quiet)
-    :decided(:received_dated(_, receipt)) => ("received {look.cases(receipt.cases)}", look.quiet)
+    :decided(:received_dated(_, receipt)) => ("received {words.cases(receipt.cases)}", look.quiet)
     :decided(:referred(_)) => ("referred", look.quiet)
   }
 }
@@ -96,7 +97,7 @@ fn show_offer(state: App, entry: Entry, rows: Size) {
   today = state.desk.sheets.today
   var title = "{entry.offer.food}, for {entry.offer.area}"
   if state.preview is some(preview) {
-    title = "Trying ← {preview.pallets} → of {look.pallets(entry.offer.pallets)}: {title}"
+    title = "Trying ← {preview.pallets} → of {words.pallets(entry.offer.pallets)}: {title}"
   }
 
   ui.panel(title, height: :fill, () => {
@@ -174,7 +175,7 @@ fn show_truck(state: App, title: Str, load: Lot) {
   ui.row(() => {
     ui.label("{title}:", width: :fixed(10))
     ui.text(
-      "{look.cases(load.cases)} on {state.day_name(load.arrives)}, use by {state.day_name(load.use_by)}",
+      "{words.cases(load.cases)} on {state.day_name(load.arrives)}, use by {state.day_name(load.use_by)}",
       width: :fill,
     )
   })
@@ -184,12 +185,12 @@ fn explanation(state: App, entry: Entry) -> Text {
   match entry.status {
     :open => explain_suggestion(state, entry)
     :blocked => state.desk.what_to_settle(entry.offer)
-    :area_overfull(pallets) => "Still taking {look.pallets(pallets)}, but it has no plan and no reply. {state.desk.what_to_settle(entry.offer)}"
+    :area_overfull(pallets) => "Still taking {words.pallets(pallets)}, but it has no plan and no reply. {state.desk.what_to_settle(entry.offer)}"
     :missed => "Its arrival day has passed. Give it a new one in offers.csv, or refer it."
     :no_room(_, overflow) => "This was promised, but {state.desk.describe_overflow(entry.offer, overflow)}, so it's left out of the plan. "
       + "Undo it and decide again, or mark it as received if {if state.desk.sheets.is_dated(entry.offer.area) { "it has come" } else { "it's already in stock.csv" }}."
     :decided(:promised(_)) if not entry.is_listed => "Still expected, but its row in offers.csv has changed or gone. Undo it if it's no longer coming as agreed."
-    :decided(:promised(pallets)) => "Taking {look.pallets(pallets)}."
+    :decided(:promised(pallets)) => "Taking {words.pallets(pallets)}."
     :decided(:received_undated(_)) => "Received. It's now planned from stock.csv."
     :decided(:received_dated(_, _)) if entry.awaits_count(state.desk.sheets) =>
       "Received. It's added to the stock until a count takes it in."
@@ -208,44 +209,29 @@ fn explain_suggestion(state: App, entry: Entry) -> Text {
   harm = advice.harm_of_more else return "Suggest all of it. It fits, and goes out in time."
   consequence = match harm {
     :overfills(overflow) => state.desk.describe_overflow(entry.offer, overflow)
-    :crowds_out(cases) => "it would waste {look.cases(cases)} of other food"
-    :spoils(cases) => "{look.cases(cases)} wouldn't go out in time"
+    :crowds_out(cases) => "it would waste {words.cases(cases)} of other food"
+    :spoils(cases) => "{words.cases(cases)} wouldn't go out in time"
   }
 
-  "Suggest {look.pallets(advice.pallets)}. With {advice.pallets + 1}, {consequence}."
+  "Suggest {words.pallets(advice.pallets)}. With {advice.pallets + 1}, {consequence}."
 }
 
 // The names come last, since a long list is cut short to leave room for the projection.
 fn warn_of_lookalikes(promises: [Entry], max_rows: Size) {
   if promises.is_empty() { return }
   ui.column(height: :at_most(max_rows), children: () => {
-    ui.text("{lookalike_warning(promises.size)} {lookalike_names(promises)}", style: look.caution)
+    ui.text(
+      "{words.lookalike_warning(promises.size)} {words.lookalike_names(promises)}",
+      style: look.caution,
+    )
   })
-}
-
-pub fn lookalike_warning(count: Size) -> Text {
-  promises = count.with_noun("unlisted promise has", "unlisted promises have")
-  advice = if count == 1 { "it, undo it" } else { "one, undo that one" }
-  "{promises} the same donor or food. If this offer replaces {advice} first."
-}
-
-pub fn lookalike_names(promises: [Entry]) -> Text {
-  "Already promised: {promises.map(entry => promise_name(entry)).join(", ")}."
-}
-
-pub fn promise_name(entry: Entry) -> Text {
-  look.load(
-    entry.promised_pallets() else panic("it's a promise"),
-    entry.offer.food,
-    entry.offer.donor,
-  )
 }
 
 pub fn show_load(load: Outcome) {
   end = load.tally(load.last_day())
   style = if end.wasted > 0 { look.bad } else { look.plain }
   ui.text(
-    "Of its {look.cases(load.lot.cases)}: {end.delivered.with_commas()} delivered in time, {end.wasted.with_commas()} wasted.",
+    "Of its {words.cases(load.lot.cases)}: {end.delivered.with_commas()} delivered in time, {end.wasted.with_commas()} wasted.",
     style: style,
   )
 }
@@ -257,7 +243,7 @@ fn show_extra_waste(trial: Trial) {
 
   lots = trial.losses.map(loss => "{loss.cases.with_commas()} {loss.lot.food}").join(", ")
   ui.label(
-    "Extra waste in other food: {look.cases(trial.extra_waste())} ({lots}).",
+    "Extra waste in other food: {words.cases(trial.extra_waste())} ({lots}).",
     style: look.bad,
   )
 }

@@ -8,6 +8,7 @@ import ./food { Pallets }
 import ./morning
 import ./offer { Offer }
 import ./space
+import ./words
 
 // A truck to expect. `space` is how full its area will be that day, as in "18 of 24".
 pub data Arrival { offer: Offer, due: Date, pallets: Pallets, space: Text, warning: Text }
@@ -146,14 +147,13 @@ pub fn replies(desk: Desk) -> List<Reply> {
       else => return none
     }
 
-    thanks =
-      "Thank you for offering {offered.pallets.with_noun("pallet", "pallets")} of {offered.food}."
+    thanks = "Thank you for offering {words.pallets(offered.pallets)} of {offered.food}."
     some(Reply { donor: offered.donor, body: "{thanks} {answer}" })
   })
 }
 
 fn acceptance(offered: Offer, pallets: Pallets, due: Date) -> Text {
-  cases = offered.load(pallets).cases.with_noun("case", "cases")
+  cases = words.cases(offered.load(pallets).cases)
   day = days.full_name(due.day_number())
   if pallets == offered.pallets { return "We can take all of it ({cases}) on {day}." }
   "We can take {pallets} of them ({cases}) on {day}. Please offer the other {offered.pallets - pallets} elsewhere."

@@ -5,6 +5,7 @@ import ./days
 import ./desk { Desk }
 import ./look
 import ./paperwork { Arrival }
+import ./words
 
 pub fn show_calendar(desk: Desk) {
   arrivals = paperwork.calendar(desk)
@@ -28,7 +29,7 @@ const margins = 8
 // it. Only the area's name is ever cut short.
 fn show_arrival(arrival: Arrival, columns: Size) {
   offer = arrival.offer
-  load = look.load(arrival.pallets, offer.food, offer.donor)
+  load = words.load(arrival.pallets, offer.food, offer.donor)
   spaces: Text = if arrival.space.is_empty() { "" } else { ": {arrival.space} full" }
   room = columns - margins - tui.display_width("{arrival.warning}{offer.area}{spaces}")
   if room >= min(tui.display_width(load), columns / 2) {

@@ -7,10 +7,10 @@ import ../helpers {
   Run, all_on, down, estimate, friday, home, move_to, refusal_to_start, rename_cooler, screen_after,
   start, take_yogurt_and_open_on, tuesday, wednesday, write_storage,
 }
-import ../look
 import ../offer
 import ../sample
 import ../sheets
+import ../words
 
 with Fs, Disk, FileInfo, FileControl = sample.disk()
 
@@ -224,7 +224,7 @@ fn start_again(today: days.Day) -> Run {
     refusal = refusal_to_start()
     for row in rows[1..] {
       pallets = row[4].to_int() else panic("that column has the pallets")
-      expect refusal.contains("{look.pallets(pallets)} of {row[2]} from {row[1]}")
+      expect refusal.contains("{words.pallets(pallets)} of {row[2]} from {row[1]}")
     }
 
     expect Fs.files == before
@@ -250,7 +250,7 @@ fn Run.expect_to_be_told(edit self, key: Str) {
       )
     }
 
-    expect screen.contains("{look.pallets(pallets)} of {entry.offer.food} from") == is_lost
+    expect screen.contains("{words.pallets(pallets)} of {entry.offer.food} from") == is_lost
     if is_lost { has_lost_any = true }
   }
 

@@ -4,8 +4,8 @@ import ../helpers {
   Run, down, home, on_monday, right, screen_after, start, take_milk_on_monday,
   take_yogurt_and_open_on, tuesday, with_cases, write_only_a_cooler, write_rows, write_storage,
 }
-import ../look
 import ../sample
+import ../words
 
 with Fs, Disk, FileInfo, FileControl = sample.disk()
 
@@ -94,14 +94,14 @@ test "the question before undoing a receipt gives just the harm that the undo th
     for outcome in after.plans()[0].outcomes {
       had = before.plans()[0].outcomes.first_where(each => each.lot == outcome.lot)?.wasted else 0
       if outcome.lot.food == undone.offer.food or outcome.wasted <= had { continue }
-      expect question.contains("• {look.cases(outcome.wasted - had)} of {outcome.lot.food},")
+      expect question.contains("• {words.cases(outcome.wasted - had)} of {outcome.lot.food},")
       (total, lines) = (total + outcome.wasted - had, lines + 1)
     }
 
     for i, entry in after.queue {
       if entry.status is :no_room(pallets, _) and before.queue[i].status is :decided(:promised(_)) {
         expect question.contains(
-          "• {look.pallets(pallets)} of {entry.offer.food} from Farm would lose"
+          "• {words.pallets(pallets)} of {entry.offer.food} from Farm would lose"
         )
         lines += 1
       }
@@ -109,7 +109,7 @@ test "the question before undoing a receipt gives just the harm that the undo th
 
     expect question.count("•") == lines
     expect question.contains(
-      if total == 0 { "wastes no other food" } else { "an extra {look.cases(total)} of" }
+      if total == 0 { "wastes no other food" } else { "an extra {words.cases(total)} of" }
     )
   }
 }
