@@ -1,16 +1,15 @@
 // The state of the interface, and what the coordinator can do to it.
 import ./days { Day, Today }
-import ./decisions { Decision }
-import ./desk { Action, Desk, Lapse }
+import ./desk { Action, Desk }
 import ./entry { Entry }
 import ./folder
 import ./food { Pallets }
 import ./form { Form }
+import ./lapse_report
 import ./plan { Trial }
 import ./question { Command, Question }
 import ./sheets { Problem }
 import ./suggestion { Suggestion }
-import ./words
 
 // The part of an open offer that's being tried.
 pub data Preview { pallets: Pallets, trial: Frozen<Trial>, suggestion: Suggestion }
@@ -155,42 +154,9 @@ fn App.load_folder(edit self) {
   loaded = folder.load(@path, @today.day())
   lapses = @desk.lapses_in(loaded)
   @replace_desk(loaded)
-  if not lapses.is_empty() { fail Problem { message: @describe_lapses(lapses) } }
-}
-
-// A long list is cut short, so the counts come first, and loads that are in stock.csv come last.
-fn App.describe_lapses(self, lapses: [Lapse]) -> Text {
-  var counts = ""
-  gone = lapses.count(lapse => lapse.is_gone)
-  changed = lapses.size - gone
-  if gone > 0 {
-    counts += "{gone.with_noun("promise has", "promises have")} gone from {folder.decisions_file}. "
+  if not lapses.is_empty() {
+    fail Problem { message: lapse_report.describe(lapses, @desk.sheets) }
   }
-
-  if changed > 0 {
-    counts += "{changed.with_noun("load has", "loads have")} changed in {folder.decisions_file}. "
-  }
-
-  loads = lapses
-    .sorted_by(
-      lapse => lapse.is_gone and lapse.had.answer.is_in_stock(lapse.had.offer.area, @desk.sheets)
-    )
-    .map(lapse => @name_lapse(lapse))
-  "{counts}Unless someone meant that, restore the file or decide again: {loads.join(", ")}."
-}
-
-fn App.name_lapse(self, lapse: Lapse) -> Text {
-  Decision { offer: offered, answer, moved_to } = lapse.had
-  load =
-    words.load(answer.pallets() else panic("only a load can lapse"), offered.food, offered.donor)
-  if lapse.is_gone { return load }
-  was = match answer {
-    :received_dated(_, receipt) => "had come on {@day_name(receipt.day.day_number())}, {words.cases(receipt.cases)}, use by {@day_name(receipt.use_by.day_number())}"
-    :received_undated(_) => "had been received"
-    else => "was due {@day_name(offered.due(moved_to).day_number())}"
-  }
-
-  "{load} ({was})"
 }
 
 fn App.replace_desk(edit self, take next: Desk) {

@@ -6,8 +6,8 @@ import ./entry { Entry }
 import ./fallout { Fallout, Review }
 import ./field { Field }
 import ./form { Form }
+import ./load_view
 import ./look
-import ./offers_view
 import ./plan { Loss, Trial }
 import ./question { Question }
 import ./words
@@ -84,7 +84,7 @@ fn show_form(edit state: App, entry: Entry, take typed: Form, review: Review) {
 
   ui.label("")
   is_receipt = typed is :receipt(_, _, _)
-  if is_receipt { offers_view.warn_of_count(state, entry) }
+  if is_receipt { load_view.warn_of_count(state, entry) }
   if review is :allowed(:receive_dated(receipt), _)
       and not state.desk.sheets.awaits_count(entry.offer.area, receipt.day) {
     ui.text(
@@ -103,7 +103,7 @@ fn show_review(area: Str, review: Review) {
     :refused(message) => ui.text(message, style: look.bad)
     :allowed(_, none) => show_no_plan(area)
     :allowed(_, some(harm)) => {
-      if harm.load is some(load) { offers_view.show_load(load) }
+      if harm.load is some(load) { load_view.show_waste(load) }
       show_fallout(harm)
     }
   }
@@ -155,7 +155,7 @@ fn show_consequences(trial: Trial, lookalikes: [Entry]) {
 
   show_losses(trial.losses)
   ui.label("")
-  offers_view.show_load(trial.load())
+  load_view.show_waste(trial.load())
   if not lookalikes.is_empty() {
     ui.text(words.lookalike_names(lookalikes), style: look.caution)
   }

@@ -5,9 +5,9 @@ import ./app { App, Preview }
 import ./day_table { DayTable }
 import ./entry { Entry }
 import ./food { Lot }
+import ./load_view
 import ./look
 import ./plan { Trial }
-import ./projection { Outcome }
 import ./question { Command }
 import ./words
 
@@ -113,7 +113,7 @@ fn show_offer(state: App, entry: Entry, rows: Size) {
       ui.text("It's overdue. Press m if it has come, or d to move it.", style: look.caution)
     }
 
-    warn_of_count(state, entry)
+    load_view.warn_of_count(state, entry)
     if entry.moved_to is not none {
       ui.text("Moved from {state.day_name(entry.offer.arrives.day_number())}.")
     }
@@ -138,7 +138,7 @@ fn show_offer(state: App, entry: Entry, rows: Size) {
           style: look.bad,
         )
       } else {
-        show_load(trial.load())
+        load_view.show_waste(trial.load())
       }
 
       show_extra_waste(trial.value)
@@ -151,7 +151,7 @@ fn show_offer(state: App, entry: Entry, rows: Size) {
       }.show()
     } else if state.desk.position_in_plan(entry.offer) is some(position) {
       area_plan = state.desk.plan_for(entry.offer)
-      show_load(area_plan.outcomes[position])
+      load_view.show_waste(area_plan.outcomes[position])
       DayTable {
         today,
         capacity: area_plan.area.pallets,
@@ -161,14 +161,6 @@ fn show_offer(state: App, entry: Entry, rows: Size) {
       }.show()
     }
   })
-}
-
-pub fn warn_of_count(state: App, entry: Entry) {
-  counted = entry.possible_count(state.desk.sheets) else return
-  ui.text(
-    "It may already be in the count of {state.day_name(counted)}. Mark it with the day that it really came, or it could be counted twice.",
-    style: look.caution,
-  )
 }
 
 fn show_truck(state: App, title: Str, load: Lot) {
@@ -225,15 +217,6 @@ fn warn_of_lookalikes(promises: [Entry], max_rows: Size) {
       style: look.caution,
     )
   })
-}
-
-pub fn show_load(load: Outcome) {
-  end = load.tally(load.last_day())
-  style = if end.wasted > 0 { look.bad } else { look.plain }
-  ui.text(
-    "Of its {words.cases(load.lot.cases)}: {end.delivered.with_commas()} delivered in time, {end.wasted.with_commas()} wasted.",
-    style: style,
-  )
 }
 
 fn show_extra_waste(trial: Trial) {
