@@ -1,4 +1,4 @@
-// Styles and columns that the screens share.
+// Styles, columns and small widgets that the screens share.
 import extra/term_ui as ui
 import extra/tui { Style }
 
@@ -9,6 +9,12 @@ pub const quiet = Style { dim: true }
 pub const good = Style { color: :green }
 pub const caution = Style { color: :yellow }
 pub const bad = Style { color: :red, bold: true }
+
+// Shows the message, if there is one, cut short to fit.
+pub fn warning(message: Text?, style: Style, max_rows: Size) {
+  text = message else return
+  ui.column(height: :at_most(max_rows), children: () => ui.text(text, style: style))
+}
 
 pub const day_width = 11
 

@@ -211,12 +211,8 @@ fn explain_suggestion(state: App, entry: Entry) -> Text {
 // The names come last, since a long list is cut short to leave room for the projection.
 fn warn_of_lookalikes(promises: [Entry], max_rows: Size) {
   if promises.is_empty() { return }
-  ui.column(height: :at_most(max_rows), children: () => {
-    ui.text(
-      "{words.lookalike_warning(promises.size)} {words.lookalike_names(promises)}",
-      style: look.caution,
-    )
-  })
+  message = "{words.lookalike_warning(promises.size)} {words.lookalike_names(promises)}"
+  look.warning(message, look.caution, max_rows)
 }
 
 fn show_extra_waste(trial: Trial) {

@@ -16,9 +16,11 @@ pub fn show(edit state: App) {
   })
 
   show_header(edit state)
-  warn_of_overfull_areas(state)
-  warn_of_unplanned_loads(state)
-  warn_of_old_counts(state)
+
+  // Each of these starts with a count, since a long list is cut short to leave room for the rest.
+  look.warning(overfull_areas(state), look.bad, max_rows: 6)
+  look.warning(unplanned_loads(state), look.bad, max_rows: 3)
+  look.warning(old_counts(state), look.caution, max_rows: 2)
   match state.screen {
     :offers => offers_view.show(edit state)
     :receiving => paperwork_view.show_calendar(state.desk.value)
@@ -55,41 +57,32 @@ fn show_header(edit state: App) {
   })
 }
 
-// The count comes first, since a very long list is cut short to leave room for the other areas.
-fn warn_of_overfull_areas(state: App) {
+fn overfull_areas(state: App) -> Text? {
   overfull = state.desk.overfull_areas()
-  if overfull.is_empty() { return }
+  if overfull.is_empty() { return none }
   count = overfull.size.with_noun("area isn't", "areas aren't")
-  ui.column(height: :at_most(6), children: () => {
-    ui.text("{count} planned. {overfull.map(over => over.describe()).join(" ")}", style: look.bad)
-  })
+  "{count} planned. {overfull.map(over => over.describe()).join(" ")}"
 }
 
-// Every screen's numbers leave these loads out, so every screen says so. The count comes first,
-// since a very long list is cut short to leave room for the queue.
-fn warn_of_unplanned_loads(state: App) {
+// Every screen's numbers leave these loads out, so every screen says so.
+fn unplanned_loads(state: App) -> Text? {
   stuck = state.desk.queue.filter(entry => entry.status is :no_room(_, _))
-  if stuck.is_empty() { return }
+  if stuck.is_empty() { return none }
   foods = stuck.map(entry => entry.offer.food).join(", ")
   count = stuck.size.with_noun("load", "loads")
-  ui.column(height: :at_most(3), children: () => {
-    ui.text("{count} promised, but left out of the plan for lack of room: {foods}", style: look.bad)
-  })
+  "{count} promised, but left out of the plan for lack of room: {foods}"
 }
 
 const max_count_age = 7
 
-// The number of areas comes first, since a long list is cut short.
-fn warn_of_old_counts(state: App) {
+fn old_counts(state: App) -> Text? {
   stale = state.desk.sheets.areas.filter_map(area => {
     day = try area.counted
     if state.desk.sheets.today - day <= max_count_age { return none }
     some("{area.name} ({state.day_name(day)})")
   })
 
-  if stale.is_empty() { return }
+  if stale.is_empty() { return none }
   count = stale.size.with_noun("count is", "counts are")
-  ui.column(height: :at_most(2), children: () => {
-    ui.text("{count} more than {max_count_age} days old: {stale.join(", ")}", style: look.caution)
-  })
+  "{count} more than {max_count_age} days old: {stale.join(", ")}"
 }
