@@ -293,9 +293,9 @@ fn Bank.waste_in(self, area: Area) -> List<((Size, Offer?), Lot, Int)> {
 
 // `self` is the bank after the load was moved, or its receipt recorded or undone. `shown` is the
 // desk from before.
-fn Bank.expect_fallout(self, before: Bank, shown: Desk, receipt: Entry, action: Action) {
-  area = @area_for(receipt.offer)
-  harm = fallout.if_planned(shown, receipt, action)
+fn Bank.expect_fallout(self, before: Bank, shown: Desk, subject: Entry, action: Action) {
+  area = @area_for(subject.offer)
+  harm = fallout.if_planned(shown, subject, action)
   expect (harm is none) == before.is_overfull(area)
   told = harm else return
 
@@ -303,19 +303,19 @@ fn Bank.expect_fallout(self, before: Bank, shown: Desk, receipt: Entry, action: 
   var losses = List<(Lot, Int)>()
   for (name, lot, wasted) in @waste_in(area) {
     had = earlier.first_where(each => each.0 == name)?.2 else 0
-    if name.1 != receipt.offer and wasted > had { losses.push((lot, wasted - had)) }
+    if name.1 != subject.offer and wasted > had { losses.push((lot, wasted - had)) }
   }
 
   with_room = @floor(area).with_room
   displaced = before.floor(area).with_room
-    .filter(offered => offered != receipt.offer and not with_room.has(offered))
+    .filter(offered => offered != subject.offer and not with_room.has(offered))
   expect told.losses.map(loss => (loss.lot, Int(loss.cases)))
     == losses.sorted_by(loss => loss.0.use_by)
   expect Set.of(told.displaced.map(entry => entry.offer)) == Set.of(displaced)
-  expect told.has_room == (action is :receive_dated(_) or with_room.has(receipt.offer))
+  expect told.has_room == (action is :receive_dated(_) or with_room.has(subject.offer))
   expect told.load.map(load => (copy load.lot, Int(load.wasted)))
     == @waste_in(area)
-      .first_where(each => each.0.1 == receipt.offer)
+      .first_where(each => each.0.1 == subject.offer)
       .map(each => (copy each.1, each.2))
 }
 

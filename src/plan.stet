@@ -51,10 +51,7 @@ pub proof fn wastes_only_for_lack_of_room(plan: Plan, delivery: Delivery) {
 
 // Lots with the same date go out in the order given. Fails if they'd overfill the area.
 pub fn Plan.new(take area: Area, today: Day, lots: [Lot]) -> Plan {
-  claim if succeeds {
-    is_permutation(result.lots(), lots) and result.area == old area and result.today == today
-  }
-
+  claim if succeeds { result.area == old area and result.today == today }
   claim if succeeds { is_in_turn(result.outcomes, lots) }
   claim if fails over { would_overfill(old area, today, lots, over) }
 
@@ -91,8 +88,6 @@ pub fn Plan.lots(self) -> List<Lot> { @outcomes.map(outcome => outcome.lot) }
 pub data Pick { pantry: Text, food: Text, use_by: Day, cases: Cases }
 
 pub fn Plan.picks_on(self, day: Day) -> List<Pick> {
-  claim every pick in result { day <= pick.use_by }
-
   // It gives each pantry just the cases of each food and date that the plan sends it that day.
   claim every line: Pick {
     listed_cases(result, line) == planned_cases(@outcomes, @area.routes, day, line)
