@@ -53,6 +53,12 @@ fn make_queue(sheets: Sheets, decided: [Entry], outlooks: [Outlook]) -> List<Ent
   }
 
   claim every entry in result { decided.has(entry) or is_undecided(entry, decided) }
+  claim every entry in result {
+    if entry.status is :open {
+      decided.has(entry) or not decided.any(other => other.is_left_out_of(entry.offer.area))
+    }
+  }
+
   claim every offered in sheets.offers {
     any entry in result { entry.offer == offered }
   }
