@@ -103,6 +103,8 @@ proof fn gets_no_less(
     }
 
     leave_out(x.shipments, delivery, day)
+
+    // The prover can do without this, but the totals are compared with that delivery out of both.
     leave_out(y.shipments, delivery, day)
     totals_follow_shares(apart_from(x.shipments, delivery), apart_from(y.shipments, delivery), day)
   }
